@@ -13,9 +13,10 @@ pub fn Point.moved_by(self, offset: Point) -> Point { Point { x: @x + offset.x, 
 
 pub fn Point.length_squared(self) -> Int { @x * @x + @y * @y }
 
-// Whether it's less than `radius` from `center`.
-pub fn Point.is_within(self, radius: Int, center: Point) -> Bool {
-  @offset_from(center).length_squared() < radius * radius
+pub fn Point.is_in_pot(self) -> Bool {
+  -pot_radius < @x < pot_radius
+    and -pot_radius < @y < pot_radius
+    and @length_squared() < pot_radius * pot_radius
 }
 
 // The quarters around (0, 0), counted clockwise from the one at the lower right.
@@ -40,3 +41,24 @@ pub fn Point.rotated(self, quarters: Quarter) -> Point {
 
 // The matching point in the first quarter.
 pub fn Point.folded(self) -> Point { @rotated((4 - @quarter()) % 4) }
+
+// A step that's shorter than `first`, and one that's no longer than `second`, can't reach as far as
+// the sum of the two.
+pub proof fn triangle_inequality(a: Point, first: Int, b: Point, second: Int) {
+  require first > 0 and a.x * a.x + a.y * a.y < first * first
+  require second > 0 and b.x * b.x + b.y * b.y <= second * second
+  claim (a.x + b.x) * (a.x + b.x) + (a.y + b.y) * (a.y + b.y) < (first + second) * (first + second)
+
+  (dot, cross) = (a.x * b.x + a.y * b.y, a.x * b.y - a.y * b.x)
+  (a_squared, b_squared) = (a.x * a.x + a.y * a.y, b.x * b.x + b.y * b.y)
+  prove dot * dot + cross * cross == a_squared * b_squared
+  products_keep_order(a_squared, first * first, b_squared, second * second)
+  if dot > first * second {
+    products_keep_order(first * second + 1, dot, first * second + 1, dot)
+  }
+}
+
+proof fn products_keep_order(a: Int, more_than_a: Int, b: Int, more_than_b: Int) {
+  require 0 <= a <= more_than_a and 0 <= b <= more_than_b
+  claim a * b <= more_than_a * more_than_b
+}

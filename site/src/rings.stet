@@ -24,6 +24,7 @@ fn point_of(cell: Cell) -> Point { Point { x: reach - cell % reach, y: cell / re
 // `arcs` has the cells of each ring, and `ranks` says where each cell comes in its arc.
 pub type Rings { arcs: List<List<Cell>>, ranks: List<Size> }
   claim @arcs.size == 2 * reach and @ranks.size == cell_count
+  claim every arc in @arcs { arc.size <= cell_count }
   claim has_every_cell(@arcs, @ranks) and has_no_strays(@arcs, @ranks)
 
 spec fn has_every_cell(arcs: [List<Cell>], ranks: [Size]) -> Bool {
@@ -40,6 +41,7 @@ pub fn Rings.new() -> Rings {
   var arcs = List.filled(2 * reach, List<Cell>()), ranks = List<Size>()
   for cell in 0..cell_count {
     invariant arcs.size == 2 * reach and ranks.size == cell
+    invariant every arc in arcs { arc.size <= cell }
     invariant has_every_cell(arcs, ranks) and has_no_strays(arcs, ranks)
 
     ring = ring_of(point_of(cell))
@@ -50,7 +52,11 @@ pub fn Rings.new() -> Rings {
   Rings { arcs, ranks }
 }
 
-pub fn Rings.seat_count(self, ring: Int) -> Int { 4 * @arcs[ring].size }
+pub fn Rings.seat_count(self, ring: Int) -> Int {
+  claim 0 <= result <= 4 * cell_count
+
+  4 * @arcs[ring].size
+}
 
 fn Rings.seat_of(self, offset: Point) -> Int {
   require 0 < ring_of(offset) < reach
