@@ -1,0 +1,66 @@
+// The specks in the pot. Other modules can only move them by turning a paddle, so the rules here
+// hold whatever the rest of the game does.
+import ./lattice { Point }
+import ./paddles { Turn }
+import ./rings { Rings }
+import ./tangles { stirred, unstirred }
+
+// `homes` has each speck's place in the picture, and `specks` has its place now.
+pub type Stew {
+  pub readonly homes: List<Point>,
+  pub readonly specks: List<Point>,
+  pub readonly tangle: List<Turn>,
+  rings: Frozen<Rings>,
+}
+  claim @specks.size == @homes.size
+  claim every i, home in @homes { @specks[i] == stirred(@tangle, home, @rings.value) }
+
+pub fn Stew.new(homes: [Point], rings: Frozen<Rings>) -> Stew {
+  claim result.homes == homes and result.specks == homes
+
+  Stew { homes, specks: homes, tangle: [], rings }
+}
+
+pub fn Stew.turn(edit self, turn: Turn) {
+  claim @homes == old @homes
+  claim every i, speck in old @specks { @specks[i] == turn.carry(speck, @rings.value) }
+
+  @specks = @specks.map(speck => turn.carry(speck, @rings.value))
+  @tangle = tangles.extended(@tangle, turn)
+}
+
+// This looks only at the specks, so it doesn't matter which turns brought them home.
+pub fn Stew.is_restored(self) -> Bool {
+  claim result == every i, home in @homes { @specks[i] == home }
+  claim if @tangle.is_empty() { result }
+
+  @specks == @homes
+}
+
+// The first turn of a way back to the picture.
+pub fn Stew.next_turn_home(self) -> Turn? {
+  claim if result is none { @is_restored() }
+
+  @tangle.last()?.reversed()
+}
+
+// No stirring can ruin a dish: reversing the tangle always brings every speck home.
+pub proof fn can_always_be_restored(stew: Stew, i: Int) {
+  require 0 <= i < stew.specks.size
+  claim unstirred(stew.tangle, stew.specks[i], stew.rings.value) == stew.homes[i]
+
+  tangles.unstirring_undoes(stew.tangle, stew.homes[i], stew.rings.value)
+}
+
+pub proof fn specks_never_merge(stew: Stew, i: Int, j: Int) {
+  require 0 <= i < stew.specks.size and 0 <= j < stew.specks.size
+  claim if stew.homes[i] != stew.homes[j] { stew.specks[i] != stew.specks[j] }
+
+  can_always_be_restored(stew, i)
+  can_always_be_restored(stew, j)
+}
+
+pub proof fn specks_never_spill(stew: Stew, i: Int) {
+  require 0 <= i < stew.specks.size
+  claim if stew.homes[i].is_in_pot() { stew.specks[i].is_in_pot() }
+}

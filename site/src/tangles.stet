@@ -1,0 +1,66 @@
+// A tangle is the list of turns that stand between a picture and the stew as it is now, oldest
+// first. Turns that cancel are taken out, so its last turn is always one that's worth undoing.
+import ./lattice { Point }
+import ./paddles { Turn }
+import ./rings { Rings }
+
+// Where the turns take a speck, one after another.
+pub spec fn stirred(turns: [Turn], speck: Point, rings: Rings) -> Point {
+  claim result.is_in_pot() == speck.is_in_pot()
+
+  last = turns.last() else return speck
+  last.carry(stirred(turns[..turns.size - 1], speck, rings), rings)
+}
+
+// Where a speck goes when each turn is reversed, starting with the last.
+pub spec fn unstirred(turns: [Turn], speck: Point, rings: Rings) -> Point {
+  last = turns.last() else return speck
+  unstirred(turns[..turns.size - 1], last.reversed().carry(speck, rings), rings)
+}
+
+pub proof fn unstirring_undoes(turns: [Turn], speck: Point, rings: Rings) {
+  claim unstirred(turns, stirred(turns, speck, rings), rings) == speck
+
+  if turns.last() is some(last) {
+    earlier = turns[..turns.size - 1]
+    paddles.turning_back_undoes(last, stirred(earlier, speck, rings), rings)
+    unstirring_undoes(earlier, speck, rings)
+  }
+}
+
+// Adds a turn. It sinks past the turns that it doesn't overlap, since their order doesn't matter,
+// and if it comes to a turn of its own paddle, the two are joined.
+pub fn extended(tangle: [Turn], turn: Turn) -> List<Turn> {
+  claim every rings: Rings {
+    every speck: Point {
+      stirred(result, speck, rings) == turn.carry(stirred(tangle, speck, rings), rings)
+    }
+  }
+
+  if turn.notches == 0 { return tangle }
+  last = tangle.last() else return [turn]
+  earlier = tangle[..tangle.size - 1]
+  if last.paddle == turn.paddle {
+    both = Turn { ..turn, notches: last.notches + turn.notches }
+    prove every rings: Rings {
+      every speck: Point {
+        turn.carry(last.carry(speck, rings), rings) == both.carry(speck, rings)
+      }
+    } by {
+      paddles.turns_add_up(last, turn, both, speck, rings)
+    }
+
+    return if both.notches == 0 { earlier } else { earlier + [both] }
+  }
+
+  if last.paddle.overlaps(turn.paddle) { return tangle + [turn] }
+  prove every rings: Rings {
+    every speck: Point {
+      turn.carry(last.carry(speck, rings), rings) == last.carry(turn.carry(speck, rings), rings)
+    }
+  } by {
+    paddles.apart_turns_commute(last, turn, speck, rings)
+  }
+
+  extended(earlier, turn) + [last]
+}
