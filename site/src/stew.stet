@@ -10,7 +10,7 @@ pub type Stew {
   pub readonly homes: List<Point>,
   pub readonly specks: List<Point>,
   pub readonly tangle: List<Turn>,
-  rings: Frozen<Rings>,
+  pub readonly rings: Frozen<Rings>,
 }
   claim @specks.size == @homes.size
   claim every i, home in @homes { @specks[i] == stirred(@tangle, home, @rings.value) }
