@@ -1,6 +1,6 @@
 // A picture, both as whole pieces and as the specks that they crumble into.
 import shading { Rgb, Vec2, vec2 }
-import ./lattice { Point, pot_radius }
+import ../rules/lattice { Point, pot_radius }
 import ./pieces { Piece }
 
 // Specks lie this far apart in rows, and every other row is shifted by half of that.
