@@ -1,0 +1,22 @@
+import test_tabs { open_tab }
+import ./helpers { hue_at, hue_on_side_plate, open_kitchen }
+
+with test_tabs
+
+test "the first screen shows the dish in its pot, and again on a side plate" {
+  set_time_limit(2m)
+  tab = open_kitchen()
+  expect [hue_at(tab, -415, -320), hue_at(tab, 150, -930), hue_at(tab, 0, -120)]
+    == [:orange, :green, :green]
+  expect List.filled_by(10, k => hue_at(tab, F64(k) * 37.0, 600)).count(hue => hue == :white) >= 5
+  expect [hue_at(tab, 0, -600), hue_at(tab, 0, 1080)] == [:brown, :teal]
+  expect [hue_on_side_plate(tab, -415, -320), hue_on_side_plate(tab, 0, -120)] == [:orange, :green]
+
+  // The cloth is at the lower right, and the bare table at the upper left.
+  expect List.filled_by(8, k => hue_at(tab, 860.0 + F64(k) * 35.0, 1040)).has(:red)
+  expect hue_at(tab, -1000, -1000) == :brown
+}
+
+test "a browser with no GPU is told so" {
+  expect open_tab("/").is_visible("This page needs a browser with WebGPU.")
+}
