@@ -1,0 +1,76 @@
+// The pot's cranks, and the hand that winds them. Only the chosen crank can be between notches, so
+// the order in which the paddles turned is never in doubt.
+import shading { Vec2 }
+import ../rules/paddles { Paddle, Turn }
+import ./crank { Crank }
+
+// `hand` is where the chosen crank is being held. `finished` has the turns of cranks that were
+// still moving when another was chosen, until the next step reports them.
+pub type Controls {
+  pub readonly cranks: List<Crank>,
+  pub readonly chosen: Int = 0,
+  pub readonly hand: Vec2? = none,
+  finished: List<Turn> = [],
+}
+
+pub fn Controls.new(paddles: [Paddle]) -> Controls { Controls { cranks: paddles.map(Crank.new) } }
+
+pub fn Controls.crank(self) -> Crank { @cranks[@chosen] }
+
+pub fn Controls.is_at_rest(self) -> Bool {
+  @hand is none and @crank().is_at_rest() and @finished.is_empty()
+}
+
+// Where paddles overlap, a place belongs to the one whose hub is nearest.
+pub fn Controls.crank_at(self, at: Vec2) -> Int? {
+  in_reach = @cranks.filter(crank => (at - crank.hub()).length() < F32(crank.paddle.radius))
+  nearest = try in_reach.min_by(crank => (at - crank.hub()).length())
+  @crank_of(nearest.paddle)
+}
+
+pub fn Controls.crank_of(self, paddle: Paddle) -> Int {
+  @cranks.find_where(crank => crank.paddle == paddle) else panic("the pot has no such paddle")
+}
+
+pub fn Controls.choose(edit self, index: Int) {
+  if index == @chosen { return }
+  @finished.push(@cranks[@chosen].finish())
+  (@chosen, @hand) = (index, none)
+}
+
+pub fn Controls.grab(edit self, at: Vec2) {
+  @choose(@crank_at(at) else return)
+  @hand = at
+}
+
+pub fn Controls.drag(edit self, to: Vec2) {
+  from = @hand else return
+  @cranks[@chosen].drag(from, to)
+  @hand = to
+}
+
+pub fn Controls.release(edit self) {
+  @cranks[@chosen].release()
+  @hand = none
+}
+
+// Lets go, and stops at the notch that the crank is at.
+pub fn Controls.halt(edit self) {
+  @cranks[@chosen].halt()
+  @hand = none
+}
+
+// Starts a turn that needs no hand.
+pub fn Controls.wind(edit self, turn: Turn) {
+  @choose(@crank_of(turn.paddle))
+  @cranks[@chosen].wind(turn.notches)
+}
+
+// Returns the notches that have been passed since the last step, one by one and in order.
+pub fn Controls.step(edit self, seconds: F32, top_speed: F32) -> List<Turn> {
+  turns = replace(edit @finished, []) + [@cranks[@chosen].step(seconds, top_speed)]
+  turns.flat_map(turn => List.filled(turn.notches.abs(), Turn {
+    ..turn,
+    notches: turn.notches.sign(),
+  }))
+}
