@@ -1,0 +1,100 @@
+// One dish from start to finish: it's shown, stirred under a lid, unstirred by hand, and served.
+import shading { Vec2, saturate }
+import ../food/picture { Picture }
+import ../rules/puzzle { Puzzle }
+import ../rules/rings { Rings }
+import ../rules/stew { Stew }
+import ./controls { Controls }
+import ./menu
+
+pub type Phase = plated | covering | stirring | playing | served
+
+// The fastest that a crank turns, in notches a second.
+const hand_speed = 36
+
+// The lid rattles for this long for each hidden turn.
+pub const rattle_seconds = 0.4
+
+// `showpiece` is the stew that's seen before the puzzle begins. `crispness` goes from 0 for specks
+// to 1 for whole vegetables, and `lid` from 0 when it's out of sight to 1 when it's on the pot.
+pub type Game {
+  pub readonly number: Size,
+  pub readonly picture: Frozen<Picture>,
+  pub readonly puzzle: Puzzle,
+  pub readonly controls: Controls,
+  pub readonly phase: Phase = :plated,
+  pub readonly phase_seconds: F32 = 0,
+  pub readonly crispness: F32 = 1,
+  pub readonly lid: F32 = 0,
+  showpiece: Stew,
+}
+
+pub fn Game.new(number: Size, seed: Int, rings: Frozen<Rings>) -> Game {
+  dish = menu.dish(number)
+  picture = Frozen.of(dish.picture())
+  Game {
+    number,
+    puzzle: Puzzle(picture.homes, dish.stirrer.scramble(dish.turn_count, seed), rings),
+    controls: Controls(dish.stirrer.paddles()),
+    showpiece: Stew(picture.homes, rings),
+    picture,
+  }
+}
+
+pub fn Game.visible_stew(self) -> read Stew {
+  if @phase is :stirring | :playing { @puzzle.stew } else { @showpiece }
+}
+
+// ## Input
+
+pub fn Game.begin(edit self) {
+  if @phase == :plated { @enter(:covering) }
+}
+
+pub fn Game.press(edit self, at: Vec2) {
+  if @phase == :playing { @controls.grab(at) } else if at.length() < 1000 { @begin() }
+}
+
+// Just pointing at a paddle chooses it, so that it's clear which one a press would take.
+pub fn Game.point(edit self, at: Vec2) {
+  if @phase != :playing { return }
+  @controls.drag(at)
+  if @controls.is_at_rest() and @controls.crank_at(at) is some(index) { @controls.choose(index) }
+}
+
+pub fn Game.release(edit self) { @controls.release() }
+
+// ## Time
+
+pub fn Game.step(edit self, seconds: F32) {
+  @phase_seconds += seconds
+  match @phase {
+    :plated => {}
+    :covering => if @lid == 1 { @enter(:stirring) }
+    :stirring => if @phase_seconds >= F32(@puzzle.hidden.size) * rattle_seconds { @enter(:playing) }
+    :playing => @play(seconds)
+    :served => _ = @controls.step(seconds, hand_speed)
+  }
+
+  is_covered = @phase == :stirring or (@phase == :covering and @phase_seconds > 1.1)
+  @lid = approach(@lid, is_covered, seconds / 0.7)
+  @crispness = approach(@crispness, @phase is :plated | :served, seconds / 0.9)
+}
+
+fn approach(level: F32, is_rising: Bool, amount: F32) -> F32 {
+  saturate(if is_rising { level + amount } else { level - amount })
+}
+
+fn Game.enter(edit self, phase: Phase) { (@phase, @phase_seconds) = (phase, 0) }
+
+// A dish is won at the moment that it's restored, even if the hand was going to wind on past.
+fn Game.play(edit self, seconds: F32) {
+  for turn in @controls.step(seconds, hand_speed) {
+    @puzzle.turn(turn)
+    if @puzzle.stew.is_restored() {
+      @controls.halt()
+      @enter(:served)
+      return
+    }
+  }
+}

@@ -1,0 +1,48 @@
+import shading { direction, vec2 }
+import ../food/picture { position }
+import ../rules/paddles { Turn }
+import ./crank { notch_angle }
+
+fn run_for(edit game: Game, seconds: Int) {
+  for _ in 0..seconds * 30 { game.step(1.0 / 30.0) }
+}
+
+fn started(number: Size) -> Game {
+  var game = Game(number, 7, Frozen.of(Rings()))
+  game.begin()
+  run_for(edit game, 8)
+  game
+}
+
+fn wind_by_hand(edit game: Game, turn: Turn) {
+  hub = position(turn.paddle.hub)
+  game.press(hub + vec2(150, 0))
+  for k in 0..=20 {
+    game.point(hub + direction(F32(turn.notches * k) * notch_angle / 20) * 150)
+  }
+
+  game.release()
+  run_for(edit game, 2)
+}
+
+test "the stew is only scrambled while the lid hides it" {
+  var game = Game(0, 7, Frozen.of(Rings()))
+  run_for(edit game, 5)
+  expect game.phase == :plated and game.crispness == 1
+
+  game.press(vec2(0, 0))
+  while game.visible_stew().is_restored() { game.step(0.05) }
+  expect game.lid == 1 and game.crispness == 0
+  run_for(edit game, 5)
+  expect game.phase == :playing and game.lid == 0
+}
+
+test "undoing the hidden turns by hand serves the dish, even if the last is wound too far" {
+  var game = started(0)
+  for k, turn in reverse copy game.puzzle.hidden {
+    expect game.phase == :playing and game.crispness == 0
+    wind_by_hand(edit game, Turn { ..turn, notches: turn.notches * (if k == 0 { -3 } else { -1 }) })
+  }
+
+  expect game.phase == :served and game.crispness == 1 and game.puzzle.stew.is_restored()
+}
