@@ -3,10 +3,8 @@ import browser
 import gpu
 import graphics
 import page
-import shading { vec2 }
-import ./food/designs
-import ./food/picture { Picture }
-import ./food/plating { Plate }
+import shading { Vec2, vec2 }
+import ./kitchen
 import ./scene/layout { Area, Layout }
 import ./scene/scene { Scene }
 
@@ -29,14 +27,24 @@ task find_gpu {
 task play {
   run while @has_gpu == true and @screen is some(canvas)
 
-  var plate = Plate()
-  designs.three_heaps(edit plate)
-  var scene = Scene(Picture(plate.pieces))
+  var scene = Scene(kitchen.game), time = 0.0
+  var last_frame = await Window.next_frame()
   loop {
     now = await Window.next_frame()
+
+    // A hidden tab gets no frames, so the gap is limited.
+    seconds = min(now - last_frame, 100.0) / 1000.0
+    (last_frame, time) = (now, time + seconds)
+    kitchen.step(F32(seconds))
     graphics.resize_to_display(canvas)
-    if measure_layout() is some(layout) { scene.draw(canvas, layout, F32(now / 1000.0)) }
+    if measure_layout() is some(layout) { scene.draw(canvas, layout, kitchen.game, F32(time)) }
   }
+}
+
+// Where an event happened, in the pot's units.
+fn place_of(event: PointerEvent) -> Vec2? {
+  measure_layout()
+    ?.place(vec2(F32(event.x / max(event.width, 1.0)), F32(event.y / max(event.height, 1.0))))
 }
 
 fn measure_layout() -> Layout? {
@@ -51,7 +59,7 @@ fn area_of(selector: Str) -> Area? {
 
 view Page() {
   <main class="dark">
-    <canvas role="img" aria-label="A pot of stew" on.mount={@screen = element}></canvas>
+    <Stove/>
     <header>
       <h1>"Unstir the Leftovers"</h1>
       if @has_gpu == false { <p role="alert">"This page needs a browser with WebGPU."</p> }
@@ -59,4 +67,35 @@ view Page() {
     <div id="plate"></div>
     <div id="pot"></div>
   </main>
+}
+
+view Stove() {
+  // The pointer that's pressed. Others are ignored until it's lifted.
+  var holder: Int? = none
+
+  fn press(event: PointerEvent) {
+    if event.button != 0 or (@holder is some(id) and id != event.id) { return }
+    @holder = event.id
+    kitchen.press(place_of(event) else return)
+  }
+
+  fn move(event: PointerEvent) {
+    if @holder is none or @holder == event.id { kitchen.point(place_of(event) else return) }
+  }
+
+  fn lift(event: PointerEvent) {
+    if @holder != event.id { return }
+    @holder = none
+    kitchen.release()
+  }
+
+  <canvas
+    role="img"
+    aria-label="A pot of stew with round paddles in it. Drag around a paddle's hub to wind it."
+    on.mount={@screen = element}
+    on.pointerdown={press(event)}
+    on.pointermove={move(event)}
+    on.pointerup={lift(event)}
+    on.pointercancel={lift(event)}
+  ></canvas>
 }

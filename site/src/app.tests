@@ -1,5 +1,5 @@
-import test_tabs { open_tab }
-import ./helpers { hue_at, hue_on_side_plate, open_kitchen }
+import test_tabs { open_tab, wait }
+import ./helpers { hue_at, hue_on_side_plate, hues_around, look, open_kitchen, point }
 
 with test_tabs
 
@@ -19,4 +19,18 @@ test "the first screen shows the dish in its pot, and again on a side plate" {
 
 test "a browser with no GPU is told so" {
   expect open_tab("/").is_visible("This page needs a browser with WebGPU.")
+}
+
+test "touching the pot stirs it into streaks of all three ingredients" {
+  set_time_limit(3m)
+  tab = open_kitchen()
+  before = hues_around(tab, 0, 0, 560)
+  point(tab, 0, 0)
+  tab.pointer_down()
+  tab.pointer_up()
+  wait(5s)
+  look(tab)
+  after = hues_around(tab, 0, 0, 560)
+  expect after.has(:orange) and after.has(:green) and after.has(:white)
+  expect List.filled_by(24, k => before[k] != after[k]).count(has_changed => has_changed) >= 6
 }

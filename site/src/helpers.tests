@@ -48,3 +48,16 @@ fn hue_of(tab: BrowserTab, pixel: (F64, F64)) -> Hue {
   if r > g + 70 and g < b + 15 { return :red }
   if r < 160 and r > g > b { :brown } else { :other }
 }
+
+pub fn point(tab: BrowserTab, x: F64, y: F64) {
+  (left, top) = on_screen(tab, "#pot", 2260, x, y)
+  tab.point_at(css("canvas"), left, top)
+}
+
+// The hues at 24 places around a circle.
+pub fn hues_around(tab: BrowserTab, x: F64, y: F64, radius: F64) -> List<Hue> {
+  List.filled_by(24, k => {
+    angle = F64(k * 15).to_radians()
+    hue_at(tab, x + radius * angle.cos(), y + radius * angle.sin())
+  })
+}

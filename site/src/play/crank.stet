@@ -1,4 +1,5 @@
-// The handle of a paddle. It turns smoothly, while the stew itself only ever moves by whole notches.
+// The handle of a paddle. It turns smoothly, while the stew itself only ever moves by whole
+// notches.
 import math { tau }
 import shading { Vec2, clamp, exp }
 import ../food/picture { position }

@@ -7,7 +7,13 @@ import ../rules/stirrers { Stirrer }
 pub data Dish { name: Text, note: Text, stirrer: Stirrer, turn_count: Size, design: fn(edit Plate) }
 
 const dishes: List<Dish> = [
-  Dish { name: "Nothing Touching", note: "", stirrer: :three, turn_count: 3, design: designs.three_heaps },
+  Dish {
+    name: "Nothing Touching",
+    note: "",
+    stirrer: :three,
+    turn_count: 3,
+    design: designs.three_heaps,
+  },
 ]
 
 // Dishes are numbered from 0.

@@ -16,7 +16,7 @@ const plate_units = 1190
 
 pub fn paint(width: Extent, height: Extent, layout: Layout, pieces: gpu.Buffer<Piece>) -> Texture {
   Layout { camera, plate_center, plate_radius } = layout
-  blur = camera.size.y / F32(height) * 0.7
+  blur = layout.blur(height)
   sampler = Sampler { repeats: false, mipmaps: false }
   graphics.create_texture_by_drawing(width, height, transparent, sampler: sampler, (edit pass) => {
     pass.camera = camera
@@ -32,6 +32,6 @@ pub fn paint(width: Extent, height: Extent, layout: Layout, pieces: gpu.Buffer<P
       size: camera.size * shrink,
     }
 
-    vegetables.draw(edit pass, pieces, blur * shrink)
+    vegetables.draw(edit pass, pieces, 1, blur * shrink)
   })
 }

@@ -1,9 +1,10 @@
 // The gravy that everything floats in.
 import gpu
-import graphics { RenderPass, Texture }
+import graphics { Fragment, RenderPass, Texture }
 import shading {
   Quad, log2, Rgb, Vec2, Vec3, direction, floor, fract, noise, smoothstep, srgb, vec2,
 }
+import ./flow { Swirl }
 import ./shapes { coverage }
 import ../food/light
 import ./crockery { broth_radius }
@@ -12,31 +13,35 @@ const deep = srgb(0x421a0a)
 const golden = srgb(0x823c12)
 
 // Fills the pot with gravy, and lays the `food` layer on it.
-pub fn draw(edit pass: RenderPass, food: Texture, blur: F32, time: F32) {
-  shadow_offset = vec2(7, 11) / pass.camera.size
-  softness = max(log2(14 / blur), 0)
+pub fn draw(
+  edit pass: RenderPass,
+  food: Texture,
+  way_back: gpu.Buffer<Swirl>,
+  blur: F32,
+  time: F32,
+) {
   pass.draw_quads(
-    gpu.Buffer.of([Vec2.zero()]),
+    gpu.Buffer.of([Quad.square(Vec2.zero(), broth_radius + 10)]),
     :alpha,
-    center => Quad.square(center, broth_radius + 10),
+    quad => quad,
     (pixel, _) => {
       at = pixel.position_2d()
-      richness = marbling(at)
-      slope = pixel.derivative(_ => richness) / pixel.derivative(it => it.position_2d().x).x
-
-      // The food shades the gravy beside it, and a little of its color seeps in.
-      nearby = food.sample(
-        vec2(pixel.x / F32(food.width), pixel.y / F32(food.height)) - shadow_offset,
-        mip_level: softness,
-      )
-      gravy = color_at(at, richness, slope, time) * (1 - nearby.a * 0.85) + nearby.rgb() * 0.06
-      above = food.load(pixel.column(), pixel.row())
+      richness = marbling(flow.origin(way_back, at))
+      slope = pixel.derivative(_ => richness) / blur
+      stew = with_food(color_at(at, richness, slope, time), food, pixel, blur)
       wall_shadow = smoothstep(930, 1060, (at - vec2(35, 50)).length())
-      ((gravy * (1 - above.a) + above.rgb()) * (1 - wall_shadow * 0.6)).with_alpha(
-        coverage(at.length() - broth_radius, blur)
-      )
+      (stew * (1 - wall_shadow * 0.6)).with_alpha(coverage(at.length() - broth_radius, blur))
     },
   )
+}
+
+// The food shades the gravy beside it, and a little of its color seeps in.
+fn with_food(gravy: Rgb, food: Texture, pixel: Fragment, blur: F32) -> Rgb {
+  toward_lamp =
+    (vec2(pixel.x, pixel.y) - vec2(5, 8) / blur) / vec2(F32(food.width), F32(food.height))
+  nearby = food.sample(toward_lamp, mip_level: max(log2(14 / blur), 0))
+  above = food.load(pixel.column(), pixel.row())
+  (gravy * (1 - nearby.a * 0.85) + nearby.rgb() * 0.06) * (1 - above.a) + above.rgb()
 }
 
 // How rich the gravy is at a place, from 0 to 1.
@@ -44,7 +49,7 @@ fn marbling(at: Vec2) -> F32 {
   noise(at / 190 + 20) * 0.62 + noise(at.rotate(direction(0.7)) / 70 + 40) * 0.38
 }
 
-// Rich gravy stands a little higher, so `slope` is how the marbling changes for each unit.
+// Rich gravy stands a little higher, so `slope` is how quickly the marbling changes.
 fn color_at(at: Vec2, richness: F32, slope: Vec2, time: F32) -> Rgb {
   meniscus = at / broth_radius * smoothstep(broth_radius - 30, broth_radius, at.length())
   ridges = slope * (16 / (1 + slope.length() * 34))

@@ -22,3 +22,7 @@ pub fn Layout.new(window: Vec2, pot: Area, plate: Area) -> Layout {
 
 // `uv` runs from (0, 0) to (1, 1) across the window.
 pub fn Layout.place(self, uv: Vec2) -> Vec2 { @camera.top_left + uv * @camera.size }
+
+// How far to each side an edge is faded, so that it looks smooth in a picture this many pixels
+// high.
+pub fn Layout.blur(self, height: Int) -> F32 { @camera.size.y / F32(height) * 0.7 }

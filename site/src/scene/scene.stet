@@ -2,42 +2,86 @@
 import browser
 import gpu
 import graphics { Frame, RenderPass, Sampler, Texture }
-import shading { Camera2d, Quad, black, log2, smoothstep, transparent, vec2 }
-import ../food/picture { Picture }
+import shading { black, transparent }
 import ../food/pieces { Piece }
+import ../play/game { Game }
+import ../rules/paddles { Turn }
 import ./backdrop
 import ./broth
+import ./flow { Swirl }
 import ./layout { Layout }
+import ./specks { Speck }
 import ./vegetables
 
-// What's kept on the GPU for one dish. It can all be made again if the GPU is lost.
-pub type Scene { pieces: gpu.Buffer<Piece>, backdrop: (Layout, Texture)? = none }
+// The food has a layer of its own, whose mipmaps give the soft shadow that it casts on the gravy.
+const food_sampler = Sampler { repeats: false, most_mipmaps: 5 }
 
-pub fn Scene.new(picture: Picture) -> Scene { Scene { pieces: gpu.Buffer.of(picture.pieces) } }
+// What's kept on the GPU, all of which can be made again from the game. `specks` is a copy of the
+// stew of dish `number`, as it was when it had this `tangle`.
+pub type Scene {
+  number: Size,
+  pieces: gpu.Buffer<Piece>,
+  tangle: List<Turn>,
+  specks: gpu.Buffer<Speck>,
+  backdrop: (Layout, Texture)? = none,
+}
 
-pub fn Scene.draw(edit self, canvas: HTMLCanvasElement, layout: Layout, time: F32) {
+pub fn Scene.new(game: Game) -> Scene {
+  Scene {
+    number: game.number,
+    pieces: gpu.Buffer.of(game.picture.pieces),
+    tangle: [],
+    specks: specks.upload(game.picture.homes, game.picture.colors),
+  }
+}
+
+pub fn Scene.draw(edit self, canvas: HTMLCanvasElement, layout: Layout, game: Game, time: F32) {
+  @catch_up(game)
   var frame = Frame.new(canvas)
   table = @backdrop_for(frame, layout)
-  blur = layout.camera.size.y / F32(frame.height) * 0.7
+  blur = layout.blur(frame.height)
+  way_back = gpu.Buffer.of(flow.way_back(game.visible_stew().tangle, game.controls.crank()))
 
-  // The food has a layer of its own, whose mipmaps give the soft shadow that it casts on the broth.
-  sampler = Sampler { repeats: false, most_mipmaps: 5 }
   food = frame.render_to_texture(
     frame.width,
     frame.height,
     transparent,
-    sampler: sampler,
+    sampler: food_sampler,
     (edit pass) => {
       pass.camera = layout.camera
-      vegetables.draw(edit pass, @pieces, blur)
+      @draw_food(edit pass, game, way_back, blur)
     },
   )
 
   frame.render_to_screen(black, (edit pass) => {
     pass.camera = layout.camera
     pass.fill(pixel => table.load(pixel.column(), pixel.row()).rgb())
-    broth.draw(edit pass, food, blur, time)
+    broth.draw(edit pass, food, way_back, blur, time)
   })
+}
+
+fn Scene.catch_up(edit self, game: Game) {
+  if game.number != @number { self = Scene(game) }
+  stew = game.visible_stew()
+  if stew.tangle == @tangle { return }
+  @tangle = stew.tangle
+  @specks = specks.upload(stew.specks, game.picture.colors)
+}
+
+fn Scene.draw_food(
+  self,
+  edit pass: RenderPass,
+  game: Game,
+  way_back: gpu.Buffer<Swirl>,
+  blur: F32,
+) {
+  crank = game.controls.crank()
+  slack = Swirl(crank.paddle, crank.slack())
+  if game.crispness < 1 {
+    specks.draw(edit pass, @specks, slack, way_back, game.crispness)
+  }
+
+  if game.crispness > 0 { vegetables.draw(edit pass, @pieces, game.crispness, blur) }
 }
 
 fn Scene.backdrop_for(edit self, frame: Frame, layout: Layout) -> Texture {

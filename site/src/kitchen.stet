@@ -1,0 +1,20 @@
+// The page's state, and all the ways in which a player can change it.
+import shading { Vec2 }
+import ./play/game { Game }
+import ./rules/rings { Rings }
+
+// These take a moment to work out, so all the dishes share them.
+var rings = Frozen.of(Rings())
+
+pub var game = Game(0, new_seed(), @rings)
+
+// A dish is stirred differently each time that it's cooked.
+fn new_seed() -> Int { Random.below(1_000_000_000) }
+
+pub fn step(seconds: F32) { @game.step(seconds) }
+
+pub fn press(at: Vec2) { @game.press(at) }
+
+pub fn point(at: Vec2) { @game.point(at) }
+
+pub fn release() { @game.release() }
