@@ -5,9 +5,6 @@ import ./rings { Rings, reach, ring_of, slides_add_up }
 
 pub const notches_per_circle = 12
 
-// The stew turns as one solid piece out to this share of a paddle's radius.
-pub const core_percent = 20
-
 // A paddle has to fit inside the pot.
 pub data Paddle { hub: Point, radius: Int }
   where 0 < radius <= reach
@@ -31,14 +28,15 @@ pub fn Paddle.overlaps(self, other: Paddle) -> Bool {
   @hub.offset_from(other.hub).length_squared() < span * span
 }
 
-// How many seats a ring moves for each notch. It eases from a twelfth of the ring down to none.
+// How many seats a ring moves for each notch: a twelfth of them at the hub, and none at the rim. It
+// falls off fastest at the rim, so a turn leaves a crease there, which later turns bend. That's the
+// player's best clue to their order.
 fn Paddle.stride(self, ring: Int, rings: Rings) -> Int {
   require 0 < ring < @radius
   claim never panics
   claim 0 <= result <= 1_000_000
 
-  depth = min((@radius - ring) * 100_000 / (@radius * (100 - core_percent)), 1000)
-  thousandths = depth * depth * (3000 - 2 * depth) / 1_000_000
+  thousandths = 1000 - 1000 * ring * ring / (@radius * @radius)
   (rings.seat_count(ring) * thousandths / notches_per_circle + 500) / 1000
 }
 

@@ -1,19 +1,20 @@
 const paddle = Paddle { hub: Point { x: 200, y: -100 }, radius: 500 }
 
-test "three notches turn the core a quarter circle clockwise, and the rim not at all" {
+test "three notches turn the middle a quarter circle clockwise, and the rim hardly at all" {
   rings = Rings()
   turn = Turn { paddle, notches: 3 }
-  expect turn.carry(Point { x: 280, y: -100 }, rings)
-      .offset_from(Point { x: 200, y: -20 })
+  expect turn.carry(Point { x: 240, y: -100 }, rings)
+      .offset_from(Point { x: 200, y: -60 })
       .length_squared()
     <= 4
-  expect turn.carry(Point { x: 699, y: -100 }, rings) == Point { x: 699, y: -100 }
+  expect turn.carry(Point { x: 699, y: -100 }, rings) == Point { x: 699, y: -97 }
+  expect turn.carry(Point { x: 700, y: -100 }, rings) == Point { x: 700, y: -100 }
   expect turn.carry(paddle.hub, rings) == paddle.hub
 }
 
-test "halfway from the core to the rim, the stew turns half as far" {
-  moved = Turn { paddle, notches: -6 }.carry(Point { x: 500, y: -100 }, Rings())
-  expect moved.offset_from(Point { x: 200, y: -400 }).length_squared() <= 16
+test "halfway to the rim, the stew turns three quarters as far" {
+  moved = Turn { paddle, notches: -4 }.carry(Point { x: 450, y: -100 }, Rings())
+  expect moved.offset_from(Point { x: 200, y: -350 }).length_squared() <= 16
 }
 
 test "a turn and its reverse bring every speck back, however long the turn" {

@@ -7,11 +7,11 @@ import ./paddles { Paddle, Turn }
 // Some paddles stand in a circle, just clear of the pot's wall, and there may be one in the middle.
 pub table Stirrer | around: Int | first_hour: F64 | radius: Int | middle_radius: Int? {
   two             | 2           | 9.0             | 660         | none
-  three           | 3           | 12.0            | 580         | none
-  four            | 4           | 10.5            | 495         | none
-  five            | 4           | 10.5            | 450         | 540
-  six             | 5           | 12.0            | 425         | 510
-  seven           | 6           | 11.0            | 405         | 480
+  three           | 3           | 12.0            | 610         | none
+  four            | 4           | 10.5            | 545         | none
+  five            | 4           | 10.5            | 480         | 560
+  six             | 5           | 12.0            | 455         | 540
+  seven           | 6           | 11.0            | 430         | 520
 }
 
 // They're listed clockwise from `first_hour` on a clock's face, with the middle one last.

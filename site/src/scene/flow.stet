@@ -1,10 +1,10 @@
 // A smooth copy of the stirring, for drawing only. It moves specks between notches, says which way
 // each is stretched, and marbles the gravy. Nothing that it works out goes back into the rules.
 import gpu
-import shading { Vec2, direction, smoothstep, sqrt, vec2 }
+import shading { Vec2, direction, sqrt, vec2 }
 import ../food/picture { position }
 import ../play/crank { Crank, notch_angle }
-import ../rules/paddles { Paddle, Turn, core_percent }
+import ../rules/paddles { Paddle, Turn }
 
 // Shaders follow only this many of the latest turns, so that a long stir can't slow them down.
 const most_swirls = 16
@@ -16,7 +16,7 @@ pub fn Swirl.new(paddle: Paddle, angle: F32) -> Swirl {
 }
 
 pub fn Swirl.carry(self, at: Vec2) -> Vec2 {
-  grip = smoothstep(@radius, @radius * F32(core_percent) / 100, (at - @hub).length())
+  grip = max(1 - (at - @hub).length_squared() / (@radius * @radius), 0)
   @hub + (at - @hub).rotate(direction(@angle * grip))
 }
 
