@@ -21,16 +21,24 @@ test "a browser with no GPU is told so" {
   expect open_tab("/").is_visible("This page needs a browser with WebGPU.")
 }
 
-test "touching the pot stirs it into streaks of all three ingredients" {
+test "touching the pot puts the lid on, and stirs it into streaks of all three ingredients" {
   set_time_limit(3m)
   tab = open_kitchen()
   before = hues_around(tab, 0, 0, 560)
   point(tab, 0, 0)
   tab.pointer_down()
   tab.pointer_up()
-  wait(5s)
+  wait(1900ms)
+  look(tab)
+  expect hues_around(tab, 200, 200, 100).count(hue => hue == :teal) >= 12
+    and hue_at(tab, 0, 600) == :teal
+  wait(2s)
   look(tab)
   after = hues_around(tab, 0, 0, 560)
   expect after.has(:orange) and after.has(:green) and after.has(:white)
   expect List.filled_by(24, k => before[k] != after[k]).count(has_changed => has_changed) >= 6
+
+  // Each paddle's knob points up, and there are studs around its rim.
+  expect [hue_at(tab, -330, -170), hue_at(tab, 346, -170)] == [:blue, :pink]
+  expect hue_at(tab, -338, 660) == :blue
 }

@@ -10,8 +10,8 @@ const dishes: List<Dish> = [
   Dish {
     name: "Nothing Touching",
     note: "",
-    stirrer: :three,
-    turn_count: 3,
+    stirrer: :two,
+    turn_count: 1,
     design: designs.three_heaps,
   },
 ]

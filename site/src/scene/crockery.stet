@@ -43,7 +43,7 @@ fn from_handle(at: Vec2) -> Vec2 {
   from_slot - from_slot.normalize_or_zero() * 150
 }
 
-fn enamel(at: Vec2, outward: Vec2, tilt: F32) -> Rgb {
+pub fn enamel(at: Vec2, outward: Vec2, tilt: F32) -> Rgb {
   fleck = smoothstep(0.84, 0.95, noise(at.rotate(direction(0.5)) / 6))
   light.shade(blue_enamel.mix(cream_enamel, fleck * 0.2), leaning(outward, tilt), 0.6)
 }

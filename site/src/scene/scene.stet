@@ -9,8 +9,11 @@ import ../rules/paddles { Turn }
 import ./backdrop
 import ./broth
 import ./flow { Swirl }
+import ./handles
 import ./layout { Layout }
+import ./lid
 import ./specks { Speck }
+import ./steam
 import ./vegetables
 
 // The food has a layer of its own, whose mipmaps give the soft shadow that it casts on the gravy.
@@ -57,6 +60,9 @@ pub fn Scene.draw(edit self, canvas: HTMLCanvasElement, layout: Layout, game: Ga
     pass.camera = layout.camera
     pass.fill(pixel => table.load(pixel.column(), pixel.row()).rgb())
     broth.draw(edit pass, food, way_back, blur, time)
+    handles.draw(edit pass, game, blur)
+    lid.draw(edit pass, game, blur)
+    steam.draw(edit pass, game, time)
   })
 }
 
