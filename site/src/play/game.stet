@@ -31,7 +31,7 @@ pub type Game {
 
 pub fn Game.new(number: Size, seed: Int, rings: Frozen<Rings>) -> Game {
   dish = menu.dish(number)
-  picture = Frozen.of(dish.picture())
+  picture = Frozen.of(menu.picture_of(number))
   Game {
     number,
     puzzle: Puzzle(picture.homes, dish.stirrer.scramble(dish.turn_count, seed), rings),
