@@ -5,6 +5,7 @@ import graphics
 import page
 import shading { Vec2, vec2 }
 import ./kitchen
+import ./panel
 import ./scene/layout { Area, Layout }
 import ./scene/scene { Scene }
 
@@ -60,12 +61,16 @@ fn area_of(selector: Str) -> Area? {
 view Page() {
   <main class="dark">
     <Stove/>
-    <header>
-      <h1>"Unstir the Leftovers"</h1>
-      if @has_gpu == false { <p role="alert">"This page needs a browser with WebGPU."</p> }
-    </header>
+    <panel.Heading/>
     <div id="plate"></div>
     <div id="pot"></div>
+    <footer>
+      if @has_gpu == false {
+        <p role="alert">"This page needs a browser with WebGPU."</p>
+      } else {
+        <panel.Dashboard/>
+      }
+    </footer>
   </main>
 }
 

@@ -1,11 +1,15 @@
-import test_tabs { open_tab, wait }
-import ./helpers { hue_at, hue_on_side_plate, hues_around, look, open_kitchen, point }
+import test_tabs { css, open_tab, wait }
+import ./helpers {
+  advice, drag, follow_hint, stir, hue_at, hue_on_side_plate, hues_around, look, open_kitchen,
+  point,
+}
 
 with test_tabs
 
 test "the first screen shows the dish in its pot, and again on a side plate" {
   set_time_limit(2m)
   tab = open_kitchen()
+  look(tab)
   expect [hue_at(tab, -415, -320), hue_at(tab, 150, -930), hue_at(tab, 0, -120)]
     == [:orange, :green, :green]
   expect List.filled_by(10, k => hue_at(tab, F64(k) * 37.0, 600)).count(hue => hue == :white) >= 5
@@ -24,6 +28,7 @@ test "a browser with no GPU is told so" {
 test "touching the pot puts the lid on, and stirs it into streaks of all three ingredients" {
   set_time_limit(3m)
   tab = open_kitchen()
+  look(tab)
   before = hues_around(tab, 0, 0, 560)
   point(tab, 0, 0)
   tab.pointer_down()
@@ -41,4 +46,31 @@ test "touching the pot puts the lid on, and stirs it into streaks of all three i
   // Each paddle's knob points up, and there are studs around its rim.
   expect [hue_at(tab, -330, -170), hue_at(tab, 346, -170)] == [:blue, :pink]
   expect hue_at(tab, -338, 660) == :blue
+}
+
+test "the first two dishes can be played through, with the gauges, Undo and hints" {
+  set_time_limit(4m)
+  tab = open_kitchen()
+  expect tab.is_visible("Nothing Touching") and tab.is_visible("Dish 1 · 1 hidden turn")
+  stir(tab)
+  follow_hint(tab)
+  expect advice(tab) == "Served! Every speck is home, after 1 move."
+
+  tab.click("Next dish")
+  expect tab.is_visible("Dinner With a Grin") and tab.is_visible("Dish 2 · 2 hidden turns")
+  stir(tab)
+  streaks = tab.texts(css("#streaks"))
+  expect tab.is_visible("0 of 2") and tab.is_disabled("Undo")
+  drag(tab, "blue", 2)
+  expect tab.texts(css("#streaks")) != streaks
+  tab.click("Undo")
+  wait(1s)
+  expect tab.texts(css("#streaks")) == streaks
+
+  tab.click("Hint")
+  follow_hint(tab)
+  expect tab.is_visible("1 of 2") and tab.count(css(".pips .found")) == 1
+  tab.click("Hint")
+  follow_hint(tab)
+  expect advice(tab) == "Served! Every speck is home, after 2 moves."
 }

@@ -1,6 +1,6 @@
 // What the page's tests share. Places are in the pot's units, and are found on the screen from the
 // box that the style sheet leaves for the pot.
-import test_tabs { BrowserTab, css, open_blank_tab, wait }
+import test_tabs { BrowserTab, becomes_true, css, role, open_blank_tab, wait }
 
 pub type Hue = orange | green | white | brown | teal | red | yellow | blue | pink | other
 
@@ -10,15 +10,24 @@ pub fn open_kitchen() -> BrowserTab {
   tab.add_gpu()
   tab.resize(900, 600)
   tab.visit("/")
-  look(tab)
+  tab.set_gpu_drawing(false)
+  tab.set_frame_rate(10)
   tab
 }
 
 pub fn look(tab: BrowserTab) {
   tab.set_gpu_drawing(true)
-  wait(50ms)
+  wait(200ms)
   tab.set_gpu_drawing(false)
 }
+
+pub fn stir(tab: BrowserTab) {
+  tab.click("Stir it up")
+  expect becomes_true(10s, () => tab.is_visible("Hint"))
+  wait(800ms)
+}
+
+pub fn advice(tab: BrowserTab) -> Text { tab.texts(css("footer [role=status]")).join("") }
 
 // Where a place is on the screen, in a box that shows `span` units across.
 fn on_screen(tab: BrowserTab, box: Str, span: F64, x: F64, y: F64) -> (F64, F64) {
@@ -60,4 +69,30 @@ pub fn hues_around(tab: BrowserTab, x: F64, y: F64, radius: F64) -> List<Hue> {
     angle = F64(k * 15).to_radians()
     hue_at(tab, x + radius * angle.cos(), y + radius * angle.sin())
   })
+}
+
+// Winds one of the two paddles of the first dishes by dragging its knob, 30 degrees for each notch.
+pub fn drag(tab: BrowserTab, knob: Str, notches: Int) {
+  hub_x = if knob == "blue" { -338.0 } else { 338.0 }
+  for k in 0..=notches.abs() {
+    angle = F64(k * notches.sign() * 30).to_radians()
+    point(tab, hub_x + 175.0 * angle.sin(), -175.0 * angle.cos())
+    if k == 0 { tab.pointer_down() }
+  }
+
+  tab.pointer_up()
+  wait(1500ms)
+}
+
+// The knob and the notches that the hint on the page asks for.
+pub fn read_hint(tab: BrowserTab) -> (Text, Int) {
+  sentence = advice(tab)
+  ["Drag", "the", knob, "paddle", count, _, way] = sentence.split(' ').list() else panic("no hint")
+  notches = count.to_int() else panic("no number")
+  (knob, if way == "clockwise." { notches } else { -notches })
+}
+
+pub fn follow_hint(tab: BrowserTab) {
+  (knob, notches) = read_hint(tab)
+  drag(tab, knob, notches)
 }

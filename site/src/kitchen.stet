@@ -18,3 +18,11 @@ pub fn press(at: Vec2) { @game.press(at) }
 pub fn point(at: Vec2) { @game.point(at) }
 
 pub fn release() { @game.release() }
+
+pub fn begin() { @game.begin() }
+
+pub fn undo() { @game.undo() }
+
+pub fn take_hint() { @game.take_hint() }
+
+pub fn cook(number: Size) { @game = Game(number, new_seed(), @rings) }

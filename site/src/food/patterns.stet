@@ -88,7 +88,14 @@ pub fn rosette(edit plate: Plate, seed: Int) {
   medallion(edit plate, center, 290, grains[1], slices[1], grains[2])
 }
 
-fn medallion(edit plate: Plate, middle: Vec2, radius: F32, border: Ingredient, slice: Ingredient, heart: Ingredient) {
+fn medallion(
+  edit plate: Plate,
+  middle: Vec2,
+  radius: F32,
+  border: Ingredient,
+  slice: Ingredient,
+  heart: Ingredient,
+) {
   count = (radius / (if border == :rice { 5.5 } else { 12.5 })).to_int_clamped()
   plate.ring(border, count, middle, radius - 33)
   plate.ring(slice, 6, middle, (radius - 66) * 0.65, scale: (radius - 66) / 240)

@@ -34,8 +34,14 @@ pub fn Controls.crank_of(self, paddle: Paddle) -> Int {
 
 pub fn Controls.choose(edit self, index: Int) {
   if index == @chosen { return }
+  @finish()
+  @chosen = index
+}
+
+// Lets go, and jumps to where the chosen crank would have settled.
+pub fn Controls.finish(edit self) {
   @finished.push(@cranks[@chosen].finish())
-  (@chosen, @hand) = (index, none)
+  @hand = none
 }
 
 pub fn Controls.grab(edit self, at: Vec2) {

@@ -1,11 +1,14 @@
 // One dish from start to finish: it's shown, stirred under a lid, unstirred by hand, and served.
 import shading { Vec2, saturate }
 import ../food/picture { Picture }
+import ../rules/lattice { pot_radius }
+import ../rules/paddles { Turn }
 import ../rules/puzzle { Puzzle }
 import ../rules/rings { Rings }
 import ../rules/stew { Stew }
 import ./controls { Controls }
 import ./menu
+import ./streaks
 
 pub type Phase = plated | covering | stirring | playing | served
 
@@ -26,15 +29,18 @@ pub type Game {
   pub readonly phase_seconds: F32 = 0,
   pub readonly crispness: F32 = 1,
   pub readonly lid: F32 = 0,
+  pub readonly streak_length: F64,
   showpiece: Stew,
 }
 
 pub fn Game.new(number: Size, seed: Int, rings: Frozen<Rings>) -> Game {
   dish = menu.dish(number)
   picture = Frozen.of(menu.picture_of(number))
+  puzzle = Puzzle(picture.homes, dish.stirrer.scramble(dish.turn_count, seed), rings)
   Game {
     number,
-    puzzle: Puzzle(picture.homes, dish.stirrer.scramble(dish.turn_count, seed), rings),
+    streak_length: streaks.length(puzzle.stew),
+    puzzle,
     controls: Controls(dish.stirrer.paddles()),
     showpiece: Stew(picture.homes, rings),
     picture,
@@ -45,6 +51,12 @@ pub fn Game.visible_stew(self) -> read Stew {
   if @phase is :stirring | :playing { @puzzle.stew } else { @showpiece }
 }
 
+// The first dish is a lesson, so its hint is always on, and free.
+pub fn Game.hint(self) -> Turn? {
+  if @phase != :playing { return none }
+  if @number == 0 { @puzzle.stew.next_turn_home() } else { @puzzle.hint() }
+}
+
 // ## Input
 
 pub fn Game.begin(edit self) {
@@ -52,7 +64,7 @@ pub fn Game.begin(edit self) {
 }
 
 pub fn Game.press(edit self, at: Vec2) {
-  if @phase == :playing { @controls.grab(at) } else if at.length() < 1000 { @begin() }
+  if @phase == :playing { @controls.grab(at) } else if at.length() < F32(pot_radius) { @begin() }
 }
 
 // Just pointing at a paddle chooses it, so that it's clear which one a press would take.
@@ -63,6 +75,22 @@ pub fn Game.point(edit self, at: Vec2) {
 }
 
 pub fn Game.release(edit self) { @controls.release() }
+
+pub fn Game.undo(edit self) {
+  @finish_turning()
+  if @phase == :playing and @puzzle.moves.last() is some(move) { @controls.wind(move.reversed()) }
+}
+
+pub fn Game.take_hint(edit self) {
+  @finish_turning()
+  if @phase == :playing and @hint() is none { @puzzle.take_hint() }
+}
+
+fn Game.finish_turning(edit self) {
+  if @phase != :playing { return }
+  @controls.finish()
+  @play(0)
+}
 
 // ## Time
 
@@ -91,10 +119,13 @@ fn Game.enter(edit self, phase: Phase) { (@phase, @phase_seconds) = (phase, 0) }
 fn Game.play(edit self, seconds: F32) {
   for turn in @controls.step(seconds, hand_speed) {
     @puzzle.turn(turn)
+    @streak_length = streaks.length(@puzzle.stew)
     if @puzzle.stew.is_restored() {
       @controls.halt()
       @enter(:served)
       return
     }
   }
+
+  if @controls.is_at_rest() { _ = @puzzle.pause() }
 }

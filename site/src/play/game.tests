@@ -1,6 +1,5 @@
 import shading { direction, vec2 }
 import ../food/picture { position }
-import ../rules/paddles { Turn }
 import ./crank { notch_angle }
 
 fn run_for(edit game: Game, seconds: Int) {
@@ -38,11 +37,36 @@ test "the stew is only scrambled while the lid hides it" {
 }
 
 test "undoing the hidden turns by hand serves the dish, even if the last is wound too far" {
-  var game = started(0)
+  var game = started(2)
   for k, turn in reverse copy game.puzzle.hidden {
     expect game.phase == :playing and game.crispness == 0
     wind_by_hand(edit game, Turn { ..turn, notches: turn.notches * (if k == 0 { -3 } else { -1 }) })
   }
 
   expect game.phase == :served and game.crispness == 1 and game.puzzle.stew.is_restored()
+}
+
+test "the streaks shorten with each hidden turn that's undone, and lengthen the other way" {
+  var game = started(each(1, 4, 7))
+  for turn in reverse copy game.puzzle.hidden {
+    before = game.streak_length
+    wind_by_hand(edit game, turn)
+    expect game.streak_length > before
+    wind_by_hand(edit game, Turn { ..turn, notches: -2 * turn.notches })
+    expect game.streak_length < before
+  }
+
+  expect game.streak_length == 1.0
+}
+
+test "undoing twice in a hurry takes back two moves exactly" {
+  var game = started(2)
+  before = game.puzzle.stew.specks
+  wind_by_hand(edit game, Turn { paddle: game.controls.cranks[0].paddle, notches: 9 })
+  wind_by_hand(edit game, Turn { paddle: game.controls.cranks[1].paddle, notches: -2 })
+  game.undo()
+  game.step(0.05)
+  game.undo()
+  run_for(edit game, 2)
+  expect game.puzzle.stew.specks == before and game.puzzle.moves.is_empty()
 }

@@ -7,12 +7,16 @@ import ./tangles { stirred }
 
 pub type Stars = Int where 1 <= it <= 3
 
-// `moves` has the player's turns, leaving out those that were taken straight back.
+// `moves` has the player's turns, leaving out those that were taken straight back. `found` is the
+// most hidden turns that they've had undone at once. A hint lasts until the tangle is shorter than
+// `hinted_size`, so it also leads back from any slip on the way.
 pub type Puzzle {
   pub readonly stew: Stew,
   pub readonly hidden: List<Turn>,
   pub readonly moves: List<Turn> = [],
+  pub readonly found: Size = 0,
   pub readonly hints_taken: Size = 0,
+  hinted_size: Size? = none,
 }
 
 pub fn Puzzle.new(homes: [Point], hidden: [Turn], rings: Frozen<Rings>) -> Puzzle {
@@ -45,9 +49,24 @@ pub fn Puzzle.turn(edit self, turn: Turn) {
   if move.notches != 0 { @moves.push(move) }
 }
 
-pub fn Puzzle.take_hint(edit self) -> Turn? {
+// Called when the paddles are still. Merely winding past the right notch doesn't count as finding
+// it. Returns whether a turn has just been found.
+pub fn Puzzle.pause(edit self) -> Bool {
+  if @hint() is none { @hinted_size = none }
+  undone = @hidden.size - @stew.tangle.size
+  if undone <= @found { return false }
+  @found = undone
+  true
+}
+
+pub fn Puzzle.take_hint(edit self) {
+  if @hint() is not none { return }
   @hints_taken += 1
-  @stew.next_turn_home()
+  @hinted_size = @stew.tangle.size
+}
+
+pub fn Puzzle.hint(self) -> Turn? {
+  if @stew.tangle.size < (try @hinted_size) { none } else { @stew.next_turn_home() }
 }
 
 // Trying things is how the puzzle is played, so only hints cost stars.

@@ -21,10 +21,35 @@ test "hints undo a wrong move first, and each costs a star until there's one lef
   expect puzzle.stars() == 3
   for (paddle, notches, stars) in [(0, -2, 2), (1, 5, 1), (0, -4, 1)] {
     turn = Turn { paddle: pair[paddle], notches }
-    hint = puzzle.take_hint()
-    expect hint == turn and puzzle.stars() == stars and not puzzle.stew.is_restored()
+    puzzle.take_hint()
+    expect puzzle.hint() == turn and puzzle.stars() == stars and not puzzle.stew.is_restored()
     puzzle.turn(turn)
   }
 
   expect puzzle.stew.is_restored()
+}
+
+test "one hint lasts until it has been followed, through any slips" {
+  var puzzle = scrambled()
+  puzzle.take_hint()
+  puzzle.turn(Turn { paddle: pair[1], notches: 2 })
+  puzzle.turn(Turn { paddle: pair[0], notches: 1 })
+  expect puzzle.hint() == Turn { paddle: pair[0], notches: -1 }
+  puzzle.turn(Turn { paddle: pair[0], notches: -1 })
+  puzzle.take_hint()
+  expect puzzle.hint() == Turn { paddle: pair[1], notches: 3 } and puzzle.stars() == 2
+
+  puzzle.turn(Turn { paddle: pair[1], notches: 3 })
+  _ = puzzle.pause()
+  puzzle.turn(Turn { paddle: pair[1], notches: 1 })
+  expect puzzle.hint() is none
+}
+
+test "a hidden turn is found by stopping on it, and only once" {
+  var puzzle = scrambled()
+  for (notches, is_new, found) in [(6, false, 0), (-1, true, 1), (1, false, 1), (-1, false, 1)] {
+    puzzle.turn(Turn { paddle: pair[1], notches })
+    was_found = puzzle.pause()
+    expect was_found == is_new and puzzle.found == found
+  }
 }

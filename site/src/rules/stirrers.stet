@@ -27,20 +27,23 @@ pub fn Stirrer.paddles(self) -> List<Paddle> {
   paddles
 }
 
-// Each turn overlaps the one before it, so that there's an order to work out.
+// Each turn overlaps the one before it, so that there's an order to work out. A paddle always goes
+// the same way, since opposite turns would partly cancel, and undoing one would lengthen the
+// streaks.
 pub fn Stirrer.scramble(self, turn_count: Size, seed: Int) -> List<Turn> {
   claim result.size == turn_count
   claim every turn in result { @paddles().has(turn.paddle) and 3 <= turn.notches.abs() <= 7 }
 
   paddles = @paddles()
   var rng = random.new(seed), turns = List<Turn>()
+  clockwise = paddles.filter(_ => rng.below(2) == 0)
 
   // Long sequences get gentler turns, or there would be no streaks left to read.
   most_notches = if turn_count <= 3 { 7 } else { 5 }
   for _ in 0..turn_count {
     paddle = next_paddle(paddles, turns, edit rng)
     notches = most_notches - rng.below(3)
-    turns.push(Turn { paddle, notches: if rng.below(2) == 0 { notches } else { -notches } })
+    turns.push(Turn { paddle, notches: if clockwise.has(paddle) { notches } else { -notches } })
   }
 
   turns

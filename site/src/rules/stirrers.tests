@@ -11,9 +11,14 @@ test "each hidden turn is of another paddle than the last, which it overlaps" (
   }
 }
 
-test "a long scramble uses every paddle, in both directions" {
+test "a long scramble turns every paddle one way, and the way differs between scrambles" {
   stirrer = each(Stirrer.all)
-  turns = stirrer.scramble(200, 1)
-  expect Set.of(turns.map(turn => (turn.paddle, turn.notches > 0))).size
-    == 2 * stirrer.paddles().size
+  var seen = Set<(Paddle, Bool)>()
+  for seed in 0..20 {
+    ways = Set.of(stirrer.scramble(100, seed).map(turn => (turn.paddle, turn.notches > 0)))
+    expect ways.size == stirrer.paddles().size
+    for way in ways { seen.add(way) }
+  }
+
+  expect seen.size == 2 * stirrer.paddles().size
 }

@@ -1,0 +1,66 @@
+// The words, gauges and buttons beside the pot.
+import icons { Icon }
+import ./kitchen
+import ./play/advice
+import ./play/menu
+
+// The game changes on every frame, so the views read it through these, which seldom do.
+live number = kitchen.game.number
+live dish = menu.dish(@number)
+live phase = kitchen.game.phase
+live words = advice.for_game(kitchen.game)
+live streak_length = kitchen.game.streak_length
+live found = kitchen.game.puzzle.found
+live can_undo = not kitchen.game.puzzle.moves.is_empty()
+live has_hint = kitchen.game.hint() is not none
+
+pub view Heading() {
+  <header>
+    <h1>"Unstir the Leftovers"</h1>
+    <h2>{@dish.title}</h2>
+    <p>"Dish {@number + 1} · {@dish.turn_count.with_noun("hidden turn")}"</p>
+  </header>
+}
+
+pub view Dashboard() {
+  <p role="status">{@words}</p>
+  if @phase == :playing { <Gauges/> }
+  <div class="buttons">
+    match @phase {
+      :plated | :covering | :stirring => {
+        <button class="primary" autofocus disabled={@phase != :plated} on.click={kitchen.begin()}>
+          "Stir it up"
+        </button>
+      }
+      :playing => {
+        <button disabled={not @can_undo} on.click={kitchen.undo()}>
+          <Icon name={icons.undo_2}/>"Undo"
+        </button>
+        <button disabled={@has_hint} on.click={kitchen.take_hint()}>
+          <Icon name={icons.lightbulb}/>"Hint"
+        </button>
+      }
+      :served => {
+        <button class="primary" autofocus on.click={kitchen.cook(@number + 1)}>"Next dish"</button>
+      }
+    }
+  </div>
+}
+
+view Gauges() {
+  // The bar never quite fills, however long the streaks get.
+  live percent = 100.0 - 100.0 / @streak_length.pow(0.7)
+
+  <div class="readout" id="streaks">
+    <span>"Streaks"</span>
+    <div class="gauge"><div style.width="{@percent}%"></div></div>
+    <span>"×{@streak_length.to_fixed(2)}"</span>
+  </div>
+  <div class="readout" id="found">
+    <span>"Found"</span>
+    <div class="pips">
+      for k in 0..@dish.turn_count { <span class.found={k < @found}></span> }
+    </div>
+    <span>"{@found} of {@dish.turn_count}"</span>
+  </div>
+}

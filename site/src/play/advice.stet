@@ -1,0 +1,31 @@
+// The sentence or two that tell a player what's going on.
+import ../rules/paddles { Turn }
+import ./game { Game }
+import ./knobs { Knob }
+
+pub fn for_game(game: Game) -> Text {
+  if game.hint() is some(turn) { return for_hint(game, turn) }
+  match game.phase {
+    :plated if game.number == 0 => "This stew is so thick that stirring backward undoes stirring forward, down to the last speck."
+    :plated => "Take a good look. It won't stay this way."
+    :covering | :stirring => "No peeking…"
+    :playing => tip(game.number)
+    :served => "Served! Every speck is home, after {game.puzzle.moves.size.with_noun("move")}."
+  }
+}
+
+fn for_hint(game: Game, turn: Turn) -> Text {
+  knob = Knob.all[game.controls.crank_of(turn.paddle)]
+  way = if turn.notches > 0 { "clockwise" } else { "counterclockwise" }
+  "Drag the {knob.name} paddle {turn.notches.abs().with_noun("notch", "notches")} {way}."
+}
+
+table tip(number: Size) -> Str {
+  1    => "Undo the last turn first. Its swirl is a whole circle, and cuts across the other."
+  2    => "Wind until the streaks are shortest, and let go. If they only lengthen, go the other way."
+  3    => "One of these paddles was turned twice, so don't unwind it all at once."
+  4    => "At the right notch, lines that were cut at the paddle's rim join up again."
+  5    => "Trying a paddle is free, and Undo puts it back. Each hint costs a star."
+  7    => "Paddles that don't overlap can be unwound in either order."
+  else => "Which paddle was turned last? Look for a circle that nothing has bent."
+}
