@@ -1,7 +1,7 @@
-import test_tabs { css, open_tab, wait }
+import test_tabs { BrowserTab, becomes_true, css, open_tab, wait }
 import ./helpers {
-  advice, drag, follow_hint, stir, hue_at, hue_on_side_plate, hues_around, look, open_kitchen,
-  point,
+  advice, hold_and_wind, around_hub, brightness_at, read_hint, drag, follow_hint, stir, hue_at,
+  hue_on_side_plate, hues_around, look, open_kitchen, point,
 }
 
 with test_tabs
@@ -73,4 +73,43 @@ test "the first two dishes can be played through, with the gauges, Undo and hint
   tab.click("Hint")
   follow_hint(tab)
   expect advice(tab) == "Served! Every speck is home, after 2 moves."
+}
+
+test "a hint marks where the knob should stop, and there the dish sparkles and turns crisp" {
+  set_time_limit(6m)
+  tab = open_kitchen()
+  stir(tab)
+  look(tab)
+  (knob, notches) = read_hint(tab)
+  (middle, edge) = (around_hub(knob, F64(notches), 175), around_hub(knob, F64(notches), 209))
+  expect brightness_at(tab, middle.0, middle.1) < 240 and brightness_at(tab, edge.0, edge.1) > 600
+
+  // Two notches round, the knob has come with the pointer.
+  hold_and_wind(tab, knob, 0, 2 * notches.sign())
+  wait(1s)
+  look(tab)
+  (x, y) = around_hub(knob, F64(2 * notches.sign()), 175)
+  expect hue_at(tab, x + 8.0, y + 8.0).name == knob
+
+  // The paddle's rim touches the pot's, so some sparkles fly over the dark enamel.
+  expect sparkles_on_rim(tab, knob) == 0
+  tab.pointer_up()
+  hold_and_wind(tab, knob, 2 * notches.sign(), notches)
+  expect becomes_true(2s, () => tab.is_visible("Next dish"))
+  wait(200ms)
+  look(tab)
+  expect sparkles_on_rim(tab, knob) > 0
+
+  wait(1s)
+  look(tab)
+  expect [hue_at(tab, -415, -320), hue_at(tab, 0, -120), hue_at(tab, 0, -600)]
+    == [:orange, :green, :brown]
+}
+
+fn sparkles_on_rim(tab: BrowserTab, knob: Str) -> Int {
+  places = List.filled_by(
+    24,
+    k => around_hub(knob, (if knob == "blue" { 8.4 } else { 2.4 }) + F64(k) * 0.05, 738),
+  )
+  places.count(((x, y)) => brightness_at(tab, x, y) > 560)
 }

@@ -71,15 +71,17 @@ pub fn hues_around(tab: BrowserTab, x: F64, y: F64, radius: F64) -> List<Hue> {
   })
 }
 
-// Winds one of the two paddles of the first dishes by dragging its knob, 30 degrees for each notch.
-pub fn drag(tab: BrowserTab, knob: Str, notches: Int) {
-  hub_x = if knob == "blue" { -338.0 } else { 338.0 }
-  for k in 0..=notches.abs() {
-    angle = F64(k * notches.sign() * 30).to_radians()
-    point(tab, hub_x + 175.0 * angle.sin(), -175.0 * angle.cos())
+// Winds one of the two paddles of the first dishes by dragging its knob.
+pub fn hold_and_wind(tab: BrowserTab, knob: Str, from: Int, to: Int) {
+  for k in 0..=(to - from).abs() {
+    (x, y) = around_hub(knob, F64(from + k * (to - from).sign()), 175)
+    point(tab, x, y)
     if k == 0 { tab.pointer_down() }
   }
+}
 
+pub fn drag(tab: BrowserTab, knob: Str, notches: Int) {
+  hold_and_wind(tab, knob, 0, notches)
   tab.pointer_up()
   wait(1500ms)
 }
@@ -95,4 +97,17 @@ pub fn read_hint(tab: BrowserTab) -> (Text, Int) {
 pub fn follow_hint(tab: BrowserTab) {
   (knob, notches) = read_hint(tab)
   drag(tab, knob, notches)
+}
+
+// The sum of a place's red, green and blue, from 0 to 765.
+pub fn brightness_at(tab: BrowserTab, x: F64, y: F64) -> Int {
+  (left, top) = on_screen(tab, "#pot", 2260, x, y)
+  color = tab.color_at(css("canvas"), left, top)
+  Int(color.r) + color.g + color.b
+}
+
+// The place that's `distance` from a paddle's hub, some notches clockwise from straight up.
+pub fn around_hub(knob: Str, notches: F64, distance: F64) -> (F64, F64) {
+  angle = (notches * 30.0).to_radians()
+  ((if knob == "blue" { -338.0 } else { 338.0 }) + distance * angle.sin(), -distance * angle.cos())
 }

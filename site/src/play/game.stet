@@ -18,6 +18,9 @@ const hand_speed = 36
 // The lid rattles for this long for each hidden turn.
 pub const rattle_seconds = 0.4
 
+// A hidden turn that the player has undone.
+pub data Find { crank: Int, seconds_ago: F32 = 0 }
+
 // `showpiece` is the stew that's seen before the puzzle begins. `crispness` goes from 0 for specks
 // to 1 for whole vegetables, and `lid` from 0 when it's out of sight to 1 when it's on the pot.
 pub type Game {
@@ -30,6 +33,7 @@ pub type Game {
   pub readonly crispness: F32 = 1,
   pub readonly lid: F32 = 0,
   pub readonly streak_length: F64,
+  pub readonly latest_find: Find? = none,
   showpiece: Stew,
 }
 
@@ -96,6 +100,7 @@ fn Game.finish_turning(edit self) {
 
 pub fn Game.step(edit self, seconds: F32) {
   @phase_seconds += seconds
+  if edit @latest_find is some(find) { find.seconds_ago += seconds }
   match @phase {
     :plated => {}
     :covering => if @lid == 1 { @enter(:stirring) }
@@ -122,10 +127,11 @@ fn Game.play(edit self, seconds: F32) {
     @streak_length = streaks.length(@puzzle.stew)
     if @puzzle.stew.is_restored() {
       @controls.halt()
+      @latest_find = Find { crank: @controls.crank_of(turn.paddle) }
       @enter(:served)
       return
     }
   }
 
-  if @controls.is_at_rest() { _ = @puzzle.pause() }
+  if @controls.is_at_rest() and @puzzle.pause() { @latest_find = Find { crank: @controls.chosen } }
 }

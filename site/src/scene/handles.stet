@@ -13,7 +13,7 @@ import ../play/game { Game }
 import ../play/knobs { Knob }
 import ./shapes { coverage, from_segment, leaning, paint }
 
-const arm_length = 175
+pub const arm_length = 175
 const knob_radius = 40
 const beech = srgb(0xdcae72)
 const brass = srgb(0xd9a93c)

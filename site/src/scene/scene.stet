@@ -12,6 +12,7 @@ import ./flow { Swirl }
 import ./handles
 import ./layout { Layout }
 import ./lid
+import ./signs
 import ./specks { Speck }
 import ./steam
 import ./vegetables
@@ -60,7 +61,9 @@ pub fn Scene.draw(edit self, canvas: HTMLCanvasElement, layout: Layout, game: Ga
     pass.camera = layout.camera
     pass.fill(pixel => table.load(pixel.column(), pixel.row()).rgb())
     broth.draw(edit pass, food, way_back, blur, time)
+    signs.draw_hint(edit pass, game, blur, time)
     handles.draw(edit pass, game, blur)
+    signs.draw_flash(edit pass, game)
     lid.draw(edit pass, game, blur)
     steam.draw(edit pass, game, time)
   })
