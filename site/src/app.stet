@@ -2,8 +2,11 @@
 import browser
 import gpu
 import graphics
+import icons { Icon }
 import page
 import shading { Vec2, vec2 }
+import widgets/tooltips { Tooltips }
+import ./dialogs
 import ./kitchen
 import ./panel
 import ./scene/layout { Area, Layout }
@@ -11,6 +14,7 @@ import ./scene/scene { Scene }
 
 var screen: HTMLCanvasElement? = none
 var has_gpu: Bool? = none
+var shows_menu = false
 
 // A browser may take its GPU away, as after a long sleep, and then have none for a while.
 task find_gpu {
@@ -71,6 +75,13 @@ view Page() {
         <panel.Dashboard/>
       }
     </footer>
+    <nav aria-label="Game">
+      <button class="icon" aria-label="Menu" data-tip="Menu" on.click={@shows_menu = true}>
+        <Icon name={icons.book_open}/>
+      </button>
+    </nav>
+    if @shows_menu { <dialogs.MenuCard on.close={@shows_menu = false}/> }
+    <Tooltips/>
   </main>
 }
 

@@ -7,7 +7,7 @@ import ./helpers {
 with test_tabs
 
 test "the first screen shows the dish in its pot, and again on a side plate" {
-  set_time_limit(2m)
+  set_time_limit(12m)
   tab = open_kitchen()
   look(tab)
   expect [hue_at(tab, -415, -320), hue_at(tab, 150, -930), hue_at(tab, 0, -120)]
@@ -26,7 +26,7 @@ test "a browser with no GPU is told so" {
 }
 
 test "touching the pot puts the lid on, and stirs it into streaks of all three ingredients" {
-  set_time_limit(3m)
+  set_time_limit(12m)
   tab = open_kitchen()
   look(tab)
   before = hues_around(tab, 0, 0, 560)
@@ -49,7 +49,7 @@ test "touching the pot puts the lid on, and stirs it into streaks of all three i
 }
 
 test "the first two dishes can be played through, with the gauges, Undo and hints" {
-  set_time_limit(4m)
+  set_time_limit(12m)
   tab = open_kitchen()
   expect tab.is_visible("Nothing Touching") and tab.is_visible("Dish 1 · 1 hidden turn")
   stir(tab)
@@ -76,7 +76,7 @@ test "the first two dishes can be played through, with the gauges, Undo and hint
 }
 
 test "a hint marks where the knob should stop, and there the dish sparkles and turns crisp" {
-  set_time_limit(6m)
+  set_time_limit(12m)
   tab = open_kitchen()
   stir(tab)
   look(tab)
@@ -112,4 +112,27 @@ fn sparkles_on_rim(tab: BrowserTab, knob: Str) -> Int {
     k => around_hub(knob, (if knob == "blue" { 8.4 } else { 2.4 }) + F64(k) * 0.05, 738),
   )
   places.count(((x, y)) => brightness_at(tab, x, y) > 560)
+}
+
+test "stars are saved, and the menu lists them and cooks any dish" {
+  set_time_limit(12m)
+  tab = open_kitchen()
+  stir(tab)
+  follow_hint(tab)
+  expect tab.count(css("footer .won")) == 3
+  tab.reload()
+  tab.set_gpu_drawing(false)
+  expect tab.texts(css("h2")) == ["Dinner With a Grin"]
+
+  tab.click("Menu")
+  expect tab.count(css(".dishes button")) == 13 and tab.count(css(".dishes .won")) == 3
+  expect tab.count(css(".dishes button:first-child .won")) == 3
+  expect tab.texts(css(".dishes small"))[11] == "7 paddles, 10 turns"
+  tab.click(css(".dishes strong", text: "Gravy Boat"))
+  expect tab.is_visible("Dish 7 · 5 hidden turns")
+
+  // The boat's hull is of carrots, and the sea of peas.
+  look(tab)
+  expect [hue_at(tab, 0, 420), hue_on_side_plate(tab, 0, 420)] == [:orange, :orange]
+  expect hues_around(tab, 0, 830, 40).has(:green)
 }

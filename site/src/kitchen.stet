@@ -1,12 +1,23 @@
 // The page's state, and all the ways in which a player can change it.
 import shading { Vec2 }
+import storage
 import ./play/game { Game }
+import ./play/progress { Progress }
 import ./rules/rings { Rings }
 
 // These take a moment to work out, so all the dishes share them.
 var rings = Frozen.of(Rings())
 
-pub var game = Game(0, new_seed(), @rings)
+pub live progress = storage.slot("progress", Progress {})
+
+pub var game = Game(@progress.value.first_unserved(), new_seed(), @rings)
+
+task save_stars {
+  run while @game.phase == :served
+
+  (number, stars) = (@game.number, @game.puzzle.stars())
+  @progress.change(it => it.record(number, stars))
+}
 
 // A dish is stirred differently each time that it's cooked.
 fn new_seed() -> Int { Random.below(1_000_000_000) }

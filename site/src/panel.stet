@@ -11,6 +11,7 @@ live phase = kitchen.game.phase
 live words = advice.for_game(kitchen.game)
 live streak_length = kitchen.game.streak_length
 live found = kitchen.game.puzzle.found
+live stars = kitchen.game.puzzle.stars()
 live can_undo = not kitchen.game.puzzle.moves.is_empty()
 live has_hint = kitchen.game.hint() is not none
 
@@ -23,6 +24,7 @@ pub view Heading() {
 }
 
 pub view Dashboard() {
+  if @phase == :served { <StarRow count={@stars}/> }
   <p role="status">{@words}</p>
   if @phase == :playing { <Gauges/> }
   <div class="buttons">
@@ -63,4 +65,12 @@ view Gauges() {
     </div>
     <span>"{@found} of {@dish.turn_count}"</span>
   </div>
+}
+
+pub view StarRow(count: Int) {
+  <span class="stars" role="img" aria-label="{count} of 3 stars">
+    for k in 0..3 {
+      <span class.won={k < count}><Icon name={icons.star}/></span>
+    }
+  </span>
 }

@@ -161,8 +161,15 @@ pub fn owl(edit plate: Plate) {
 }
 
 pub fn cat(edit plate: Plate) {
-  plate.fill(:pea, at => at.y > -250 and not is_in_oval(at, vec2(0, 70), 790, 650))
-  plate.put(:basil, vec2(0, -740), scale: 1.4, angle: -pi / 2)
+  plate.fill(:pea, at => at.y > -300 and not is_in_oval(at, vec2(0, 70), 790, 650))
+  plate.trail(
+    :basil,
+    5,
+    t => vec2(0, -620) + direction(-0.3 - t * 2.54) * 210,
+    scale: 1.2,
+    slant: pi / 2,
+  )
+  plate.heap(:corn, vec2(0, -620), 115, scale: 0.8)
   for side in sides {
     for row in 0..3 {
       (middle, half) =

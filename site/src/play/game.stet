@@ -88,6 +88,7 @@ pub fn Game.undo(edit self) {
 pub fn Game.take_hint(edit self) {
   @finish_turning()
   if @phase == :playing and @hint() is none { @puzzle.take_hint() }
+  if @hint() is some(turn) { @controls.choose(@controls.crank_of(turn.paddle)) }
 }
 
 fn Game.finish_turning(edit self) {

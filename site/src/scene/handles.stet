@@ -61,7 +61,7 @@ fn Handle.to_dots(self, at: Vec2, spacing: F32) -> F32 {
 fn Handle.dial(self, at: Vec2, blur: F32) -> Rgba {
   from_rim = abs(at.length() - @radius)
   if from_rim > 40 { return transparent }
-  dots = min(@to_dots(at, notch_angle / 8) - 4.5, @to_dots(at, notch_angle) - 8 - @glow * 3)
+  dots = min(@to_dots(at, notch_angle / 8) - 4, @to_dots(at, notch_angle) - 8 - @glow * 3)
   bead = (at - direction(@angle) * @radius).length() - 18
   outside = if @glow > 0 { min(dots, min(bead, from_rim - 2.5)) } else { dots }
   outline = black.with_alpha(smoothstep(7, 0, outside) * 0.75)
@@ -73,8 +73,8 @@ fn Handle.knob(self) -> Vec2 { direction(@angle) * arm_length }
 // The way to a place from the middle of the nearest wood, which is the arm or the wheel that it's
 // on.
 fn Handle.from_wood(self, at: Vec2) -> Vec2 {
-  from_arm = from_segment(at, @knob() * -0.4, @knob())
-  from_wheel = (at - at.normalize_or_zero() * 74) * 1.4
+  from_arm = from_segment(at, @knob() * -0.3, @knob())
+  from_wheel = (at - at.normalize_or_zero() * 62) * 1.6
   if from_arm.length() < from_wheel.length() { from_arm } else { from_wheel }
 }
 

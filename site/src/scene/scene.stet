@@ -1,12 +1,12 @@
 // Draws a frame, from the table up.
 import browser
 import gpu
-import graphics { Frame, RenderPass, Sampler, Texture }
+import graphics { Frame, RenderPass, Sampler }
 import shading { black, transparent }
 import ../food/pieces { Piece }
 import ../play/game { Game }
 import ../rules/paddles { Turn }
-import ./backdrop
+import ./backdrop { Backdrop }
 import ./broth
 import ./flow { Swirl }
 import ./handles
@@ -27,7 +27,7 @@ pub type Scene {
   pieces: gpu.Buffer<Piece>,
   tangle: List<Turn>,
   specks: gpu.Buffer<Speck>,
-  backdrop: (Layout, Texture)? = none,
+  backdrop: Backdrop? = none,
 }
 
 pub fn Scene.new(game: Game) -> Scene {
@@ -42,7 +42,7 @@ pub fn Scene.new(game: Game) -> Scene {
 pub fn Scene.draw(edit self, canvas: HTMLCanvasElement, layout: Layout, game: Game, time: F32) {
   @catch_up(game)
   var frame = Frame.new(canvas)
-  table = @backdrop_for(frame, layout)
+  backdrop = @backdrop_for(frame, layout)
   blur = layout.blur(frame.height)
   way_back = gpu.Buffer.of(flow.way_back(game.visible_stew().tangle, game.controls.crank()))
 
@@ -58,8 +58,8 @@ pub fn Scene.draw(edit self, canvas: HTMLCanvasElement, layout: Layout, game: Ga
   )
 
   frame.render_to_screen(black, (edit pass) => {
+    backdrop.draw(edit pass, @pieces)
     pass.camera = layout.camera
-    pass.fill(pixel => table.load(pixel.column(), pixel.row()).rgb())
     broth.draw(edit pass, food, way_back, blur, time)
     signs.draw_hint(edit pass, game, blur, time)
     handles.draw(edit pass, game, blur)
@@ -70,7 +70,7 @@ pub fn Scene.draw(edit self, canvas: HTMLCanvasElement, layout: Layout, game: Ga
 }
 
 fn Scene.catch_up(edit self, game: Game) {
-  if game.number != @number { self = Scene(game) }
+  if game.number != @number { self = Scene { ..Scene(game), backdrop: @backdrop } }
   stew = game.visible_stew()
   if stew.tangle == @tangle { return }
   @tangle = stew.tangle
@@ -93,14 +93,9 @@ fn Scene.draw_food(
   if game.crispness > 0 { vegetables.draw(edit pass, @pieces, game.crispness, blur) }
 }
 
-fn Scene.backdrop_for(edit self, frame: Frame, layout: Layout) -> Texture {
-  if @backdrop is some((painted_for, texture))
-      and painted_for == layout
-      and (texture.width, texture.height) == (frame.width, frame.height) {
-    return texture
-  }
-
-  texture = backdrop.paint(frame.width, frame.height, layout, @pieces)
-  @backdrop = (layout, texture)
-  texture
+fn Scene.backdrop_for(edit self, frame: Frame, layout: Layout) -> Backdrop {
+  if @backdrop is some(kept) and kept.fits(frame, layout) { return kept }
+  fresh = Backdrop(frame.width, frame.height, layout)
+  @backdrop = fresh
+  fresh
 }

@@ -2,7 +2,9 @@
 import gpu
 import graphics { RenderPass }
 import math { tau }
-import shading { Quad, Rgba, Vec2, abs, black, direction, random, sin, smoothstep, srgb, vec2, white }
+import shading {
+  Quad, Rgba, Vec2, abs, black, direction, random, sin, smoothstep, srgb, vec2, white,
+}
 import ../play/crank { Crank, notch_angle }
 import ../play/game { Game }
 import ./handles { arm_length }
@@ -39,7 +41,12 @@ fn marks(crank: Crank, notches: Int, time: F32) -> List<Mark> {
 
 fn Mark.color_at(self, at: Vec2, blur: F32) -> Rgba {
   p = vec2((at - @at).dot(@forward), abs((at - @at).cross(@forward))) / @size
-  from_line = if @is_goal { abs(p.length() - 34) } else { from_segment(p, vec2(11, 0), vec2(-8, 19)).length() }
+  from_line = if @is_goal {
+    abs(p.length() - 34)
+  } else {
+    from_segment(p, vec2(11, 0), vec2(-8, 19)).length()
+  }
+
   backing = black.with_alpha(coverage(p.length() - (if @is_goal { 48 } else { 37 }), blur) * 0.93)
   paint(backing, white, coverage(from_line - 6, blur))
 }
@@ -55,12 +62,15 @@ pub fn draw_flash(edit pass: RenderPass, game: Game) {
   if find.seconds_ago >= flash_seconds { return }
   crank = game.controls.cranks[find.crank]
   pass.draw_quads(
-    gpu.Buffer.of(List.filled_by(sparkle_count, k => Sparkle(k, crank, find.seconds_ago / flash_seconds))),
+    gpu.Buffer.of(
+      List.filled_by(sparkle_count, k => Sparkle(k, crank, find.seconds_ago / flash_seconds))
+    ),
     :alpha,
     sparkle => Quad.square(sparkle.at, sparkle.radius),
     (pixel, _) => {
       p = (pixel.uv * 2 - 1).abs()
-      gold.mix(white, smoothstep(0.3, 0, p.length())).with_alpha(smoothstep(1, 0.8, p.x.sqrt() + p.y.sqrt()))
+      gold.mix(white, smoothstep(0.3, 0, p.length()))
+        .with_alpha(smoothstep(1, 0.8, p.x.sqrt() + p.y.sqrt()))
     },
   )
 }

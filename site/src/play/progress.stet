@@ -1,0 +1,26 @@
+// What a player has achieved, which the browser keeps between visits.
+import json { Json }
+import ../rules/puzzle { Stars }
+import ./menu { course_count }
+
+// `best` has the most stars won for each dish, by its number, or none if it has never been served.
+pub data Progress { best: List<Stars?> = [] }
+pub Progress is Json
+
+pub fn Progress.stars(self, number: Size) -> Int {
+  if number < @best.size { @best[number] else 0 } else { 0 }
+}
+
+pub fn Progress.record(edit self, number: Size, stars: Stars) {
+  if number >= @best.size { @best.grow_by(number + 1 - @best.size, none) }
+  if stars > @stars(number) { @best[number] = stars }
+}
+
+pub fn Progress.first_unserved(self) -> Size {
+  var number: Size = 0
+  while @stars(number) > 0 { number += 1 }
+  number
+}
+
+// Every course is on offer from the start, and the specials are added one at a time.
+pub fn Progress.dishes_on_offer(self) -> Size { max(@best.size, course_count) + 1 }
