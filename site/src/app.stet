@@ -2,11 +2,10 @@
 import browser
 import gpu
 import graphics
-import icons { Icon }
 import page
 import shading { Vec2, vec2 }
-import widgets/tooltips { Tooltips }
 import ./dialogs
+import ./keys
 import ./kitchen
 import ./panel
 import ./scene/layout { Area, Layout }
@@ -14,7 +13,6 @@ import ./scene/scene { Scene }
 
 var screen: HTMLCanvasElement? = none
 var has_gpu: Bool? = none
-var shows_menu = false
 
 // A browser may take its GPU away, as after a long sleep, and then have none for a while.
 task find_gpu {
@@ -63,7 +61,7 @@ fn area_of(selector: Str) -> Area? {
 }
 
 view Page() {
-  <main class="dark">
+  <main class="dark" on.keydown={keys.press(event)}>
     <Stove/>
     <panel.Heading/>
     <div id="plate"></div>
@@ -75,13 +73,7 @@ view Page() {
         <panel.Dashboard/>
       }
     </footer>
-    <nav aria-label="Game">
-      <button class="icon" aria-label="Menu" data-tip="Menu" on.click={@shows_menu = true}>
-        <Icon name={icons.book_open}/>
-      </button>
-    </nav>
-    if @shows_menu { <dialogs.MenuCard on.close={@shows_menu = false}/> }
-    <Tooltips/>
+    <dialogs.Toolbar/>
   </main>
 }
 

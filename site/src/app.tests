@@ -136,3 +136,21 @@ test "stars are saved, and the menu lists them and cooks any dish" {
   expect [hue_at(tab, 0, 420), hue_on_side_plate(tab, 0, 420)] == [:orange, :orange]
   expect hues_around(tab, 0, 830, 40).has(:green)
 }
+
+test "a dish can be played with the keys that the help lists" {
+  set_time_limit(12m)
+  tab = open_kitchen()
+  tab.press("enter")
+  wait(4s)
+  (knob, notches) = read_hint(tab)
+  if knob == "pink" { tab.press("down") }
+  for _ in 0..notches.abs() {
+    tab.press(if notches > 0 { "right" } else { "left" })
+  }
+
+  wait(2s)
+  expect tab.is_focused("Next dish")
+
+  tab.click("Help")
+  expect tab.is_visible("How to unstir") and tab.is_visible("Wind counterclockwise")
+}

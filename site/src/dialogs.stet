@@ -1,10 +1,31 @@
-// What opens over the kitchen.
+// The round buttons in the corner, and the dialogs that they open.
+import icons { Icon }
 import widgets/dialog { Dialog }
+import widgets/shortcuts
+import widgets/tooltips { Tooltips }
+import ./keys
 import ./kitchen
 import ./panel { StarRow }
 import ./play/menu
 
-pub view MenuCard(on.close) {
+pub view Toolbar() {
+  var shows_menu = false
+  var shows_help = false
+
+  <nav aria-label="Game">
+    <button class="icon" aria-label="Menu" data-tip="Menu" on.click={@shows_menu = true}>
+      <Icon name={icons.book_open}/>
+    </button>
+    <button class="icon" aria-label="Help" data-tip="Help" on.click={@shows_help = true}>
+      <Icon name={icons.circle_question_mark}/>
+    </button>
+  </nav>
+  if @shows_menu { <MenuCard on.close={@shows_menu = false}/> }
+  if @shows_help { <Help on.close={@shows_help = false}/> }
+  <Tooltips/>
+}
+
+view MenuCard(on.close) {
   live progress = kitchen.progress.value
   live current = kitchen.game.number
 
@@ -27,6 +48,28 @@ pub view MenuCard(on.close) {
         </button>
       }
     </div>
+    <footer><button on.click={on.close()}>"Close"</button></footer>
+  </Dialog>
+}
+
+view Help(on.close) {
+  <Dialog aria-label="How to unstir" on.close={on.close()}>
+    <h2>"How to unstir"</h2>
+    <ul>
+      <li>
+        "Drag around a paddle's hub to wind it. Winding it back undoes that exactly, so you can't spoil anything."
+      </li>
+      <li>
+        "Undo the hidden turns from last to first. The last one left a whole circle, and bent the others."
+      </li>
+      <li>
+        "The right way shortens the streaks. At the right notch, lines join up across the paddle's rim. Let go there, and it sparkles."
+      </li>
+      <li>
+        "Any turns that bring every speck home will serve the dish. Each hint costs a star, down to one."
+      </li>
+    </ul>
+    <shortcuts.Sheet commands={keys.commands}/>
     <footer><button on.click={on.close()}>"Close"</button></footer>
   </Dialog>
 }

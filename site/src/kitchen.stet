@@ -30,6 +30,10 @@ pub fn point(at: Vec2) { @game.point(at) }
 
 pub fn release() { @game.release() }
 
+pub fn nudge(notches: Int) { @game.nudge(notches) }
+
+pub fn choose_along(places: Int) { @game.choose_along(places) }
+
 pub fn begin() { @game.begin() }
 
 pub fn undo() { @game.undo() }

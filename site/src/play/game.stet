@@ -80,6 +80,18 @@ pub fn Game.point(edit self, at: Vec2) {
 
 pub fn Game.release(edit self) { @controls.release() }
 
+// Winds the chosen paddle without a hand on it.
+pub fn Game.nudge(edit self, notches: Int) {
+  if @phase == :playing {
+    @controls.wind(Turn { paddle: @controls.crank().paddle, notches })
+  }
+}
+
+pub fn Game.choose_along(edit self, places: Int) {
+  if @phase != :playing { return }
+  @controls.choose((@controls.chosen + places).floor_mod(@controls.cranks.size))
+}
+
 pub fn Game.undo(edit self) {
   @finish_turning()
   if @phase == :playing and @puzzle.moves.last() is some(move) { @controls.wind(move.reversed()) }
