@@ -73,6 +73,10 @@ test "the first two dishes can be played through, with the gauges, Undo and hint
   tab.click("Hint")
   follow_hint(tab)
   expect advice(tab) == "Served! Every speck is home, after 2 moves."
+  expect tab.count(css("footer .won")) == 1
+
+  tab.click("Replay")
+  expect advice(tab) == "Here's what happened under the lid, and how it comes undone."
 }
 
 test "a hint marks where the knob should stop, and there the dish sparkles and turns crisp" {

@@ -40,4 +40,6 @@ pub fn undo() { @game.undo() }
 
 pub fn take_hint() { @game.take_hint() }
 
+pub fn replay() { @game.replay() }
+
 pub fn cook(number: Size) { @game = Game(number, new_seed(), @rings) }

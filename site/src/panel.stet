@@ -42,7 +42,10 @@ pub view Dashboard() {
           <Icon name={icons.lightbulb}/>"Hint"
         </button>
       }
-      :served => {
+      :served | :replaying => {
+        <button disabled={@phase == :replaying} on.click={kitchen.replay()}>
+          <Icon name={icons.play}/>"Replay"
+        </button>
         <button class="primary" autofocus on.click={kitchen.cook(@number + 1)}>"Next dish"</button>
       }
     }

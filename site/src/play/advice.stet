@@ -10,6 +10,7 @@ pub fn for_game(game: Game) -> Text {
     :plated => "Take a good look. It won't stay this way."
     :covering | :stirring => "No peeking…"
     :playing => tip(game.number)
+    :replaying => "Here's what happened under the lid, and how it comes undone."
     :served => "Served! Every speck is home, after {game.puzzle.moves.size.with_noun("move")}."
   }
 }

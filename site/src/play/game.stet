@@ -10,10 +10,11 @@ import ./controls { Controls }
 import ./menu
 import ./streaks
 
-pub type Phase = plated | covering | stirring | playing | served
+pub type Phase = plated | covering | stirring | playing | served | replaying
 
 // The fastest that a crank turns, in notches a second.
 const hand_speed = 36
+const replay_speed = 6
 
 // The lid rattles for this long for each hidden turn.
 pub const rattle_seconds = 0.4
@@ -21,7 +22,8 @@ pub const rattle_seconds = 0.4
 // A hidden turn that the player has undone.
 pub data Find { crank: Int, seconds_ago: F32 = 0 }
 
-// `showpiece` is the stew that's seen before the puzzle begins. `crispness` goes from 0 for specks
+// `showpiece` is the stew that's seen outside the puzzle itself, and `script` has the turns that a
+// replay has yet to give it. `crispness` goes from 0 for specks
 // to 1 for whole vegetables, and `lid` from 0 when it's out of sight to 1 when it's on the pot.
 pub type Game {
   pub readonly number: Size,
@@ -35,6 +37,7 @@ pub type Game {
   pub readonly streak_length: F64,
   pub readonly latest_find: Find? = none,
   showpiece: Stew,
+  script: List<Turn> = [],
 }
 
 pub fn Game.new(number: Size, seed: Int, rings: Frozen<Rings>) -> Game {
@@ -103,6 +106,13 @@ pub fn Game.take_hint(edit self) {
   if @hint() is some(turn) { @controls.choose(@controls.crank_of(turn.paddle)) }
 }
 
+// Shows the hidden turns with the lid off, and then takes them back.
+pub fn Game.replay(edit self) {
+  if @phase != :served { return }
+  @script = @puzzle.hidden + @puzzle.hidden.reversed().map(Turn.reversed)
+  @enter(:replaying)
+}
+
 fn Game.finish_turning(edit self) {
   if @phase != :playing { return }
   @controls.finish()
@@ -120,6 +130,7 @@ pub fn Game.step(edit self, seconds: F32) {
     :stirring => if @phase_seconds >= F32(@puzzle.hidden.size) * rattle_seconds { @enter(:playing) }
     :playing => @play(seconds)
     :served => _ = @controls.step(seconds, hand_speed)
+    :replaying => if @crispness == 0 { @follow_script(seconds) }
   }
 
   is_covered = @phase == :stirring or (@phase == :covering and @phase_seconds > 1.1)
@@ -147,4 +158,10 @@ fn Game.play(edit self, seconds: F32) {
   }
 
   if @controls.is_at_rest() and @puzzle.pause() { @latest_find = Find { crank: @controls.chosen } }
+}
+
+fn Game.follow_script(edit self, seconds: F32) {
+  for turn in @controls.step(seconds, replay_speed) { @showpiece.turn(turn) }
+  if not @controls.is_at_rest() { return }
+  if @script.is_empty() { @enter(:served) } else { @controls.wind(@script.remove(0)) }
 }

@@ -70,3 +70,21 @@ test "undoing twice in a hurry takes back two moves exactly" {
   run_for(edit game, 2)
   expect game.puzzle.stew.specks == before and game.puzzle.moves.is_empty()
 }
+
+test "a replay passes through the scrambled stew, ignores the hand, and ends served" {
+  var game = started(1)
+  scrambled = game.puzzle.stew.specks
+  for turn in reverse copy game.puzzle.hidden { wind_by_hand(edit game, turn.reversed()) }
+
+  game.replay()
+  var has_shown_scramble = false
+  for _ in 0..150 {
+    game.press(vec2(300, 200))
+    game.nudge(1)
+    game.step(0.1)
+    if game.visible_stew().specks == scrambled { has_shown_scramble = true }
+  }
+
+  expect has_shown_scramble and game.phase == :served and game.visible_stew().is_restored()
+  expect game.puzzle.moves.size == 2
+}
