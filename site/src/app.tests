@@ -158,3 +158,11 @@ test "a dish can be played with the keys that the help lists" {
   tab.click("Help")
   expect tab.is_visible("How to unstir") and tab.is_visible("Wind counterclockwise")
 }
+
+test "the sound can be turned off, and stays off" {
+  tab = open_tab("/")
+  expect tab.attribute("Sound", "aria-pressed") == "true"
+  tab.click("Sound")
+  tab.reload()
+  expect tab.attribute("Sound", "aria-pressed") == "false"
+}

@@ -19,6 +19,15 @@ pub view Toolbar() {
     <button class="icon" aria-label="Help" data-tip="Help" on.click={@shows_help = true}>
       <Icon name={icons.circle_question_mark}/>
     </button>
+    <button
+      class="icon"
+      aria-label="Sound"
+      data-tip="Sound"
+      aria-pressed={kitchen.has_sound.value}
+      on.click={kitchen.toggle_sound()}
+    >
+      <Icon name={if kitchen.has_sound.value { icons.volume_2 } else { icons.volume_x }}/>
+    </button>
   </nav>
   if @shows_menu { <MenuCard on.close={@shows_menu = false}/> }
   if @shows_help { <Help on.close={@shows_help = false}/> }

@@ -4,11 +4,13 @@ import storage
 import ./play/game { Game }
 import ./play/progress { Progress }
 import ./rules/rings { Rings }
+import ./sound
 
 // These take a moment to work out, so all the dishes share them.
 var rings = Frozen.of(Rings())
 
 pub live progress = storage.slot("progress", Progress {})
+pub live has_sound = storage.slot("sound", true)
 
 pub var game = Game(@progress.value.first_unserved(), new_seed(), @rings)
 
@@ -22,7 +24,14 @@ task save_stars {
 // A dish is stirred differently each time that it's cooked.
 fn new_seed() -> Int { Random.below(1_000_000_000) }
 
-pub fn step(seconds: F32) { @game.step(seconds) }
+pub fn step(seconds: F32) {
+  @game.step(seconds)
+  for cue in @game.take_cues() {
+    if @has_sound.value { sound.play(cue) }
+  }
+}
+
+pub fn toggle_sound() { @has_sound.set(not @has_sound.value) }
 
 pub fn press(at: Vec2) { @game.press(at) }
 

@@ -12,6 +12,9 @@ import ./streaks
 
 pub type Phase = plated | covering | stirring | playing | served | replaying
 
+// Something that has just happened, and is worth a sound.
+pub type Cue = rattle | notch(streak_length: F64) | found | served
+
 // The fastest that a crank turns, in notches a second.
 const hand_speed = 36
 const replay_speed = 6
@@ -38,6 +41,7 @@ pub type Game {
   pub readonly latest_find: Find? = none,
   showpiece: Stew,
   script: List<Turn> = [],
+  cues: List<Cue> = [],
 }
 
 pub fn Game.new(number: Size, seed: Int, rings: Frozen<Rings>) -> Game {
@@ -122,12 +126,13 @@ fn Game.finish_turning(edit self) {
 // ## Time
 
 pub fn Game.step(edit self, seconds: F32) {
+  last_step = @phase_seconds
   @phase_seconds += seconds
   if edit @latest_find is some(find) { find.seconds_ago += seconds }
   match @phase {
     :plated => {}
     :covering => if @lid == 1 { @enter(:stirring) }
-    :stirring => if @phase_seconds >= F32(@puzzle.hidden.size) * rattle_seconds { @enter(:playing) }
+    :stirring => @rattle(last_step)
     :playing => @play(seconds)
     :served => _ = @controls.step(seconds, hand_speed)
     :replaying => if @crispness == 0 { @follow_script(seconds) }
@@ -138,26 +143,43 @@ pub fn Game.step(edit self, seconds: F32) {
   @crispness = approach(@crispness, @phase is :plated | :served, seconds / 0.9)
 }
 
+pub fn Game.take_cues(edit self) -> List<Cue> { replace(edit @cues, []) }
+
 fn approach(level: F32, is_rising: Bool, amount: F32) -> F32 {
   saturate(if is_rising { level + amount } else { level - amount })
 }
 
 fn Game.enter(edit self, phase: Phase) { (@phase, @phase_seconds) = (phase, 0) }
 
+fn Game.rattle(edit self, since: F32) {
+  (before, now) = (since / rattle_seconds, @phase_seconds / rattle_seconds)
+  if now >= F32(@puzzle.hidden.size) {
+    @enter(:playing)
+  } else if now.ceil() > before.ceil() {
+    @cues.push(:rattle)
+  }
+}
+
 // A dish is won at the moment that it's restored, even if the hand was going to wind on past.
 fn Game.play(edit self, seconds: F32) {
   for turn in @controls.step(seconds, hand_speed) {
     @puzzle.turn(turn)
     @streak_length = streaks.length(@puzzle.stew)
+    @cues.push(:notch(@streak_length))
     if @puzzle.stew.is_restored() {
       @controls.halt()
-      @latest_find = Find { crank: @controls.crank_of(turn.paddle) }
+      @celebrate(@controls.crank_of(turn.paddle), :served)
       @enter(:served)
       return
     }
   }
 
-  if @controls.is_at_rest() and @puzzle.pause() { @latest_find = Find { crank: @controls.chosen } }
+  if @controls.is_at_rest() and @puzzle.pause() { @celebrate(@controls.chosen, :found) }
+}
+
+fn Game.celebrate(edit self, crank: Int, cue: Cue) {
+  @latest_find = Find { crank }
+  @cues.push(cue)
 }
 
 fn Game.follow_script(edit self, seconds: F32) {

@@ -88,3 +88,15 @@ test "a replay passes through the scrambled stew, ignores the hand, and ends ser
   expect has_shown_scramble and game.phase == :served and game.visible_stew().is_restored()
   expect game.puzzle.moves.size == 2
 }
+
+test "there's a sound for each hidden turn, each notch, each find and the win" {
+  var game = started(1)
+  rattles = game.take_cues()
+  expect rattles == [:rattle, :rattle]
+  for k, turn in reverse copy game.puzzle.hidden {
+    wind_by_hand(edit game, turn.reversed())
+    cues = game.take_cues()
+    expect cues.count(cue => cue is :notch(_)) == turn.notches.abs()
+    expect cues.last() == (if k == 0 { Cue.served } else { Cue.found })
+  }
+}
