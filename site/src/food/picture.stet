@@ -4,7 +4,7 @@ import ../rules/lattice { Point, pot_radius }
 import ./pieces { Piece }
 
 // Specks lie this far apart in rows, and every other row is shifted by half of that.
-pub const speck_spacing = 6
+pub const speck_spacing = 8
 
 const rows = 2 * pot_radius / speck_spacing
 

@@ -5,11 +5,11 @@ fn piece(ingredient: Ingredient, x: F32, size: F32) -> Piece {
 }
 
 test "a pea crumbles into a green disk of specks" {
-  picture = Picture([piece(:pea, 300, 60)])
+  picture = Picture([piece(:pea, 300, 80)])
 
-  // The disk's area is 11,310, and each speck stands for 36 of that.
+  // The disk's area is 20,106, and each speck stands for 64 of that.
   expect 305 <= picture.homes.size <= 323
-  expect picture.homes.all(home => (position(home) - vec2(300, 0)).length() < 60)
+  expect picture.homes.all(home => (position(home) - vec2(300, 0)).length() < 80)
   expect picture.colors.all(color => color.g > color.r and color.g > color.b)
 }
 
@@ -20,7 +20,7 @@ test "where pieces overlap there's one speck, with the upper piece's color" {
 }
 
 test "every ingredient has some specks, and fits within its extent" {
-  sample = piece(each(Ingredient.all), 0, 100)
+  sample = piece(each(Ingredient.all), 0, 135)
   expect Picture([sample]).homes.size > 200
   for degrees in 0..360 {
     expect sample.outside(shading.direction(F32(degrees).to_radians()) * sample.extent()) > 0

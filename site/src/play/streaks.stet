@@ -7,7 +7,7 @@ import ../rules/stew { Stew }
 // a geometric mean, so that a few very long streaks don't drown out the rest.
 pub fn length(stew: Stew) -> F64 {
   var sum = 0.0, pairs = 0
-  for k in 1..stew.homes.size by 5 {
+  for k in 1..stew.homes.size by 7 {
     if stew.homes[k].offset_from(stew.homes[k - 1]) != (Point { x: speck_spacing, y: 0 }) {
       continue
     }

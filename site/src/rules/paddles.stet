@@ -32,7 +32,7 @@ pub fn Paddle.overlaps(self, other: Paddle) -> Bool {
 // falls off fastest at the rim, so a turn leaves a crease there, which later turns bend. That's the
 // player's best clue to their order.
 fn Paddle.stride(self, ring: Int, rings: Rings) -> Int {
-  require 0 < ring < @radius
+  proved require 0 < ring < @radius
   claim never panics
   claim 0 <= result <= 1_000_000
 

@@ -59,7 +59,7 @@ pub fn Rings.seat_count(self, ring: Int) -> Int {
 }
 
 fn Rings.seat_of(self, offset: Point) -> Int {
-  require 0 < ring_of(offset) < reach
+  proved require 0 < ring_of(offset) < reach
   claim never panics
   claim 0 <= result < @seat_count(ring_of(offset))
   claim @offset_at(ring_of(offset), result) == offset
@@ -73,7 +73,7 @@ fn Rings.seat_of(self, offset: Point) -> Int {
 }
 
 fn Rings.offset_at(self, ring: Int, seat: Int) -> Point {
-  require 0 < ring < reach and 0 <= seat < @seat_count(ring)
+  proved require 0 < ring < reach and 0 <= seat < @seat_count(ring)
   claim never panics
   claim ring_of(result) == ring
 
@@ -83,7 +83,7 @@ fn Rings.offset_at(self, ring: Int, seat: Int) -> Point {
 
 // Moves a point clockwise along its ring, or the other way if `seats` is negative.
 pub fn Rings.slide(self, offset: Point, seats: Int) -> Point {
-  require 0 < ring_of(offset) < reach
+  proved require 0 < ring_of(offset) < reach
   claim never panics
   claim ring_of(result) == ring_of(offset)
   claim if seats == 0 { result == offset }

@@ -35,7 +35,7 @@ pub fn Scene.new(game: Game) -> Scene {
     number: game.number,
     pieces: gpu.Buffer.of(game.picture.pieces),
     tangle: [],
-    specks: specks.upload(game.picture.homes, game.picture.colors),
+    specks: specks.new(game.picture.value),
   }
 }
 
@@ -74,7 +74,7 @@ fn Scene.catch_up(edit self, game: Game) {
   stew = game.visible_stew()
   if stew.tangle == @tangle { return }
   @tangle = stew.tangle
-  @specks = specks.upload(stew.specks, game.picture.colors)
+  specks.move(edit @specks, stew.specks)
 }
 
 fn Scene.draw_food(

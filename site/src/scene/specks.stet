@@ -2,26 +2,37 @@
 import gpu
 import graphics { RenderPass }
 import shading { Quad, Rgb, Vec2, random, smoothstep, sqrt, vec2 }
-import ../food/picture { position }
-import ../rules/lattice { Point }
+import ../food/picture { Picture }
+import ../rules/lattice { Point, pot_radius }
 import ./flow { Swirl }
 import ./vegetables { crispness_at }
 
-const speck_radius = 4.7
-const most_stretch = 6
+const speck_radius = 6
+const most_stretch = 4.5
 
 pub data Speck { at: Vec2, color: Rgb }
 
-// Each is nudged and tinted a little, so that the picture looks stippled and not like a grid.
-pub fn upload(places: [Point], colors: [Rgb]) -> gpu.Buffer<Speck> {
-  plain = List.filled_by(places.size, k => Speck { at: position(places[k]), color: colors[k] })
-  var specks = gpu.Buffer.of(plain)
-  specks.each((k, edit speck) => {
-    speck.at += (vec2(random(3 * k), random(3 * k + 1)) - 0.5) * 3.2
-    speck.color *= 0.8 + random(3 * k + 2) * 0.36
+// Each is tinted a little, and below it's nudged, so that the picture looks stippled.
+pub fn new(picture: Picture) -> gpu.Buffer<Speck> {
+  colors = gpu.Buffer.of(picture.colors)
+  var specks = gpu.Buffer.filled_by(colors.size, k => Speck {
+    at: Vec2.zero(),
+    color: colors.items()[k] * (0.8 + random(3 * k) * 0.36),
   })
 
+  move(edit specks, picture.homes)
   specks
+}
+
+// This happens at every notch, and one word for each place is much quicker to send than a record.
+pub fn move(edit specks: gpu.Buffer<Speck>, places: [Point]) {
+  words =
+    gpu.Buffer.of(places.map(place => u32((place.y + pot_radius) * 65536 + place.x + pot_radius)))
+  specks.each((k, edit speck) => {
+    word = words.items()[k]
+    nudge = (vec2(random(3 * k + 1), random(3 * k + 2)) - 0.5) * 4
+    speck.at = vec2(F32(word % 65536), F32(word / 65536)) - F32(pot_radius) + nudge
+  })
 }
 
 // `slack` is the part of a notch by which a paddle is ahead of the specks' exact places.
