@@ -72,7 +72,7 @@ view Help(on.close) {
         "Undo the hidden turns from last to first. The last one left a whole circle, and bent the others."
       </li>
       <li>
-        "The right way shortens the streaks. At the right notch, lines join up across the paddle's rim. Let go there, and it sparkles."
+        "The right way shortens the streaks. At the right notch, the crease around the paddle's rim disappears. Let go there, and it sparkles."
       </li>
       <li>
         "Any turns that bring every speck home will serve the dish. Each hint costs a star, down to one."

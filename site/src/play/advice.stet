@@ -25,7 +25,7 @@ table tip(number: Size) -> Str {
   1    => "Undo the last turn first. Its swirl is a whole circle, and cuts across the other."
   2    => "Wind until the streaks are shortest, and let go. If they only lengthen, go the other way."
   3    => "One of these paddles was turned twice, so don't unwind it all at once."
-  4    => "At the right notch, lines that were cut at the paddle's rim join up again."
+  4    => "At the right notch, the crease around the paddle's rim disappears."
   5    => "Trying a paddle is free, and Undo puts it back. Each hint costs a star."
   7    => "Paddles that don't overlap can be unwound in either order."
   else => "Which paddle was turned last? Look for a circle that nothing has bent."
