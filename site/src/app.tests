@@ -1,7 +1,7 @@
 import test_tabs { BrowserTab, becomes_true, css, open_tab, wait }
 import ./helpers {
-  advice, hold_and_wind, around_hub, brightness_at, read_hint, drag, follow_hint, stir, hue_at,
-  hue_on_side_plate, hues_around, look, open_kitchen, point,
+  advice, on_screen, hold_and_wind, around_hub, brightness_at, read_hint, drag, follow_hint, stir,
+  hue_at, hue_on_side_plate, hues_around, look, open_kitchen, point,
 }
 
 with test_tabs
@@ -30,6 +30,7 @@ test "touching the pot puts the lid on, and stirs it into streaks of all three i
   tab = open_kitchen()
   look(tab)
   before = hues_around(tab, 0, 0, 560)
+  clear_air = brightness_around_pot(tab)
   point(tab, 0, 0)
   tab.pointer_down()
   tab.pointer_up()
@@ -37,6 +38,9 @@ test "touching the pot puts the lid on, and stirs it into streaks of all three i
   look(tab)
   expect hues_around(tab, 200, 200, 100).count(hue => hue == :teal) >= 12
     and hue_at(tab, 0, 600) == :teal
+  steamy_air = brightness_around_pot(tab)
+  expect List.filled_by(16, k => steamy_air[k] - clear_air[k]).any(gain => gain > 80)
+
   wait(2s)
   look(tab)
   after = hues_around(tab, 0, 0, 560)
@@ -46,6 +50,13 @@ test "touching the pot puts the lid on, and stirs it into streaks of all three i
   // Each paddle's knob points up, and there are studs around its rim.
   expect [hue_at(tab, -330, -170), hue_at(tab, 346, -170)] == [:blue, :pink]
   expect hue_at(tab, -338, 660) == :blue
+}
+
+fn brightness_around_pot(tab: BrowserTab) -> List<Int> {
+  List.filled_by(16, k => {
+    angle = F64(k * -12).to_radians()
+    brightness_at(tab, 1120.0 * angle.cos(), 1120.0 * angle.sin())
+  })
 }
 
 test "the first two dishes can be played through, with the gauges, Undo and hints" {
@@ -165,4 +176,41 @@ test "the sound can be turned off, and stays off" {
   tab.click("Sound")
   tab.reload()
   expect tab.attribute("Sound", "aria-pressed") == "false"
+}
+
+test "a half-wound dish outlasts the loss of the GPU" {
+  set_time_limit(12m)
+  tab = open_kitchen()
+  stir(tab)
+  (knob, notches) = read_hint(tab)
+  drag(tab, knob, notches.sign())
+  tab.lose_gpu()
+  wait(10s)
+  look(tab)
+  expect read_hint(tab) == (knob, notches - notches.sign())
+  expect hue_at(tab, 0, 820) == :white
+    or hue_at(tab, 20, 840) == :white
+    or hue_at(tab, -30, 800) == :white
+}
+
+test "on a phone the pot fills the width, and a second finger doesn't disturb the first" {
+  set_time_limit(12m)
+  tab = open_kitchen()
+  tab.resize(390, 780)
+  stir(tab)
+  (pot, hint) = (tab.bounding_box(css("#pot")), tab.bounding_box("Hint"))
+  expect (pot.width, pot.height) == (390.0, 390.0)
+  expect pot.y + pot.height < hint.y and hint.y + hint.height <= 780.0
+
+  (knob, notches) = read_hint(tab)
+  for k in 0..=notches.abs() {
+    place = around_hub(knob, F64(k * notches.sign()), 175)
+    (x, y) = on_screen(tab, "#pot", 2260, place.0, place.1)
+    if k == 0 { tab.finger_down(css("canvas"), x, y) } else { tab.finger_move(css("canvas"), x, y) }
+    tab.finger_down(css("canvas"), 390.0 - x, y, finger: 2)
+    tab.finger_up(finger: 2)
+  }
+
+  wait(2s)
+  expect advice(tab) == "Served! Every speck is home, after 1 move."
 }

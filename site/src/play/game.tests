@@ -1,3 +1,4 @@
+import random
 import shading { direction, vec2 }
 import ../food/picture { position }
 import ./crank { notch_angle }
@@ -99,4 +100,29 @@ test "there's a sound for each hidden turn, each notch, each find and the win" {
     expect cues.count(cue => cue is :notch(_)) == turn.notches.abs()
     expect cues.last() == (if k == 0 { Cue.served } else { Cue.found })
   }
+}
+
+test "after any jumble of input, following the hints serves the dish" {
+  set_time_limit(2m)
+  var rng = random.new(each(0..8)), game = started(7)
+  for _ in 0..300 {
+    at = vec2(F32(rng.between(-1200, 1200)), F32(rng.between(-1200, 1200)))
+    match rng.below(12) {
+      0 => game.press(at)
+      1..=3 => game.point(at)
+      4 => game.release()
+      5 => game.nudge(rng.between(-1, 1))
+      6 => game.choose_along(rng.between(-1, 1))
+      7 => game.undo()
+      8 => game.take_hint()
+      else => game.step(0.1)
+    }
+  }
+
+  for _ in 0..100 {
+    game.take_hint()
+    wind_by_hand(edit game, game.hint() else break)
+  }
+
+  expect game.phase == :served and game.puzzle.stew.specks == game.picture.homes
 }

@@ -56,6 +56,8 @@ pub proof fn triangle_inequality(a: Point, first: Int, b: Point, second: Int) {
   if dot > first * second {
     products_keep_order(first * second + 1, dot, first * second + 1, dot)
   }
+
+  prove dot <= first * second
 }
 
 proof fn products_keep_order(a: Int, more_than_a: Int, b: Int, more_than_b: Int) {
