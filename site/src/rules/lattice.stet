@@ -53,11 +53,12 @@ pub proof fn triangle_inequality(a: Point, first: Int, b: Point, second: Int) {
   (a_squared, b_squared) = (a.x * a.x + a.y * a.y, b.x * b.x + b.y * b.y)
   prove dot * dot + cross * cross == a_squared * b_squared
   products_keep_order(a_squared, first * first, b_squared, second * second)
-  if dot > first * second {
-    products_keep_order(first * second + 1, dot, first * second + 1, dot)
-  }
+  roots_keep_order(dot, cross, first * second)
+}
 
-  prove dot <= first * second
+proof fn roots_keep_order(side: Int, other_side: Int, limit: Int) {
+  require limit >= 0 and side * side + other_side * other_side <= limit * limit
+  claim side <= limit
 }
 
 proof fn products_keep_order(a: Int, more_than_a: Int, b: Int, more_than_b: Int) {

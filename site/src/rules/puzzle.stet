@@ -24,14 +24,7 @@ pub fn Puzzle.new(homes: [Point], hidden: [Turn], rings: Frozen<Rings>) -> Puzzl
   claim every i, home in homes { result.stew.specks[i] == stirred(hidden, home, rings.value) }
 
   var stew = Stew(homes, rings)
-  for done, turn in hidden {
-    invariant stew.homes == homes and identical(stew.rings, rings)
-    invariant every i, home in homes {
-      stew.specks[i] == stirred(hidden[..done], home, rings.value)
-    }
-
-    stew.turn(turn)
-  }
+  for turn in hidden { stew.turn(turn) }
 
   Puzzle { stew, hidden }
 }

@@ -40,9 +40,7 @@ spec fn has_no_strays(arcs: [List<Cell>], ranks: [Size]) -> Bool {
 pub fn Rings.new() -> Rings {
   var arcs = List.filled(2 * reach, List<Cell>()), ranks = List<Size>()
   for cell in 0..cell_count {
-    invariant arcs.size == 2 * reach and ranks.size == cell
     invariant every arc in arcs { arc.size <= cell }
-    invariant has_every_cell(arcs, ranks) and has_no_strays(arcs, ranks)
 
     ring = ring_of(point_of(cell))
     ranks.push(arcs[ring].size)

@@ -56,6 +56,7 @@ pub proof fn specks_never_merge(stew: Stew, i: Int, j: Int) {
   require 0 <= i < stew.specks.size and 0 <= j < stew.specks.size
   claim if stew.homes[i] != stew.homes[j] { stew.specks[i] != stew.specks[j] }
 
+  // If they shared a place, the way back would take both to the same home.
   can_always_be_restored(stew, i)
   can_always_be_restored(stew, j)
 }
