@@ -20,6 +20,9 @@ pub fn Swirl.carry(self, at: Vec2) -> Vec2 {
   @hub + (at - @hub).rotate(direction(@angle * grip))
 }
 
+// Takes a speck from its exact place to where it's seen, while a crank is between notches.
+pub fn slack_of(moving: Crank) -> Swirl { Swirl(moving.paddle, moving.slack()) }
+
 // The swirls that lead from the stew as it's seen back to the picture.
 pub fn way_back(tangle: [Turn], moving: Crank) -> List<Swirl> {
   var swirls: List<Swirl> = [Swirl(moving.paddle, -moving.slack())]

@@ -84,8 +84,7 @@ fn Scene.draw_food(
   way_back: gpu.Buffer<Swirl>,
   blur: F32,
 ) {
-  crank = game.controls.crank()
-  slack = Swirl(crank.paddle, crank.slack())
+  slack = flow.slack_of(game.controls.crank())
   if game.crispness < 1 {
     specks.draw(edit pass, @specks, slack, way_back, game.crispness)
   }
