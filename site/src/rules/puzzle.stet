@@ -3,7 +3,7 @@ import ./lattice { Point }
 import ./paddles { Paddle, Turn }
 import ./rings { Rings }
 import ./stew { Stew }
-import ./tangles { stirred }
+import ./tangles { stirred, unstirred }
 
 pub type Stars = Int where 1 <= it <= 3
 
@@ -18,9 +18,15 @@ pub type Puzzle {
   pub readonly hints_taken: Size = 0,
   hinted_size: Size? = none,
 }
+  // Undo and the replay rely on these two lists being the whole story of the stew.
+  claim every i, home in @stew.homes {
+    @stew.specks[i] == stirred(@moves, stirred(@hidden, home, @stew.rings.value), @stew.rings.value)
+  }
+  claim every move in @moves { move.notches != 0 }
+  claim every k in 1..@moves.size { @moves[k].paddle != @moves[k - 1].paddle }
 
 pub fn Puzzle.new(homes: [Point], hidden: [Turn], rings: Frozen<Rings>) -> Puzzle {
-  claim result.stew.homes == homes
+  claim result.stew.homes == homes and result.hidden == hidden and result.moves.is_empty()
   claim every i, home in homes { result.stew.specks[i] == stirred(hidden, home, rings.value) }
 
   var stew = Stew(homes, rings)
@@ -30,16 +36,41 @@ pub fn Puzzle.new(homes: [Point], hidden: [Turn], rings: Frozen<Rings>) -> Puzzl
 }
 
 pub fn Puzzle.turn(edit self, turn: Turn) {
-  @stew.turn(turn)
-
-  // Winding one paddle to and fro is a single move, and trying it and putting it back is none.
-  var move = turn
-  if @moves.last() is some(last) and last.paddle == turn.paddle {
-    move.notches += last.notches
-    _ = @moves.pop()
+  claim @stew.homes == old @stew.homes and @hidden == old @hidden
+  claim every i, speck in old @stew.specks {
+    @stew.specks[i] == turn.carry(speck, @stew.rings.value)
   }
 
-  if move.notches != 0 { @moves.push(move) }
+  // Reversing the last move takes it off the list, and leaves the others to be undone in turn.
+  claim if (old @moves).last() == turn.reversed() { @moves + [turn.reversed()] == old @moves }
+
+  @stew.turn(turn)
+  add_move(edit @moves, turn)
+}
+
+// Winding one paddle to and fro is a single move, and trying it and putting it back is none.
+fn add_move(edit moves: List<Turn>, turn: Turn) {
+  claim every rings: Rings {
+    every speck: Point {
+      stirred(moves, speck, rings) == turn.carry(stirred(old moves, speck, rings), rings)
+    }
+  }
+
+  var move = turn
+  if moves.last() is some(last) and last.paddle == turn.paddle {
+    move.notches += last.notches
+    prove every rings: Rings {
+      every speck: Point {
+        turn.carry(last.carry(speck, rings), rings) == move.carry(speck, rings)
+      }
+    } by {
+      paddles.turns_add_up(last, turn, move, speck, rings)
+    }
+
+    _ = moves.pop()
+  }
+
+  if move.notches != 0 { moves.push(move) }
 }
 
 // Called when the paddles are still. Merely winding past the right notch doesn't count as finding
@@ -64,3 +95,13 @@ pub fn Puzzle.hint(self) -> Turn? {
 
 // Trying things is how the puzzle is played, so only hints cost stars.
 pub fn Puzzle.stars(self) -> Stars { max(3 - @hints_taken, 1) }
+
+// Undoing every move puts each speck back where the hidden turns left it.
+pub proof fn undoing_leads_to_the_start(puzzle: Puzzle, i: Int) {
+  require 0 <= i < puzzle.stew.specks.size
+  claim unstirred(puzzle.moves, puzzle.stew.specks[i], puzzle.stew.rings.value)
+    == stirred(puzzle.hidden, puzzle.stew.homes[i], puzzle.stew.rings.value)
+
+  start = stirred(puzzle.hidden, puzzle.stew.homes[i], puzzle.stew.rings.value)
+  tangles.unstirring_undoes(puzzle.moves, start, puzzle.stew.rings.value)
+}
