@@ -74,6 +74,8 @@ pub fn Controls.wind(edit self, turn: Turn) {
 
 // Returns the notches that have been passed since the last step, one by one and in order.
 pub fn Controls.step(edit self, seconds: F32, top_speed: F32) -> List<Turn> {
+  claim every turn in result { turn.notches.abs() == 1 }
+
   turns = replace(edit @finished, []) + [@cranks[@chosen].step(seconds, top_speed)]
   turns.flat_map(turn => List.filled(turn.notches.abs(), Turn {
     ..turn,

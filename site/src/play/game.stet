@@ -43,6 +43,12 @@ pub type Game {
   script: List<Turn> = [],
   cues: List<Cue> = [],
 }
+  // Any turns that bring every speck home win the dish, and nothing else does.
+  claim (@phase is :served | :replaying) == (@puzzle.stew.specks == @picture.homes)
+  claim @puzzle.stew.homes == @picture.homes
+
+  // Nothing can be turned until the stirring is over.
+  claim if @phase is :plated | :covering | :stirring { @puzzle.moves.is_empty() }
 
 pub fn Game.new(number: Size, seed: Int, rings: Frozen<Rings>) -> Game {
   dish = menu.dish(number)
@@ -149,9 +155,17 @@ fn approach(level: F32, is_rising: Bool, amount: F32) -> F32 {
   saturate(if is_rising { level + amount } else { level - amount })
 }
 
-fn Game.enter(edit self, phase: Phase) { (@phase, @phase_seconds) = (phase, 0) }
+// Winning doesn't go through here, since the phase has to change together with the stew.
+fn Game.enter(edit self, phase: Phase) {
+  proved require (phase is :served | :replaying) == (@phase is :served | :replaying)
+  proved require if phase is :plated | :covering | :stirring { @puzzle.moves.is_empty() }
+
+  (@phase, @phase_seconds) = (phase, 0)
+}
 
 fn Game.rattle(edit self, since: F32) {
+  proved require @phase == :stirring
+
   (before, now) = (since / rattle_seconds, @phase_seconds / rattle_seconds)
   if now >= F32(@puzzle.hidden.size) {
     @enter(:playing)
@@ -162,19 +176,28 @@ fn Game.rattle(edit self, since: F32) {
 
 // A dish is won at the moment that it's restored, even if the hand was going to wind on past.
 fn Game.play(edit self, seconds: F32) {
+  proved require @phase == :playing
+
   for turn in @controls.step(seconds, hand_speed) {
-    @puzzle.turn(turn)
-    @streak_length = streaks.length(@puzzle.stew)
-    @cues.push(:notch(@streak_length))
-    if @puzzle.stew.is_restored() {
-      @controls.halt()
-      @celebrate(@controls.crank_of(turn.paddle), :served)
-      @enter(:served)
-      return
-    }
+    @pass_notch(turn)
+    if @phase == :served { return }
   }
 
   if @controls.is_at_rest() and @puzzle.pause() { @celebrate(@controls.chosen, :found) }
+}
+
+// A longer turn could jump over the notch that wins.
+fn Game.pass_notch(edit self, turn: Turn) {
+  proved require @phase == :playing and turn.notches.abs() == 1
+
+  @puzzle.turn(turn)
+  @streak_length = streaks.length(@puzzle.stew)
+  @cues.push(:notch(@streak_length))
+  if @puzzle.stew.is_restored() {
+    (@phase, @phase_seconds) = (:served, 0)
+    @controls.halt()
+    @celebrate(@controls.crank_of(turn.paddle), :served)
+  }
 }
 
 fn Game.celebrate(edit self, crank: Int, cue: Cue) {
@@ -183,6 +206,8 @@ fn Game.celebrate(edit self, crank: Int, cue: Cue) {
 }
 
 fn Game.follow_script(edit self, seconds: F32) {
+  proved require @phase == :replaying
+
   for turn in @controls.step(seconds, replay_speed) { @showpiece.turn(turn) }
   if not @controls.is_at_rest() { return }
   if @script.is_empty() { @enter(:served) } else { @controls.wind(@script.remove(0)) }

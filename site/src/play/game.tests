@@ -47,6 +47,17 @@ test "undoing the hidden turns by hand serves the dish, even if the last is woun
   expect game.phase == :served and game.crispness == 1 and game.puzzle.stew.is_restored()
 }
 
+test "a crank that jumps past the winning notch, as another is chosen, still serves the dish" {
+  var game = started(0)
+  turn = game.puzzle.hidden[0]
+  game.choose_along(game.controls.crank_of(turn.paddle))
+  game.nudge(-2 * turn.notches)
+  game.choose_along(1)
+  game.nudge(3)
+  run_for(edit game, 2)
+  expect game.phase == :served and game.puzzle.moves == [turn.reversed()]
+}
+
 test "the streaks shorten with each hidden turn that's undone, and lengthen the other way" {
   var game = started(each(1, 4, 7))
   for turn in reverse copy game.puzzle.hidden {
