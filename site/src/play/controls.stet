@@ -12,6 +12,9 @@ pub type Controls {
   pub readonly hand: Vec2? = none,
   finished: List<Turn> = [],
 }
+  claim every turn in @finished { @cranks.map(crank => crank.paddle).has(turn.paddle) }
+
+pub spec fn Controls.paddles(self) -> [Paddle] { @cranks.map(crank => crank.paddle) }
 
 pub fn Controls.new(paddles: [Paddle]) -> Controls { Controls { cranks: paddles.map(Crank.new) } }
 
@@ -74,7 +77,8 @@ pub fn Controls.wind(edit self, turn: Turn) {
 
 // Returns the notches that have been passed since the last step, one by one and in order.
 pub fn Controls.step(edit self, seconds: F32, top_speed: F32) -> List<Turn> {
-  claim every turn in result { turn.notches.abs() == 1 }
+  claim every turn in result { turn.notches.abs() == 1 and @paddles().has(turn.paddle) }
+  claim @paddles() == old @paddles()
 
   turns = replace(edit @finished, []) + [@cranks[@chosen].step(seconds, top_speed)]
   turns.flat_map(turn => List.filled(turn.notches.abs(), Turn {

@@ -47,10 +47,23 @@ pub type Game {
   claim (@phase is :served | :replaying) == (@puzzle.stew.specks == @picture.homes)
   claim @puzzle.stew.homes == @picture.homes
 
+  // Each hidden turn is one that the player could make, with a crank of this pot.
+  claim every turn in @puzzle.hidden {
+    @controls.paddles().has(turn.paddle) and 3 <= turn.notches.abs() <= 7
+  }
+
+  // So is each turn of the way home, and each move that Undo would take back.
+  claim every turn in @puzzle.stew.tangle { @controls.paddles().has(turn.paddle) }
+  claim every turn in @puzzle.moves { @controls.paddles().has(turn.paddle) }
+
   // Nothing can be turned until the stirring is over.
   claim if @phase is :plated | :covering | :stirring { @puzzle.moves.is_empty() }
 
 pub fn Game.new(number: Size, seed: Int, rings: Frozen<Rings>) -> Game {
+  claim result.number == number and result.phase == :plated
+  claim result.controls.paddles() == menu.dish(number).stirrer.paddles()
+  claim result.puzzle.hidden.size == menu.dish(number).turn_count
+
   dish = menu.dish(number)
   picture = Frozen.of(menu.picture_of(number))
   puzzle = Puzzle(picture.homes, dish.stirrer.scramble(dish.turn_count, seed), rings)
@@ -179,6 +192,8 @@ fn Game.play(edit self, seconds: F32) {
   proved require @phase == :playing
 
   for turn in @controls.step(seconds, hand_speed) {
+    invariant @phase == :playing and @controls.paddles() == old @controls.paddles()
+
     @pass_notch(turn)
     if @phase == :served { return }
   }
@@ -189,6 +204,8 @@ fn Game.play(edit self, seconds: F32) {
 // A longer turn could jump over the notch that wins.
 fn Game.pass_notch(edit self, turn: Turn) {
   proved require @phase == :playing and turn.notches.abs() == 1
+  proved require @controls.paddles().has(turn.paddle)
+  claim @phase is :playing | :served and @controls.paddles() == old @controls.paddles()
 
   @puzzle.turn(turn)
   @streak_length = streaks.length(@puzzle.stew)

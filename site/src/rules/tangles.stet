@@ -36,6 +36,9 @@ pub fn extended(tangle: [Turn], turn: Turn) -> List<Turn> {
       stirred(result, speck, rings) == turn.carry(stirred(tangle, speck, rings), rings)
     }
   }
+  claim every kept in result {
+    kept.paddle == turn.paddle or any earlier in tangle { earlier.paddle == kept.paddle }
+  }
 
   if turn.notches == 0 { return tangle }
   last = tangle.last() else return [turn]
