@@ -1,7 +1,7 @@
 // What a paddle does to one speck. The stew near the hub turns with the paddle, the stew at the rim
 // stays still, and the rings between them lag more and more, which is what draws out the streaks.
 import ./lattice { Point, pot_radius }
-import ./rings { Rings, reach, ring_of, slides_add_up }
+import ./rings { Rings, reach, ring_of, rings_have_enough_seats, short_slides_move, slides_add_up }
 
 pub const notches_per_circle = 12
 
@@ -58,6 +58,45 @@ pub proof fn turning_back_undoes(turn: Turn, speck: Point, rings: Rings) {
   claim turn.reversed().carry(turn.carry(speck, rings), rings) == speck
 
   turns_add_up(turn, turn.reversed(), Turn { ..turn, notches: 0 }, speck, rings)
+}
+
+// A turn of up to seven notches, which is the most that's ever hidden, moves every speck under its
+// paddle except one that's right on the hub.
+pub proof fn turning_moves_specks(turn: Turn, speck: Point, rings: Rings) {
+  require 1 <= turn.notches.abs() <= 7 and speck.is_in_pot() and speck != turn.paddle.hub
+  require speck.offset_from(turn.paddle.hub).length_squared()
+    < turn.paddle.radius * turn.paddle.radius
+  claim turn.carry(speck, rings) != speck
+
+  offset = speck.offset_from(turn.paddle.hub)
+  stride_is_a_small_step(turn.paddle, ring_of(offset), rings)
+  short_slides_move(rings, offset, turn.paddle.stride(ring_of(offset), rings) * turn.notches)
+}
+
+proof fn stride_is_a_small_step(paddle: Paddle, ring: Int, rings: Rings) {
+  require 0 < ring < paddle.radius
+  claim 0 < 7 * paddle.stride(ring, rings) < rings.seat_count(ring)
+
+  rings_have_enough_seats(rings, ring)
+  thousandths = 1000 - 1000 * ring * ring / (paddle.radius * paddle.radius)
+  grip_is_enough(ring, paddle.radius, thousandths)
+  prove 6000 <= rings.seat_count(ring) * thousandths <= rings.seat_count(ring) * 1000
+}
+
+// Near the hub a ring has few seats, and near the rim it has little grip, but never both.
+proof fn grip_is_enough(ring: Int, radius: Int, thousandths: Int) {
+  require 0 < ring < radius and thousandths == 1000 - 1000 * ring * ring / (radius * radius)
+  claim 0 < thousandths <= 1000 and (ring + 1) * thousandths >= 1500
+
+  prove thousandths * radius * radius >= 1000 * (radius - ring) * (radius + ring)
+
+  if ring + 1 < radius {
+    prove (ring + 1) * (radius - ring) >= 2 * (radius - 1)
+    prove (ring + 1) * (radius - ring) * (radius + ring) >= 2 * (radius - 1) * (radius + 1)
+  }
+
+  prove 2 * (ring + 1) * (radius - ring) * (radius + ring) >= 3 * radius * radius
+  prove (ring + 1) * thousandths * radius * radius >= 1500 * radius * radius
 }
 
 // It makes no difference how a winding is broken up, or how much the hand wavers on the way.

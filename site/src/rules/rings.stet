@@ -102,6 +102,46 @@ pub proof fn slides_add_up(rings: Rings, offset: Point, first: Int, second: Int,
   seats_add_up(seat, first, second, count)
 }
 
+// A slide of less than a whole circle ends somewhere else.
+pub proof fn short_slides_move(rings: Rings, offset: Point, seats: Int) {
+  require 0 < ring_of(offset) < reach
+  require seats != 0
+    and -rings.seat_count(ring_of(offset)) < seats < rings.seat_count(ring_of(offset))
+  claim rings.slide(offset, seats) != offset
+
+  (ring, seat) = (ring_of(offset), rings.seat_of(offset))
+  seats_are_distinct(rings, ring, seat_after(seat, seats, rings.seat_count(ring)))
+}
+
+pub proof fn rings_have_enough_seats(rings: Rings, ring: Int) {
+  require 0 < ring < reach
+  claim rings.seat_count(ring) >= 4 * (ring + 1)
+
+  // A quarter of a ring crosses every row from 0 to `ring`, and has a different seat in each.
+  prove every y in 0..=ring { rings.arcs[ring].any(cell => cell / reach == y) } by {
+    arc_crosses_row(rings, ring, y)
+  }
+
+  crossed = rings.arcs[ring].map(cell => cell / reach)
+  prove every y in 0..=ring { crossed.has(y) }
+  pigeonhole(range_list(0, ring + 1), y => y, crossed)
+}
+
+proof fn arc_crosses_row(rings: Rings, ring: Int, y: Int) {
+  require 0 < ring < reach and 0 <= y <= ring
+  claim rings.arcs[ring].any(cell => cell / reach == y)
+
+  // This is the row's last point that's short of the next ring.
+  x = ((ring + 1) * (ring + 1) - 1 - y * y).isqrt()
+  prove 0 < x <= ring
+  prove ring * ring <= x * x + y * y < (ring + 1) * (ring + 1)
+  point = Point { x, y }
+  prove ring_of(point) == ring
+  cell = cell_of(point)
+  prove point_of(cell) == point
+  prove rings.arcs[ring].get(rings.ranks[cell]) == cell
+}
+
 proof fn seats_add_up(seat: Int, first: Int, second: Int, count: Int) {
   require 0 <= seat < count
   claim ((seat + first.floor_mod(count)) % count + second.floor_mod(count)) % count
