@@ -170,6 +170,69 @@ test "a dish can be played with the keys that the help lists" {
   expect tab.is_visible("How to unstir") and tab.is_visible("Wind counterclockwise")
 }
 
+test "H takes a hint, and Z takes back one move at a time" {
+  set_time_limit(12m)
+  tab = open_sunflower()
+  streaks = tab.texts(css("#streaks"))
+  tab.press("h")
+  hint = read_hint(tab)
+
+  // The hint has chosen its paddle, so this winds that one the wrong way, and then another.
+  wrong_way = if hint.1 > 0 { "left" } else { "right" }
+  press_keys(tab, [wrong_way, wrong_way, "down", "right"])
+  expect read_hint(tab).0 != hint.0
+  press_keys(tab, ["z"])
+  expect read_hint(tab) == (hint.0, hint.1 + 2 * hint.1.sign()) and not tab.is_disabled("Undo")
+  press_keys(tab, ["z"])
+  expect read_hint(tab) == hint and tab.is_disabled("Undo")
+
+  // With no moves left, Z doesn't go on to undo a hidden turn.
+  press_keys(tab, ["z"])
+  expect read_hint(tab) == hint and tab.texts(css("#streaks")) == streaks
+}
+
+test "the up and down arrows go opposite ways round the paddles" {
+  set_time_limit(12m)
+  tab = open_sunflower()
+  tab.press("h")
+  knobs: List<Text> = ["blue", "pink", "yellow"]
+  first = knobs.find(read_hint(tab).0) else panic("no such knob")
+  for (key, places) in [("up", 2), ("up", 1), ("up", 0), ("down", 1), ("down", 2), ("down", 0)] {
+    // After a slip, the hint names the paddle that was wound.
+    press_keys(tab, [key, "right"])
+    expect read_hint(tab).0 == knobs[(first + places) % 3]
+    press_keys(tab, ["left"])
+  }
+}
+
+test "keys don't play the dish from behind a dialog" {
+  set_time_limit(12m)
+  tab = open_sunflower()
+  for dialog in ["Help", "Menu"] {
+    tab.click(dialog)
+    press_keys(tab, ["h", "right"])
+    tab.click("Close")
+    expect not tab.is_disabled("Hint") and tab.is_disabled("Undo")
+  }
+
+  press_keys(tab, ["h", "right"])
+  expect tab.is_disabled("Hint") and not tab.is_disabled("Undo")
+}
+
+// This dish has three paddles, so the next one isn't also the previous one.
+fn open_sunflower() -> BrowserTab {
+  tab = open_kitchen()
+  tab.click("Menu")
+  tab.click(css(".dishes strong", text: "Sunflower Hotpot"))
+  stir(tab)
+  tab
+}
+
+fn press_keys(tab: BrowserTab, names: [Str]) {
+  for name in names { tab.press(name) }
+  wait(1s)
+}
+
 test "the sound can be turned off, and stays off" {
   tab = open_tab("/")
   expect tab.attribute("Sound", "aria-pressed") == "true"
