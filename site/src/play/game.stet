@@ -83,6 +83,10 @@ pub fn Game.visible_stew(self) -> read Stew {
 
 // The first dish is a lesson, so its hint is always on, and free.
 pub fn Game.hint(self) -> Turn? {
+  claim if result is some(turn) {
+    @puzzle.stew.next_turn_home() == turn and @controls.paddles().has(turn.paddle)
+  }
+
   if @phase != :playing { return none }
   if @number == 0 { @puzzle.stew.next_turn_home() } else { @puzzle.hint() }
 }
@@ -124,6 +128,8 @@ pub fn Game.undo(edit self) {
 }
 
 pub fn Game.take_hint(edit self) {
+  claim if @phase == :playing { @hint() is not none }
+
   @finish_turning()
   if @phase == :playing and @hint() is none { @puzzle.take_hint() }
   if @hint() is some(turn) { @controls.choose(@controls.crank_of(turn.paddle)) }

@@ -29,11 +29,15 @@ pub fn Puzzle.new(homes: [Point], hidden: [Turn], rings: Frozen<Rings>) -> Puzzl
   claim result.stew.homes == homes and result.hidden == hidden and result.moves.is_empty()
   claim every i, home in homes { result.stew.specks[i] == stirred(hidden, home, rings.value) }
   claim not result.stew.is_restored()
-  claim every kept in result.stew.tangle { any turn in hidden { turn.paddle == kept.paddle } }
+  claim every kept in result.stew.tangle {
+    any turn in hidden { turn.paddle == kept.paddle }
+  }
 
   var stew = Stew(homes, rings)
   for turn in hidden {
-    invariant every kept in stew.tangle { any given in hidden { given.paddle == kept.paddle } }
+    invariant every kept in stew.tangle {
+      any given in hidden { given.paddle == kept.paddle }
+    }
 
     stew.turn(turn)
   }

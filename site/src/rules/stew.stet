@@ -14,6 +14,7 @@ pub type Stew {
 }
   claim @specks.size == @homes.size
   claim every i, home in @homes { @specks[i] == stirred(@tangle, home, @rings.value) }
+  claim every turn in @tangle { turn.notches != 0 }
 
 pub fn Stew.new(homes: [Point], rings: Frozen<Rings>) -> Stew {
   claim result.homes == homes and result.specks == homes
@@ -24,6 +25,9 @@ pub fn Stew.new(homes: [Point], rings: Frozen<Rings>) -> Stew {
 pub fn Stew.turn(edit self, turn: Turn) {
   claim @homes == old @homes
   claim every i, speck in old @specks { @specks[i] == turn.carry(speck, @rings.value) }
+
+  // Following the way home shortens it, so it comes to an end.
+  claim if (old self).next_turn_home() == turn { @tangle.size == old @tangle.size - 1 }
 
   @specks = @specks.map(speck => turn.carry(speck, @rings.value))
   @tangle = tangles.extended(@tangle, turn)

@@ -36,9 +36,16 @@ pub fn extended(tangle: [Turn], turn: Turn) -> List<Turn> {
       stirred(result, speck, rings) == turn.carry(stirred(tangle, speck, rings), rings)
     }
   }
+
   claim every kept in result {
     kept.paddle == turn.paddle or any earlier in tangle { earlier.paddle == kept.paddle }
   }
+
+  claim if every earlier in tangle { earlier.notches != 0 } {
+    every kept in result { kept.notches != 0 }
+  }
+
+  claim if turn.notches != 0 and tangle.last() == turn.reversed() { result.size == tangle.size - 1 }
 
   if turn.notches == 0 { return tangle }
   last = tangle.last() else return [turn]
