@@ -1,6 +1,7 @@
 import random
 import shading { direction, vec2 }
 import ../food/picture { position }
+import ../rules/paddles { Notches }
 import ./crank { notch_angle }
 
 fn run_for(edit game: Game, seconds: Int) {
@@ -81,6 +82,44 @@ test "undoing twice in a hurry takes back two moves exactly" {
   game.undo()
   run_for(edit game, 2)
   expect game.puzzle.stew.specks == before and game.puzzle.moves.is_empty()
+}
+
+type Key = left | right | up | down | undo
+
+test "keys make the same moves as a plain model, however they fall between frames" (
+  presses: List<(Key, Bool)>,
+) {
+  set_time_limit(2m)
+  var game = started(7), chosen = 0, moves = List<(Int, Notches)>()
+  for (key, is_frame_due) in presses {
+    way = if key is :right | :down { 1 } else { -1 }
+    match key {
+      :left | :right => {
+        game.nudge(way)
+        var notches = way
+        if moves.last() is some((crank, so_far)) and crank == chosen {
+          notches += so_far
+          _ = moves.pop()
+        }
+
+        if notches != 0 { moves.push((chosen, notches)) }
+      }
+      :up | :down => {
+        game.choose_along(way)
+        chosen = (chosen + way + 5) % 5
+      }
+      :undo => {
+        game.undo()
+        if moves.pop() is some((crank, _)) { chosen = crank }
+      }
+    }
+
+    if is_frame_due { game.step(0.03) }
+  }
+
+  run_for(edit game, 10)
+  expect game.controls.chosen == chosen
+  expect game.puzzle.moves.map(move => (game.controls.crank_of(move.paddle), move.notches)) == moves
 }
 
 test "a replay passes through the scrambled stew, ignores the hand, and ends served" {
