@@ -12,6 +12,9 @@ pub fn Progress.stars(self, number: Size) -> Int {
 }
 
 pub fn Progress.record(edit self, number: Size, stars: Stars) {
+  claim @stars(number) == max(old @stars(number), stars)
+  claim every other: Size { other == number or @stars(other) == (old self).stars(other) }
+
   if number >= @best.size { @best.grow_by(number + 1 - @best.size, none) }
   if stars > @stars(number) { @best[number] = stars }
 }
