@@ -25,10 +25,25 @@ The proofs are about calls that return. That moving one speck never panics is pr
 **Only tested:**
 - That a turn moves specks at all, the right way and about the right distance, and that the dishes start out scrambled.
 - That the game uses those rules: the pointer and the keys become the right turns, a restored stew is served at once, and Undo and hints lead where they should.
-- The streak gauge, stars, saving, the replay, and which sounds are asked for. The gauge is a guide, and in later dishes it's often lowest a little past the right notch.
+- The streak gauge, stars, saving, the replay, and which sounds are asked for.
 - What's drawn. Tests read the page's words, and look at its pixels for the vegetables, specks, paddles, hints, sparkles, lid, steam and crockery. Between notches, and in the shape of each streak, the picture follows a floating-point copy of the stirring, which never feeds back into the rules.
 
 It has only been run on Chromium's software GPU, and nobody has listened to the sounds.
+
+## How far to trust the gauge
+
+From the third dish on, the gauge's lowest reading doesn't tell you where to stop. On Sunflower Hotpot with seed 2, it reads 1.91 once the last hidden turn is undone, 1.86 four notches past that, and 1.73 at seven. Go by the crease at the paddle's rim, and by the sparkle when you let go.
+
+These figures are from undoing every hidden turn of the first 22 dishes, on seeds 0 to 99, and winding on for 24 notches. No bound is proved, so another seed may be worse.
+
+| Dishes | Turns where it's lowest past the right notch | The farthest past |
+|-|-|-|
+| 1 and 2 | none | |
+| 3 to 7 | 7% to 33%, by dish | 7 notches |
+| 8 to 12 | 20% to 31% | 13 notches, which is over a full circle |
+| The first ten specials | 31% to 48% | 16 notches |
+
+In one of those 18,200 turns it was lowest a notch short. In all of them it was lower with the turn undone than before, and it was always right about the turn that serves the dish.
 
 ## The code
 

@@ -23,7 +23,7 @@ fn for_hint(game: Game, turn: Turn) -> Text {
 
 table tip(number: Size) -> Str {
   1    => "Undo the last turn first. Its swirl is a whole circle, and cuts across the other."
-  2    => "Wind until the streaks are shortest, and let go. If they only lengthen, go the other way."
+  2    => "Wind the way that shortens the streaks, and let go when the crease at the rim disappears."
   3    => "One of these paddles was turned twice, so don't unwind it all at once."
   4    => "At the right notch, the crease around the paddle's rim disappears."
   5    => "Trying a paddle is free, and Undo puts it back. Each hint costs a star."
