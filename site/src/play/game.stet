@@ -198,6 +198,7 @@ fn Game.play(edit self, seconds: F32) {
   proved require @phase == :playing
 
   for turn in @controls.step(seconds, hand_speed) {
+    // No earlier notch has won the dish, and the pot has the same cranks.
     invariant @phase == :playing and @controls.paddles() == old @controls.paddles()
 
     @pass_notch(turn)

@@ -51,6 +51,8 @@ pub proof fn triangle_inequality(a: Point, first: Int, b: Point, second: Int) {
 
   (dot, cross) = (a.x * b.x + a.y * b.y, a.x * b.y - a.y * b.x)
   (a_squared, b_squared) = (a.x * a.x + a.y * a.y, b.x * b.x + b.y * b.y)
+
+  // This is Lagrange's identity, which limits the dot product.
   prove dot * dot + cross * cross == a_squared * b_squared
   products_keep_order(a_squared, first * first, b_squared, second * second)
   roots_keep_order(dot, cross, first * second)

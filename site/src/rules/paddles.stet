@@ -80,7 +80,6 @@ proof fn stride_is_a_small_step(paddle: Paddle, ring: Int, rings: Rings) {
   rings_have_enough_seats(rings, ring)
   thousandths = 1000 - 1000 * ring * ring / (paddle.radius * paddle.radius)
   grip_is_enough(ring, paddle.radius, thousandths)
-  prove 6000 <= rings.seat_count(ring) * thousandths <= rings.seat_count(ring) * 1000
 }
 
 // Near the hub a ring has few seats, and near the rim it has little grip, but never both.
@@ -88,15 +87,8 @@ proof fn grip_is_enough(ring: Int, radius: Int, thousandths: Int) {
   require 0 < ring < radius and thousandths == 1000 - 1000 * ring * ring / (radius * radius)
   claim 0 < thousandths <= 1000 and (ring + 1) * thousandths >= 1500
 
-  prove thousandths * radius * radius >= 1000 * (radius - ring) * (radius + ring)
-
-  if ring + 1 < radius {
-    prove (ring + 1) * (radius - ring) >= 2 * (radius - 1)
-    prove (ring + 1) * (radius - ring) * (radius + ring) >= 2 * (radius - 1) * (radius + 1)
-  }
-
+  // This is the same bound, without the rounding.
   prove 2 * (ring + 1) * (radius - ring) * (radius + ring) >= 3 * radius * radius
-  prove (ring + 1) * thousandths * radius * radius >= 1500 * radius * radius
 }
 
 // It makes no difference how a winding is broken up, or how much the hand wavers on the way.

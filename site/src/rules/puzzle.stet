@@ -34,13 +34,7 @@ pub fn Puzzle.new(homes: [Point], hidden: [Turn], rings: Frozen<Rings>) -> Puzzl
   }
 
   var stew = Stew(homes, rings)
-  for turn in hidden {
-    invariant every kept in stew.tangle {
-      any given in hidden { given.paddle == kept.paddle }
-    }
-
-    stew.turn(turn)
-  }
+  for turn in hidden { stew.turn(turn) }
 
   // No scramble is known to cancel itself out, but that depends on the picture and isn't proved.
   if stew.is_restored() { panic("the hidden turns left the picture as it was") }

@@ -108,9 +108,6 @@ pub proof fn short_slides_move(rings: Rings, offset: Point, seats: Int) {
   require seats != 0
     and -rings.seat_count(ring_of(offset)) < seats < rings.seat_count(ring_of(offset))
   claim rings.slide(offset, seats) != offset
-
-  (ring, seat) = (ring_of(offset), rings.seat_of(offset))
-  seats_are_distinct(rings, ring, seat_after(seat, seats, rings.seat_count(ring)))
 }
 
 pub proof fn rings_have_enough_seats(rings: Rings, ring: Int) {
@@ -123,7 +120,6 @@ pub proof fn rings_have_enough_seats(rings: Rings, ring: Int) {
   }
 
   crossed = rings.arcs[ring].map(cell => cell / reach)
-  prove every y in 0..=ring { crossed.has(y) }
   pigeonhole(range_list(0, ring + 1), y => y, crossed)
 }
 
@@ -134,11 +130,9 @@ proof fn arc_crosses_row(rings: Rings, ring: Int, y: Int) {
   // This is the row's last point that's short of the next ring.
   x = ((ring + 1) * (ring + 1) - 1 - y * y).isqrt()
   prove 0 < x <= ring
-  prove ring * ring <= x * x + y * y < (ring + 1) * (ring + 1)
   point = Point { x, y }
   prove ring_of(point) == ring
   cell = cell_of(point)
-  prove point_of(cell) == point
   prove rings.arcs[ring].get(rings.ranks[cell]) == cell
 }
 
