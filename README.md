@@ -12,20 +12,32 @@ Drag around a paddle's hub to wind it, or use the arrow keys. The last turn leav
 
 Each speck is at a whole-number point. The points around a hub are sorted into rings, and one notch of a paddle moves each ring along by a whole number of places, so nothing is lost to rounding.
 
-**Proved,** for every paddle that fits in the pot, and every speck:
+**Proved of the paddles,** for every one that fits in the pot, and every speck:
 - Turning a paddle forward and back by the same amount returns the speck to exactly where it was.
-- Two turns in a row of one paddle do the same as one turn of their sum. Paddles that don't overlap can be turned in either order.
+- A turn of 1 to 7 notches, either way, moves every speck inside the paddle's rim, except one that's right on the hub.
+- Two turns in a row of one paddle do the same as one turn of their sum. Paddles that the game counts as not overlapping can be turned in either order.
 - A paddle moves nothing beyond its rim. No speck is lost or leaves the pot, and two that start apart never share a place.
-- No stirring can ruin a dish. The stew keeps a list of turns, and reversing those brings every speck home.
-- A scramble has as many turns as were asked for, each of 3 to 7 notches on one of that pot's paddles. A new puzzle's specks are just where its hidden turns take the picture's.
-- A stew counts as restored exactly when every speck is home, whichever turns took it there.
+
+**Proved of the game,** for every dish and seed, and whatever the player does:
+- A dish is won exactly when every speck is at its home in the picture, whichever turns took it there. The player's turns are made a notch at a time, so none can jump over the win.
+- A dish has the paddles and the number of hidden turns that the menu gives it. Each hidden turn is of 3 to 7 notches, on a paddle that has a crank.
+- The puzzle's specks are always just where the hidden turns, and then the player's listed moves, take the picture's. There are no moves until the stirring is over.
+- Reversing the last move takes just that one off the list, and reversing them all puts every speck back where the hidden turns left it.
+- No stirring can ruin a dish. The stew keeps a list of turns, all of this pot's paddles, and reversing those brings every speck home.
+- Asking for a hint in play gives one, unless a crank that was still moving wins the dish. A hint is the first turn of that way home, and following it leaves one turn fewer.
+- Recording a dish's stars keeps the better of the old and the new, and changes no other dish's.
 
 The proofs are about calls that return. That moving one speck never panics is proved too, but that the rest of the game doesn't is only tested.
 
+**Checked on every call:** a new puzzle isn't already solved. `Puzzle.new` panics if its hidden turns leave every speck at home, and the rule about winning rests on that check. That no seed sets it off is only tested.
+
 **Only tested:**
-- That a turn moves specks at all, the right way and about the right distance, and that the dishes start out scrambled.
-- That the game uses those rules: the pointer and the keys become the right turns, a restored stew is served at once, and Undo and hints lead where they should.
-- The streak gauge, stars, saving, the replay, and which sounds are asked for.
+- That a turn moves specks the right way and about the right distance, and that paddles which are apart are counted so.
+- That dishes start out well scrambled. On 100 seeds each, a tenth of a sample of the specks are far from home, in all twelve dishes and in 13 specials that cover every pot and number of turns that specials have.
+- That the lid comes off and play begins, and that the pointer and each key become the right turns.
+- That Undo winds the right crank back, and that a hint's words name its turn.
+- That the replay shows the hidden turns and ends at the picture. It stirs a stew of its own, through the cranks, and no claim ties that one to the puzzle.
+- The streak gauge, the count of turns found, what hints cost in stars, saving, and which sounds are asked for.
 - What's drawn. Tests read the page's words, and look at its pixels for the vegetables, specks, paddles, hints, sparkles, lid, steam and crockery. Between notches, and in the shape of each streak, the picture follows a floating-point copy of the stirring, which never feeds back into the rules.
 
 It has only been run on Chromium's software GPU, and nobody has listened to the sounds.
