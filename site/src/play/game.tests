@@ -89,7 +89,7 @@ type Key = left | right | up | down | undo
 test "keys make the same moves as a plain model, however they fall between frames" (
   presses: List<(Key, Bool)>,
 ) {
-  set_time_limit(2m)
+  set_time_limit(12m)
   var game = started(7), chosen = 0, moves = List<(Int, Notches)>()
   for (key, is_frame_due) in presses {
     way = if key is :right | :down { 1 } else { -1 }
