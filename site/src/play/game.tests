@@ -1,7 +1,7 @@
 import random
 import shading { direction, vec2 }
 import ../food/picture { position }
-import ../rules/paddles { Notches }
+import ../rules/paddles { Notches, Paddle }
 import ./crank { notch_angle }
 
 fn run_for(edit game: Game, seconds: Int) {
@@ -175,4 +175,18 @@ test "after any jumble of input, following the hints serves the dish" {
   }
 
   expect game.phase == :served and game.puzzle.stew.specks == game.picture.homes
+}
+
+fn apart_from(game: Game, turn: Turn) -> List<Paddle> {
+  game.controls.cranks.map(crank => crank.paddle).filter(paddle => not paddle.overlaps(turn.paddle))
+}
+
+test "a hint outlasts undoing a move on the far side of the pot" {
+  var game = started(11)
+  last = game.puzzle.hidden[9]
+  wind_by_hand(edit game, Turn { paddle: apart_from(game, last)[0], notches: 2 })
+  game.take_hint()
+  game.undo()
+  run_for(edit game, 2)
+  expect game.hint() == last.reversed() and game.puzzle.stars() == 2
 }
