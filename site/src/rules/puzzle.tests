@@ -1,3 +1,4 @@
+import random
 import ./stirrers { Stirrer }
 
 const pair = Stirrer.two.paddles()
@@ -51,5 +52,46 @@ test "a hidden turn is found by stopping on it, and only once" {
     puzzle.turn(Turn { paddle: pair[1], notches })
     was_found = puzzle.pause()
     expect was_found == is_new and puzzle.found == found
+  }
+}
+
+// Only the larger pots have paddles that don't overlap.
+fn scrambled_in(stirrer: Stirrer, seed: Int, rings: Frozen<Rings>) -> Puzzle {
+  homes = List.filled_by(100, k => Point { x: k % 10 * 130 - 600, y: k / 10 * 130 - 600 })
+  Puzzle(homes, stirrer.scramble(6, seed), rings)
+}
+
+fn any_turn(paddles: [Paddle], edit rng: random.Rng) -> Turn {
+  Turn { paddle: paddles[rng.below(paddles.size)], notches: [-2, -1, 1, 2][rng.below(4)] }
+}
+
+test "in any pot, a star buys one turn of the way home, whatever the other paddles do meanwhile" (
+  seed: Int,
+) {
+  rings = Frozen.of(Rings())
+  var rng = random.new(seed)
+  for round in 0..60 {
+    stirrer = Stirrer.all[round % Stirrer.all.size]
+    var puzzle = scrambled_in(stirrer, rng.below(1_000_000_000), rings)
+    for _ in 0..rng.below(4) { puzzle.turn(any_turn(stirrer.paddles(), edit rng)) }
+    puzzle.take_hint()
+    bought = puzzle.hint() else panic("no hint")
+
+    others = stirrer.paddles().filter(paddle => paddle != bought.paddle)
+    for _ in 0..rng.below(6) {
+      puzzle.turn(any_turn(others, edit rng))
+      _ = puzzle.pause()
+    }
+
+    // The hint leads back from any slips that are in the way, and ends with the turn that was
+    // bought.
+    var followed = List<Turn>()
+    while puzzle.hint() is some(turn) {
+      followed.push(turn)
+      puzzle.turn(turn)
+      _ = puzzle.pause()
+    }
+
+    expect followed.last() == bought and puzzle.stars() == 2
   }
 }
