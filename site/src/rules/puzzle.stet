@@ -3,20 +3,24 @@ import ./lattice { Point }
 import ./paddles { Paddle, Turn }
 import ./rings { Rings }
 import ./stew { Stew }
-import ./tangles { stirred, unstirred }
+import ./tangles { stirred, turn_count, unstirred }
 
 pub type Stars = Int where 1 <= it <= 3
 
+// One turn of a tangle: the `nth` of this paddle's, counting from 1. Its index wouldn't do, since
+// turns of paddles that are apart from it can come and go beneath it.
+data Bookmark { paddle: Paddle, nth: Size }
+
 // `moves` has the player's turns, leaving out those that were taken straight back. `found` is the
-// most hidden turns that they've had undone at once. A hint lasts until the tangle is shorter than
-// `hinted_size`, so it also leads back from any slip on the way.
+// most hidden turns that they've had undone at once. A hint lasts until the `hinted` turn has been
+// undone, so it also leads back from any slip that's in the way.
 pub type Puzzle {
   pub readonly stew: Stew,
   pub readonly hidden: List<Turn>,
   pub readonly moves: List<Turn> = [],
   pub readonly found: Size = 0,
   pub readonly hints_taken: Size = 0,
-  hinted_size: Size? = none,
+  hinted: Bookmark? = none,
 }
   // Undo and the replay rely on these two lists being the whole story of the stew.
   claim every i, home in @stew.homes {
@@ -82,7 +86,7 @@ fn add_move(edit moves: List<Turn>, turn: Turn) {
 // Called when the paddles are still. Merely winding past the right notch doesn't count as finding
 // it. Returns whether a turn has just been found.
 pub fn Puzzle.pause(edit self) -> Bool {
-  if @hint() is none { @hinted_size = none }
+  if @hint() is none { @hinted = none }
   undone = @hidden.size - @stew.tangle.size
   if undone <= @found { return false }
   @found = undone
@@ -90,13 +94,19 @@ pub fn Puzzle.pause(edit self) -> Bool {
 }
 
 pub fn Puzzle.take_hint(edit self) {
+  // A player pays just when a new hint appears.
+  claim @hints_taken
+    == old @hints_taken + (if (old self).hint() is none and @hint() is not none { 1 } else { 0 })
+
   if @hint() is not none { return }
+  paddle = @stew.next_turn_home()?.paddle else return
   @hints_taken += 1
-  @hinted_size = @stew.tangle.size
+  @hinted = Bookmark { paddle, nth: turn_count(@stew.tangle, paddle) }
 }
 
 pub fn Puzzle.hint(self) -> Turn? {
-  if @stew.tangle.size < (try @hinted_size) { none } else { @stew.next_turn_home() }
+  hinted = try @hinted
+  if turn_count(@stew.tangle, hinted.paddle) < hinted.nth { none } else { @stew.next_turn_home() }
 }
 
 // Trying things is how the puzzle is played, so only hints cost stars.

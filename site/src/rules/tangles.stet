@@ -1,7 +1,7 @@
 // A tangle is the list of turns that stand between a picture and the stew as it is now, oldest
 // first. Turns that cancel are taken out, so its last turn is always one that's worth undoing.
 import ./lattice { Point }
-import ./paddles { Turn }
+import ./paddles { Paddle, Turn }
 import ./rings { Rings }
 
 // Where the turns take a speck, one after another.
@@ -27,6 +27,8 @@ pub proof fn unstirring_undoes(turns: [Turn], speck: Point, rings: Rings) {
     unstirring_undoes(earlier, speck, rings)
   }
 }
+
+pub fn turn_count(turns: [Turn], paddle: Paddle) -> Size { turns.count(turn => turn.paddle == paddle) }
 
 // Adds a turn. It sinks past the turns that it doesn't overlap, since their order doesn't matter,
 // and if it comes to a turn of its own paddle, the two are joined.
