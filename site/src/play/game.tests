@@ -190,3 +190,11 @@ test "a hint outlasts undoing a move on the far side of the pot" {
   run_for(edit game, 2)
   expect game.hint() == last.reversed() and game.puzzle.stars() == 2
 }
+
+test "a hidden turn is found even though a paddle on the far side has been left turned" {
+  var game = started(11)
+  last = game.puzzle.hidden[9]
+  wind_by_hand(edit game, Turn { paddle: apart_from(game, last)[0], notches: 2 })
+  wind_by_hand(edit game, last.reversed())
+  expect game.puzzle.found == 1 and game.latest_find?.crank == game.controls.crank_of(last.paddle)
+}
