@@ -65,6 +65,11 @@ fn any_turn(paddles: [Paddle], edit rng: random.Rng) -> Turn {
   Turn { paddle: paddles[rng.below(paddles.size)], notches: [-2, -1, 1, 2][rng.below(4)] }
 }
 
+fn turn_and_pause(edit puzzle: Puzzle, turn: Turn) {
+  puzzle.turn(turn)
+  _ = puzzle.pause()
+}
+
 test "in any pot, a star buys one turn of the way home, whatever the other paddles do meanwhile" (
   seed: Int,
 ) {
@@ -78,20 +83,40 @@ test "in any pot, a star buys one turn of the way home, whatever the other paddl
     bought = puzzle.hint() else panic("no hint")
 
     others = stirrer.paddles().filter(paddle => paddle != bought.paddle)
-    for _ in 0..rng.below(6) {
-      puzzle.turn(any_turn(others, edit rng))
-      _ = puzzle.pause()
-    }
+    for _ in 0..rng.below(6) { turn_and_pause(edit puzzle, any_turn(others, edit rng)) }
 
     // The hint leads back from any slips that are in the way, and ends with the turn that was
     // bought.
     var followed = List<Turn>()
     while puzzle.hint() is some(turn) {
       followed.push(turn)
-      puzzle.turn(turn)
-      _ = puzzle.pause()
+      turn_and_pause(edit puzzle, turn)
     }
 
     expect followed.last() == bought and puzzle.stars() == 2
+  }
+}
+
+test "in any pot, undoing a hidden turn finds it, and no slip does" (seed: Int) {
+  rings = Frozen.of(Rings())
+  var rng = random.new(seed)
+  for stirrer in Stirrer.all {
+    var puzzle = scrambled_in(stirrer, rng.below(1_000_000_000), rings)
+    for k, turn in reverse copy puzzle.hidden {
+      others = stirrer.paddles().filter(paddle => paddle != turn.paddle)
+      var slips = List.filled_by(rng.below(5), _ => any_turn(others, edit rng))
+      for slip in slips { turn_and_pause(edit puzzle, slip) }
+
+      // Only the slips that are in the way have to be taken back first.
+      while slips.any(slip => slip.paddle.overlaps(turn.paddle)) {
+        turn_and_pause(edit puzzle, slips.remove(slips.size - 1).reversed())
+      }
+
+      expect puzzle.found == 5 - k
+      turn_and_pause(edit puzzle, turn.reversed())
+      expect puzzle.found == 6 - k
+      for slip in reverse slips { turn_and_pause(edit puzzle, slip.reversed()) }
+      expect puzzle.found == 6 - k
+    }
   }
 }
