@@ -87,10 +87,21 @@ fn add_move(edit moves: List<Turn>, turn: Turn) {
 // it. Returns whether a turn has just been found.
 pub fn Puzzle.pause(edit self) -> Bool {
   if @hint() is none { @hinted = none }
-  undone = @hidden.size - @stew.tangle.size
+  undone = @hidden.size - @hidden_turns_left()
   if undone <= @found { return false }
   @found = undone
   true
+}
+
+// Each hidden turn overlaps the one before, so they can only be undone from the last. Those that
+// are left are still in the tangle in their order, with the player's slips among them.
+fn Puzzle.hidden_turns_left(self) -> Size {
+  var left: Size = 0
+  for turn in @stew.tangle {
+    if @hidden.get(left)?.paddle == turn.paddle { left += 1 }
+  }
+
+  left
 }
 
 pub fn Puzzle.take_hint(edit self) {
