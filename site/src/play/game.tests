@@ -198,3 +198,19 @@ test "a hidden turn is found even though a paddle on the far side has been left 
   wind_by_hand(edit game, last.reversed())
   expect game.puzzle.found == 1 and game.latest_find?.crank == game.controls.crank_of(last.paddle)
 }
+
+test "a find counts, and sparkles on its own paddle, if another is taken before it has settled" {
+  var game = started(2)
+  last = game.puzzle.hidden[2]
+  game.choose_along(game.controls.crank_of(last.paddle))
+  game.nudge(-last.notches)
+  for _ in 0..10 { game.step(1.0 / 30.0) }
+  if each(true, false) {
+    game.choose_along(1)
+  } else {
+    game.press(position(game.puzzle.hidden[1].paddle.hub))
+  }
+
+  run_for(edit game, 1)
+  expect game.puzzle.found == 1 and game.latest_find?.crank == game.controls.crank_of(last.paddle)
+}
