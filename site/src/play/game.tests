@@ -15,13 +15,17 @@ fn started(number: Size) -> Game {
   game
 }
 
-fn wind_by_hand(edit game: Game, turn: Turn) {
-  hub = position(turn.paddle.hub)
-  game.press(hub + vec2(150, 0))
+fn drag_around(edit game: Game, turn: Turn) {
   for k in 0..=20 {
-    game.point(hub + direction(F32(turn.notches * k) * notch_angle / 20) * 150)
+    game.point(
+      position(turn.paddle.hub) + direction(F32(turn.notches * k) * notch_angle / 20) * 150
+    )
   }
+}
 
+fn wind_by_hand(edit game: Game, turn: Turn) {
+  game.press(position(turn.paddle.hub) + vec2(150, 0))
+  drag_around(edit game, turn)
   game.release()
   run_for(edit game, 2)
 }
@@ -213,4 +217,33 @@ test "a find counts, and sparkles on its own paddle, if another is taken before 
 
   run_for(edit game, 1)
   expect game.puzzle.found == 1 and game.latest_find?.crank == game.controls.crank_of(last.paddle)
+}
+
+test "each find is shown once, on its own paddle, by keys or by hand and at any pace" (seed: Int) {
+  set_time_limit(12m)
+  var rng = random.new(seed), game = started(rng.between(1, 7)), previous: Int? = none
+  for count, turn in game.puzzle.hidden.reversed().map(Turn.reversed) {
+    (crank, hub) = (game.controls.crank_of(turn.paddle), position(turn.paddle.hub))
+    is_by_hand = rng.chance(0.5)
+    if is_by_hand {
+      if rng.chance(0.5) { game.point(hub) }
+      game.press(hub + vec2(150, 0))
+    } else {
+      while game.controls.chosen != crank { game.choose_along(1) }
+    }
+
+    game.step(1.0 / 30.0)
+    cues = game.take_cues()
+    expect game.puzzle.found == count and game.latest_find?.crank == previous
+    expect cues.count(cue => cue == :found) == min(count, 1)
+
+    if is_by_hand { drag_around(edit game, turn) } else { game.nudge(turn.notches) }
+    for _ in 0..rng.below(2) * 30 { game.step(1.0 / 30.0) }
+    game.release()
+    for _ in 0..rng.below(3) * 10 { game.step(1.0 / 30.0) }
+    previous = crank
+  }
+
+  run_for(edit game, 1)
+  expect game.phase == :served and game.latest_find?.crank == previous
 }
