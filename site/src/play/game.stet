@@ -98,6 +98,7 @@ pub fn Game.begin(edit self) {
 }
 
 pub fn Game.press(edit self, at: Vec2) {
+  if @controls.crank_at(at) is some(index) { @choose(index) }
   if @phase == :playing { @controls.grab(at) } else if at.length() < F32(pot_radius) { @begin() }
 }
 
@@ -105,7 +106,7 @@ pub fn Game.press(edit self, at: Vec2) {
 pub fn Game.point(edit self, at: Vec2) {
   if @phase != :playing { return }
   @controls.drag(at)
-  if @controls.is_at_rest() and @controls.crank_at(at) is some(index) { @controls.choose(index) }
+  if @controls.is_at_rest() and @controls.crank_at(at) is some(index) { @choose(index) }
 }
 
 pub fn Game.release(edit self) { @controls.release() }
@@ -118,8 +119,7 @@ pub fn Game.nudge(edit self, notches: Int) {
 }
 
 pub fn Game.choose_along(edit self, places: Int) {
-  if @phase != :playing { return }
-  @controls.choose((@controls.chosen + places).floor_mod(@controls.cranks.size))
+  @choose((@controls.chosen + places).floor_mod(@controls.cranks.size))
 }
 
 pub fn Game.undo(edit self) {
@@ -140,6 +140,13 @@ pub fn Game.replay(edit self) {
   if @phase != :served { return }
   @script = @puzzle.hidden + @puzzle.hidden.reversed().map(Turn.reversed)
   @enter(:replaying)
+}
+
+// The crank that's being left settles first, so that it gets the credit for what it has undone.
+fn Game.choose(edit self, index: Int) {
+  if index == @controls.chosen { return }
+  @finish_turning()
+  if @phase == :playing { @controls.choose(index) }
 }
 
 fn Game.finish_turning(edit self) {
