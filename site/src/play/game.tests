@@ -247,3 +247,14 @@ test "each find is shown once, on its own paddle, by keys or by hand and at any 
   run_for(edit game, 1)
   expect game.phase == :served and game.latest_find?.crank == previous
 }
+
+test "cutting a long Undo short makes one click" {
+  var game = started(2)
+  game.nudge(12)
+  run_for(edit game, 2)
+  _ = game.take_cues()
+  game.undo()
+  game.undo()
+  cues = game.take_cues()
+  expect cues == [Cue.notch(game.streak_length)]
+}
