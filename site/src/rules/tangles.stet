@@ -28,7 +28,9 @@ pub proof fn unstirring_undoes(turns: [Turn], speck: Point, rings: Rings) {
   }
 }
 
-pub fn turn_count(turns: [Turn], paddle: Paddle) -> Size { turns.count(turn => turn.paddle == paddle) }
+pub fn turn_count(turns: [Turn], paddle: Paddle) -> Size {
+  turns.count(turn => turn.paddle == paddle)
+}
 
 // Adds a turn. It sinks past the turns that it doesn't overlap, since their order doesn't matter,
 // and if it comes to a turn of its own paddle, the two are joined.
