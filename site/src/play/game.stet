@@ -204,6 +204,9 @@ fn Game.rattle(edit self, since: F32) {
 fn Game.play(edit self, seconds: F32) {
   proved require @phase == :playing
 
+  // Sounds that start together add up, so there's at most a click and a chime.
+  claim @cues.size <= old @cues.size + 2
+
   for turn in @controls.step(seconds, hand_speed) {
     // No earlier notch has won the dish, and the pot has the same cranks.
     invariant @phase == :playing and @controls.paddles() == old @controls.paddles()
