@@ -207,15 +207,26 @@ fn Game.play(edit self, seconds: F32) {
   // Sounds that start together add up, so there's at most a click and a chime.
   claim @cues.size <= old @cues.size + 2
 
-  for turn in @controls.step(seconds, hand_speed) {
+  turns = @controls.step(seconds, hand_speed)
+  for turn in turns {
     // No earlier notch has won the dish, and the pot has the same cranks.
     invariant @phase == :playing and @controls.paddles() == old @controls.paddles()
 
     @pass_notch(turn)
-    if @phase == :served { return }
+    if @phase == :served { break }
   }
 
-  if @controls.is_at_rest() and @puzzle.pause() { @celebrate(@controls.chosen, :found) }
+  if not turns.is_empty() {
+    @streak_length = streaks.length(@puzzle.stew)
+    @cues.push(:notch(@streak_length))
+  }
+
+  if @phase == :served {
+    @controls.halt()
+    @celebrate(:served)
+  } else if @controls.is_at_rest() and @puzzle.pause() {
+    @celebrate(:found)
+  }
 }
 
 // A longer turn could jump over the notch that wins.
@@ -225,17 +236,11 @@ fn Game.pass_notch(edit self, turn: Turn) {
   claim @phase is :playing | :served and @controls.paddles() == old @controls.paddles()
 
   @puzzle.turn(turn)
-  @streak_length = streaks.length(@puzzle.stew)
-  @cues.push(:notch(@streak_length))
-  if @puzzle.stew.is_restored() {
-    (@phase, @phase_seconds) = (:served, 0)
-    @controls.halt()
-    @celebrate(@controls.crank_of(turn.paddle), :served)
-  }
+  if @puzzle.stew.is_restored() { (@phase, @phase_seconds) = (:served, 0) }
 }
 
-fn Game.celebrate(edit self, crank: Int, cue: Cue) {
-  @latest_find = Find { crank }
+fn Game.celebrate(edit self, cue: Cue) {
+  @latest_find = Find { crank: @controls.chosen }
   @cues.push(cue)
 }
 
