@@ -11,3 +11,26 @@ test "Buttered Fly can be served by taking its tip's word" {
   for turn in reverse hidden { puzzle.turn(turn.reversed()) }
   expect puzzle.stew.is_restored()
 }
+
+fn is_borne_out(words: Str, hidden: [Turn]) -> Bool {
+  is_chain = List
+    .filled_by(hidden.size - 1, k => hidden[k].paddle.overlaps(hidden[k + 1].paddle))
+    .all(overlaps => overlaps)
+  if words.contains("cuts across the other") { return hidden.size == 2 and is_chain }
+  if words.contains("either order") { return not is_chain }
+  if words.contains("turned twice") {
+    return Set.of(hidden.map(turn => turn.paddle)).size == hidden.size - 1
+  }
+
+  // These say nothing of the hidden turns. Any other tip needs a line above.
+  words.contains("crease")
+    or words.contains("Undo puts it back")
+    or words.contains("nothing has bent")
+}
+
+test "what a dish's tip says of its hidden turns is true" (seed: Int) {
+  for number in 1..=menu.course_count {
+    dish = menu.dish(number)
+    expect is_borne_out(tip(number), dish.stirrer.scramble(dish.turn_count, seed))
+  }
+}
