@@ -27,6 +27,6 @@ table tip(number: Size) -> Str {
   3    => "One of these paddles was turned twice, so don't unwind it all at once."
   4    => "At the right notch, the crease around the paddle's rim disappears."
   5    => "Trying a paddle is free, and Undo puts it back. Each hint costs a star."
-  7    => "Paddles that don't overlap can be unwound in either order."
+  7    => "Each hidden turn overlaps the one before, so look next beside your last find."
   else => "Which paddle was turned last? Look for a circle that nothing has bent."
 }

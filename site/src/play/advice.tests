@@ -2,14 +2,14 @@ import ../rules/puzzle { Puzzle }
 import ../rules/rings { Rings }
 import ./menu
 
-test "Buttered Fly can be served by taking its tip's word" {
+test "hidden turns can't be undone out of order, even if their paddles are apart" {
   var hidden = menu.dish(7).stirrer.scramble(6, 0)
   var puzzle = Puzzle(menu.picture_of(7).homes, hidden, Frozen.of(Rings()))
   apart = hidden.find_last_where(turn => not turn.paddle.overlaps(hidden[5].paddle))
     else panic("none are apart")
-  if tip(7).contains("either order") { hidden.swap(apart, 5) }
+  hidden.swap(apart, 5)
   for turn in reverse hidden { puzzle.turn(turn.reversed()) }
-  expect puzzle.stew.is_restored()
+  expect not puzzle.stew.is_restored()
 }
 
 fn is_borne_out(words: Str, hidden: [Turn]) -> Bool {
@@ -17,7 +17,7 @@ fn is_borne_out(words: Str, hidden: [Turn]) -> Bool {
     .filled_by(hidden.size - 1, k => hidden[k].paddle.overlaps(hidden[k + 1].paddle))
     .all(overlaps => overlaps)
   if words.contains("cuts across the other") { return hidden.size == 2 and is_chain }
-  if words.contains("either order") { return not is_chain }
+  if words.contains("overlaps the one before") { return is_chain }
   if words.contains("turned twice") {
     return Set.of(hidden.map(turn => turn.paddle)).size == hidden.size - 1
   }
