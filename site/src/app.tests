@@ -219,6 +219,15 @@ test "keys don't play the dish from behind a dialog" {
   expect tab.is_disabled("Hint") and not tab.is_disabled("Undo")
 }
 
+test "pressing Enter too often on Menu doesn't throw a half-solved dish away" {
+  set_time_limit(12m)
+  tab = open_sunflower()
+  press_keys(tab, ["right"])
+  tab.focus("Menu")
+  press_keys(tab, ["enter", "enter", "enter"])
+  expect tab.is_visible("Dish 3 · 3 hidden turns") and not tab.is_disabled("Undo")
+}
+
 // This dish has three paddles, so the next one isn't also the previous one.
 fn open_sunflower() -> BrowserTab {
   tab = open_kitchen()
