@@ -228,6 +228,30 @@ test "pressing Enter too often on Menu doesn't throw a half-solved dish away" {
   expect tab.is_visible("Dish 3 · 3 hidden turns") and not tab.is_disabled("Undo")
 }
 
+test "no button loses a player's moves until they've agreed to it" {
+  set_time_limit(12m)
+  tab = open_sunflower()
+  press_keys(tab, ["right", "down", "left"])
+  before = tab.texts(css("main > header, main > footer"))
+  for button in 1..=tab.count(css("nav button")) {
+    tab.click(css("nav button:nth-child({button})"))
+    tab.press("escape")
+    expect tab.texts(css("main > header, main > footer")) == before
+  }
+
+  for dish in 1..=13 {
+    tab.click("Menu")
+    tab.click(css(".dishes button:nth-child({dish})"))
+    tab.press("escape")
+    expect tab.texts(css("main > header, main > footer")) == before
+  }
+
+  tab.click("Menu")
+  tab.click(css(".dishes strong", text: "Gravy Boat"))
+  tab.click("Throw it out")
+  expect tab.is_visible("Dish 7 · 5 hidden turns") and tab.is_visible("Stir it up")
+}
+
 // This dish has three paddles, so the next one isn't also the previous one.
 fn open_sunflower() -> BrowserTab {
   tab = open_kitchen()
