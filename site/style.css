@@ -90,7 +90,7 @@ footer > .stars .won:nth-child(3) { animation-delay: 0.7s; }
 @keyframes pop { from { scale: 0; } }
 
 dialog { width: 42rem; max-width: calc(100vw - 2rem); background: #2a1a10; color: var(--cream); }
-dialog li { margin-top: 0.5rem; }
+dialog :is(li, p) { margin-top: 0.5rem; }
 .dishes {
   display: grid;
   grid-template-columns: repeat(auto-fill, minmax(15rem, 1fr));

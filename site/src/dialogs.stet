@@ -1,6 +1,6 @@
 // The round buttons in the corner, and the dialogs that they open.
 import icons { Icon }
-import widgets/dialog { Dialog }
+import widgets/dialog { ConfirmDialog, Dialog }
 import widgets/shortcuts
 import widgets/tooltips { Tooltips }
 import ./keys
@@ -31,6 +31,7 @@ pub view Toolbar() {
   </nav>
   if @shows_menu { <MenuCard on.close={@shows_menu = false}/> }
   if @shows_help { <Help on.close={@shows_help = false}/> }
+  <ConfirmDialog/>
   <Tooltips/>
 }
 

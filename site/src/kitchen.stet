@@ -1,6 +1,7 @@
 // The page's state, and all the ways in which a player can change it.
 import shading { Vec2 }
 import storage
+import widgets/dialog
 import ./play/game { Game }
 import ./play/progress { Progress }
 import ./rules/rings { Rings }
@@ -51,4 +52,19 @@ pub fn take_hint() { @game.take_hint() }
 
 pub fn replay() { @game.replay() }
 
-pub fn cook(number: Size) { @game = Game(number, new_seed(), @rings) }
+pub action cook(number: Size) {
+  skip if running
+
+  if @game.phase == :playing and not @game.puzzle.moves.is_empty() {
+    has_agreed = await dialog.confirm(
+      "Throw out this dish?",
+      detail: "You'll lose your moves, and it will be stirred differently next time.",
+      accept: "Throw it out",
+      decline: "Keep unstirring",
+      is_destructive: true,
+    )
+    if not has_agreed { return }
+  }
+
+  @game = Game(number, new_seed(), @rings)
+}
