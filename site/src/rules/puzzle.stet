@@ -9,7 +9,7 @@ pub type Stars = Int where 1 <= it <= 3
 
 // One turn of a tangle: the `nth` of this paddle's, counting from 1. Its index wouldn't do, since
 // turns of paddles that are apart from it can come and go beneath it.
-data Bookmark { paddle: Paddle, nth: Size }
+data Bookmark { paddle: Paddle, nth: Size } where nth > 0
 
 // `moves` has the player's turns, leaving out those that were taken straight back. `found` is the
 // most hidden turns that they've had undone at once. A hint lasts until the `hinted` turn has been
@@ -53,6 +53,21 @@ pub fn Puzzle.turn(edit self, turn: Turn) {
 
   // Reversing the last move takes it off the list, and leaves the others to be undone in turn.
   claim if (old @moves).last() == turn.reversed() { @moves + [turn.reversed()] == old @moves }
+
+  // Undo goes a notch at a time, and until it's done, only the last move's notches change.
+  claim if (old @moves).last() is some(last)
+      and last.paddle == turn.paddle
+      and last != turn.reversed() {
+    @moves.last() is some(rest)
+      and rest.paddle == last.paddle
+      and rest.notches == last.notches + turn.notches
+      and @moves[..@moves.size - 1] == (old @moves)[..old @moves.size - 1]
+  }
+
+  // No other paddle can end a hint, or bring one back.
+  claim if old @hinted is some(hinted) and hinted.paddle != turn.paddle {
+    (@hint() is none) == ((old self).hint() is none)
+  }
 
   @stew.turn(turn)
   add_move(edit @moves, turn)

@@ -29,6 +29,16 @@ pub fn Stew.turn(edit self, turn: Turn) {
   // Following the way home shortens it, so it comes to an end.
   claim if (old self).next_turn_home() == turn { @tangle.size == old @tangle.size - 1 }
 
+  // The game follows it a notch at a time, and after part of a turn, the rest of it comes next.
+  claim if (old self).next_turn_home() is some(next)
+      and next.paddle == turn.paddle
+      and next != turn {
+    @tangle.size == old @tangle.size
+      and @next_turn_home() is some(rest)
+      and rest.paddle == next.paddle
+      and rest.notches == next.notches - turn.notches
+  }
+
   @specks = @specks.map(speck => turn.carry(speck, @rings.value))
   @tangle = tangles.extended(@tangle, turn)
 }

@@ -50,6 +50,18 @@ pub fn extended(tangle: [Turn], turn: Turn) -> List<Turn> {
   }
 
   claim if turn.notches != 0 and tangle.last() == turn.reversed() { result.size == tangle.size - 1 }
+  claim if tangle.last() is some(top)
+      and top.paddle == turn.paddle
+      and top.notches + turn.notches != 0 {
+    result.size == tangle.size
+      and result.last() is some(joined)
+      and joined.paddle == top.paddle
+      and joined.notches == top.notches + turn.notches
+  }
+
+  claim every other: Paddle {
+    other == turn.paddle or turn_count(result, other) == turn_count(tangle, other)
+  }
 
   if turn.notches == 0 { return tangle }
   last = tangle.last() else return [turn]
