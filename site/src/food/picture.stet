@@ -14,6 +14,7 @@ pub type Picture {
   pub readonly homes: List<Point>,
   pub readonly colors: List<Rgb>,
 }
+  claim every home in @homes { home.is_in_pot() }
 
 // Later pieces lie on top of earlier ones.
 pub fn Picture.new(take pieces: List<Piece>) -> Picture {

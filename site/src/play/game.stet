@@ -47,6 +47,10 @@ pub type Game {
   claim (@phase is :served | :replaying) == (@puzzle.stew.specks == @picture.homes)
   claim @puzzle.stew.homes == @picture.homes
 
+  // It stays the dish that the menu describes.
+  claim @controls.paddles() == menu.dish(@number).stirrer.paddles()
+  claim @puzzle.hidden.size == menu.dish(@number).turn_count
+
   // Each hidden turn is one that the player could make, with a crank of this pot.
   claim every turn in @puzzle.hidden {
     @controls.paddles().has(turn.paddle) and 3 <= turn.notches.abs() <= 7
@@ -61,8 +65,6 @@ pub type Game {
 
 pub fn Game.new(number: Size, seed: Int, rings: Frozen<Rings>) -> Game {
   claim result.number == number and result.phase == :plated
-  claim result.controls.paddles() == menu.dish(number).stirrer.paddles()
-  claim result.puzzle.hidden.size == menu.dish(number).turn_count
 
   dish = menu.dish(number)
   picture = Frozen.of(menu.picture_of(number))
@@ -78,6 +80,8 @@ pub fn Game.new(number: Size, seed: Int, rings: Frozen<Rings>) -> Game {
 }
 
 pub fn Game.visible_stew(self) -> read Stew {
+  claim if @phase == :playing { result.specks == @puzzle.stew.specks }
+
   if @phase is :stirring | :playing { @puzzle.stew } else { @showpiece }
 }
 
@@ -234,6 +238,9 @@ fn Game.pass_notch(edit self, turn: Turn) {
   proved require @phase == :playing and turn.notches.abs() == 1
   proved require @controls.paddles().has(turn.paddle)
   claim @phase is :playing | :served and @controls.paddles() == old @controls.paddles()
+  claim every i, speck in old @puzzle.stew.specks {
+    @puzzle.stew.specks[i] == turn.carry(speck, old @puzzle.stew.rings.value)
+  }
 
   @puzzle.turn(turn)
   if @puzzle.stew.is_restored() { (@phase, @phase_seconds) = (:served, 0) }

@@ -8,6 +8,8 @@ pub data Progress { best: List<Stars?> = [] }
 pub Progress is Json
 
 pub fn Progress.stars(self, number: Size) -> Int {
+  claim if @best.get(number) is some(some(won)) { result == won } else { result == 0 }
+
   if number < @best.size { @best[number] else 0 } else { 0 }
 }
 
