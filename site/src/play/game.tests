@@ -156,23 +156,47 @@ test "there's a sound for each hidden turn, each notch, each find and the win" {
   }
 }
 
+fn fumble(edit game: Game, edit rng: random.Rng) {
+  at = vec2(F32(rng.between(-1200, 1200)), F32(rng.between(-1200, 1200)))
+  match rng.below(12) {
+    0 => game.press(at)
+    1..=3 => game.point(at)
+    4 => game.release()
+    5 => game.nudge(rng.between(-1, 1))
+    6 => game.choose_along(rng.between(-1, 1))
+    7 => game.undo()
+    8 => game.take_hint()
+    else => game.step(0.1)
+  }
+}
+
+test "replays show the hidden turns and end at the picture, straight after a win and through any input" {
+  set_time_limit(2m)
+  number = each(0..8)
+  var rng = random.new(number), game = started(number)
+  for turn in reverse copy game.puzzle.hidden {
+    game.choose_along(game.controls.crank_of(turn.paddle) - game.controls.chosen)
+    game.nudge(-turn.notches)
+  }
+
+  // The winning crank is still moving when the first replay starts.
+  while game.phase == :playing { game.step(0.03) }
+  for _ in 0..2 {
+    game.replay()
+    var has_shown_scramble = false
+    while game.phase == :replaying {
+      fumble(edit game, edit rng)
+      if game.visible_stew().tangle == game.puzzle.hidden { has_shown_scramble = true }
+    }
+
+    expect has_shown_scramble and game.visible_stew().specks == game.picture.homes
+  }
+}
+
 test "after any jumble of input, following the hints serves the dish" {
   set_time_limit(2m)
   var rng = random.new(each(0..8)), game = started(7)
-  for _ in 0..300 {
-    at = vec2(F32(rng.between(-1200, 1200)), F32(rng.between(-1200, 1200)))
-    match rng.below(12) {
-      0 => game.press(at)
-      1..=3 => game.point(at)
-      4 => game.release()
-      5 => game.nudge(rng.between(-1, 1))
-      6 => game.choose_along(rng.between(-1, 1))
-      7 => game.undo()
-      8 => game.take_hint()
-      else => game.step(0.1)
-    }
-  }
-
+  for _ in 0..300 { fumble(edit game, edit rng) }
   for _ in 0..100 {
     game.take_hint()
     wind_by_hand(edit game, game.hint() else break)
