@@ -2,11 +2,19 @@
 
 A puzzle for a browser that has WebGPU. In a thick enough stew, stirring backward undoes stirring forward. Each dish starts as a picture in carrots, peas and rice, crumbles into specks, and is scrambled under a lid by a few turns of overlapping paddles. Wind them back, last turn first, and the specks snap into crisp vegetables.
 
-Drag around a paddle's hub to wind it, or use the arrow keys. The last turn leaves a whole circle and bends the earlier ones, and a gauge shows the streaks shortening or lengthening. Undo is free, and a hint costs a star. Twelve dishes hide from one to ten turns, and endless specials follow, with up to fourteen. A served dish can be replayed with the lid off. The browser keeps your stars, but not a half-solved dish.
+Drag around a paddle's hub to wind it, or use the arrow keys. The last turn leaves a whole circle and bends the earlier ones, and a gauge shows the streaks shortening or lengthening. Undo is free, and a hint costs a star. Twelve dishes hide from one to ten turns, and endless specials follow, with up to fourteen. A served dish can be replayed with the lid off. The browser keeps your stars, but not a half-solved dish. The menu asks before it replaces one.
 
     stet run      # serves it at http://127.0.0.1:8080
     stet prove    # proves the claims
     stet test     # takes a few minutes, since the page's tests draw in software
+
+## Questions for the owner
+
+1. **Should a half-solved dish outlast a reload?** Today it's lost without warning, and is stirred differently next time. The page could save its seed, moves and hints.
+2. **Is the gauge a good enough guide to which paddle was turned last?** It nearly always falls for some wrong paddle too, and is often lowest past the right notch (see below). It could measure the crease at the chosen paddle's rim instead, which should make the puzzle much easier.
+3. **Should Undo stop at a turn that's been found?** Windings in a row of one paddle are one move. So if you find a turn, try that paddle again and press Undo, the find is taken back too. A find could end the move.
+4. **Should Found go down again?** It keeps the most that you've had undone, and a turn sparkles only the first time. So after undoing a find, the count is too high, and the right notch doesn't sparkle, though Help says that it will. Both could follow the stew as it is.
+5. **Should a hint cost a star when it only takes back your own move?** Today it does, though Undo does the same for nothing. Only hints about hidden turns could be charged.
 
 ## The rules
 
@@ -16,15 +24,15 @@ Each speck is at a whole-number point. The points around a hub are sorted into r
 - Turning a paddle forward and back by the same amount returns the speck to exactly where it was.
 - A turn of 1 to 7 notches, either way, moves every speck inside the paddle's rim, except one that's right on the hub.
 - Two turns in a row of one paddle do the same as one turn of their sum. Paddles that the game counts as not overlapping can be turned in either order.
-- A paddle moves nothing beyond its rim. No speck is lost or leaves the pot, and two that start apart never share a place.
+- A paddle moves nothing beyond its rim. Every speck of a picture starts in the pot. None is lost or leaves it, and two that start apart never share a place.
 
 **Proved of the game,** for every dish and seed, and whatever the player does:
 - A dish is won exactly when every speck is at its home in the picture, whichever turns took it there. The player's turns are made a notch at a time, so none can jump over the win.
 - A dish has the paddles and the number of hidden turns that the menu gives it. Each hidden turn is of 3 to 7 notches, on a paddle that has a crank.
-- The puzzle's specks are always just where the hidden turns, and then the player's listed moves, take the picture's. There are no moves until the stirring is over.
-- Reversing the last move takes just that one off the list, and reversing them all puts every speck back where the hidden turns left it.
+- The puzzle's specks are always just where the hidden turns, and then the player's listed moves, take the picture's, and in play those are the specks that the scene is given. There are no moves until the stirring is over.
+- Reversing the last move, at once or a notch at a time, takes just that one off the list, and reversing them all puts every speck back where the hidden turns left it.
 - No stirring can ruin a dish. The stew keeps a list of turns, all of this pot's paddles, and reversing those brings every speck home.
-- Asking for a hint in play gives one, unless a crank that was still moving wins the dish. A hint is the first turn of that way home, and following it leaves one turn fewer.
+- Asking for a hint in play gives one, unless a crank that was still moving wins the dish. A hint is the first turn of that way home, and following it, at once or a notch at a time, leaves one turn fewer. No turn of another paddle can end a hint that you've paid for.
 - Recording a dish's stars keeps the better of the old and the new, and changes no other dish's.
 
 The proofs are about calls that return. That moving one speck never panics is proved too, but that the rest of the game doesn't is only tested.
@@ -33,11 +41,12 @@ The proofs are about calls that return. That moving one speck never panics is pr
 
 **Only tested:**
 - That a turn moves specks the right way and about the right distance, and that paddles which are apart are counted so.
-- That dishes start out well scrambled. On 100 seeds each, a tenth of a sample of the specks are far from home, in all twelve dishes and in 13 specials that cover every pot and number of turns that specials have.
+- That later dishes hide more turns, and that all start out well scrambled. On 100 seeds each, a tenth of a sample of the specks are far from home, in all twelve dishes and in 13 specials that cover every pot and number of turns that specials have.
 - That the lid comes off and play begins, and that the pointer and each key become the right turns.
-- That Undo winds the right crank back, and that a hint's words name its turn.
+- That Undo winds the right crank back, that a hint's words name its turn, and that a star buys just one turn of the way home.
+- That what the tips say of the hidden turns is true, and that the menu loses no moves unasked.
 - That the replay shows the hidden turns and ends at the picture. It stirs a stew of its own, through the cranks, and no claim ties that one to the puzzle.
-- The streak gauge, the count of turns found, what hints cost in stars, saving, and which sounds are asked for.
+- The streak gauge, the count of turns found and which paddle sparkles, what hints cost in stars, saving, and which sounds are asked for.
 - What's drawn. Tests read the page's words, and look at its pixels for the vegetables, specks, paddles, hints, sparkles, lid, steam and crockery. Between notches, and in the shape of each streak, the picture follows a floating-point copy of the stirring, which never feeds back into the rules.
 
 It has only been run on Chromium's software GPU, and nobody has listened to the sounds.
@@ -56,6 +65,8 @@ These figures are from undoing every hidden turn of the first 22 dishes, on seed
 | The first ten specials | 31% to 48% | 16 notches |
 
 In one of those 18,200 turns it was lowest a notch short. In all of them it was lower with the turn undone than before, and it was always right about the turn that serves the dish.
+
+Nor does a falling gauge mean that you have the right paddle. At the start of dishes 2, 3, 5, 8, 12 and 22, on seeds 0 to 99, a notch of the right paddle always lowered it, but so did a notch of some wrong one on 97 to 100 of the seeds. The right one lowered it most on every seed of dishes 2 and 3, and on 76 to 89 seeds of the others.
 
 ## The code
 
