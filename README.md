@@ -8,13 +8,12 @@ Drag around a paddle's hub to wind it, or use the arrow keys. The last turn leav
     stet prove    # proves the claims
     stet test     # takes a few minutes, since the page's tests draw in software
 
-## Questions for the owner
+## Finds, moves and hints
 
-1. **Should a half-solved dish outlast a reload?** Today it's lost without warning, and is stirred differently next time. The page could save its seed, moves and hints.
-2. **Is the gauge a good enough guide to which paddle was turned last?** It nearly always falls for some wrong paddle too, and is often lowest past the right notch (see below). It could measure the crease at the chosen paddle's rim instead, which should make the puzzle much easier.
-3. **Should Undo stop at a turn that's been found?** Windings in a row of one paddle are one move. So if you find a turn, try that paddle again and press Undo, the find is taken back too. A find could end the move.
-4. **Should Found go down again?** It keeps the most that you've had undone, and a turn sparkles only the first time. So after undoing a find, the count is too high, and the right notch doesn't sparkle, though Help says that it will. Both could follow the stew as it is.
-5. **Should a hint cost a star when it only takes back your own move?** Today it does, though Undo does the same for nothing. Only hints about hidden turns could be charged.
+- **Found** counts the hidden turns that are undone now, whenever the paddles have been let go and are still. So it can fall. Each time that it rises, by Undo too, that paddle sparkles and chimes once. Winding through the right notch isn't a find.
+- **Crease** says how sharply the stew is creased at the chosen paddle's rim. It's measured from the specks and their homes alone, and has to be lowest at the right notch for nine in ten hidden turns.
+- **A find ends the move,** so any more winding of that paddle is a new one. Other windings in a row of one paddle are one move, and none if they cancel.
+- **A star buys a hidden turn.** A hint leads back through the moves that are in the way, and then through the last hidden turn that's left, where it ends. It's free if that turn has been paid for, or if none is left, and then it leads all the way home. Stars stop at one, and the first dish's hint is free.
 
 ## The rules
 
