@@ -3,13 +3,14 @@ import shading { direction, vec2 }
 import ../food/picture { position }
 import ../rules/paddles { Notches, Paddle }
 import ./crank { notch_angle }
+import ./knobs { Knob }
 
 fn run_for(edit game: Game, seconds: Int) {
   for _ in 0..seconds * 30 { game.step(1.0 / 30.0) }
 }
 
-fn started(number: Size) -> Game {
-  var game = Game(number, 7, Frozen.of(Rings()))
+fn started(number: Size, seed: Int = 7) -> Game {
+  var game = Game(number, seed, Frozen.of(Rings()))
   game.begin()
   run_for(edit game, 8)
   game
@@ -281,4 +282,51 @@ test "cutting a long Undo short makes one click" {
   game.undo()
   cues = game.take_cues()
   expect cues == [Cue.notch(game.streak_length)]
+}
+
+// It hides pink 5 counterclockwise, blue 5 counterclockwise, and then yellow 7 clockwise.
+fn sunflower() -> Game { started(2, seed: 0) }
+
+fn turn_of(game: Game, knob: Knob, notches: Int) -> Turn {
+  Turn { paddle: game.controls.cranks[Int(knob)].paddle, notches }
+}
+
+// Lets the paddles settle, and returns the one that has just sparkled, once for each chime.
+fn settle(edit game: Game) -> List<Knob> {
+  run_for(edit game, 2)
+  chimes = game.take_cues().count(cue => cue == :found)
+  if game.latest_find is some(find) and find.seconds_ago < 2 {
+    expect chimes > 0
+    return List.filled(chimes, Knob.all[find.crank])
+  }
+
+  expect chimes == 0
+  []
+}
+
+fn wind(edit game: Game, knob: Knob, notches: Int, sparkles: List<Knob> = []) {
+  turn = turn_of(game, knob, notches)
+  game.press(position(turn.paddle.hub) + vec2(150, 0))
+  drag_around(edit game, turn)
+  game.release()
+  sparkled = settle(edit game)
+  expect sparkled == sparkles
+}
+
+fn press_undo(edit game: Game, sparkles: List<Knob> = []) {
+  game.undo()
+  sparkled = settle(edit game)
+  expect sparkled == sparkles
+}
+
+test "Found falls when a find is undone, and the right notch sparkles again" {
+  var game = sunflower()
+  expect game.puzzle.hidden
+    == [turn_of(game, :pink, -5), turn_of(game, :blue, -5), turn_of(game, :yellow, 7)]
+  wind(edit game, :yellow, -7, sparkles: [:yellow])
+  expect game.puzzle.found == 1
+  press_undo(edit game)
+  expect game.puzzle.found == 0
+  wind(edit game, :yellow, -7, sparkles: [:yellow])
+  expect game.puzzle.found == 1
 }
