@@ -101,6 +101,12 @@ fn add_move(edit moves: List<Turn>, turn: Turn) {
 // Called when the paddles are still. Merely winding past the right notch doesn't count as finding
 // it. Returns whether a turn has just been found.
 pub fn Puzzle.pause(edit self) -> Bool {
+  claim result == (@found > old @found)
+
+  // Nothing is found in a stew that's as it was stirred, and everything is in one that's unstirred.
+  claim if @stew.tangle == @hidden { @found == 0 }
+  claim if @stew.tangle.is_empty() { @found == @hidden.size }
+
   if @hint() is none { @hinted = none }
   undone = @hidden.size - @hidden_turns_left()
   if undone <= @found { return false }

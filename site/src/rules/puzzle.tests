@@ -120,3 +120,61 @@ test "in any pot, undoing a hidden turn finds it, and no slip does" (seed: Int) 
     }
   }
 }
+
+// The same stirring in the fewest turns. Two of one paddle are joined, if none between overlaps it.
+fn simplified(turns: [Turn]) -> List<Turn> {
+  for i, turn in turns {
+    later = turns[i + 1..]
+    if turn.notches == 0 { return simplified(turns[..i] + later) }
+    k = later.find_where(other => other.paddle.overlaps(turn.paddle)) else continue
+    if later[k].paddle == turn.paddle {
+      joined = Turn { ..turn, notches: turn.notches + later[k].notches }
+      return simplified(turns[..i] + [joined] + later[..k] + later[k + 1..])
+    }
+  }
+
+  turns
+}
+
+// A slow model of Found. A hidden turn is undone if nothing is left of it at the bottom of all that
+// has been stirred since, so that its paddle isn't the first to have moved the stew within its rim.
+fn count_undone(hidden: [Turn], windings: [Turn]) -> Int {
+  var undone = 0
+  for k, turn in hidden {
+    since = simplified(hidden[k..] + windings)
+    first = since.first_where(other => other.paddle.overlaps(turn.paddle))
+    if first?.paddle != turn.paddle { undone += 1 }
+  }
+
+  undone
+}
+
+// A player who makes headway, but also slips and goes back.
+fn wavering_turn(puzzle: Puzzle, paddles: [Paddle], edit rng: random.Rng) -> Turn {
+  slip = any_turn(paddles, edit rng)
+  match rng.below(10) {
+    0..=4 => puzzle.stew.next_turn_home() else slip
+    5 => puzzle.moves.last()?.reversed() else slip
+    else => slip
+  }
+}
+
+test "in any pot, Found counts the hidden turns that are undone now, and each rise is a find" (
+  seed: Int,
+) {
+  rings = Frozen.of(Rings())
+  var rng = random.new(seed)
+  for stirrer in Stirrer.all {
+    var puzzle = scrambled_in(stirrer, rng.below(1_000_000_000), rings)
+    var windings = List<Turn>(), before = 0
+    for _ in 0..40 {
+      turn = wavering_turn(puzzle, stirrer.paddles(), edit rng)
+      windings = simplified(windings + [turn])
+      puzzle.turn(turn)
+      was_found = puzzle.pause()
+      undone = count_undone(puzzle.hidden, windings)
+      expect puzzle.found == undone and was_found == (undone > before)
+      before = undone
+    }
+  }
+}
