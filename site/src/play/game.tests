@@ -330,3 +330,28 @@ test "Found falls when a find is undone, and the right notch sparkles again" {
   wind(edit game, :yellow, -7, sparkles: [:yellow])
   expect game.puzzle.found == 1
 }
+
+test "passing the right notch, or holding the paddle there, isn't a find" {
+  var game = sunflower()
+  wind(edit game, :yellow, -9)
+  expect game.puzzle.found == 0
+
+  back = turn_of(game, :yellow, 2)
+  game.press(position(back.paddle.hub) + vec2(150, 0))
+  drag_around(edit game, back)
+  while_held = settle(edit game)
+  expect while_held.is_empty() and game.puzzle.found == 0
+  game.release()
+  once_let_go = settle(edit game)
+  expect once_let_go == [:yellow] and game.puzzle.found == 1
+}
+
+test "a player's own turns aren't taken for a hidden one of the same paddle" {
+  var game = sunflower()
+  wind(edit game, :yellow, -7, sparkles: [:yellow])
+  wind(edit game, each(Knob.pink, Knob.blue), 1)
+  wind(edit game, :yellow, 1)
+  expect game.puzzle.found == 1
+  press_undo(edit game)
+  expect game.puzzle.found == 1
+}

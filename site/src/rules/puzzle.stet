@@ -11,9 +11,9 @@ pub type Stars = Int where 1 <= it <= 3
 // turns of paddles that are apart from it can come and go beneath it.
 data Bookmark { paddle: Paddle, nth: Size } where nth > 0
 
-// `moves` has the player's turns, leaving out those that were taken straight back. `found` is the
-// most hidden turns that they've had undone at once. A hint lasts until the `hinted` turn has been
-// undone, so it also leads back from any slip that's in the way.
+// `moves` has the player's turns, leaving out those that were taken straight back. `found` is how
+// many hidden turns were undone when the paddles were last still. A hint lasts until the `hinted`
+// turn has been undone, so it also leads back from any slip that's in the way.
 pub type Puzzle {
   pub readonly stew: Stew,
   pub readonly hidden: List<Turn>,
@@ -108,21 +108,31 @@ pub fn Puzzle.pause(edit self) -> Bool {
   claim if @stew.tangle.is_empty() { @found == @hidden.size }
 
   if @hint() is none { @hinted = none }
-  undone = @hidden.size - @hidden_turns_left()
-  if undone <= @found { return false }
-  @found = undone
-  true
+  before = replace(edit @found, @hidden.size - @hidden_turns_left().size)
+  @found > before
 }
 
-// Each hidden turn overlaps the one before, so they can only be undone from the last. Those that
-// are left are still in the tangle in their order, with the player's slips among them.
-fn Puzzle.hidden_turns_left(self) -> Size {
-  var left: Size = 0
-  for turn in @stew.tangle {
-    if @hidden.get(left)?.paddle == turn.paddle { left += 1 }
+// Where in the tangle the hidden turns that are left are. Each overlaps the one before, so they can
+// only be undone from the last, and they stay in their order with the player's own turns among
+// them.
+fn Puzzle.hidden_turns_left(self) -> List<Size> {
+  var places = List<Size>(), own = List<Paddle>()
+  for place, turn in @stew.tangle {
+    next = @hidden.get(places.size) else break
+
+    // A turn that lies on one of the player's is theirs too, whichever paddle made it.
+    if turn.paddle != next.paddle or own.any(paddle => paddle.overlaps(turn.paddle)) {
+      own.push(turn.paddle)
+      continue
+    }
+
+    places.push(place)
+
+    // The player could only have changed this one after undoing all the later ones.
+    if turn != next { break }
   }
 
-  left
+  places
 }
 
 pub fn Puzzle.take_hint(edit self) {

@@ -46,9 +46,9 @@ test "one hint lasts until it has been followed, through any slips" {
   expect puzzle.hint() is none
 }
 
-test "a hidden turn is found by stopping on it, and only once" {
+test "a hidden turn is found by stopping on it, and lost by leaving it" {
   var puzzle = scrambled()
-  for (notches, is_new, found) in [(6, false, 0), (-1, true, 1), (1, false, 1), (-1, false, 1)] {
+  for (notches, is_new, found) in [(6, false, 0), (-1, true, 1), (1, false, 0), (-1, true, 1)] {
     puzzle.turn(Turn { paddle: pair[1], notches })
     was_found = puzzle.pause()
     expect was_found == is_new and puzzle.found == found
