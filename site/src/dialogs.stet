@@ -76,6 +76,9 @@ view Help(on.close) {
         "The right way shortens the streaks. At the right notch, the crease around the paddle's rim disappears. Let go there, and it sparkles."
       </li>
       <li>
+        "Found counts the hidden turns that are undone now. A find ends your move, so if you wind on, Undo brings you back to it."
+      </li>
+      <li>
         "Any turns that bring every speck home will serve the dish. Each hint costs a star, down to one."
       </li>
     </ul>

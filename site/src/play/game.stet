@@ -128,7 +128,7 @@ pub fn Game.choose_along(edit self, places: Int) {
 
 pub fn Game.undo(edit self) {
   @finish_turning()
-  if @phase == :playing and @puzzle.moves.last() is some(move) { @controls.wind(move.reversed()) }
+  if @phase == :playing and @puzzle.begin_undo() is some(turn) { @controls.wind(turn) }
 }
 
 pub fn Game.take_hint(edit self) {

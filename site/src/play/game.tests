@@ -355,3 +355,71 @@ test "a player's own turns aren't taken for a hidden one of the same paddle" {
   press_undo(edit game)
   expect game.puzzle.found == 1
 }
+
+test "after a find, one Undo returns to it, and another takes it back" {
+  var game = sunflower()
+  start = game.puzzle.stew.specks
+  wind(edit game, :yellow, -7, sparkles: [:yellow])
+  at_find = game.puzzle.stew.specks
+  wind(edit game, :yellow, -2)
+  expect game.puzzle.found == 0
+  press_undo(edit game, sparkles: [:yellow])
+  expect game.puzzle.found == 1 and game.puzzle.stew.specks == at_find
+  press_undo(edit game)
+  expect game.puzzle.found == 0 and game.puzzle.stew.specks == start
+  expect game.puzzle.moves.is_empty()
+}
+
+test "winding a find back by hand is a second move" {
+  var game = sunflower()
+  start = game.puzzle.stew.specks
+  wind(edit game, :yellow, -7, sparkles: [:yellow])
+  wind(edit game, :yellow, 7)
+  expect game.puzzle.stew.specks == start and game.puzzle.found == 0 and game.puzzle.moves.size == 2
+  press_undo(edit game, sparkles: [:yellow])
+  expect game.puzzle.found == 1 and game.puzzle.moves == [turn_of(game, :yellow, -7)]
+}
+
+test "a find still ends its move once a later one has been cancelled or undone" {
+  var game = sunflower()
+  wind(edit game, :yellow, -7, sparkles: [:yellow])
+  wind(edit game, :pink, 2)
+  if each(true, false) { wind(edit game, :pink, -2) } else { press_undo(edit game) }
+  wind(edit game, :yellow, 1)
+  wind(edit game, :yellow, 2)
+  expect game.puzzle.moves == [turn_of(game, :yellow, -7), turn_of(game, :yellow, 3)]
+}
+
+test "a find that's wound back to before its Undo has settled is a find again" {
+  var game = sunflower()
+  wind(edit game, :yellow, -7, sparkles: [:yellow])
+  game.undo()
+  for _ in 0..each(0, 3) { game.step(0.03) }
+  wind(edit game, :yellow, -7, sparkles: [:yellow])
+  wind(edit game, :yellow, -1)
+  expect game.puzzle.moves == [turn_of(game, :yellow, -7), turn_of(game, :yellow, -1)]
+}
+
+test "after any jumble of input and finds, an Undo for each move leads back to the start" {
+  set_time_limit(2m)
+  var rng = random.new(each(0..8)), game = started(11)
+  start = game.puzzle.stew.specks
+  for finds in 1..=6 {
+    while game.puzzle.found < finds {
+      wind_by_hand(edit game, game.puzzle.stew.next_turn_home() else panic("it's served"))
+    }
+
+    for _ in 0..12 { fumble(edit game, edit rng) }
+    game.release()
+    run_for(edit game, 2)
+  }
+
+  for _ in 0..game.puzzle.moves.size {
+    game.undo()
+    for _ in 0..rng.below(3) * 10 { game.step(0.03) }
+  }
+
+  run_for(edit game, 2)
+  expect game.puzzle.moves.is_empty() and game.puzzle.found == 0
+  expect game.puzzle.stew.specks == start
+}

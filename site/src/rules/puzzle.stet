@@ -20,6 +20,8 @@ pub type Puzzle {
   pub readonly moves: List<Turn> = [],
   pub readonly found: Size = 0,
   pub readonly hints_taken: Size = 0,
+  // Each move that a find has ended, counting from 1, and what it raised `found` to.
+  finds: Map<Size, Size> = Map(),
   hinted: Bookmark? = none,
 }
   // Undo and the replay rely on these two lists being the whole story of the stew.
@@ -27,7 +29,10 @@ pub type Puzzle {
     @stew.specks[i] == stirred(@moves, stirred(@hidden, home, @stew.rings.value), @stew.rings.value)
   }
   claim every move in @moves { move.notches != 0 }
-  claim every k in 1..@moves.size { @moves[k].paddle != @moves[k - 1].paddle }
+
+  // Only a find divides the windings in a row of one paddle.
+  claim every k in 1..@moves.size { @moves[k].paddle != @moves[k - 1].paddle or @finds.has(k) }
+  claim every move, _ in @finds { 1 <= move <= @moves.size }
 
 pub fn Puzzle.new(homes: [Point], hidden: [Turn], rings: Frozen<Rings>) -> Puzzle {
   claim result.stew.homes == homes and result.hidden == hidden and result.moves.is_empty()
@@ -51,11 +56,18 @@ pub fn Puzzle.turn(edit self, turn: Turn) {
     @stew.specks[i] == turn.carry(speck, @stew.rings.value)
   }
 
-  // Reversing the last move takes it off the list, and leaves the others to be undone in turn.
-  claim if (old @moves).last() == turn.reversed() { @moves + [turn.reversed()] == old @moves }
+  // No winding can change a move that a find has ended.
+  claim identical(@finds, old @finds)
+  claim if (old self).has_move_ended() and turn.notches != 0 { @moves == old @moves + [turn] }
+
+  // Reversing any other move takes it off the list, and leaves the rest to be undone in turn.
+  claim if not (old self).has_move_ended() and (old @moves).last() == turn.reversed() {
+    @moves + [turn.reversed()] == old @moves
+  }
 
   // Undo goes a notch at a time, and until it's done, only the last move's notches change.
-  claim if (old @moves).last() is some(last)
+  claim if not (old self).has_move_ended()
+      and (old @moves).last() is some(last)
       and last.paddle == turn.paddle
       and last != turn.reversed() {
     @moves.last() is some(rest)
@@ -69,8 +81,22 @@ pub fn Puzzle.turn(edit self, turn: Turn) {
     (@hint() is none) == ((old self).hint() is none)
   }
 
+  is_new_move = @has_move_ended() and turn.notches != 0
   @stew.turn(turn)
-  add_move(edit @moves, turn)
+  if is_new_move { @moves.push(turn) } else { add_move(edit @moves, turn) }
+}
+
+pub fn Puzzle.has_move_ended(self) -> Bool { @finds.has(@moves.size) }
+
+// Returns the turn that takes back the last move. If that was a find, it's given up, so that
+// winding it back isn't a new move.
+pub fn Puzzle.begin_undo(edit self) -> Turn? {
+  claim result == @moves.last()?.reversed() and not @has_move_ended()
+  claim @moves == old @moves and identical(@stew, old @stew)
+  claim every k in 0..@moves.size { @finds.get(k) == (old @finds).get(k) }
+
+  if @finds.swap_remove(@moves.size) is some(found) { @found = found - 1 }
+  @moves.last()?.reversed()
 }
 
 // Winding one paddle to and fro is a single move, and trying it and putting it back is none.
@@ -109,7 +135,11 @@ pub fn Puzzle.pause(edit self) -> Bool {
 
   if @hint() is none { @hinted = none }
   before = replace(edit @found, @hidden.size - @hidden_turns_left().size)
-  @found > before
+  if @found <= before { return false }
+
+  // If the find came of taking a move back, the last move may be another paddle's, and goes on.
+  if @moves.last()?.paddle == @hidden[@hidden.size - @found].paddle { @finds[@moves.size] = @found }
+  true
 }
 
 // Where in the tangle the hidden turns that are left are. Each overlaps the one before, so they can

@@ -178,3 +178,32 @@ test "in any pot, Found counts the hidden turns that are undone now, and each ri
     }
   }
 }
+
+test "in any pot, finds divide the moves as a plain model does" (seed: Int) {
+  rings = Frozen.of(Rings())
+  var rng = random.new(seed)
+  for stirrer in Stirrer.all {
+    var puzzle = scrambled_in(stirrer, rng.below(1_000_000_000), rings)
+    var moves = List<(Turn, Bool)>()
+    for _ in 0..40 {
+      if rng.chance(0.25) {
+        turn_and_pause(edit puzzle, puzzle.begin_undo() else continue)
+        _ = moves.pop()
+      } else {
+        var move = wavering_turn(puzzle, stirrer.paddles(), edit rng)
+        turn_and_pause(edit puzzle, move)
+        earlier = moves.map(((turn, _)) => turn)
+        is_find =
+          count_undone(puzzle.hidden, earlier + [move]) > count_undone(puzzle.hidden, earlier)
+        if moves.last() is some((last, false)) and last.paddle == move.paddle {
+          move.notches += last.notches
+          _ = moves.pop()
+        }
+
+        if move.notches != 0 { moves.push((move, is_find)) }
+      }
+
+      expect puzzle.moves == moves.map(((turn, _)) => turn)
+    }
+  }
+}
