@@ -79,7 +79,10 @@ view Help(on.close) {
         "Found counts the hidden turns that are undone now. A find ends your move, so if you wind on, Undo brings you back to it."
       </li>
       <li>
-        "Any turns that bring every speck home will serve the dish. Each hint costs a star, down to one."
+        "A hint leads back through any of your moves that are in the way, and then through one hidden turn. Each hidden turn costs a star just once, and you always keep one star. Taking back your own moves is free."
+      </li>
+      <li>
+        "Any turns that bring every speck home will serve the dish, whatever Found and the gauges say."
       </li>
     </ul>
     <shortcuts.Sheet commands={keys.commands}/>

@@ -26,7 +26,7 @@ table tip(number: Size) -> Str {
   2    => "Wind the way that shortens the streaks, and let go when the crease at the rim disappears."
   3    => "One of these paddles was turned twice, so don't unwind it all at once."
   4    => "At the right notch, the crease around the paddle's rim disappears."
-  5    => "Trying a paddle is free, and Undo puts it back. Each hint costs a star."
+  5    => "Trying a paddle is free, and Undo puts it back. A star buys a hint to a hidden turn."
   7    => "Each hidden turn overlaps the one before, so look next beside your last find."
   else => "Which paddle was turned last? Look for a circle that nothing has bent."
 }

@@ -63,6 +63,9 @@ pub type Game {
   // Nothing can be turned until the stirring is over.
   claim if @phase is :plated | :covering | :stirring { @puzzle.moves.is_empty() }
 
+  // The first dish's hint is free.
+  claim if @number == 0 { @puzzle.bought.is_empty() }
+
 pub fn Game.new(number: Size, seed: Int, rings: Frozen<Rings>) -> Game {
   claim result.number == number and result.phase == :plated
 
@@ -88,7 +91,7 @@ pub fn Game.visible_stew(self) -> read Stew {
 // The first dish is a lesson, so its hint is always on, and free.
 pub fn Game.hint(self) -> Turn? {
   claim if result is some(turn) {
-    @puzzle.stew.next_turn_home() == turn and @controls.paddles().has(turn.paddle)
+    @puzzle.stew.leads_home(turn) and @controls.paddles().has(turn.paddle)
   }
 
   if @phase != :playing { return none }

@@ -423,3 +423,76 @@ test "after any jumble of input and finds, an Undo for each move leads back to t
   expect game.puzzle.moves.is_empty() and game.puzzle.found == 0
   expect game.puzzle.stew.specks == start
 }
+
+test "one star leads back through a slip, and on through the last hidden turn" {
+  var game = sunflower()
+  wind(edit game, :blue, 2)
+  game.take_hint()
+  expect game.hint() == turn_of(game, :blue, -2)
+  wind(edit game, :blue, -2)
+  expect game.hint() == turn_of(game, :yellow, -7)
+  wind(edit game, :yellow, -7, sparkles: [:yellow])
+  expect game.hint() is none and game.puzzle.found == 1 and game.puzzle.stars() == 2
+}
+
+test "a hidden turn is paid for once, and stars stop at one" {
+  var game = sunflower()
+  game.take_hint()
+  wind(edit game, :yellow, -7, sparkles: [:yellow])
+  press_undo(edit game)
+  expect game.hint() is none
+  game.take_hint()
+  expect game.hint() == turn_of(game, :yellow, -7) and game.puzzle.stars() == 2
+  wind(edit game, :yellow, -7, sparkles: [:yellow])
+  game.take_hint()
+  expect game.hint() == turn_of(game, :blue, 5) and game.puzzle.stars() == 1
+  wind(edit game, :blue, 5, sparkles: [:blue])
+  game.take_hint()
+  expect game.hint() == turn_of(game, :pink, 5) and game.puzzle.stars() == 1
+}
+
+test "with every hidden turn found, a free hint leads all the way home" {
+  var game = started(7, seed: 1)
+  for (knob, notches) in [
+    (Knob.yellow, 4),
+    (:pink, 5),
+    (:yellow, 5),
+    (:violet, -3),
+    (:turquoise, 3),
+  ] {
+    wind(edit game, knob, notches, sparkles: [knob])
+  }
+
+  wind(edit game, :yellow, 1)
+  wind(edit game, :blue, 4, sparkles: [:blue])
+  has_slipped_again = each(false, true)
+  if has_slipped_again { wind(edit game, :pink, 2) }
+  expect game.puzzle.found == 6 and game.phase == :playing
+
+  game.take_hint()
+  if has_slipped_again {
+    expect game.hint() == turn_of(game, :pink, -2)
+    wind(edit game, :pink, -2)
+  }
+
+  expect game.hint() == turn_of(game, :yellow, -1)
+  wind_by_hand(edit game, turn_of(game, :yellow, -1))
+  expect game.phase == :served and game.puzzle.stars() == 3
+}
+
+test "a hint that only leads back to the player's own find is free, as Undo is" {
+  var game = sunflower()
+  wind(edit game, :yellow, -7, sparkles: [:yellow])
+  wind(edit game, :yellow, -2)
+  game.take_hint()
+  expect game.hint() == turn_of(game, :yellow, 2) and game.puzzle.stars() == 3
+  wind(edit game, :yellow, 2, sparkles: [:yellow])
+  expect game.hint() is none
+}
+
+test "a hint to a notch that was only passed costs a star" {
+  var game = sunflower()
+  wind(edit game, :yellow, -9)
+  game.take_hint()
+  expect game.hint() == turn_of(game, :yellow, 2) and game.puzzle.stars() == 2
+}

@@ -11,18 +11,34 @@ pub type Stars = Int where 1 <= it <= 3
 // turns of paddles that are apart from it can come and go beneath it.
 data Bookmark { paddle: Paddle, nth: Size } where nth > 0
 
+fn Bookmark.place_in(self, tangle: [Turn]) -> Size? {
+  claim (result is none) == (turn_count(tangle, @paddle) < @nth)
+
+  var seen = 0
+  for place, turn in tangle {
+    if turn.paddle == @paddle { seen += 1 }
+    if seen == @nth { return place }
+  }
+
+  none
+}
+
+// A hint leads through one hidden turn, or all the way home if none is left.
+type Goal = hidden_turn(Bookmark) | home
+
 // `moves` has the player's turns, leaving out those that were taken straight back. `found` is how
-// many hidden turns were undone when the paddles were last still. A hint lasts until the `hinted`
-// turn has been undone, so it also leads back from any slip that's in the way.
+// many hidden turns were undone when the paddles were last still. `bought` has the hidden turns
+// that have cost a star, counting from 1. A hint lasts until its `goal` is reached, so it also
+// leads back from any slip that's in the way.
 pub type Puzzle {
   pub readonly stew: Stew,
   pub readonly hidden: List<Turn>,
   pub readonly moves: List<Turn> = [],
   pub readonly found: Size = 0,
-  pub readonly hints_taken: Size = 0,
+  pub readonly bought: Set<Size> = Set(),
   // Each move that a find has ended, counting from 1, and what it raised `found` to.
   finds: Map<Size, Size> = Map(),
-  hinted: Bookmark? = none,
+  goal: Goal? = none,
 }
   // Undo and the replay rely on these two lists being the whole story of the stew.
   claim every i, home in @stew.homes {
@@ -33,6 +49,9 @@ pub type Puzzle {
   // Only a find divides the windings in a row of one paddle.
   claim every k in 1..@moves.size { @moves[k].paddle != @moves[k - 1].paddle or @finds.has(k) }
   claim every move, _ in @finds { 1 <= move <= @moves.size }
+
+  // Stars are only ever paid for hidden turns.
+  claim every k in @bought { 1 <= k <= @hidden.size }
 
 pub fn Puzzle.new(homes: [Point], hidden: [Turn], rings: Frozen<Rings>) -> Puzzle {
   claim result.stew.homes == homes and result.hidden == hidden and result.moves.is_empty()
@@ -77,7 +96,7 @@ pub fn Puzzle.turn(edit self, turn: Turn) {
   }
 
   // No other paddle can end a hint, or bring one back.
-  claim if old @hinted is some(hinted) and hinted.paddle != turn.paddle {
+  claim if old @goal is some(:hidden_turn(hinted)) and hinted.paddle != turn.paddle {
     (@hint() is none) == ((old self).hint() is none)
   }
 
@@ -133,7 +152,7 @@ pub fn Puzzle.pause(edit self) -> Bool {
   claim if @stew.tangle == @hidden { @found == 0 }
   claim if @stew.tangle.is_empty() { @found == @hidden.size }
 
-  if @hint() is none { @hinted = none }
+  if @hint() is none { @goal = none }
   before = replace(edit @found, @hidden.size - @hidden_turns_left().size)
   if @found <= before { return false }
 
@@ -166,23 +185,47 @@ fn Puzzle.hidden_turns_left(self) -> List<Size> {
 }
 
 pub fn Puzzle.take_hint(edit self) {
-  // A player pays just when a new hint appears.
-  claim @hints_taken
-    == old @hints_taken + (if (old self).hint() is none and @hint() is not none { 1 } else { 0 })
+  // Only a new hint can cost anything, and what it buys is the last hidden turn that's left.
+  spec last = (old self).hidden_turns_left().size
+  spec is_bought = (old self).hint() is none and last > 0 and not (old self).can_undo_to_find(last)
+  claim every k: Size {
+    @bought.has(k) == ((old @bought).has(k) or (is_bought and k == last))
+  }
+
+  // Nobody pays twice for a turn, or pays when only their own moves are left.
+  claim @stars() >= (old self).stars() - 1
+  claim if last == 0 or (old @bought).has(last) { @stars() == (old self).stars() }
 
   if @hint() is not none { return }
-  paddle = @stew.next_turn_home()?.paddle else return
-  @hints_taken += 1
-  @hinted = Bookmark { paddle, nth: turn_count(@stew.tangle, paddle) }
+  left = @hidden_turns_left()
+  place = left.last() else {
+    @goal = :home
+    return
+  }
+
+  paddle = @stew.tangle[place].paddle
+  @goal = :hidden_turn(Bookmark { paddle, nth: turn_count(@stew.tangle[..place], paddle) + 1 })
+  if not @can_undo_to_find(left.size) { @bought.add(left.size) }
+}
+
+// Whether the player found this hidden turn, counting from 1, and has only wound away from it
+// since. A hint can then do no more than take back their own moves.
+fn Puzzle.can_undo_to_find(self, hidden_turn: Size) -> Bool {
+  @finds.any((_, found) => found > @hidden.size - hidden_turn)
 }
 
 pub fn Puzzle.hint(self) -> Turn? {
-  hinted = try @hinted
-  if turn_count(@stew.tangle, hinted.paddle) < hinted.nth { none } else { @stew.next_turn_home() }
+  match try @goal {
+    :hidden_turn(hinted) => {
+      place = try hinted.place_in(@stew.tangle)
+      @stew.tangle[tangles.top_of(@stew.tangle, place)].reversed()
+    }
+    :home => @stew.next_turn_home()
+  }
 }
 
 // Trying things is how the puzzle is played, so only hints cost stars.
-pub fn Puzzle.stars(self) -> Stars { max(3 - @hints_taken, 1) }
+pub fn Puzzle.stars(self) -> Stars { max(3 - @bought.size, 1) }
 
 // Undoing every move puts each speck back where the hidden turns left it.
 pub proof fn undoing_leads_to_the_start(puzzle: Puzzle, i: Int) {

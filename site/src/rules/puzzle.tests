@@ -16,11 +16,11 @@ test "winding to and fro is one move, and putting a paddle back is none" {
   expect puzzle.moves == [Turn { paddle: pair[0], notches: 2 }]
 }
 
-test "hints undo a wrong move first, and each costs a star until there's one left" {
+test "hints undo a wrong move first, and only the hidden turns cost stars" {
   var puzzle = scrambled()
   puzzle.turn(Turn { paddle: pair[0], notches: 2 })
   expect puzzle.stars() == 3
-  for (paddle, notches, stars) in [(0, -2, 2), (1, 5, 1), (0, -4, 1)] {
+  for (paddle, notches, stars) in [(0, -2, 2), (1, 5, 2), (0, -4, 1)] {
     turn = Turn { paddle: pair[paddle], notches }
     puzzle.take_hint()
     expect puzzle.hint() == turn and puzzle.stars() == stars and not puzzle.stew.is_restored()
@@ -70,7 +70,7 @@ fn turn_and_pause(edit puzzle: Puzzle, turn: Turn) {
   _ = puzzle.pause()
 }
 
-test "in any pot, a star buys one turn of the way home, whatever the other paddles do meanwhile" (
+test "in any pot, a star buys the last hidden turn, whatever the other paddles do meanwhile" (
   seed: Int,
 ) {
   rings = Frozen.of(Rings())
@@ -79,8 +79,14 @@ test "in any pot, a star buys one turn of the way home, whatever the other paddl
     stirrer = Stirrer.all[round % Stirrer.all.size]
     var puzzle = scrambled_in(stirrer, rng.below(1_000_000_000), rings)
     for _ in 0..rng.below(4) { puzzle.turn(any_turn(stirrer.paddles(), edit rng)) }
+    _ = puzzle.pause()
+    found = puzzle.found
     puzzle.take_hint()
-    bought = puzzle.hint() else panic("no hint")
+
+    // The slips may have added to that turn, or undone some of it.
+    since = simplified(puzzle.hidden[5 - found..] + puzzle.moves)
+    bought = since.first_where(turn => turn.paddle == puzzle.hidden[5 - found].paddle)?.reversed()
+      else panic("it has been undone")
 
     others = stirrer.paddles().filter(paddle => paddle != bought.paddle)
     for _ in 0..rng.below(6) { turn_and_pause(edit puzzle, any_turn(others, edit rng)) }
@@ -93,7 +99,7 @@ test "in any pot, a star buys one turn of the way home, whatever the other paddl
       turn_and_pause(edit puzzle, turn)
     }
 
-    expect followed.last() == bought and puzzle.stars() == 2
+    expect followed.last() == bought and puzzle.found == found + 1 and puzzle.stars() == 2
   }
 }
 
@@ -204,6 +210,54 @@ test "in any pot, finds divide the moves as a plain model does" (seed: Int) {
       }
 
       expect puzzle.moves == moves.map(((turn, _)) => turn)
+    }
+  }
+}
+
+// The turns that have to be reversed to undo a hidden one: itself, and all that lie on it.
+fn in_the_way(puzzle: Puzzle, index: Int) -> List<Turn> {
+  var pile = List<Turn>()
+  for turn in simplified(puzzle.hidden[index..] + puzzle.moves) {
+    if turn.paddle == puzzle.hidden[index].paddle
+        or pile.any(under => under.paddle.overlaps(turn.paddle)) {
+      pile.push(turn)
+    }
+  }
+
+  pile
+}
+
+test "in any pot, hints last, lead and cost as a plain model does" (seed: Int) {
+  rings = Frozen.of(Rings())
+  var rng = random.new(seed)
+  for stirrer in Stirrer.all {
+    var puzzle = scrambled_in(stirrer, rng.below(1_000_000_000), rings)
+    var paid = Set<Int>(), found_when_asked: Int? = none
+    for _ in 0..60 {
+      match rng.below(6) {
+        0 => turn_and_pause(edit puzzle, puzzle.begin_undo() else continue)
+        1 => turn_and_pause(edit puzzle, puzzle.hint() else continue)
+        2 => {
+          puzzle.take_hint()
+          if found_when_asked is none {
+            found_when_asked = puzzle.found
+            by_undo =
+              List.filled_by(puzzle.moves.size, k => count_undone(puzzle.hidden, puzzle.moves[..k]))
+            if puzzle.found < 6 and by_undo.all(found => found <= puzzle.found) {
+              paid.add(puzzle.found)
+            }
+          }
+        }
+        else => turn_and_pause(edit puzzle, wavering_turn(puzzle, stirrer.paddles(), edit rng))
+      }
+
+      expect puzzle.bought.size == paid.size and puzzle.stars() == max(3 - paid.size, 1)
+      if puzzle.stew.is_restored() { break }
+      if found_when_asked is some(found) and puzzle.found > found { found_when_asked = none }
+      expect (puzzle.hint() is none) == (found_when_asked is none)
+      if found_when_asked is some(found) and found < 6 and puzzle.hint() is some(turn) {
+        expect in_the_way(puzzle, 5 - found).has(turn.reversed())
+      }
     }
   }
 }

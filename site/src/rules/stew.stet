@@ -27,16 +27,19 @@ pub fn Stew.turn(edit self, turn: Turn) {
   claim every i, speck in old @specks { @specks[i] == turn.carry(speck, @rings.value) }
 
   // Following the way home shortens it, so it comes to an end.
-  claim if (old self).next_turn_home() == turn { @tangle.size == old @tangle.size - 1 }
+  claim if (old self).leads_home(turn) { @tangle.size == old @tangle.size - 1 }
 
-  // The game follows it a notch at a time, and after part of a turn, the rest of it comes next.
-  claim if (old self).next_turn_home() is some(next)
-      and next.paddle == turn.paddle
-      and next != turn {
-    @tangle.size == old @tangle.size
-      and @next_turn_home() is some(rest)
-      and rest.paddle == next.paddle
-      and rest.notches == next.notches - turn.notches
+  // The game follows it a notch at a time, and after part of a turn, the rest of it leads home.
+  claim every whole: Turn {
+    every rest: Turn {
+      if (old self).leads_home(whole)
+          and whole.paddle == turn.paddle
+          and rest.paddle == turn.paddle
+          and rest.notches == whole.notches - turn.notches
+          and rest.notches != 0 {
+        @tangle.size == old @tangle.size and @leads_home(rest)
+      }
+    }
   }
 
   @specks = @specks.map(speck => turn.carry(speck, @rings.value))
@@ -51,9 +54,14 @@ pub fn Stew.is_restored(self) -> Bool {
   @specks == @homes
 }
 
+// Whether this can be the first turn of a way back to the picture.
+pub spec fn Stew.leads_home(self, turn: Turn) -> Bool {
+  any place, kept in @tangle { tangles.is_uncovered(@tangle, place) and kept.reversed() == turn }
+}
+
 // The first turn of a way back to the picture.
 pub fn Stew.next_turn_home(self) -> Turn? {
-  claim if result is none { @is_restored() }
+  claim if result is some(turn) { @leads_home(turn) } else { @is_restored() }
 
   @tangle.last()?.reversed()
 }

@@ -32,6 +32,26 @@ pub fn turn_count(turns: [Turn], paddle: Paddle) -> Size {
   turns.count(turn => turn.paddle == paddle)
 }
 
+// Whether no later turn overlaps this one, so that it can be reversed now.
+pub spec fn is_uncovered(tangle: [Turn], place: Int) -> Bool {
+  0 <= place < tangle.size
+    and every later in place + 1..tangle.size { not tangle[later].paddle.overlaps(tangle[place].paddle) }
+}
+
+// Climbs from a turn through those that lie on it, to one that can be reversed now.
+pub fn top_of(tangle: [Turn], place: Size) -> Size {
+  require place < tangle.size
+  claim result >= place and is_uncovered(tangle, result)
+  claim if is_uncovered(tangle, place) { result == place }
+
+  var top = place
+  for later in place + 1..tangle.size {
+    if tangle[later].paddle.overlaps(tangle[top].paddle) { top = later }
+  }
+
+  top
+}
+
 // Adds a turn. It sinks past the turns that it doesn't overlap, since their order doesn't matter,
 // and if it comes to a turn of its own paddle, the two are joined.
 pub fn extended(tangle: [Turn], turn: Turn) -> List<Turn> {
