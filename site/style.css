@@ -45,12 +45,14 @@ main > footer {
   flex-direction: column;
   justify-content: end;
   gap: 0.6rem;
-  height: 13rem;
+  height: 15rem;
 }
 main > footer > p { font: 1.08rem/1.3 var(--font-heading); }
+.gauges { display: grid; gap: 0.35rem; }
 .readout {
   display: grid;
-  grid-template-columns: 3.6rem 1fr 3.9rem;
+  grid-template-columns: 9em 1fr 4.2em;
+  white-space: nowrap;
   align-items: center;
   gap: 0.4rem;
   font-size: 0.85rem;
@@ -65,7 +67,8 @@ main > footer > p { font: 1.08rem/1.3 var(--font-heading); }
   background: #f5932c;
   transition: width 0.15s;
 }
-.pips { display: flex; gap: 3px; }
+#crease .gauge div { background: #5cc8d7; }
+.pips { display: flex; gap: min(3px, 2%); }
 .pips span { flex: 1; border-radius: 1rem; background: #ffffff1f; transition: background 0.4s; }
 .pips .found { background: #8fd43c; }
 .buttons { display: flex; gap: 0.5rem; }
@@ -113,11 +116,11 @@ dialog :is(li, p) { margin-top: 0.5rem; }
 /* In an upright window the pot gets the full width, with the plate above it and the buttons below. */
 @media (max-aspect-ratio: 1) {
   main {
-    grid-template: "header plate" auto "nav plate" minmax(0, 1fr) "pot pot" min(100vw, 100dvh - 21rem) "footer footer" auto / minmax(0, 4fr) minmax(0, 3fr);
+    grid-template: "header plate" auto "nav plate" minmax(0, 1fr) "pot pot" min(100vw, 100dvh - 22.5rem) "footer footer" auto / minmax(0, 4fr) minmax(0, 3fr);
   }
   main > header { padding: 0.9rem 0 0 1rem; }
   main > footer {
-    height: 12rem;
+    height: 13.5rem;
     padding: 0 1rem 1rem;
     background: linear-gradient(transparent, #1d110af0 2rem);
   }

@@ -191,6 +191,41 @@ test "H takes a hint, and Z takes back one move at a time" {
   expect read_hint(tab) == hint and tab.texts(css("#streaks")) == streaks
 }
 
+test "Crease names the chosen paddle and dips at its right notch, and Found follows Undo" {
+  set_time_limit(12m)
+  tab = open_sunflower()
+  for knob in ["blue", "pink", "yellow"] {
+    expect tab.is_visible("Crease, {knob}")
+    tab.press("down")
+  }
+
+  tab.press("h")
+  (knob, notches) = read_hint(tab)
+  way = if notches > 0 { "right" } else { "left" }
+  var readings: List<Int> = [read_crease(tab)]
+  for _ in 0..notches.abs() + 2 {
+    press_keys(tab, [way])
+    readings.push(read_crease(tab))
+  }
+
+  lowest = readings[notches.abs()]
+  expect tab.is_visible("Crease, {knob}") and readings.count(crease => crease <= lowest) == 1
+  expect tab.is_visible("0 of 3")
+  press_keys(tab, ["down", "z"])
+  expect tab.is_visible("Crease, {knob}")
+    and read_crease(tab) == lowest
+    and tab.is_visible("1 of 3")
+  press_keys(tab, ["z"])
+  expect read_crease(tab) == readings[0] and tab.is_visible("0 of 3") and tab.is_disabled("Undo")
+}
+
+// The number, which its bar has to agree with.
+fn read_crease(tab: BrowserTab) -> Int {
+  crease = tab.texts(css("#crease > :last-child"))[0].to_int() else panic("no number")
+  expect tab.attribute(css("#crease .gauge div"), "style") == "width: {crease}%;"
+  crease
+}
+
 test "the up and down arrows go opposite ways round the paddles" {
   set_time_limit(12m)
   tab = open_sunflower()

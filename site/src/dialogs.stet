@@ -73,7 +73,7 @@ view Help(on.close) {
         "Undo the hidden turns from last to first. The last one left a whole circle, and bent the others."
       </li>
       <li>
-        "The right way shortens the streaks. At the right notch, the crease around the paddle's rim disappears. Let go there, and it sparkles."
+        "The right way shortens the streaks, but they can go on shortening past the right notch. Crease shows how sharply the stew is creased at the chosen paddle's rim, and is usually lowest at the right notch. Let go at the right notch, and it sparkles."
       </li>
       <li>
         "Found counts the hidden turns that are undone now. A find ends your move, so if you wind on, Undo brings you back to it."

@@ -2,6 +2,7 @@
 import icons { Icon }
 import ./kitchen
 import ./play/advice
+import ./play/knobs { Knob }
 import ./play/menu
 
 // The game changes on every frame, so the views read it through these, which seldom do.
@@ -10,6 +11,8 @@ live dish = menu.dish(@number)
 live phase = kitchen.game.phase
 live words = advice.for_game(kitchen.game)
 live streak_length = kitchen.game.streak_length
+live knob = Knob.all[kitchen.game.controls.chosen]
+live crease = kitchen.game.crease
 live found = kitchen.game.puzzle.found
 live stars = kitchen.game.puzzle.stars()
 live can_undo = not kitchen.game.puzzle.moves.is_empty()
@@ -56,17 +59,24 @@ view Gauges() {
   // The bar never quite fills, however long the streaks get.
   live percent = 100.0 - 100.0 / @streak_length.pow(0.7)
 
-  <div class="readout" id="streaks">
-    <span>"Streaks"</span>
-    <div class="gauge"><div style.width="{@percent}%"></div></div>
-    <span>"×{@streak_length.to_fixed(2)}"</span>
-  </div>
-  <div class="readout" id="found">
-    <span>"Found"</span>
-    <div class="pips">
-      for k in 0..@dish.turn_count { <span class.found={k < @found}></span> }
+  <div class="gauges">
+    <div class="readout" id="streaks">
+      <span>"Streaks"</span>
+      <div class="gauge"><div style.width="{@percent}%"></div></div>
+      <span>"×{@streak_length.to_fixed(2)}"</span>
     </div>
-    <span>"{@found} of {@dish.turn_count}"</span>
+    <div class="readout" id="crease">
+      <span>"Crease, {@knob.name}"</span>
+      <div class="gauge"><div style.width="{@crease}%"></div></div>
+      <span>"{@crease}"</span>
+    </div>
+    <div class="readout" id="found">
+      <span>"Found"</span>
+      <div class="pips">
+        for k in 0..@dish.turn_count { <span class.found={k < @found}></span> }
+      </div>
+      <span>"{@found} of {@dish.turn_count}"</span>
+    </div>
   </div>
 }
 

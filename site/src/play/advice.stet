@@ -23,9 +23,9 @@ fn for_hint(game: Game, turn: Turn) -> Text {
 
 table tip(number: Size) -> Str {
   1    => "Undo the last turn first. Its swirl is a whole circle, and cuts across the other."
-  2    => "Wind the way that shortens the streaks, and let go when the crease at the rim disappears."
+  2    => "Wind the way that shortens the streaks, and let go where Crease is lowest."
   3    => "One of these paddles was turned twice, so don't unwind it all at once."
-  4    => "At the right notch, the crease around the paddle's rim disappears."
+  4    => "Streaks can lead you past the right notch. Crease is usually lowest right on it."
   5    => "Trying a paddle is free, and Undo puts it back. A star buys a hint to a hidden turn."
   7    => "Each hidden turn overlaps the one before, so look next beside your last find."
   else => "Which paddle was turned last? Look for a circle that nothing has bent."

@@ -23,7 +23,7 @@ fn is_borne_out(words: Str, hidden: [Turn]) -> Bool {
   }
 
   // These say nothing of the hidden turns. Any other tip needs a line above.
-  words.contains("crease")
+  words.contains("Crease")
     or words.contains("Undo puts it back")
     or words.contains("nothing has bent")
 }

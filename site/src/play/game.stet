@@ -7,6 +7,7 @@ import ../rules/puzzle { Puzzle }
 import ../rules/rings { Rings }
 import ../rules/stew { Stew }
 import ./controls { Controls }
+import ./creases
 import ./menu
 import ./streaks
 
@@ -28,6 +29,7 @@ pub data Find { crank: Int, seconds_ago: F32 = 0 }
 // `showpiece` is the stew that's seen outside the puzzle itself, and `script` has the turns that a
 // replay has yet to give it. `crispness` goes from 0 for specks
 // to 1 for whole vegetables, and `lid` from 0 when it's out of sight to 1 when it's on the pot.
+// In play, `crease` is measured at the chosen paddle's rim.
 pub type Game {
   pub readonly number: Size,
   pub readonly picture: Frozen<Picture>,
@@ -38,6 +40,7 @@ pub type Game {
   pub readonly crispness: F32 = 1,
   pub readonly lid: F32 = 0,
   pub readonly streak_length: F64,
+  pub readonly crease: Int,
   pub readonly latest_find: Find? = none,
   showpiece: Stew,
   script: List<Turn> = [],
@@ -72,11 +75,13 @@ pub fn Game.new(number: Size, seed: Int, rings: Frozen<Rings>) -> Game {
   dish = menu.dish(number)
   picture = Frozen.of(menu.picture_of(number))
   puzzle = Puzzle(picture.homes, dish.stirrer.scramble(dish.turn_count, seed), rings)
+  controls = Controls(dish.stirrer.paddles())
   Game {
     number,
     streak_length: streaks.length(puzzle.stew),
+    crease: creases.sharpness(puzzle.stew.homes, puzzle.stew.specks, controls.crank().paddle),
     puzzle,
-    controls: Controls(dish.stirrer.paddles()),
+    controls,
     showpiece: Stew(picture.homes, rings),
     picture,
   }
@@ -131,7 +136,10 @@ pub fn Game.choose_along(edit self, places: Int) {
 
 pub fn Game.undo(edit self) {
   @finish_turning()
-  if @phase == :playing and @puzzle.begin_undo() is some(turn) { @controls.wind(turn) }
+  if @phase == :playing and @puzzle.begin_undo() is some(turn) {
+    @take_crank(@controls.crank_of(turn.paddle))
+    @controls.wind(turn)
+  }
 }
 
 pub fn Game.take_hint(edit self) {
@@ -139,7 +147,7 @@ pub fn Game.take_hint(edit self) {
 
   @finish_turning()
   if @phase == :playing and @hint() is none { @puzzle.take_hint() }
-  if @hint() is some(turn) { @controls.choose(@controls.crank_of(turn.paddle)) }
+  if @hint() is some(turn) { @take_crank(@controls.crank_of(turn.paddle)) }
 }
 
 // Shows the hidden turns with the lid off, and then takes them back.
@@ -153,7 +161,16 @@ pub fn Game.replay(edit self) {
 fn Game.choose(edit self, index: Int) {
   if index == @controls.chosen { return }
   @finish_turning()
-  if @phase == :playing { @controls.choose(index) }
+  if @phase == :playing { @take_crank(index) }
+}
+
+fn Game.take_crank(edit self, index: Int) {
+  @controls.choose(index)
+  @measure_crease()
+}
+
+fn Game.measure_crease(edit self) {
+  @crease = creases.sharpness(@puzzle.stew.homes, @puzzle.stew.specks, @controls.crank().paddle)
 }
 
 fn Game.finish_turning(edit self) {
@@ -225,6 +242,7 @@ fn Game.play(edit self, seconds: F32) {
 
   if not turns.is_empty() {
     @streak_length = streaks.length(@puzzle.stew)
+    @measure_crease()
     @cues.push(:notch(@streak_length))
   }
 

@@ -496,3 +496,32 @@ test "a hint to a notch that was only passed costs a star" {
   game.take_hint()
   expect game.hint() == turn_of(game, :yellow, 2) and game.puzzle.stars() == 2
 }
+
+fn crease_at(game: Game, crank: Int) -> Int {
+  creases.sharpness(game.picture.homes, game.puzzle.stew.specks, game.controls.cranks[crank].paddle)
+}
+
+test "Crease is lowest at the right notch, where Streaks leads on past it" {
+  var game = started(2, seed: 2), readings = List<(Int, Text)>()
+  game.choose_along(Int(Knob.yellow))
+  for notch in 0..=18 {
+    if notch > 0 { game.nudge(-1) }
+    run_for(edit game, 1)
+    readings.push((game.crease, game.streak_length.to_fixed(2)))
+  }
+
+  expect readings.count(((crease, _)) => crease <= readings[6].0) == 1
+  expect [6, 10, 13].map(notch => readings[notch].1) == ["1.91", "1.86", "1.73"]
+
+  game.choose_along(1)
+  expect game.crease == crease_at(game, Int(Knob.blue)) and game.crease != readings[18].0
+}
+
+test "Crease is of the chosen paddle and the stew as it is, straight after any input" {
+  set_time_limit(2m)
+  var rng = random.new(each(0..4)), game = started(7)
+  for _ in 0..300 {
+    expect game.crease == crease_at(game, game.controls.chosen)
+    fumble(edit game, edit rng)
+  }
+}
