@@ -51,7 +51,7 @@ main > footer > p { font: 1.08rem/1.3 var(--font-heading); }
 .gauges { display: grid; gap: 0.35rem; }
 .readout {
   display: grid;
-  grid-template-columns: 9em 1fr 4.2em;
+  grid-template-columns: 3.7em 1fr 5.9em;
   white-space: nowrap;
   align-items: center;
   gap: 0.4rem;

@@ -195,35 +195,35 @@ test "Crease names the chosen paddle and dips at its right notch, and Found foll
   set_time_limit(12m)
   tab = open_sunflower()
   for knob in ["blue", "pink", "yellow"] {
-    expect tab.is_visible("Crease, {knob}")
+    expect read_crease(tab).0 == knob
     tab.press("down")
   }
 
   tab.press("h")
   (knob, notches) = read_hint(tab)
   way = if notches > 0 { "right" } else { "left" }
-  var readings: List<Int> = [read_crease(tab)]
+  var readings: List<(Text, Int)> = [read_crease(tab)]
   for _ in 0..notches.abs() + 2 {
     press_keys(tab, [way])
     readings.push(read_crease(tab))
   }
 
   lowest = readings[notches.abs()]
-  expect tab.is_visible("Crease, {knob}") and readings.count(crease => crease <= lowest) == 1
+  expect lowest.0 == knob and readings.count(((_, crease)) => crease <= lowest.1) == 1
   expect tab.is_visible("0 of 3")
   press_keys(tab, ["down", "z"])
-  expect tab.is_visible("Crease, {knob}")
-    and read_crease(tab) == lowest
-    and tab.is_visible("1 of 3")
+  expect read_crease(tab) == lowest and tab.is_visible("1 of 3")
   press_keys(tab, ["z"])
   expect read_crease(tab) == readings[0] and tab.is_visible("0 of 3") and tab.is_disabled("Undo")
 }
 
-// The number, which its bar has to agree with.
-fn read_crease(tab: BrowserTab) -> Int {
-  crease = tab.texts(css("#crease > :last-child"))[0].to_int() else panic("no number")
+// The paddle and the number, which the bar has to agree with.
+fn read_crease(tab: BrowserTab) -> (Text, Int) {
+  words = tab.texts(css("#crease > :last-child")).join("")
+  (knob, number) = words.cut(' ')
+  crease = number?.to_int() else panic("no number")
   expect tab.attribute(css("#crease .gauge div"), "style") == "width: {crease}%;"
-  crease
+  (knob, crease)
 }
 
 test "the up and down arrows go opposite ways round the paddles" {

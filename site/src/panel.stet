@@ -66,9 +66,9 @@ view Gauges() {
       <span>"×{@streak_length.to_fixed(2)}"</span>
     </div>
     <div class="readout" id="crease">
-      <span>"Crease, {@knob.name}"</span>
+      <span>"Crease"</span>
       <div class="gauge"><div style.width="{@crease}%"></div></div>
-      <span>"{@crease}"</span>
+      <span>"{@knob.name} {@crease}"</span>
     </div>
     <div class="readout" id="found">
       <span>"Found"</span>
