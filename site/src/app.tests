@@ -345,3 +345,40 @@ test "on a phone the pot fills the width, and a second finger doesn't disturb th
   wait(2s)
   expect advice(tab) == "Served! Every speck is home, after 1 move."
 }
+
+// The pot is 2200 units across its rim, in a box that shows 2260.
+fn pot_width(tab: BrowserTab) -> F64 {
+  box = tab.bounding_box(css("#pot"))
+  min(box.width, box.height) * 2200.0 / 2260.0
+}
+
+const all_words = "main > header > *, main > footer > p, .readout > span"
+
+// The bare table is dark everywhere, and the cloth's checks are red or pale.
+fn expect_no_words_on_cloth(tab: BrowserTab) {
+  look(tab)
+  canvas = tab.bounding_box(css("canvas"))
+  for box in tab.bounding_boxes(css(all_words)).filter(box => box.overlaps(canvas)) {
+    for k in 0..8 {
+      (x, y) = (box.x + box.width * F64(k) / 8.0, box.y + box.height * F64(k % 2) * 0.9)
+      expect tab.color_at(css("canvas"), x - canvas.x, y - canvas.y).r < 100
+    }
+  }
+}
+
+test "in a short window the pot is large enough to play, and the words are clear of the cloth" {
+  set_time_limit(12m)
+  tab = open_sunflower()
+  (width, height, least) = each((400, 400, 280.0), (375, 553, 263.0))
+  tab.resize(width, height)
+  expect pot_width(tab) >= least
+  expect_no_words_on_cloth(tab)
+  expect [hue_at(tab, -1080, 0), hue_at(tab, 1080, 0)] == [:teal, :teal]
+
+  press_keys(tab, ["right"])
+  tab.click("Undo")
+  tab.click("Hint")
+  expect tab.is_disabled("Undo") and tab.is_disabled("Hint")
+  tab.click("Menu")
+  expect tab.is_visible("Gravy Boat")
+}
