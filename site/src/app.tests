@@ -1,4 +1,4 @@
-import test_tabs { BrowserTab, becomes_true, css, open_tab, wait }
+import test_tabs { BoundingBox, BrowserTab, becomes_true, css, open_tab, wait }
 import ./helpers {
   advice, on_screen, hold_and_wind, around_hub, brightness_at, read_hint, drag, follow_hint, stir,
   hue_at, hue_on_side_plate, hues_around, look, open_kitchen, point,
@@ -381,4 +381,86 @@ test "in a short window the pot is large enough to play, and the words are clear
   expect tab.is_disabled("Undo") and tab.is_disabled("Hint")
   tab.click("Menu")
   expect tab.is_visible("Gravy Boat")
+}
+
+const window_sides: List<Int> = [320, 375, 400, 480, 481, 553, 568, 640, 700, 820, 900, 1400]
+
+test "in any window, the pot spans 70% of the shorter side, and nothing is covered or out of reach" {
+  set_time_limit(12m)
+  tab = open_kitchen()
+  phase = each("plated", "playing", "served")
+  if phase == "playing" {
+    tab.click("Menu")
+    tab.click(css(".dishes strong", text: "What the Cat Left"))
+  }
+
+  if phase != "plated" { stir(tab) }
+  if phase == "playing" { press_keys(tab, ["up", "up", "up"]) }
+  if phase == "served" { follow_hint(tab) }
+  for width in window_sides {
+    for height in window_sides {
+      tab.resize(width, height)
+      expect (width, height, layout_fault(tab, F64(width), F64(height))) == (width, height, none)
+    }
+  }
+}
+
+fn layout_fault(tab: BrowserTab, width: F64, height: F64) -> Text? {
+  if pot_width(tab) < 0.7 * min(width, height) { return "the pot is too small" }
+  if tab.overflows_horizontally(css("html, .readout > span, .buttons button")) {
+    return "something is too wide"
+  }
+
+  (pot, plate) = (tab.bounding_box(css("#pot")), tab.bounding_box(css("#plate")))
+  if min(plate.width, plate.height) < 50.0 { return "the side plate is too small" }
+
+  page = tab.bounding_box(css("main"))
+  boxes = tab.bounding_boxes(css("{all_words}, main button, footer > .stars, #plate"))
+  if not (boxes + [pot]).all(box => is_within(box, page)) { return "something is off the page" }
+  for k, box in boxes {
+    if boxes[..k].any(other => other.overlaps(box)) { return "something is covered" }
+    (x, y) = (pot.x + pot.width / 2.0, pot.y + pot.height / 2.0)
+    (across, down) = (box.x + box.width / 2.0 - x, box.y + box.height / 2.0 - y)
+    if across.hypot(down) < pot_width(tab) / 2.0 { return "something lies on the pot" }
+  }
+
+  none
+}
+
+fn is_within(box: BoundingBox, outer: BoundingBox) -> Bool {
+  outer.x <= box.x <= outer.x + outer.width - box.width
+    and outer.y <= box.y <= outer.y + outer.height - box.height
+}
+
+test "in windows of every shape, the words are clear of the cloth" {
+  set_time_limit(12m)
+  tab = open_sunflower()
+  for (width, height) in [(320, 320), (480, 320), (568, 320), (640, 481), (320, 620)] {
+    tab.resize(width, height)
+    expect_no_words_on_cloth(tab)
+  }
+}
+
+test "in the smallest window, scrolling reaches every word, and the paddles scroll with the pot" {
+  set_time_limit(12m)
+  tab = open_kitchen()
+  tab.resize(320, 320)
+  window = BoundingBox { x: 0, y: 0, width: 320, height: 320 }
+  for dialog in ["Help", "Menu"] {
+    tab.click(dialog)
+    wait(1s)
+    expect is_within(tab.bounding_box(css("dialog")), window)
+    expect not tab.overflows_horizontally(css("dialog"))
+    tab.click("Close")
+  }
+
+  stir(tab)
+  press_keys(tab, ["down", "down"])
+  expect is_within(tab.bounding_box(css("#pot")), window)
+  expect is_within(tab.bounding_box(css("#crease")), window)
+  tab.scroll_by(css("#crease"), 0, 1000)
+  wait(1s)
+  expect tab.bounding_boxes(css(all_words)).all(box => is_within(box, window))
+  follow_hint(tab)
+  expect advice(tab) == "Served! Every speck is home, after 1 move."
 }
