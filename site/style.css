@@ -9,16 +9,18 @@
   color-scheme: dark;
 }
 
-html, body { height: 100%; overflow: hidden; background: #24150d; }
+html, body { background: #24150d; }
 
 /* The canvas lies under everything. It draws the pot and the side plate in their empty boxes. */
-canvas { position: fixed; inset: 0; width: 100%; height: 100%; touch-action: none; }
+canvas { position: absolute; inset: 0; width: 100%; height: 100%; touch-action: none; }
 
+/* The pot's box is never less than 75vmin each way. If that leaves too little, the page scrolls. */
 main {
-  position: fixed;
-  inset: 0;
+  position: relative;
+  min-height: 100dvh;
   display: grid;
-  grid-template: "header pot" auto "plate pot" minmax(0, 1fr) "footer pot" auto / clamp(17rem, 25vw, 24rem) minmax(0, 1fr);
+  grid-template: "header pot" auto "plate pot" minmax(6rem, 1fr) "footer pot" auto / clamp(17rem, 25vw, 24rem) minmax(0, 1fr);
+  background: none;
   color: var(--cream);
   user-select: none;
 }
@@ -36,7 +38,7 @@ h1 {
 h2 { font: 600 clamp(1.45rem, 2.5vw, 2.4rem) / 1.15 var(--font-heading); margin: 0.3rem 0 0.15rem; }
 header p, .readout { color: #dcc6a4; }
 
-/* The footer's height is fixed, so that the pot and the plate stay put as its contents change. */
+/* The footer has room to spare, so that the pot and the plate stay put as its contents change. */
 main > footer {
   grid-area: footer;
   position: relative;
@@ -45,9 +47,9 @@ main > footer {
   flex-direction: column;
   justify-content: end;
   gap: 0.6rem;
-  height: 15rem;
+  min-height: 15rem;
 }
-main > footer > p { font: 1.08rem/1.3 var(--font-heading); }
+main > footer > p { margin: 0; font: 1.08rem/1.3 var(--font-heading); }
 .gauges { display: grid; gap: 0.35rem; }
 .readout {
   display: grid;
@@ -93,10 +95,11 @@ footer > .stars .won:nth-child(3) { animation-delay: 0.7s; }
 @keyframes pop { from { scale: 0; } }
 
 dialog { width: 42rem; max-width: calc(100vw - 2rem); background: #2a1a10; color: var(--cream); }
+dialog h2 { outline: none; }
 dialog :is(li, p) { margin-top: 0.5rem; }
 .dishes {
   display: grid;
-  grid-template-columns: repeat(auto-fill, minmax(15rem, 1fr));
+  grid-template-columns: repeat(auto-fill, minmax(min(15rem, 100%), 1fr));
   gap: 0.4rem;
   margin-top: 1rem;
 }
@@ -113,26 +116,67 @@ dialog :is(li, p) { margin-top: 0.5rem; }
 .dishes strong { font: 600 1.1rem var(--font-heading); }
 .dishes .stars { grid-area: 1 / 2 / 3; align-self: center; }
 
-/* In an upright window the pot gets the full width, with the plate above it and the buttons below. */
-@media (max-aspect-ratio: 1) {
+/* On a phone that's held sideways, there's only room for the plate on the far side of the pot. */
+@media (height <= 30rem) {
   main {
-    grid-template: "header plate" auto "nav plate" minmax(0, 1fr) "pot pot" min(100vw, 100dvh - 22.5rem) "footer footer" auto / minmax(0, 4fr) minmax(0, 3fr);
+    grid-template: "header pot nav" auto "footer pot nav" 1fr "footer pot plate" 50vmin / 15rem minmax(75vmin, 5fr) minmax(4rem, 2fr);
   }
-  main > header { padding: 0.9rem 0 0 1rem; }
-  main > footer {
-    height: 13.5rem;
-    padding: 0 1rem 1rem;
-    background: linear-gradient(transparent, #1d110af0 2rem);
-  }
-  #plate { margin: 0.6rem; }
-  nav { position: relative; inset: auto; grid-area: nav; margin: 0.5rem 1rem; }
+  main > header { padding: 0.6rem 0.5rem 0 1rem; }
+  main > footer { min-height: 0; padding: 0 0.5rem 0.6rem 1rem; }
+  main > footer > p { font-size: 0.95rem; }
+  #plate { margin: 0.4rem; }
+  nav { position: relative; inset: auto; grid-area: nav; flex-wrap: wrap; place-content: start end; margin: 0.5rem; }
   h1 { font-size: 0.65rem; }
 }
 
-/* On a phone that's held sideways, there's only room for the plate on the far side of the pot. */
-@media (min-aspect-ratio: 3 / 2) and (max-height: 30rem) {
+/* With no room beside the pot, the words go below it. The canvas stops there, and so does the cloth. */
+@media (max-aspect-ratio: 1), (width < calc(17rem + 75vh)), (height <= 30rem) and (width < calc(20rem + 75vh)) {
   main {
-    grid-template: "header pot ." minmax(0, 1fr) "footer pot plate" auto / 16rem minmax(0, 5fr) minmax(0, 2fr);
+    grid-template: "header header" auto "pot nav" auto "pot plate" 1fr "footer footer" auto / 75vmin minmax(0, 1fr);
   }
-  #plate { margin: 0.5rem; }
+  canvas { grid-row-end: footer-start; }
+  main > header { padding: 0.5rem 0 0 1rem; }
+  main > footer {
+    min-height: 11.5rem;
+    gap: 0.45rem;
+    padding: 0.4rem 1rem 0.6rem;
+    border-top: 1px solid #8a6440;
+  }
+  main > footer > p { font-size: 0.95rem; }
+  #pot { min-height: 75vmin; }
+  #plate { margin: 0.3rem; }
+  nav { position: relative; inset: auto; grid-area: nav; flex-wrap: wrap; place-content: start center; margin: 0.5rem 0 0; }
+  h1 { font-size: 0.65rem; }
+}
+
+/* In a tall window the pot gets the full width, with the plate above it. */
+@media (max-aspect-ratio: 1) and (height >= calc(22.5rem + 75vw)) {
+  main {
+    grid-template: "header plate" auto "nav plate" 1fr "pot pot" min(100vw, 100dvh - 22.5rem) "footer footer" auto / minmax(0, 4fr) minmax(0, 3fr);
+  }
+  main > header { padding-top: 0.9rem; }
+  main > footer { min-height: 13.5rem; padding-bottom: 1rem; }
+  main > footer > p { font-size: 1.08rem; }
+  #plate { margin: 0.6rem; }
+  nav { justify-content: start; margin: 0.5rem 1rem; }
+}
+
+/* A squarish window has only a strip below the pot, so the gauges come first and the title last. */
+@media (height < calc(16.5rem + 75vw)) and ((max-aspect-ratio: 1) or (width < calc(17rem + 75vh)) or ((height <= 30rem) and (width < calc(20rem + 75vh)))) {
+  main {
+    grid-template: "pot nav" auto "pot plate" 1fr "footer footer" auto "header header" auto / 75vmin minmax(0, 1fr);
+  }
+  main > header { padding: 0.25rem 0.75rem 0.75rem; }
+  main > footer {
+    display: grid;
+    grid-template: "gauges buttons" auto "advice buttons" 1fr / minmax(0, 1fr) clamp(5.75rem, 23vw, 12rem);
+    gap: 0.15rem 0.6rem;
+    min-height: 6rem;
+    padding: 0.3rem 0.5rem 0.3rem 0.75rem;
+  }
+  main > footer > p { grid-area: advice; font-size: 0.9rem; line-height: 1.2; }
+  .gauges { gap: 0; line-height: 1.25; }
+  .readout { font-size: 0.8rem; }
+  .buttons { grid-area: buttons; flex-direction: column; gap: 0.25rem; }
+  .buttons button { flex: none; min-height: 2.1rem; padding: 0 0.3rem; }
 }

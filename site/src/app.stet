@@ -51,7 +51,7 @@ fn place_of(event: PointerEvent) -> Vec2? {
 }
 
 fn measure_layout() -> Layout? {
-  Layout((try area_of("canvas")).size, try area_of("#pot"), try area_of("#plate"))
+  Layout(try area_of("canvas"), try area_of("#pot"), try area_of("#plate"))
 }
 
 fn area_of(selector: Str) -> Area? {

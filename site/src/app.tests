@@ -355,8 +355,14 @@ fn pot_width(tab: BrowserTab) -> F64 {
 const all_words = "main > header > *, main > footer > p, .readout > span"
 
 // The bare table is dark everywhere, and the cloth's checks are red or pale.
-fn expect_no_words_on_cloth(tab: BrowserTab) {
+fn expect_no_words_on_cloth(tab: BrowserTab, width: Int, height: Int) {
+  // The table is only painted as the window changes, so drawing has to be on by then.
+  tab.set_gpu_drawing(true)
+  tab.resize(width, height)
   look(tab)
+  expect [hue_at(tab, -1080, 0), hue_at(tab, 0, 1080)] == [:teal, :teal]
+  expect List.filled_by(8, k => hue_at(tab, 860.0 + F64(k) * 35.0, 1040)).has(:red)
+
   canvas = tab.bounding_box(css("canvas"))
   for box in tab.bounding_boxes(css(all_words)).filter(box => box.overlaps(canvas)) {
     for k in 0..8 {
@@ -370,10 +376,8 @@ test "in a short window the pot is large enough to play, and the words are clear
   set_time_limit(12m)
   tab = open_sunflower()
   (width, height, least) = each((400, 400, 280.0), (375, 553, 263.0))
-  tab.resize(width, height)
+  expect_no_words_on_cloth(tab, width, height)
   expect pot_width(tab) >= least
-  expect_no_words_on_cloth(tab)
-  expect [hue_at(tab, -1080, 0), hue_at(tab, 1080, 0)] == [:teal, :teal]
 
   press_keys(tab, ["right"])
   tab.click("Undo")
@@ -383,7 +387,7 @@ test "in a short window the pot is large enough to play, and the words are clear
   expect tab.is_visible("Gravy Boat")
 }
 
-const window_sides: List<Int> = [320, 375, 400, 480, 481, 553, 568, 640, 700, 820, 900, 1400]
+const window_sides: List<Int> = [320, 375, 400, 480, 481, 553, 568, 640, 700, 900, 1600, 1650]
 
 test "in any window, the pot spans 70% of the shorter side, and nothing is covered or out of reach" {
   set_time_limit(12m)
@@ -436,8 +440,7 @@ test "in windows of every shape, the words are clear of the cloth" {
   set_time_limit(12m)
   tab = open_sunflower()
   for (width, height) in [(320, 320), (480, 320), (568, 320), (640, 481), (320, 620)] {
-    tab.resize(width, height)
-    expect_no_words_on_cloth(tab)
+    expect_no_words_on_cloth(tab, width, height)
   }
 }
 
@@ -449,7 +452,7 @@ test "in the smallest window, scrolling reaches every word, and the paddles scro
   for dialog in ["Help", "Menu"] {
     tab.click(dialog)
     wait(1s)
-    expect is_within(tab.bounding_box(css("dialog")), window)
+    expect tab.bounding_boxes(css("dialog, dialog h2")).all(box => is_within(box, window))
     expect not tab.overflows_horizontally(css("dialog"))
     tab.click("Close")
   }

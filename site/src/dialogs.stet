@@ -64,7 +64,8 @@ view MenuCard(on.close) {
 
 view Help(on.close) {
   <Dialog aria-label="How to unstir" on.close={on.close()}>
-    <h2>"How to unstir"</h2>
+    // With the focus on Close, a short window would open this at its end.
+    <h2 tabindex="-1" autofocus>"How to unstir"</h2>
     <ul>
       <li>
         "Drag around a paddle's hub to wind it. Winding it back undoes that exactly, so you can't spoil anything."

@@ -33,7 +33,10 @@ pub fn advice(tab: BrowserTab) -> Text { tab.texts(css("footer [role=status]")).
 pub fn on_screen(tab: BrowserTab, box: Str, span: F64, x: F64, y: F64) -> (F64, F64) {
   (rect, canvas) = (tab.bounding_box(css(box)), tab.bounding_box(css("canvas")))
   scale = min(rect.width, rect.height) / span
-  (rect.x - canvas.x + rect.width / 2.0 + x * scale, rect.y - canvas.y + rect.height / 2.0 + y * scale)
+  (
+    rect.x - canvas.x + rect.width / 2.0 + x * scale,
+    rect.y - canvas.y + rect.height / 2.0 + y * scale,
+  )
 }
 
 pub fn hue_at(tab: BrowserTab, x: F64, y: F64) -> Hue {

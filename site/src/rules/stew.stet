@@ -56,7 +56,9 @@ pub fn Stew.is_restored(self) -> Bool {
 
 // Whether this can be the first turn of a way back to the picture.
 pub spec fn Stew.leads_home(self, turn: Turn) -> Bool {
-  any place, kept in @tangle { tangles.is_uncovered(@tangle, place) and kept.reversed() == turn }
+  any place, kept in @tangle {
+    tangles.is_uncovered(@tangle, place) and kept.reversed() == turn
+  }
 }
 
 // The first turn of a way back to the picture.

@@ -34,8 +34,9 @@ pub fn turn_count(turns: [Turn], paddle: Paddle) -> Size {
 
 // Whether no later turn overlaps this one, so that it can be reversed now.
 pub spec fn is_uncovered(tangle: [Turn], place: Int) -> Bool {
-  0 <= place < tangle.size
-    and every later in place + 1..tangle.size { not tangle[later].paddle.overlaps(tangle[place].paddle) }
+  0 <= place < tangle.size and every later in place + 1..tangle.size {
+    not tangle[later].paddle.overlaps(tangle[place].paddle)
+  }
 }
 
 // Climbs from a turn through those that lie on it, to one that can be reversed now.
