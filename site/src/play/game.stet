@@ -231,6 +231,17 @@ fn Game.play(edit self, seconds: F32) {
   // Sounds that start together add up, so there's at most a click and a chime.
   claim @cues.size <= old @cues.size + 2
 
+  // Found is never out of date while the paddles are still.
+  claim if @phase == :playing and @controls.is_at_rest() { @puzzle.found == @puzzle.undone() }
+
+  // It chimes once each time that it rises, and then the chosen paddle sparkles.
+  claim @cues.count(cue => cue is :found)
+    == (old @cues).count(cue => cue is :found)
+      + (if @puzzle.found > old @puzzle.found { 1 } else { 0 })
+  claim if @puzzle.found > old @puzzle.found {
+    @controls.is_at_rest() and @latest_find?.crank == @controls.chosen
+  }
+
   turns = @controls.step(seconds, hand_speed)
   for turn in turns {
     // No earlier notch has won the dish, and the pot has the same cranks.

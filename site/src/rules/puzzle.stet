@@ -146,14 +146,14 @@ fn add_move(edit moves: List<Turn>, turn: Turn) {
 // Called when the paddles are still. Merely winding past the right notch doesn't count as finding
 // it. Returns whether a turn has just been found.
 pub fn Puzzle.pause(edit self) -> Bool {
-  claim result == (@found > old @found)
+  claim @found == @undone() and result == (@found > old @found)
 
   // Nothing is found in a stew that's as it was stirred, and everything is in one that's unstirred.
   claim if @stew.tangle == @hidden { @found == 0 }
   claim if @stew.tangle.is_empty() { @found == @hidden.size }
 
   if @hint() is none { @goal = none }
-  before = replace(edit @found, @hidden.size - @hidden_turns_left().size)
+  before = replace(edit @found, @undone())
   if @found <= before { return false }
 
   // If the find came of taking a move back, the last move may be another paddle's, and goes on.
@@ -161,13 +161,21 @@ pub fn Puzzle.pause(edit self) -> Bool {
   true
 }
 
+pub fn Puzzle.undone(self) -> Size { @hidden.size - turns_left(@hidden, @stew.tangle).size }
+
 // Where in the tangle the hidden turns that are left are. Each overlaps the one before, so they can
 // only be undone from the last, and they stay in their order with the player's own turns among
 // them.
-fn Puzzle.hidden_turns_left(self) -> List<Size> {
+fn turns_left(hidden: [Turn], tangle: [Turn]) -> List<Size> {
+  claim result.size <= tangle.size
+  claim if tangle == hidden { result.size == hidden.size }
+
   var places = List<Size>(), own = List<Paddle>()
-  for place, turn in @stew.tangle {
-    next = @hidden.get(places.size) else break
+  for place, turn in tangle {
+    invariant places.size <= place
+    invariant if tangle == hidden { places.size == place and own.is_empty() }
+
+    next = hidden.get(places.size) else break
 
     // A turn that lies on one of the player's is theirs too, whichever paddle made it.
     if turn.paddle != next.paddle or own.any(paddle => paddle.overlaps(turn.paddle)) {
@@ -185,8 +193,10 @@ fn Puzzle.hidden_turns_left(self) -> List<Size> {
 }
 
 pub fn Puzzle.take_hint(edit self) {
+  claim @hint() is not none or @stew.is_restored()
+
   // Only a new hint can cost anything, and what it buys is the last hidden turn that's left.
-  spec last = (old self).hidden_turns_left().size
+  spec last = turns_left(old @hidden, old @stew.tangle).size
   spec is_bought = (old self).hint() is none and last > 0 and not (old self).can_undo_to_find(last)
   claim every k: Size {
     @bought.has(k) == ((old @bought).has(k) or (is_bought and k == last))
@@ -197,13 +207,14 @@ pub fn Puzzle.take_hint(edit self) {
   claim if last == 0 or (old @bought).has(last) { @stars() == (old self).stars() }
 
   if @hint() is not none { return }
-  left = @hidden_turns_left()
+  left = turns_left(@hidden, @stew.tangle)
   place = left.last() else {
     @goal = :home
     return
   }
 
   paddle = @stew.tangle[place].paddle
+  prove turn_count(@stew.tangle[..place + 1], paddle) <= turn_count(@stew.tangle, paddle)
   @goal = :hidden_turn(Bookmark { paddle, nth: turn_count(@stew.tangle[..place], paddle) + 1 })
   if not @can_undo_to_find(left.size) { @bought.add(left.size) }
 }
@@ -215,6 +226,8 @@ fn Puzzle.can_undo_to_find(self, hidden_turn: Size) -> Bool {
 }
 
 pub fn Puzzle.hint(self) -> Turn? {
+  claim if result is some(turn) { @stew.leads_home(turn) }
+
   match try @goal {
     :hidden_turn(hinted) => {
       place = try hinted.place_in(@stew.tangle)

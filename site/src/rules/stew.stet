@@ -29,16 +29,11 @@ pub fn Stew.turn(edit self, turn: Turn) {
   // Following the way home shortens it, so it comes to an end.
   claim if (old self).leads_home(turn) { @tangle.size == old @tangle.size - 1 }
 
-  // The game follows it a notch at a time, and after part of a turn, the rest of it leads home.
-  claim every whole: Turn {
-    every rest: Turn {
-      if (old self).leads_home(whole)
-          and whole.paddle == turn.paddle
-          and rest.paddle == turn.paddle
-          and rest.notches == whole.notches - turn.notches
-          and rest.notches != 0 {
-        @tangle.size == old @tangle.size and @leads_home(rest)
-      }
+  // The game follows it a notch at a time, and after part of a turn, the rest of it is in its
+  // place.
+  claim every place, kept in old @tangle {
+    if tangles.is_uncovered(old @tangle, place) and kept.paddle == turn.paddle {
+      tangles.has_joined(old @tangle, place, turn, @tangle)
     }
   }
 

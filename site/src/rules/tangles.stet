@@ -39,6 +39,15 @@ pub spec fn is_uncovered(tangle: [Turn], place: Int) -> Bool {
   }
 }
 
+// Whether a turn has cancelled the one at this place, or else changed nothing but its notches.
+pub spec fn has_joined(before: [Turn], place: Int, turn: Turn, after: [Turn]) -> Bool {
+  if before.get(place) == turn.reversed() { return after.size == before.size - 1 }
+  after.size == before.size and every k, kept in before {
+    after[k].paddle == kept.paddle
+      and after[k].notches == kept.notches + (if k == place { turn.notches } else { 0 })
+  }
+}
+
 // Climbs from a turn through those that lie on it, to one that can be reversed now.
 pub fn top_of(tangle: [Turn], place: Size) -> Size {
   require place < tangle.size
@@ -70,14 +79,10 @@ pub fn extended(tangle: [Turn], turn: Turn) -> List<Turn> {
     every kept in result { kept.notches != 0 }
   }
 
-  claim if turn.notches != 0 and tangle.last() == turn.reversed() { result.size == tangle.size - 1 }
-  claim if tangle.last() is some(top)
-      and top.paddle == turn.paddle
-      and top.notches + turn.notches != 0 {
-    result.size == tangle.size
-      and result.last() is some(joined)
-      and joined.paddle == top.paddle
-      and joined.notches == top.notches + turn.notches
+  claim every place in 0..tangle.size {
+    if turn.notches != 0 and is_uncovered(tangle, place) and tangle[place].paddle == turn.paddle {
+      has_joined(tangle, place, turn, result)
+    }
   }
 
   claim every other: Paddle {
