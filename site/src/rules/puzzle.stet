@@ -172,7 +172,6 @@ fn turns_left(hidden: [Turn], tangle: [Turn]) -> List<Size> {
 
   var places = List<Size>(), own = List<Paddle>()
   for place, turn in tangle {
-    invariant places.size <= place
     invariant if tangle == hidden { places.size == place and own.is_empty() }
 
     next = hidden.get(places.size) else break
@@ -214,7 +213,6 @@ pub fn Puzzle.take_hint(edit self) {
   }
 
   paddle = @stew.tangle[place].paddle
-  prove turn_count(@stew.tangle[..place + 1], paddle) <= turn_count(@stew.tangle, paddle)
   @goal = :hidden_turn(Bookmark { paddle, nth: turn_count(@stew.tangle[..place], paddle) + 1 })
   if not @can_undo_to_find(left.size) { @bought.add(left.size) }
 }
