@@ -2,18 +2,23 @@
 
 A puzzle for a browser that has WebGPU. In a thick enough stew, stirring backward undoes stirring forward. Each dish starts as a picture in carrots, peas and rice, crumbles into specks, and is scrambled under a lid by a few turns of overlapping paddles. Wind them back, last turn first, and the specks snap into crisp vegetables.
 
-Drag around a paddle's hub to wind it, or use the arrow keys. The last turn leaves a whole circle and bends the earlier ones, and a gauge shows the streaks shortening or lengthening. Undo is free, and a hint costs a star. Twelve dishes hide from one to ten turns, and endless specials follow, with up to fourteen. A served dish can be replayed with the lid off. The browser keeps your stars, but not a half-solved dish. The menu asks before it replaces one.
+Drag around a paddle's hub to wind it, or use the arrow keys. The last turn leaves a whole circle and bends the earlier ones. Streaks shows which way to wind, and Crease where to stop. Undo is free, and a star buys a hint to a hidden turn. Twelve dishes hide from one to ten turns, and endless specials follow, with up to fourteen. A served dish can be replayed with the lid off. The browser keeps your stars, but not a half-solved dish. The menu asks before it replaces one.
 
     stet run      # serves it at http://127.0.0.1:8080
     stet prove    # proves the claims
     stet test     # takes a few minutes, since the page's tests draw in software
 
+## A question for the owner
+
+**Should a hint be free when it only leads back to your own find?** Find a turn unaided, and wind that paddle on. The turn is now the last one left, which should cost a star. But the hint only takes back your own move, which must never cost one. So it's free for as long as Undo can return to that find.
+
 ## Finds, moves and hints
 
-- **Found** counts the hidden turns that are undone now, whenever the paddles have been let go and are still. So it can fall. Each time that it rises, by Undo too, that paddle sparkles and chimes once. Winding through the right notch isn't a find.
-- **Crease** says how sharply the stew is creased at the chosen paddle's rim. It's measured from the specks and their homes alone, and has to be lowest at the right notch for nine in ten hidden turns.
+- **Found** counts the hidden turns that are undone now, whenever the paddles have been let go and are still. Each time that it rises, by Undo too, that paddle sparkles and chimes once. Winding through the right notch isn't a find. It falls if you wind the last find's paddle off its notch, but a turn on top of an overlapping move of your own is just another of your own.
 - **A find ends the move,** so any more winding of that paddle is a new one. Other windings in a row of one paddle are one move, and none if they cancel.
-- **A star buys a hidden turn.** A hint leads back through the moves that are in the way, and then through the last hidden turn that's left, where it ends. It's free if that turn has been paid for, or if none is left, and then it leads all the way home. Stars stop at one, and the first dish's hint is free.
+- **A star buys a hidden turn.** A hint leads back through the moves that are in the way, and then through the last hidden turn that's left, where it ends. It's free if that turn has been paid for. If none is left, it's free and leads all the way home. Stars stop at one, and the first dish's hint is free.
+
+In any window from 320 by 320 up, the pot spans at least 70% of the shorter side, and no words lie on the cloth. In a small, squarish one the title comes last, and the page scrolls.
 
 ## The rules
 
@@ -29,9 +34,11 @@ Each speck is at a whole-number point. The points around a hub are sorted into r
 - A dish is won exactly when every speck is at its home in the picture, whichever turns took it there. The player's turns are made a notch at a time, so none can jump over the win.
 - A dish has the paddles and the number of hidden turns that the menu gives it. Each hidden turn is of 3 to 7 notches, on a paddle that has a crank.
 - The puzzle's specks are always just where the hidden turns, and then the player's listed moves, take the picture's, and in play those are the specks that the scene is given. There are no moves until the stirring is over.
-- Reversing the last move, at once or a notch at a time, takes just that one off the list, and reversing them all puts every speck back where the hidden turns left it.
+- Only a find divides the windings in a row of one paddle, and no winding changes a move that a find has ended. Reversing any other last move, or one whose Undo has begun, takes just that one off the list, at once or a notch at a time. Reversing them all, however finds have divided them, puts every speck back where the hidden turns left it.
+- Found is counted afresh on each step of play that leaves the paddles still. A step chimes for a find just when Found rises, and then once, with a sparkle on the chosen paddle. The count is none if the stew's turns are just the hidden ones, and all if it has no turns left. The counts between are only tested.
 - No stirring can ruin a dish. The stew keeps a list of turns, all of this pot's paddles, and reversing those brings every speck home.
-- Asking for a hint in play gives one, unless a crank that was still moving wins the dish. A hint is the first turn of that way home, and following it, at once or a notch at a time, leaves one turn fewer. No turn of another paddle can end a hint that you've paid for.
+- Asking for a hint in play gives one, unless a crank that was still moving wins the dish. A hint reverses a turn of that list which no later one overlaps, and following it, at once or a notch at a time, leaves one turn fewer. No turn of another paddle can end a hint that you've paid for.
+- A hint costs at most one star. It's free if the last hidden turn that's counted as left has been paid for, or if none is, and always on the first dish.
 - Recording a dish's stars keeps the better of the old and the new, and changes no other dish's.
 
 The proofs are about calls that return. That moving one speck never panics is proved too, but that the rest of the game doesn't is only tested.
@@ -42,17 +49,47 @@ The proofs are about calls that return. That moving one speck never panics is pr
 - That a turn moves specks the right way and about the right distance, and that paddles which are apart are counted so.
 - That later dishes hide more turns, and that all start out well scrambled. On 100 seeds each, a tenth of a sample of the specks are far from home, in all twelve dishes and in 13 specials that cover every pot and number of turns that specials have.
 - That the lid comes off and play begins, and that the pointer and each key become the right turns.
-- That Undo winds the right crank back, that a hint's words name its turn, and that a star buys just one turn of the way home.
+- That Undo winds the right crank back, and that a hint's words name its turn.
+- Against slow models, in every pot: which hidden turns count as undone, which move a find ends, that a hint leads through just what's in the way and ends with its hidden turn, and that nobody pays for their own moves.
 - That what the tips say of the hidden turns is true, and that the menu loses no moves unasked.
 - That the replay shows the hidden turns and ends at the picture. It stirs a stew of its own, through the cranks, and no claim ties that one to the puzzle.
-- The streak gauge, the count of turns found and which paddle sparkles, what hints cost in stars, saving, and which sounds are asked for.
+- Streaks and Crease, that the paddle which sparkles is the one that made the find, saving, and the other sounds.
+- The layout, in 144 windows from 320 to 1650 pixels a side. In seven small ones, the pixels behind the words are checked for cloth.
 - What's drawn. Tests read the page's words, and look at its pixels for the vegetables, specks, paddles, hints, sparkles, lid, steam and crockery. Between notches, and in the shape of each streak, the picture follows a floating-point copy of the stirring, which never feeds back into the rules.
 
 It has only been run on Chromium's software GPU, and nobody has listened to the sounds.
 
-## How far to trust the gauge
+## How far to trust Crease
 
-From the third dish on, the gauge's lowest reading doesn't tell you where to stop. On Sunflower Hotpot with seed 2, it reads 1.91 once the last hidden turn is undone, 1.86 four notches past that, and 1.73 at seven. Go by the crease at the paddle's rim, and by the sparkle when you let go.
+The picture's rows of specks get a kink where they cross the rim of a paddle that's been turned. Crease measures that at the chosen paddle, from 0 to 100, and is given only the specks and their homes. A smooth stew reads 10 to 20, and one notch makes about 50.
+
+These figures are for every hidden turn on seeds 0 to 99, with the later turns undone. Crease counts as right if its number is lower at the right notch than at each of the twelve on either side. It has to be right for nine in ten of the twelve dishes' turns together, and a test checks each figure.
+
+| Dish | Hidden turns | Right | |
+|-|-:|-:|-:|
+| 1. Nothing Touching | 100 | 100 | 100% |
+| 2. Dinner With a Grin | 200 | 200 | 100% |
+| 3. Sunflower Hotpot | 300 | 300 | 100% |
+| 4. Fish Friday | 300 | 300 | 100% |
+| 5. Allotment Stew | 400 | 392 | 98.0% |
+| 6. Slow Cooker | 400 | 398 | 99.5% |
+| 7. Gravy Boat | 500 | 487 | 97.4% |
+| 8. Buttered Fly | 600 | 578 | 96.3% |
+| 9. Patchwork Pottage | 700 | 665 | 95.0% |
+| 10. Family Tree | 800 | 758 | 94.8% |
+| 11. Midnight Snack | 900 | 837 | 93.0% |
+| 12. What the Cat Left | 1,000 | 924 | 92.4% |
+| **All twelve** | 6,200 | 5,939 | 95.8% |
+| Special No. 1 | 1,000 | 921 | 92.1% |
+| Special No. 2 | 1,000 | 915 | 91.5% |
+| Special No. 9 | 1,400 | 1,231 | 87.9% |
+| Special No. 10 | 1,400 | 1,230 | 87.9% |
+
+A paddle that was turned more than once can mislead it. Part of its rim keeps the earlier turn's crease, so the number dips again, and sometimes lower, a few notches past the right one.
+
+## How far to trust Streaks
+
+From the third dish on, its lowest reading doesn't tell you where to stop. On Sunflower Hotpot with seed 2, it reads 1.91 once the last hidden turn is undone, 1.86 four notches past that, and 1.73 at seven. Go by Crease, and by the sparkle when you let go.
 
 These figures are from undoing every hidden turn of the first 22 dishes, on seeds 0 to 99, and winding on for 24 notches. No bound is proved, so another seed may be worse.
 
@@ -65,7 +102,7 @@ These figures are from undoing every hidden turn of the first 22 dishes, on seed
 
 In one of those 18,200 turns it was lowest a notch short. In all of them it was lower with the turn undone than before, and it was always right about the turn that serves the dish.
 
-Nor does a falling gauge mean that you have the right paddle. At the start of dishes 2, 3, 5, 8, 12 and 22, on seeds 0 to 99, a notch of the right paddle always lowered it, but so did a notch of some wrong one on 97 to 100 of the seeds. The right one lowered it most on every seed of dishes 2 and 3, and on 76 to 89 seeds of the others.
+Nor does a fall in Streaks mean that you have the right paddle. At the start of dishes 2, 3, 5, 8, 12 and 22, on seeds 0 to 99, a notch of the right paddle always lowered it, but so did a notch of some wrong one on 97 to 100 of the seeds. The right one lowered it most on every seed of dishes 2 and 3, and on 76 to 89 seeds of the others.
 
 ## The code
 

@@ -36,6 +36,7 @@ pub type Puzzle {
   pub readonly moves: List<Turn> = [],
   pub readonly found: Size = 0,
   pub readonly bought: Set<Size> = Set(),
+
   // Each move that a find has ended, counting from 1, and what it raised `found` to.
   finds: Map<Size, Size> = Map(),
   goal: Goal? = none,
