@@ -61,7 +61,7 @@ It has only been run on Chromium's software GPU, and nobody has listened to the 
 
 ## How far to trust Crease
 
-The picture's rows of specks get a kink where they cross the rim of a paddle that's been turned. Crease measures that at the chosen paddle, from 0 to 100, and is given only the specks and their homes. A smooth stew reads 10 to 20, and one notch makes about 50.
+The picture's rows of specks get a kink where they cross the rim of a paddle that's been turned. Crease measures that at the chosen paddle, from 0 to 100, and is given only the specks and their homes. Even a smooth stew reads roughly 10 to 20, and one notch makes about 50.
 
 These figures are for every hidden turn on seeds 0 to 99, with the later turns undone. Crease counts as right if its number is lower at the right notch than at each of the twelve on either side. It has to be right for nine in ten of the twelve dishes' turns together, and a test checks each figure.
 
