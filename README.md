@@ -2,7 +2,7 @@
 
 A puzzle for a browser that has WebGPU. In a thick enough stew, stirring backward undoes stirring forward. Each dish starts as a picture in carrots, peas and rice, crumbles into specks, and is scrambled under a lid by a few turns of overlapping paddles. Wind them back, last turn first, and the specks snap into crisp vegetables.
 
-Drag around a paddle's hub to wind it, or use the arrow keys. The last turn leaves a whole circle and bends the earlier ones. Streaks shows which way to wind, and Crease where to stop. Undo is free, and a star buys a hint to a hidden turn. Twelve dishes hide from one to ten turns, and endless specials follow, with up to fourteen. A served dish can be replayed with the lid off. The browser keeps your stars, but not a half-solved dish. The menu asks before it replaces one.
+Drag around a paddle's hub to wind it, or use the arrow keys. The last turn leaves a whole circle and bends the earlier ones. Streaks shows which way to wind, and Crease where to stop. Undo is free, and a star buys a hint to a hidden turn. Twelve dishes hide from one to ten turns, and endless specials follow, with up to fourteen. A served dish can be replayed with the lid off. The browser keeps your stars and your half-solved dishes, and a link passes a scramble on to a friend.
 
     stet run      # serves it at http://127.0.0.1:8080
     stet prove    # proves the claims
@@ -10,13 +10,26 @@ Drag around a paddle's hub to wind it, or use the arrow keys. The last turn leav
 
 ## A question for the owner
 
-**Should a hint be free when it only leads back to your own find?** Find a turn unaided, and wind that paddle on. The turn is now the last one left, which should cost a star. But the hint only takes back your own move, which must never cost one. So it's free for as long as Undo can return to that find.
+**Are two seeds that hide the very same turns one scramble?** The second dish has only 72 scrambles, so it happens. They count as one here, since otherwise a link with the other seed would give back a star. So they share their payments, and a link to either resumes an attempt at the other.
 
 ## Finds, moves and hints
 
 - **Found** counts the hidden turns that are undone now, whenever the paddles have been let go and are still. Each time that it rises, by Undo too, that paddle sparkles and chimes once. Winding through the right notch isn't a find. It falls if you wind the last find's paddle off its notch, but a turn on top of an overlapping move of your own is just another of your own.
 - **A find ends the move,** so any more winding of that paddle is a new one. Other windings in a row of one paddle are one move, and none if they cancel.
-- **A star buys a hidden turn.** A hint leads back through the moves that are in the way, and then through the last hidden turn that's left, where it ends. It's free if that turn has been paid for. If none is left, it's free and leads all the way home. Stars stop at one, and the first dish's hint is free.
+- **A star buys a hidden turn.** A hint leads back through the moves that are in the way, and then through the last hidden turn that's left, where it ends. It's free if that turn has been paid for. If none is left, it's free and leads all the way home. Stars stop at one.
+- **A hint back to your own find is free,** for as long as Undo can return to that find.
+- **The first dish's hint is free,** and play begins with its paddle chosen.
+
+## Leftovers and links
+
+- **Each dish keeps one attempt,** from "Stir it up" until it's served. It comes back straight into play, as it was when the paddles were last still. Ordering a dish resumes its attempt, and asks nothing.
+- **The page opens** on the dish last played if that has an attempt, and otherwise on the first unserved one. Stirring, resuming, moving and taking a hint count as playing, but plating doesn't.
+- **The menu** lists the twelve dishes, the first special, and each special that has an attempt, has stars, or follows one with stars.
+- **Start over** takes back every move and ends any hint. **Stir afresh** throws the attempt out, and plates another scramble. Each asks first if there are moves.
+- **Copy link** gives an address such as `?dish=3&seed=0`, for dishes 1 to 9999 and seeds 0 to 999999999, in digits alone. Opening it resumes that scramble, or else plates it in place of the dish's attempt, after asking if that has moves. The link stays in the address bar only while its dish is plated, and other parameters are left alone.
+- **Paid stars belong to the scramble,** and outlast its attempt. A dish that's plated at random avoids the scrambles that have been paid for, unless nearly all have.
+- **An attempt that's unreadable or impossible is dropped alone.** If the browser won't save, the page says so, keeps everything until it's closed, and tries again at the next save.
+- **Of two tabs on one dish, the one that moved last is kept.** Choosing a paddle or taking a hint isn't a move, and nor is "Stir it up", so those never replace another tab's moves.
 
 In any window from 320 by 320 up, the pot spans at least 70% of the shorter side, and no words lie on the cloth. In a small, squarish one the title comes last, and the page scrolls.
 
