@@ -158,7 +158,7 @@ test "a dish can be played with the keys that the help lists" {
   tab.press("enter")
   wait(4s)
   (knob, notches) = read_hint(tab)
-  if knob == "pink" { tab.press("down") }
+  expect read_crease(tab).0 == knob
   for _ in 0..notches.abs() {
     tab.press(if notches > 0 { "right" } else { "left" })
   }

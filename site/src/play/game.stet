@@ -69,13 +69,15 @@ pub type Game {
   // The first dish's hint is free.
   claim if @number == 0 { @puzzle.bought.is_empty() }
 
+// The first dish's hint is on from the start, so its paddle is the one that's chosen.
 pub fn Game.new(number: Size, seed: Int, rings: Frozen<Rings>) -> Game {
   claim result.number == number and result.phase == :plated
 
   dish = menu.dish(number)
   picture = Frozen.of(menu.picture_of(number))
   puzzle = Puzzle(picture.homes, dish.stirrer.scramble(dish.turn_count, seed), rings)
-  controls = Controls(dish.stirrer.paddles())
+  var controls = Controls(dish.stirrer.paddles())
+  if number == 0 { controls.choose(controls.crank_of(puzzle.hidden[0].paddle)) }
   Game {
     number,
     streak_length: streaks.length(puzzle.stew),

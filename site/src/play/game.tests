@@ -56,7 +56,6 @@ test "undoing the hidden turns by hand serves the dish, even if the last is woun
 test "a crank that jumps past the winning notch, as another is chosen, still serves the dish" {
   var game = started(0)
   turn = game.puzzle.hidden[0]
-  game.choose_along(game.controls.crank_of(turn.paddle))
   game.nudge(-2 * turn.notches)
   game.choose_along(1)
   game.nudge(3)
@@ -524,4 +523,17 @@ test "Crease is of the chosen paddle and the stew as it is, straight after any i
     expect game.crease == crease_at(game, game.controls.chosen)
     fumble(edit game, edit rng)
   }
+}
+
+test "the first dish begins with the hinted paddle chosen, and no other gives its answer away" {
+  var hinted = Set<Int>()
+  for seed in 0..6 {
+    game = started(0, seed: seed)
+    expect game.hint()?.paddle == game.controls.crank().paddle
+    expect game.crease == crease_at(game, game.controls.chosen)
+    hinted.add(game.controls.chosen)
+    expect started(1, seed: seed).controls.chosen == 0
+  }
+
+  expect hinted.size == 2
 }
