@@ -3,6 +3,8 @@ import ./helpers {
   advice, on_screen, hold_and_wind, around_hub, brightness_at, read_hint, drag, follow_hint, stir,
   hue_at, hue_on_side_plate, hues_around, look, open_kitchen, point,
 }
+import ./rules/paddles { Paddle }
+import ./rules/stirrers { Stirrer }
 
 with test_tabs
 
@@ -57,6 +59,50 @@ fn brightness_around_pot(tab: BrowserTab) -> List<Int> {
     angle = F64(k * -12).to_radians()
     brightness_at(tab, 1120.0 * angle.cos(), 1120.0 * angle.sin())
   })
+}
+
+test "each of seven rims is an unbroken line in its knob's color, with dark edges" {
+  set_time_limit(12m)
+  tab = open_kitchen()
+  tab.click("Menu")
+  tab.click(css(".dishes strong", text: "What the Cat Left"))
+  stir(tab)
+
+  // With fewer pixels, smoothing would leave none of them in a thin line's own color.
+  tab.resize(700, 480, pixel_ratio: 2)
+  look(tab)
+  colors = [0x38a8ff, 0xff5fb0, 0xffe14a, 0xa070ff, 0x30e8d0, 0xff3838, 0xc4d0e0]
+  for k, paddle in Stirrer.seven.paddles() {
+    // These are between the studs.
+    angles = List.filled_by(24, step => (F64(step) * 15.0 + 7.5).to_radians())
+    clear = angles.filter(angle => is_clear_of_others(paddle, on_rim(paddle, angle)))
+    expect clear.size >= 6
+    expect clear.filter(angle => not shows_rim(tab, paddle, angle, colors[k])) == []
+  }
+}
+
+fn on_rim(paddle: Paddle, angle: F64) -> (F64, F64) {
+  radius = F64(paddle.radius)
+  (F64(paddle.hub.x) + radius * angle.cos(), F64(paddle.hub.y) + radius * angle.sin())
+}
+
+// Whether no other paddle's rim or crank lies over a place.
+fn is_clear_of_others(paddle: Paddle, place: (F64, F64)) -> Bool {
+  Stirrer.seven.paddles().filter(other => other != paddle).all(other => {
+    (x, y) = (place.0 - F64(other.hub.x), place.1 - F64(other.hub.y))
+    (x.hypot(y) - F64(other.radius)).abs() > 25.0 and x.hypot(y - y.clamp(-175.0, 0.0)) > 115.0
+  })
+}
+
+fn shows_rim(tab: BrowserTab, paddle: Paddle, angle: F64, rgb: Int) -> Bool {
+  place = on_rim(paddle, angle)
+  (x, y) = on_screen(tab, "#pot", 2260, place.0, place.1)
+  steps = List.filled_by(9, k => F64(k - 4) / 2.0)
+  across =
+    steps.map(step => tab.color_at(css("canvas"), x + step * angle.cos(), y + step * angle.sin()))
+  (r, g, b) = (rgb >> 16, (rgb >> 8) & 255, rgb & 255)
+  across.any(color => (color.r - r).abs() + (color.g - g).abs() + (color.b - b).abs() < 70)
+    and across.any(color => color.r + color.g + color.b < 200)
 }
 
 test "the first two dishes can be played through, with the gauges, Undo and hints" {

@@ -50,21 +50,22 @@ fn Handle.new(game: Game, index: Int) -> Handle {
   }
 }
 
-// The distance to the nearest of some dots that are `spacing` radians apart around the rim. Here
-// and below, `at` is measured from the hub.
-fn Handle.to_dots(self, at: Vec2, spacing: F32) -> F32 {
-  (at - direction(round(at.y.atan2(at.x) / spacing) * spacing) * @radius).length()
+// The distance to the nearest notch on the rim. Here and below, `at` is measured from the hub.
+fn Handle.to_notch(self, at: Vec2) -> F32 {
+  (at - direction(round(at.y.atan2(at.x) / notch_angle) * notch_angle) * @radius).length()
 }
 
-// The rim is dotted, and has a stud at each notch. The chosen paddle's is solid, and has a bead
-// that runs round it.
+// The rim is an unbroken line with a stud at each notch, edged in black so that it shows on any
+// food. It's never thinner than a pixel. The chosen paddle's is bolder, and has a bead that runs
+// round it.
 fn Handle.dial(self, at: Vec2, blur: F32) -> Rgba {
   from_rim = abs(at.length() - @radius)
   if from_rim > 40 { return transparent }
-  dots = min(@to_dots(at, notch_angle / 8) - 4, @to_dots(at, notch_angle) - 8 - @glow * 3)
-  bead = (at - direction(@angle) * @radius).length() - 18
-  outside = if @glow > 0 { min(dots, min(bead, from_rim - 2.5)) } else { dots }
-  outline = black.with_alpha(smoothstep(7, 0, outside) * 0.75)
+  line = from_rim - max(3.4, blur * 0.9) * (1 + @glow * 0.9)
+  studded = min(line, @to_notch(at) - 8 - @glow * 5)
+  bead = (at - direction(@angle) * @radius).length() - 21
+  outside = if @glow > 0 { min(studded, bead) } else { studded }
+  outline = black.with_alpha(coverage(outside - max(6.5, blur * 1.5), blur))
   paint(outline, @color.mix(white, coverage(bead + 10, blur) * @glow), coverage(outside, blur))
 }
 
