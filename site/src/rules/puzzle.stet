@@ -23,8 +23,8 @@ fn Bookmark.place_in(self, tangle: [Turn]) -> Size? {
   none
 }
 
-// A hint leads through one hidden turn, or all the way home if none is left.
-type Goal = hidden_turn(Bookmark) | home
+// A hint leads through one hidden turn, counting from 1, or all the way home if none is left.
+pub type Goal = hidden_turn(Size) | home
 
 // `moves` has the player's turns, leaving out those that were taken straight back. `found` is how
 // many hidden turns were undone when the paddles were last still. `bought` has the hidden turns
@@ -36,10 +36,10 @@ pub type Puzzle {
   pub readonly moves: List<Turn> = [],
   pub readonly found: Size = 0,
   pub readonly bought: Set<Size> = Set(),
+  pub readonly goal: Goal? = none,
 
   // Each move that a find has ended, counting from 1, and what it raised `found` to.
   finds: Map<Size, Size> = Map(),
-  goal: Goal? = none,
 }
   // Undo and the replay rely on these two lists being the whole story of the stew.
   claim every i, home in @stew.homes {
@@ -53,6 +53,7 @@ pub type Puzzle {
 
   // Stars are only ever paid for hidden turns.
   claim every k in @bought { 1 <= k <= @hidden.size }
+  claim if @goal is some(:hidden_turn(k)) { 1 <= k <= @hidden.size }
 
 pub fn Puzzle.new(homes: [Point], hidden: [Turn], rings: Frozen<Rings>) -> Puzzle {
   claim result.stew.homes == homes and result.hidden == hidden and result.moves.is_empty()
@@ -62,12 +63,63 @@ pub fn Puzzle.new(homes: [Point], hidden: [Turn], rings: Frozen<Rings>) -> Puzzl
     any turn in hidden { turn.paddle == kept.paddle }
   }
 
-  var stew = Stew(homes, rings)
-  for turn in hidden { stew.turn(turn) }
+  puzzle = stirred_up(homes, hidden, rings)
 
   // No scramble is known to cancel itself out, but that depends on the picture and isn't proved.
-  if stew.is_restored() { panic("the hidden turns left the picture as it was") }
+  if puzzle.stew.is_restored() { panic("the hidden turns left the picture as it was") }
+  puzzle
+}
+
+fn stirred_up(homes: [Point], hidden: [Turn], rings: Frozen<Rings>) -> Puzzle {
+  var stew = Stew(homes, rings)
+  for turn in hidden { stew.turn(turn) }
   Puzzle { stew, hidden }
+}
+
+// Makes a player's moves again, which brings back their finds too. The moves don't say which of two
+// turns that are apart comes first in the tangle, and hints go by that, so the tangle is given too.
+// The answer is none if no play could have left a puzzle like this. With no `homes`, that's quick
+// to find out.
+pub fn Puzzle.resume(
+  homes: [Point],
+  hidden: [Turn],
+  rings: Frozen<Rings>,
+  moves: [Turn],
+  tangle: [Turn],
+  goal: Goal?,
+) -> Puzzle? {
+  claim if result is some(puzzle) {
+    puzzle.stew.homes == homes
+      and puzzle.hidden == hidden
+      and puzzle.moves == moves
+      and puzzle.stew.tangle == tangle
+      and puzzle.goal == goal
+  }
+
+  var puzzle = stirred_up(homes, hidden, rings)
+  for move in moves {
+    if would_win(move, puzzle.stew.tangle) { return none }
+    puzzle.turn(move)
+    _ = puzzle.pause()
+  }
+
+  if puzzle.moves != moves or not puzzle.stew.reorder(tangle) { return none }
+  match goal {
+    :hidden_turn(k) => {
+      if k == 0 or k > turns_left(hidden, tangle).size { return none }
+      puzzle.hint_at(k)
+    }
+    :home => puzzle.goal = :home
+    none => {}
+  }
+
+  puzzle
+}
+
+// Whether a move reaches the picture, if only on its way past.
+fn would_win(move: Turn, tangle: [Turn]) -> Bool {
+  [only] = tangle else return false
+  move.paddle == only.paddle and move.notches * -only.notches.sign() >= only.notches.abs()
 }
 
 pub fn Puzzle.turn(edit self, turn: Turn) {
@@ -97,7 +149,7 @@ pub fn Puzzle.turn(edit self, turn: Turn) {
   }
 
   // No other paddle can end a hint, or bring one back.
-  claim if old @goal is some(:hidden_turn(hinted)) and hinted.paddle != turn.paddle {
+  claim if old @goal is some(:hidden_turn(k)) and @hidden[k - 1].paddle != turn.paddle {
     (@hint() is none) == ((old self).hint() is none)
   }
 
@@ -207,15 +259,15 @@ pub fn Puzzle.take_hint(edit self) {
   claim if last == 0 or (old @bought).has(last) { @stars() == (old self).stars() }
 
   if @hint() is not none { return }
-  left = turns_left(@hidden, @stew.tangle)
-  place = left.last() else {
-    @goal = :home
-    return
-  }
+  left = turns_left(@hidden, @stew.tangle).size
+  if left == 0 { @goal = :home } else { @hint_at(left) }
+}
 
-  paddle = @stew.tangle[place].paddle
-  @goal = :hidden_turn(Bookmark { paddle, nth: turn_count(@stew.tangle[..place], paddle) + 1 })
-  if not @can_undo_to_find(left.size) { @bought.add(left.size) }
+fn Puzzle.hint_at(edit self, hidden_turn: Size) {
+  proved require 1 <= hidden_turn <= @hidden.size
+
+  @goal = :hidden_turn(hidden_turn)
+  if not @can_undo_to_find(hidden_turn) { @bought.add(hidden_turn) }
 }
 
 // Whether the player found this hidden turn, counting from 1, and has only wound away from it
@@ -228,7 +280,9 @@ pub fn Puzzle.hint(self) -> Turn? {
   claim if result is some(turn) { @stew.leads_home(turn) }
 
   match try @goal {
-    :hidden_turn(hinted) => {
+    :hidden_turn(k) => {
+      paddle = @hidden[k - 1].paddle
+      hinted = Bookmark { paddle, nth: turn_count(@hidden[..k - 1], paddle) + 1 }
       place = try hinted.place_in(@stew.tangle)
       @stew.tangle[tangles.top_of(@stew.tangle, place)].reversed()
     }

@@ -261,3 +261,81 @@ test "in any pot, hints last, lead and cost as a plain model does" (seed: Int) {
     }
   }
 }
+
+fn resumed(puzzle: Puzzle, moves: [Turn], tangle: [Turn], goal: Goal? = none) -> Puzzle? {
+  Puzzle.resume(puzzle.stew.homes, puzzle.hidden, puzzle.stew.rings, moves, tangle, goal)
+}
+
+test "in any pot, a puzzle that's resumed is just as it was left" (seed: Int) {
+  set_time_limit(2m)
+  rings = Frozen.of(Rings())
+  var rng = random.new(seed)
+  for stirrer in Stirrer.all {
+    var puzzle = scrambled_in(stirrer, rng.below(1_000_000_000), rings)
+    for _ in 0..40 {
+      // As in the game, a paddle goes a notch at a time, and stops if it wins.
+      turn = match rng.below(6) {
+        0 => puzzle.begin_undo() else continue
+        1 => {
+          puzzle.take_hint()
+          any_turn(stirrer.paddles(), edit rng)
+        }
+        else => wavering_turn(puzzle, stirrer.paddles(), edit rng)
+      }
+
+      for _ in 0..turn.notches.abs() {
+        if not puzzle.stew.is_restored() {
+          puzzle.turn(Turn { ..turn, notches: turn.notches.sign() })
+        }
+      }
+
+      if puzzle.stew.is_restored() { break }
+      _ = puzzle.pause()
+      again = resumed(puzzle, puzzle.moves, puzzle.stew.tangle, goal: puzzle.goal)
+        else panic("it was refused")
+      expect again.stew.specks == puzzle.stew.specks and again.hint() == puzzle.hint()
+      expect again.found == puzzle.found and again.finds == puzzle.finds
+      expect again.bought.all(k => puzzle.bought.has(k))
+    }
+  }
+}
+
+test "the same moves can lead home in two orders, and each is resumed as it was" {
+  paddles = Stirrer.seven.paddles()
+  (one, far) = (Turn { paddle: paddles[0], notches: 1 }, Turn { paddle: paddles[3], notches: 1 })
+  middle = Turn { paddle: paddles[6], notches: 1 }
+  var plain = scrambled_in(:seven, 0, Frozen.of(Rings()))
+  for turn in [middle, one, far] { turn_and_pause(edit plain, turn) }
+  var wavered = plain
+  for turn in [one.reversed(), one] { turn_and_pause(edit wavered, turn) }
+
+  expect plain.moves == wavered.moves
+  for (puzzle, next) in [(plain, one), (wavered, far)] {
+    expect puzzle.stew.next_turn_home() == next.reversed()
+    expect resumed(puzzle, puzzle.moves, puzzle.stew.tangle)?.stew.next_turn_home()
+      == next.reversed()
+  }
+}
+
+test "a puzzle that no play could have left isn't resumed" {
+  puzzle = scrambled()
+  [first, last] = puzzle.hidden else panic("it hides two turns")
+  slip = Turn { ..first, notches: 1 }
+  expect resumed(puzzle, [slip], [first, last, slip])?.moves == [slip]
+  expect resumed(puzzle, [last.reversed()], [first], goal: :hidden_turn(1))?.stars() == 2
+
+  // These moves would have been joined, or left out, or would have served the dish.
+  expect resumed(puzzle, [slip, slip], [first, last, Turn { ..slip, notches: 2 }]) is none
+  expect resumed(puzzle, [Turn { ..slip, notches: 0 }], [first, last]) is none
+  expect resumed(puzzle, [last.reversed(), first.reversed()], []) is none
+  expect resumed(puzzle, [last.reversed(), Turn { ..first, notches: -5 }], [slip.reversed()])
+    is none
+
+  // These tangles aren't what the moves leave.
+  expect resumed(puzzle, [slip], [first, last]) is none
+  expect resumed(puzzle, [slip], [first, slip, last]) is none
+  expect resumed(puzzle, [], [first, last, slip, slip.reversed()]) is none
+
+  // These hints are to no turn that's left.
+  expect resumed(puzzle, [last.reversed()], [first], goal: :hidden_turn(each(0, 2, 3))) is none
+}

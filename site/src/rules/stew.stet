@@ -41,6 +41,16 @@ pub fn Stew.turn(edit self, turn: Turn) {
   @tangle = tangles.extended(@tangle, turn)
 }
 
+// Lists the same turns in another order, if that's the same stirring, and returns whether it is.
+pub fn Stew.reorder(edit self, tangle: [Turn]) -> Bool {
+  claim @homes == old @homes and @specks == old @specks
+  claim @tangle == (if result { tangle } else { old @tangle })
+
+  if not tangles.is_reordering(tangle, @tangle) { return false }
+  @tangle = tangle
+  true
+}
+
 // This looks only at the specks, so it doesn't matter which turns brought them home.
 pub fn Stew.is_restored(self) -> Bool {
   claim result == every i, home in @homes { @specks[i] == home }

@@ -116,3 +116,23 @@ pub fn extended(tangle: [Turn], turn: Turn) -> List<Turn> {
 
   extended(earlier, turn) + [last]
 }
+
+// Whether these are the tangle's turns, with only those that are apart in another order. If so,
+// reversing them takes a turn off it each time, until none is left.
+pub fn is_reordering(turns: [Turn], tangle: [Turn]) -> Bool {
+  claim if result {
+    every rings: Rings {
+      every speck: Point { stirred(turns, speck, rings) == stirred(tangle, speck, rings) }
+    }
+  }
+  claim if result { every turn in turns { turn.notches != 0 } }
+
+  var rest: List<Turn> = tangle
+  for turn in reverse turns {
+    size = rest.size
+    rest = extended(rest, turn.reversed())
+    if rest.size >= size { return false }
+  }
+
+  rest.is_empty()
+}
