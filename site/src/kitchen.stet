@@ -3,6 +3,7 @@ import shading { Vec2 }
 import storage
 import widgets/dialog
 import ./play/game { Game }
+import ./play/menu { Seed }
 import ./play/progress { Progress }
 import ./rules/rings { Rings }
 import ./sound
@@ -23,7 +24,7 @@ task save_stars {
 }
 
 // A dish is stirred differently each time that it's cooked.
-fn new_seed() -> Int { Random.below(1_000_000_000) }
+fn new_seed() -> Seed { Random.below(menu.seed_count) }
 
 pub fn step(seconds: F32) {
   @game.step(seconds)

@@ -16,7 +16,14 @@ pub type Controls {
 
 pub spec fn Controls.paddles(self) -> [Paddle] { @cranks.map(crank => crank.paddle) }
 
-pub fn Controls.new(paddles: [Paddle]) -> Controls { Controls { cranks: paddles.map(Crank.new) } }
+// The cranks are at rest, with each knob where the `moves` have left it.
+pub fn Controls.new(paddles: [Paddle], moves: [Turn] = [], chosen: Int = 0) -> Controls {
+  cranks = paddles.map(paddle => {
+    Crank(paddle, notch: moves.filter(move => move.paddle == paddle).sum(move => move.notches))
+  })
+
+  Controls { cranks, chosen }
+}
 
 pub fn Controls.crank(self) -> Crank { @cranks[@chosen] }
 

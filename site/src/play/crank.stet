@@ -16,7 +16,9 @@ pub type Crank {
   goal: F32 = 0,
 }
 
-pub fn Crank.new(paddle: Paddle) -> Crank { Crank { paddle } }
+pub fn Crank.new(paddle: Paddle, notch: Int = 0) -> Crank {
+  Crank { paddle, angle: F32(notch), notch, goal: F32(notch) }
+}
 
 pub fn Crank.hub(self) -> Vec2 { position(@paddle.hub) }
 

@@ -6,9 +6,10 @@ import ../rules/paddles { Turn }
 import ../rules/puzzle { Puzzle }
 import ../rules/rings { Rings }
 import ../rules/stew { Stew }
+import ./attempt { Attempt }
 import ./controls { Controls }
 import ./creases
-import ./menu
+import ./menu { Seed }
 import ./streaks
 
 pub type Phase = plated | covering | stirring | playing | served | replaying
@@ -29,9 +30,11 @@ pub data Find { crank: Int, seconds_ago: F32 = 0 }
 // `showpiece` is the stew that's seen outside the puzzle itself, and `script` has the turns that a
 // replay has yet to give it. `crispness` goes from 0 for specks
 // to 1 for whole vegetables, and `lid` from 0 when it's out of sight to 1 when it's on the pot.
-// In play, `crease` is measured at the chosen paddle's rim.
+// In play, `crease` is measured at the chosen paddle's rim. `attempt` is how things stood when the
+// paddles were last still.
 pub type Game {
   pub readonly number: Size,
+  pub readonly seed: Seed,
   pub readonly picture: Frozen<Picture>,
   pub readonly puzzle: Puzzle,
   pub readonly controls: Controls,
@@ -42,6 +45,7 @@ pub type Game {
   pub readonly streak_length: F64,
   pub readonly crease: Int,
   pub readonly latest_find: Find? = none,
+  pub readonly attempt: Attempt? = none,
   showpiece: Stew,
   script: List<Turn> = [],
   cues: List<Cue> = [],
@@ -53,6 +57,7 @@ pub type Game {
   // It stays the dish that the menu describes.
   claim @controls.paddles() == menu.dish(@number).stirrer.paddles()
   claim @puzzle.hidden.size == menu.dish(@number).turn_count
+  claim @puzzle.hidden == menu.dish(@number).scramble(@seed)
 
   // Each hidden turn is one that the player could make, with a crank of this pot.
   claim every turn in @puzzle.hidden {
@@ -69,19 +74,53 @@ pub type Game {
   // The first dish's hint is free.
   claim if @number == 0 { @puzzle.bought.is_empty() }
 
-// The first dish's hint is on from the start, so its paddle is the one that's chosen.
-pub fn Game.new(number: Size, seed: Int, rings: Frozen<Rings>) -> Game {
-  claim result.number == number and result.phase == :plated
+pub fn Game.new(number: Size, seed: Seed, rings: Frozen<Rings>) -> Game {
+  claim result.number == number and result.seed == seed and result.phase == :plated
 
   dish = menu.dish(number)
   picture = Frozen.of(menu.picture_of(number))
-  puzzle = Puzzle(picture.homes, dish.stirrer.scramble(dish.turn_count, seed), rings)
+  puzzle = Puzzle(picture.homes, dish.scramble(seed), rings)
   var controls = Controls(dish.stirrer.paddles())
+
+  // The first dish's hint is on from the start.
   if number == 0 { controls.choose(controls.crank_of(puzzle.hidden[0].paddle)) }
   Game {
     number,
+    seed,
     streak_length: streaks.length(puzzle.stew),
     crease: creases.sharpness(puzzle.stew.homes, puzzle.stew.specks, controls.crank().paddle),
+    puzzle,
+    controls,
+    showpiece: Stew(picture.homes, rings),
+    picture,
+  }
+}
+
+// The answer is none if the attempt is impossible.
+pub fn Game.resume(number: Size, attempt: Attempt, rings: Frozen<Rings>) -> Game? {
+  // It comes back straight into play, with no lid, sparkle or chime.
+  claim if result is some(game) {
+    game.number == number
+      and game.seed == attempt.seed
+      and game.phase == :playing
+      and game.lid == 0
+      and game.latest_find is none
+      and game.cues.is_empty()
+  }
+
+  picture = Frozen.of(menu.picture_of(number))
+  puzzle = try attempt.puzzle(number, picture.homes, rings)
+  if puzzle.stew.is_restored() { return none }
+  controls =
+    Controls(menu.dish(number).stirrer.paddles(), moves: puzzle.moves, chosen: attempt.chosen)
+  Game {
+    number,
+    seed: attempt.seed,
+    phase: :playing,
+    crispness: 0,
+    streak_length: streaks.length(puzzle.stew),
+    crease: creases.sharpness(puzzle.stew.homes, puzzle.stew.specks, controls.crank().paddle),
+    attempt,
     puzzle,
     controls,
     showpiece: Stew(picture.homes, rings),
@@ -108,7 +147,9 @@ pub fn Game.hint(self) -> Turn? {
 // ## Input
 
 pub fn Game.begin(edit self) {
-  if @phase == :plated { @enter(:covering) }
+  if @phase != :plated { return }
+  @enter(:covering)
+  @note_attempt()
 }
 
 pub fn Game.press(edit self, at: Vec2) {
@@ -149,7 +190,9 @@ pub fn Game.take_hint(edit self) {
 
   @finish_turning()
   if @phase == :playing and @hint() is none { @puzzle.take_hint() }
-  if @hint() is some(turn) { @take_crank(@controls.crank_of(turn.paddle)) }
+  turn = @hint() else return
+  @take_crank(@controls.crank_of(turn.paddle))
+  @note_attempt()
 }
 
 // Shows the hidden turns with the lid off, and then takes them back.
@@ -163,8 +206,12 @@ pub fn Game.replay(edit self) {
 fn Game.choose(edit self, index: Int) {
   if index == @controls.chosen { return }
   @finish_turning()
-  if @phase == :playing { @take_crank(index) }
+  if @phase != :playing { return }
+  @take_crank(index)
+  @note_attempt()
 }
+
+fn Game.note_attempt(edit self) { @attempt = Attempt(@seed, @puzzle, @controls) }
 
 fn Game.take_crank(edit self, index: Int) {
   @controls.choose(index)
@@ -262,8 +309,9 @@ fn Game.play(edit self, seconds: F32) {
   if @phase == :served {
     @controls.halt()
     @celebrate(:served)
-  } else if @controls.is_at_rest() and @puzzle.pause() {
-    @celebrate(:found)
+  } else if @controls.is_at_rest() {
+    if @puzzle.pause() { @celebrate(:found) }
+    @note_attempt()
   }
 }
 
@@ -277,7 +325,7 @@ fn Game.pass_notch(edit self, turn: Turn) {
   }
 
   @puzzle.turn(turn)
-  if @puzzle.stew.is_restored() { (@phase, @phase_seconds) = (:served, 0) }
+  if @puzzle.stew.is_restored() { (@phase, @phase_seconds, @attempt) = (:served, 0, none) }
 }
 
 fn Game.celebrate(edit self, cue: Cue) {

@@ -1,3 +1,4 @@
+import json
 import random
 import shading { direction, vec2 }
 import ../food/picture { position }
@@ -9,7 +10,7 @@ fn run_for(edit game: Game, seconds: Int) {
   for _ in 0..seconds * 30 { game.step(1.0 / 30.0) }
 }
 
-fn started(number: Size, seed: Int = 7) -> Game {
+fn started(number: Size, seed: Seed = 7) -> Game {
   var game = Game(number, seed, Frozen.of(Rings()))
   game.begin()
   run_for(edit game, 8)
@@ -536,4 +537,103 @@ test "the first dish begins with the hinted paddle chosen, and no other gives it
   }
 
   expect hinted.size == 2
+}
+
+fn come_back(game: Game) -> Game {
+  text = json.encode(game.attempt else panic("there's no attempt"))
+  attempt = json.try_decode<Attempt>(text) else panic("it's unreadable")
+  Game.resume(game.number, attempt, game.puzzle.stew.rings) else panic("it was refused")
+}
+
+fn expect_alike(a: Game, b: Game) {
+  expect a.puzzle.stew.specks == b.puzzle.stew.specks and a.attempt == b.attempt
+  expect a.puzzle.moves == b.puzzle.moves and a.puzzle.found == b.puzzle.found
+  expect a.controls.cranks == b.controls.cranks and a.controls.chosen == b.controls.chosen
+  expect (a.phase, a.hint(), a.crease, a.streak_length)
+    == (b.phase, b.hint(), b.crease, b.streak_length)
+}
+
+// A jumble of input, with some headway among it.
+fn dabble(edit game: Game, edit rng: random.Rng) {
+  if rng.chance(0.1) and game.puzzle.stew.next_turn_home() is some(turn) {
+    game.choose_along(game.controls.crank_of(turn.paddle) - game.controls.chosen)
+    game.nudge(turn.notches)
+  } else {
+    fumble(edit game, edit rng)
+  }
+}
+
+test "leaving with the paddles still and coming back changes nothing, then or in later play" {
+  set_time_limit(4m)
+  number = each(0, 2, 4, 7, 9, 11, 14, 21)
+  var rng = random.new(number), stayed = started(number)
+  for _ in 0..8 {
+    stayed.release()
+    run_for(edit stayed, 3)
+    _ = stayed.take_cues()
+    if stayed.phase == :served { break }
+    var returned = come_back(stayed), same_rng = copy rng
+    expect_alike(stayed, returned)
+    for _ in 0..40 {
+      dabble(edit stayed, edit rng)
+      dabble(edit returned, edit same_rng)
+      cues = (stayed.take_cues(), returned.take_cues())
+      expect cues.0 == cues.1
+      expect_alike(stayed, returned)
+    }
+  }
+}
+
+test "there's an attempt from the start of the stirring until the dish is served" {
+  var game = Game(0, 7, Frozen.of(Rings()))
+  expect game.attempt is none
+  game.begin()
+  back = come_back(game)
+  run_for(edit game, 8)
+  expect_alike(game, back)
+  expect (back.lid, back.crispness) == (0, 0)
+  wind_by_hand(edit game, game.puzzle.hidden[0].reversed())
+  expect game.attempt is none
+}
+
+test "a dish that's left with a paddle held or moving comes back as it was when last still" {
+  var game = sunflower()
+  wind(edit game, :yellow, -7, sparkles: [:yellow])
+  still = game
+  match each("held", "moving", "undoing") {
+    "held" => {
+      game.press(position(game.controls.crank().paddle.hub) + vec2(150, 0))
+      drag_around(edit game, turn_of(game, :yellow, 3))
+      run_for(edit game, 2)
+    }
+    "moving" => game.nudge(5)
+    else => game.undo()
+  }
+
+  for _ in 0..3 { game.step(0.03) }
+  expect game.puzzle.moves != still.puzzle.moves
+  expect_alike(come_back(game), still)
+}
+
+test "a find is kept even if another paddle is held before it has settled" {
+  var game = sunflower()
+  game.choose_along(Int(Knob.yellow))
+  game.nudge(-7)
+  game.press(position(game.controls.cranks[0].paddle.hub))
+  expect come_back(game).puzzle.found == 1
+}
+
+test "an attempt with a paddle that the pot lacks, or more notches than a crank counts, is refused" {
+  var game = sunflower()
+  wind(edit game, :pink, 1)
+  var changed = game.attempt else panic("there's no attempt")
+  match each(0..5) {
+    0 => changed.moves[0].paddle = 3
+    1 => changed.tangle[3].paddle = 3
+    2 => changed.chosen = 3
+    3 => changed.seed = 2
+    else => (changed.moves[0].notches, changed.tangle[3].notches) = (2_000_000_000, 2_000_000_000)
+  }
+
+  expect Game.resume(2, changed, game.puzzle.stew.rings) is none
 }

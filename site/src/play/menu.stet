@@ -3,6 +3,7 @@ import ../food/patterns
 import ../food/picture { Picture }
 import ../food/plating { Plate }
 import ../food/portraits
+import ../rules/paddles { Turn }
 import ../rules/stirrers { Stirrer }
 
 table Course  | title: Str           | stirrer: Stirrer | turn_count: Size {
@@ -26,6 +27,11 @@ pub const course_count = Course.all.size
 const most_turns = 14
 
 pub data Dish { title: Text, stirrer: Stirrer, turn_count: Size }
+
+pub const seed_count = 1_000_000_000
+pub type Seed = Int where 0 <= it < seed_count
+
+pub fn Dish.scramble(self, seed: Seed) -> List<Turn> { @stirrer.scramble(@turn_count, seed) }
 
 // Dishes are numbered from 0.
 pub fn dish(number: Size) -> Dish {

@@ -1,6 +1,5 @@
 import random
 import ../food/ingredients { Ingredient }
-import ../rules/paddles { Turn }
 import ../rules/puzzle { Puzzle }
 import ../rules/rings { Rings }
 import ./knobs { Knob }

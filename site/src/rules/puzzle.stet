@@ -1,4 +1,5 @@
 // One attempt at a scrambled dish: its stew, and what the player has done to it.
+import json { Json }
 import ./lattice { Point }
 import ./paddles { Paddle, Turn }
 import ./rings { Rings }
@@ -25,6 +26,7 @@ fn Bookmark.place_in(self, tangle: [Turn]) -> Size? {
 
 // A hint leads through one hidden turn, counting from 1, or all the way home if none is left.
 pub type Goal = hidden_turn(Size) | home
+pub Goal is Json
 
 // `moves` has the player's turns, leaving out those that were taken straight back. `found` is how
 // many hidden turns were undone when the paddles were last still. `bought` has the hidden turns

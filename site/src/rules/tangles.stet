@@ -122,10 +122,15 @@ pub fn extended(tangle: [Turn], turn: Turn) -> List<Turn> {
 pub fn is_reordering(turns: [Turn], tangle: [Turn]) -> Bool {
   claim if result {
     every rings: Rings {
-      every speck: Point { stirred(turns, speck, rings) == stirred(tangle, speck, rings) }
+      every speck: Point {
+        stirred(turns, speck, rings) == stirred(tangle, speck, rings)
+      }
     }
   }
-  claim if result { every turn in turns { turn.notches != 0 } }
+
+  claim if result {
+    every turn in turns { turn.notches != 0 }
+  }
 
   var rest: List<Turn> = tangle
   for turn in reverse turns {

@@ -1,0 +1,58 @@
+// A half-solved dish, in the form in which the browser keeps it. What's read back may have been
+// changed by hand, so nothing here is trusted until `puzzle` has made the moves again.
+import json { Json }
+import ../rules/lattice { Point }
+import ../rules/paddles { Notches, Paddle, Turn }
+import ../rules/puzzle { Goal, Puzzle }
+import ../rules/rings { Rings }
+import ./controls { Controls }
+import ./menu { Seed }
+
+// A crank's angle is an F32, which can't count more notches than this.
+const most_notches = 16_777_216
+
+// Paddles are numbered from 0, in the pot's order.
+pub data Winding { paddle: Size, notches: Notches }
+
+// The finds and the knobs follow from the moves. Paid stars outlast an attempt, so they're kept
+// apart from it.
+pub data Attempt {
+  seed: Seed,
+  moves: List<Winding>,
+  tangle: List<Winding>,
+  goal: Goal?,
+  chosen: Size,
+}
+
+pub Attempt is Json { is_saved = true }
+
+pub fn Attempt.new(seed: Seed, puzzle: Puzzle, controls: Controls) -> Attempt {
+  Attempt {
+    seed,
+    moves: windings_of(puzzle.moves, controls),
+    tangle: windings_of(puzzle.stew.tangle, controls),
+    goal: puzzle.goal,
+    chosen: controls.chosen,
+  }
+}
+
+fn windings_of(turns: [Turn], controls: Controls) -> List<Winding> {
+  turns.map(turn => Winding { paddle: controls.crank_of(turn.paddle), notches: turn.notches })
+}
+
+fn turns_of(windings: [Winding], paddles: [Paddle]) -> List<Turn>? {
+  if windings.any(winding => winding.paddle >= paddles.size) { return none }
+  if windings.sum(winding => winding.notches.abs()) > most_notches { return none }
+  windings.map(winding => Turn { paddle: paddles[winding.paddle], notches: winding.notches })
+}
+
+// The puzzle as it was left, or none if this attempt is impossible at that dish.
+pub fn Attempt.puzzle(self, number: Size, homes: [Point], rings: Frozen<Rings>) -> Puzzle? {
+  dish = menu.dish(number)
+  paddles = dish.stirrer.paddles()
+
+  // The first dish's hint is never asked for.
+  if @chosen >= paddles.size or (number == 0 and @goal is not none) { return none }
+  (moves, tangle) = (try turns_of(@moves, paddles), try turns_of(@tangle, paddles))
+  Puzzle.resume(homes, dish.scramble(@seed), rings, moves, tangle, @goal)
+}
