@@ -1,7 +1,7 @@
 import test_tabs { BoundingBox, BrowserTab, becomes_true, css, open_tab, wait }
 import ./helpers {
   advice, on_screen, hold_and_wind, around_hub, brightness_at, read_hint, drag, follow_hint, stir,
-  hue_at, hue_on_side_plate, hues_around, look, open_kitchen, point,
+  hue_at, hue_on_side_plate, hues_around, look, open_kitchen, point, order, panel_words, press_keys,
 }
 import ./rules/paddles { Paddle }
 import ./rules/stirrers { Stirrer }
@@ -306,6 +306,7 @@ test "pressing Enter too often on Menu doesn't throw a half-solved dish away" {
   press_keys(tab, ["right"])
   tab.focus("Menu")
   press_keys(tab, ["enter", "enter", "enter"])
+  order(tab, "Sunflower Hotpot")
   expect tab.is_visible("Dish 3 · 3 hidden turns") and not tab.is_disabled("Undo")
 }
 
@@ -313,24 +314,21 @@ test "no button loses a player's moves until they've agreed to it" {
   set_time_limit(12m)
   tab = open_sunflower()
   press_keys(tab, ["right", "down", "left"])
-  before = tab.texts(css("main > header, main > footer"))
+  before = panel_words(tab)
   for button in 1..=tab.count(css("nav button")) {
     tab.click(css("nav button:nth-child({button})"))
     tab.press("escape")
-    expect tab.texts(css("main > header, main > footer")) == before
+    expect panel_words(tab) == before
   }
 
   for dish in 1..=13 {
     tab.click("Menu")
     tab.click(css(".dishes button:nth-child({dish})"))
-    tab.press("escape")
-    expect tab.texts(css("main > header, main > footer")) == before
+    expect tab.count(css("dialog")) == 0 and tab.is_visible("Stir it up") == (dish != 3)
   }
 
-  tab.click("Menu")
-  tab.click(css(".dishes strong", text: "Gravy Boat"))
-  tab.click("Throw it out")
-  expect tab.is_visible("Dish 7 · 5 hidden turns") and tab.is_visible("Stir it up")
+  order(tab, "Sunflower Hotpot")
+  expect panel_words(tab) == before
 }
 
 // This dish has three paddles, so the next one isn't also the previous one.
@@ -340,11 +338,6 @@ fn open_sunflower() -> BrowserTab {
   tab.click(css(".dishes strong", text: "Sunflower Hotpot"))
   stir(tab)
   tab
-}
-
-fn press_keys(tab: BrowserTab, names: [Str]) {
-  for name in names { tab.press(name) }
-  wait(1s)
 }
 
 test "the sound can be turned off, and stays off" {

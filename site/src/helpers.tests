@@ -5,15 +5,37 @@ import test_tabs { BrowserTab, becomes_true, css, role, open_blank_tab, wait }
 pub type Hue = orange | green | white | brown | teal | red | yellow | blue | pink | other
 
 // Drawing is slow without a real GPU, so it's off until `look` is called.
-pub fn open_kitchen() -> BrowserTab {
+pub fn open_kitchen(address: Str = "/") -> BrowserTab {
   tab = open_blank_tab()
   tab.add_gpu()
   tab.resize(900, 600)
-  tab.visit("/")
-  tab.set_gpu_drawing(false)
-  tab.set_frame_rate(10)
+  visit(tab, address)
   tab
 }
+
+pub fn visit(tab: BrowserTab, address: Str) {
+  tab.visit(address)
+  tab.set_gpu_drawing(false)
+  tab.set_frame_rate(10)
+}
+
+pub fn reload(tab: BrowserTab) {
+  tab.reload()
+  tab.set_gpu_drawing(false)
+  tab.set_frame_rate(10)
+}
+
+pub fn order(tab: BrowserTab, title: Str) {
+  tab.click("Menu")
+  tab.click(css(".dishes strong", text: title))
+}
+
+pub fn press_keys(tab: BrowserTab, names: [Str]) {
+  for name in names { tab.press(name) }
+  wait(1s)
+}
+
+pub fn panel_words(tab: BrowserTab) -> List<Text> { tab.texts(css("main > header, main > footer")) }
 
 pub fn look(tab: BrowserTab) {
   tab.set_gpu_drawing(true)

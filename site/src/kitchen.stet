@@ -1,7 +1,7 @@
 // The page's state, and all the ways in which a player can change it.
 import shading { Vec2 }
 import storage
-import widgets/dialog
+import ./fridge
 import ./play/game { Game }
 import ./play/menu { Seed }
 import ./play/progress { Progress }
@@ -14,20 +14,46 @@ var rings = Frozen.of(Rings())
 pub live progress = storage.slot("progress", Progress {})
 pub live has_sound = storage.slot("sound", true)
 
-pub var game = Game(@progress.value.first_unserved(), new_seed(), @rings)
+pub var game = opening_game()
 
-task save_stars {
-  run while @game.phase == :served
+// The game's attempt as it was when it was last put in the fridge, or taken out.
+var kept = @game.attempt
 
-  (number, stars) = (@game.number, @game.puzzle.stars())
-  @progress.change(it => it.record(number, stars))
+fn opening_game() -> Game {
+  if fridge.last_played() is some(number) and resumed(number) is some(last) { return last }
+  ordered(@progress.value.first_unserved())
 }
+
+fn resumed(number: Size) -> Game? {
+  Game.resume(number, try fridge.attempt_at(number, @rings), @rings)
+}
+
+fn ordered(number: Size) -> Game { resumed(number) else Game(number, new_seed(), @rings) }
 
 // A dish is stirred differently each time that it's cooked.
 fn new_seed() -> Seed { Random.below(menu.seed_count) }
 
+// Every change to a game goes through here, so that none is left unsaved.
+fn play(change: fn(edit Game)) {
+  change(edit @game)
+  if @game.attempt == @kept { return }
+  @kept = @game.attempt
+  fridge.keep(@game.number, @kept)
+  fridge.set_last_played(@game.number)
+  if @game.phase == :served {
+    (number, stars) = (@game.number, @game.puzzle.stars())
+    @progress.change(it => it.record(number, stars))
+  }
+}
+
+fn switch_to(take next: Game) {
+  @kept = next.attempt
+  @game = next
+  if @kept is not none { fridge.set_last_played(@game.number) }
+}
+
 pub fn step(seconds: F32) {
-  @game.step(seconds)
+  play((edit it) => it.step(seconds))
   for cue in @game.take_cues() {
     if @has_sound.value { sound.play(cue) }
   }
@@ -35,37 +61,26 @@ pub fn step(seconds: F32) {
 
 pub fn toggle_sound() { @has_sound.set(not @has_sound.value) }
 
-pub fn press(at: Vec2) { @game.press(at) }
+pub fn press(at: Vec2) { play((edit it) => it.press(at)) }
 
-pub fn point(at: Vec2) { @game.point(at) }
+pub fn point(at: Vec2) { play((edit it) => it.point(at)) }
 
-pub fn release() { @game.release() }
+pub fn release() { play((edit it) => it.release()) }
 
-pub fn nudge(notches: Int) { @game.nudge(notches) }
+pub fn nudge(notches: Int) { play((edit it) => it.nudge(notches)) }
 
-pub fn choose_along(places: Int) { @game.choose_along(places) }
+pub fn choose_along(places: Int) { play((edit it) => it.choose_along(places)) }
 
-pub fn begin() { @game.begin() }
+pub fn begin() { play((edit it) => it.begin()) }
 
-pub fn undo() { @game.undo() }
+pub fn undo() { play((edit it) => it.undo()) }
 
-pub fn take_hint() { @game.take_hint() }
+pub fn take_hint() { play((edit it) => it.take_hint()) }
 
-pub fn replay() { @game.replay() }
+pub fn replay() { play((edit it) => it.replay()) }
 
-pub action cook(number: Size) {
-  skip if running
-
-  if @game.phase == :playing and not @game.puzzle.moves.is_empty() {
-    has_agreed = await dialog.confirm(
-      "Throw out this dish?",
-      detail: "You'll lose your moves, and it will be stirred differently next time.",
-      accept: "Throw it out",
-      decline: "Keep unstirring",
-      is_destructive: true,
-    )
-    if not has_agreed { return }
-  }
-
-  @game = Game(number, new_seed(), @rings)
+// A paddle that's still moving finishes its turn first, so that it's kept too.
+pub fn cook(number: Size) {
+  play((edit it) => it.finish_turning())
+  switch_to(ordered(number))
 }

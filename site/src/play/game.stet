@@ -222,7 +222,7 @@ fn Game.measure_crease(edit self) {
   @crease = creases.sharpness(@puzzle.stew.homes, @puzzle.stew.specks, @controls.crank().paddle)
 }
 
-fn Game.finish_turning(edit self) {
+pub fn Game.finish_turning(edit self) {
   if @phase != :playing { return }
   @controls.finish()
   @play(0)
