@@ -50,6 +50,7 @@ main > footer {
   min-height: 15rem;
 }
 main > footer > p { margin: 0; font: 1.08rem/1.3 var(--font-heading); }
+main > footer > p.notice { font: 600 0.85rem/1.25 var(--font-sans); color: #ffc93c; }
 .gauges { display: grid; gap: 0.35rem; }
 .readout {
   display: grid;
@@ -169,12 +170,14 @@ dialog :is(li, p) { margin-top: 0.5rem; }
   main > header { padding: 0.25rem 0.75rem 0.75rem; }
   main > footer {
     display: grid;
-    grid-template: "gauges buttons" auto "advice buttons" 1fr / minmax(0, 1fr) clamp(5.75rem, 23vw, 12rem);
+    grid-template: "notice notice" auto "gauges buttons" auto "advice buttons" 1fr / minmax(0, 1fr) clamp(5.75rem, 23vw, 12rem);
     gap: 0.15rem 0.6rem;
     min-height: 6rem;
     padding: 0.3rem 0.5rem 0.3rem 0.75rem;
   }
   main > footer > p { grid-area: advice; font-size: 0.9rem; line-height: 1.2; }
+  main > footer > p.notice { grid-area: notice; }
+  .gauges, footer > .stars { grid-area: gauges; }
   .gauges { gap: 0; line-height: 1.25; }
   .readout { font-size: 0.8rem; }
   .buttons { grid-area: buttons; flex-direction: column; gap: 0.25rem; }

@@ -1,6 +1,8 @@
 // The page's state, and all the ways in which a player can change it.
 import shading { Vec2 }
 import storage
+import widgets/dialog
+import ./address
 import ./fridge
 import ./play/game { Game }
 import ./play/menu { Seed }
@@ -19,9 +21,59 @@ pub var game = opening_game()
 // The game's attempt as it was when it was last put in the fridge, or taken out.
 var kept = @game.attempt
 
+// A remark that's shown for a few seconds.
+pub var notice: Text? = none
+
+action say(words: Text) {
+  restart if running
+
+  @notice = words
+  await sleep(8s)
+  @notice = none
+}
+
 fn opening_game() -> Game {
+  if address.link() is some(link) {
+    return resumed(link.number) else Game(link.number, link.seed, @rings)
+  }
+
   if fridge.last_played() is some(number) and resumed(number) is some(last) { return last }
   ordered(@progress.value.first_unserved())
+}
+
+// The page has opened on the link's dish, and on its attempt if there is one.
+task follow_link {
+  link = address.link() else {
+    if address.has_link() { say("That link isn't a dish.") }
+    address.drop_link()
+    return
+  }
+
+  if @game.phase == :plated { return }
+  if @game.puzzle.hidden != menu.dish(link.number).scramble(link.seed)
+      and await throw_out("You'll lose your moves, and get the link's scramble instead.") {
+    @kept = none
+    @game = Game(link.number, link.seed, @rings)
+  } else {
+    cook(link.number)
+  }
+}
+
+// Throws out the dish's attempt, unless it has moves and the player would rather keep them.
+fn throw_out(detail: Str) -> Bool {
+  if not @game.puzzle.moves.is_empty() {
+    has_agreed = await dialog.confirm(
+      "Throw out this dish?",
+      detail: detail,
+      accept: "Throw it out",
+      decline: "Keep unstirring",
+      is_destructive: true,
+    )
+    if not has_agreed { return false }
+  }
+
+  fridge.keep(@game.number, none)
+  true
 }
 
 fn resumed(number: Size) -> Game? {
@@ -40,6 +92,7 @@ fn play(change: fn(edit Game)) {
   @kept = @game.attempt
   fridge.keep(@game.number, @kept)
   fridge.set_last_played(@game.number)
+  address.drop_link()
   if @game.phase == :served {
     (number, stars) = (@game.number, @game.puzzle.stars())
     @progress.change(it => it.record(number, stars))
@@ -49,6 +102,7 @@ fn play(change: fn(edit Game)) {
 fn switch_to(take next: Game) {
   @kept = next.attempt
   @game = next
+  address.drop_link()
   if @kept is not none { fridge.set_last_played(@game.number) }
 }
 

@@ -1,8 +1,8 @@
 // What the page keeps from one visit to the next.
-import test_tabs { css, open_blank_tab, wait }
+import test_tabs { BrowserTab, css, open_blank_tab, wait }
 import ./helpers {
   follow_hint, hold_and_wind, hue_at, look, open_kitchen, order, panel_words, press_keys, read_hint,
-  reload, stir,
+  reload, stir, visit,
 }
 
 with test_tabs
@@ -61,4 +61,106 @@ test "stars and sound that were saved before there were attempts carry over" {
   tab.click("Menu")
   expect List.filled_by(3, k => tab.count(css(".dishes button:nth-child({k + 1}) .won")))
     == [3, 0, 2]
+}
+
+// It hides pink 5 counterclockwise, blue 5 counterclockwise, and then yellow 7 clockwise.
+const sunflower = "/?dish=3&seed=0"
+
+fn stir_link(address: Str = sunflower) -> BrowserTab {
+  tab = open_kitchen(address: address)
+  stir(tab)
+  tab
+}
+
+fn gauge(tab: BrowserTab, name: Str) -> Text { tab.texts(css("#{name} > :last-child")).join("") }
+
+// Chooses a paddle and winds it by the keys, and waits until it's still.
+fn wind(tab: BrowserTab, knob: Str, notches: Int) {
+  for _ in 0..7 {
+    if gauge(tab, "crease").starts_with(knob) { break }
+    tab.press("down")
+  }
+
+  press_keys(tab, List.filled(notches.abs(), if notches > 0 { "right" } else { "left" }))
+  wait(1s)
+}
+
+fn press_undo(tab: BrowserTab) {
+  tab.click("Undo")
+  wait(2s)
+}
+
+fn is_plated(tab: BrowserTab, title: Str) -> Bool {
+  tab.texts(css("h2")) == [title] and tab.is_enabled("Stir it up")
+}
+
+fn has_dialog(tab: BrowserTab) -> Bool { tab.count(css("dialog")) > 0 }
+
+test "a reload keeps the moves, and the find that divides them" {
+  set_time_limit(12m)
+  tab = open_kitchen(address: sunflower)
+  expect is_plated(tab, "Sunflower Hotpot") and tab.address() == sunflower
+  tab.click("Stir it up")
+  expect tab.address() == "/"
+  wait(5s)
+  wind(tab, "yellow", -7)
+  wind(tab, "yellow", -2)
+  reload(tab)
+  expect (gauge(tab, "found"), gauge(tab, "crease")) == ("0 of 3", "yellow 66")
+  press_undo(tab)
+  expect gauge(tab, "found") == "1 of 3"
+  reload(tab)
+  expect gauge(tab, "found") == "1 of 3"
+  press_undo(tab)
+  expect gauge(tab, "found") == "0 of 3" and tab.is_disabled("Undo")
+}
+
+test "a link resumes its own scramble, and asks before it replaces another's moves" {
+  set_time_limit(12m)
+  tab = stir_link()
+  wind(tab, "yellow", -7)
+  visit(tab, sunflower)
+  expect not has_dialog(tab) and gauge(tab, "found") == "1 of 3" and tab.address() == "/"
+
+  visit(tab, "/?dish=3&seed=2")
+  tab.click("Keep unstirring")
+  expect gauge(tab, "found") == "1 of 3" and tab.address() == "/"
+
+  visit(tab, "/?dish=3&seed=2")
+  tab.click("Throw it out")
+  expect is_plated(tab, "Sunflower Hotpot")
+  reload(tab)
+  expect not has_dialog(tab) and is_plated(tab, "Sunflower Hotpot")
+  stir(tab)
+  wind(tab, "yellow", -6)
+  expect gauge(tab, "found") == "1 of 3"
+
+  // With no moves to lose, nothing asks. Ordering another dish takes the link away.
+  press_undo(tab)
+  visit(tab, sunflower)
+  expect not has_dialog(tab) and is_plated(tab, "Sunflower Hotpot") and tab.address() == sunflower
+  order(tab, "Gravy Boat")
+  expect tab.address() == "/"
+}
+
+test "a link that isn't a dish says so and changes nothing, and other parameters are ignored" {
+  set_time_limit(12m)
+  tab = stir_link()
+  wind(tab, "yellow", -7)
+  for query in [
+    "dish=0&seed=1", "dish=10000&seed=1", "dish=x&seed=1", "dish=3", "dish=3&seed=-1",
+    "dish=3&seed=1000000000", "seed=0", "dish&seed",
+  ] {
+    visit(tab, "/?{query}")
+    expect tab.texts(css(".notice")) == ["That link isn't a dish."] and tab.address() == "/"
+    expect gauge(tab, "found") == "1 of 3"
+  }
+
+  visit(tab, "/?from=chat")
+  expect tab.count(css(".notice")) == 0 and gauge(tab, "found") == "1 of 3"
+  visit(tab, "/?dish=3&seed=999999999&from=chat")
+  tab.click("Throw it out")
+  stir(tab)
+  wind(tab, "pink", 7)
+  expect gauge(tab, "found") == "1 of 3" and tab.address() == "/?from=chat"
 }

@@ -27,6 +27,7 @@ pub view Heading() {
 }
 
 pub view Dashboard() {
+  if kitchen.notice is some(notice) { <p role="alert" class="notice">{notice}</p> }
   if @phase == :served { <StarRow count={@stars}/> }
   <p role="status">{@words}</p>
   if @phase == :playing { <Gauges/> }
