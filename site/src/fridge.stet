@@ -3,11 +3,14 @@
 // dishes from 1, as the page does.
 import json
 import ./play/attempt { Attempt }
+import ./play/menu { Seed }
 import ./rules/rings { Rings }
 
 fn read(key: Str) -> Text? { Storage.get(:local, key) }
 
-fn write(key: Str, text: Text?) { _ = Storage.set(:local, key, text) }
+fn write(key: Str, text: Text?) {
+  if text != read(key) { _ = Storage.set(:local, key, text) }
+}
 
 fn attempt_key(number: Size) -> Text { "attempt/{number + 1}" }
 
@@ -19,6 +22,31 @@ pub fn attempt_at(number: Size, rings: Frozen<Rings>) -> Attempt? {
 
 pub fn keep(number: Size, attempt: Attempt?) {
   write(attempt_key(number), attempt.map(kept => json.encode(kept)))
+}
+
+// Two seeds can hide the same turns, so a scramble is known by those, as in "paid/3/1-5,0-5,2+7/".
+// A payment is just a key that's there, with the number of its hidden turn at the end.
+fn paid_prefix(number: Size, seed: Seed) -> Text {
+  dish = menu.dish(number)
+  paddles = dish.stirrer.paddles()
+  turns = dish.scramble(seed).map(turn => {
+    paddle = paddles.find(turn.paddle) else panic("the pot has no such paddle")
+    "{paddle}{if turn.notches > 0 { "+" } else { "" }}{turn.notches}"
+  })
+
+  "paid/{number + 1}/{turns.join(",")}/"
+}
+
+// The hidden turns of a scramble that have cost a star, counting from 1.
+pub fn paid_for(number: Size, seed: Seed) -> List<Size> {
+  prefix = paid_prefix(number, seed)
+  List
+    .filled_by(menu.dish(number).turn_count, k => Size(k + 1))
+    .filter(k => read("{prefix}{k}") is not none)
+}
+
+pub fn pay(number: Size, seed: Seed, hidden_turn: Size) {
+  write("{paid_prefix(number, seed)}{hidden_turn}", "paid")
 }
 
 pub fn last_played() -> Size? { number_of(try read("last-played")) }

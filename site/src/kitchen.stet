@@ -80,16 +80,28 @@ fn resumed(number: Size) -> Game? {
   Game.resume(number, try fridge.attempt_at(number, @rings), @rings)
 }
 
-fn ordered(number: Size) -> Game { resumed(number) else Game(number, new_seed(), @rings) }
+fn ordered(number: Size) -> Game { resumed(number) else Game(number, new_seed(number), @rings) }
 
-// A dish is stirred differently each time that it's cooked.
-fn new_seed() -> Seed { Random.below(menu.seed_count) }
+// A dish is stirred differently each time that it's cooked, and is worth three stars if it can be.
+// The first few have so few scrambles that they might all have been paid for.
+fn new_seed(number: Size) -> Seed {
+  var tries = 0
+  loop {
+    seed = Random.below(menu.seed_count)
+    tries += 1
+    if tries > 100 or fridge.paid_for(number, seed).is_empty() { return seed }
+  }
+}
 
 // Every change to a game goes through here, so that none is left unsaved.
 fn play(change: fn(edit Game)) {
   change(edit @game)
   if @game.attempt == @kept { return }
   @kept = @game.attempt
+
+  // Serving is a change too, so the stars allow for what any tab has paid up to then.
+  @game.add_paid(fridge.paid_for(@game.number, @game.seed))
+  for hidden_turn in @game.puzzle.bought { fridge.pay(@game.number, @game.seed, hidden_turn) }
   fridge.keep(@game.number, @kept)
   fridge.set_last_played(@game.number)
   address.drop_link()

@@ -2,7 +2,7 @@
 import test_tabs { BrowserTab, css, open_blank_tab, wait }
 import ./helpers {
   follow_hint, hold_and_wind, hue_at, look, open_kitchen, order, panel_words, press_keys, read_hint,
-  reload, stir, visit,
+  reload, stir, visit, advice,
 }
 
 with test_tabs
@@ -163,4 +163,54 @@ test "a link that isn't a dish says so and changes nothing, and other parameters
   stir(tab)
   wind(tab, "pink", 7)
   expect gauge(tab, "found") == "1 of 3" and tab.address() == "/?from=chat"
+}
+
+fn serve_sunflower(tab: BrowserTab) {
+  for (knob, notches) in [("yellow", -7), ("blue", 5), ("pink", 5)] { wind(tab, knob, notches) }
+}
+
+fn stars_won(tab: BrowserTab) -> Int {
+  expect tab.is_visible("Next dish")
+  tab.count(css("footer .won"))
+}
+
+test "a hint outlasts a reload, and its star stays paid after the dish is served" {
+  set_time_limit(12m)
+  tab = stir_link()
+  wind(tab, "yellow", -7)
+  tab.click("Hint")
+  wind(tab, "blue", 2)
+  reload(tab)
+  expect read_hint(tab) == ("blue", 3)
+  wind(tab, "blue", 3)
+  wind(tab, "pink", 5)
+  expect stars_won(tab) == 2 and advice(tab) == "Served! Every speck is home, after 3 moves."
+  reload(tab)
+  expect is_plated(tab, "Nothing Touching")
+
+  visit(tab, sunflower)
+  stir(tab)
+  serve_sunflower(tab)
+  expect stars_won(tab) == 2
+}
+
+test "a hidden turn isn't charged twice, even by way of another seed that hides the same turns" {
+  set_time_limit(12m)
+  dish = menu.dish(2)
+  twin = List
+      .filled_by(9000, k => k + 1)
+      .first_where(seed => dish.scramble(seed) == dish.scramble(0))
+    else panic("no other seed does")
+  tab = stir_link()
+  tab.click("Hint")
+  visit(tab, "/?dish=3&seed={twin}")
+  expect read_hint(tab) == ("yellow", -7)
+
+  // This link throws the attempt out.
+  visit(tab, "/?dish=3&seed=2")
+  visit(tab, "/?dish=3&seed={twin}")
+  stir(tab)
+  if each(true, false) { tab.click("Hint") }
+  serve_sunflower(tab)
+  expect stars_won(tab) == 2
 }

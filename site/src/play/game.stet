@@ -195,6 +195,12 @@ pub fn Game.take_hint(edit self) {
   @note_attempt()
 }
 
+pub fn Game.add_paid(edit self, paid: [Size]) {
+  claim @puzzle.stars() <= old @puzzle.stars()
+
+  if @number > 0 { @puzzle.add_paid(paid) }
+}
+
 // Shows the hidden turns with the lid off, and then takes them back.
 pub fn Game.replay(edit self) {
   if @phase != :served { return }

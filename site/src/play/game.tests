@@ -637,3 +637,11 @@ test "an attempt with a paddle that the pot lacks, or more notches than a crank 
 
   expect Game.resume(2, changed, game.puzzle.stew.rings) is none
 }
+
+test "a hidden turn that was paid for before is free to hint, and its star is gone" {
+  var game = sunflower()
+  game.add_paid([3, 0, 4])
+  expect game.puzzle.stars() == 2
+  game.take_hint()
+  expect game.hint() == turn_of(game, :yellow, -7) and game.puzzle.stars() == 2
+}

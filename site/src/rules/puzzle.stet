@@ -260,6 +260,9 @@ pub fn Puzzle.take_hint(edit self) {
   claim @stars() >= (old self).stars() - 1
   claim if last == 0 or (old @bought).has(last) { @stars() == (old self).stars() }
 
+  // Nor does anyone pay to be led back to a find that Undo could return to.
+  claim if (old self).can_undo_to_find(last) { @stars() == (old self).stars() }
+
   if @hint() is not none { return }
   left = turns_left(@hidden, @stew.tangle).size
   if left == 0 { @goal = :home } else { @hint_at(left) }
@@ -270,6 +273,16 @@ fn Puzzle.hint_at(edit self, hidden_turn: Size) {
 
   @goal = :hidden_turn(hidden_turn)
   if not @can_undo_to_find(hidden_turn) { @bought.add(hidden_turn) }
+}
+
+// Takes in what was paid for this scramble at another time, or in another tab.
+pub fn Puzzle.add_paid(edit self, paid: [Size]) {
+  claim every k in 1..=@hidden.size { @bought.has(k) == ((old @bought).has(k) or paid.has(k)) }
+  claim identical(self, Puzzle { ..old self, bought: @bought })
+
+  for k in paid {
+    if 1 <= k <= @hidden.size { @bought.add(k) }
+  }
 }
 
 // Whether the player found this hidden turn, counting from 1, and has only wound away from it
