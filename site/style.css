@@ -107,6 +107,7 @@ dialog :is(li, p) { margin-top: 0.5rem; }
 .dishes button {
   display: grid;
   grid-template-columns: 1fr auto;
+  align-content: start;
   gap: 0 0.5rem;
   padding: 0.45rem 0.8rem;
   border-radius: var(--radius);
@@ -116,6 +117,7 @@ dialog :is(li, p) { margin-top: 0.5rem; }
 .dishes button:hover, .dishes [aria-current="true"] { background: #f5932c38; }
 .dishes strong { font: 600 1.1rem var(--font-heading); }
 .dishes .stars { grid-area: 1 / 2 / 3; align-self: center; }
+.dishes .attempt { font-size: 0.85rem; color: #8fd43c; }
 
 /* On a phone that's held sideways, there's only room for the plate on the far side of the pot. */
 @media (height <= 30rem) {

@@ -3,6 +3,7 @@ import icons { Icon }
 import widgets/dialog { ConfirmDialog, Dialog }
 import widgets/shortcuts
 import widgets/tooltips { Tooltips }
+import ./fridge
 import ./keys
 import ./kitchen
 import ./panel { StarRow }
@@ -38,6 +39,13 @@ pub view Toolbar() {
 view MenuCard(on.close) {
   live progress = kitchen.progress.value
   live current = kitchen.game.number
+  var found = Map<Size, Size>()
+
+  task look_in_fridge {
+    restart on fridge.changes
+
+    @found = kitchen.found_by_dish()
+  }
 
   fn order(number: Size) {
     kitchen.cook(number)
@@ -47,7 +55,7 @@ view MenuCard(on.close) {
   <Dialog aria-label="Tonight's leftovers" on.close={on.close()}>
     <h2>"Tonight's leftovers"</h2>
     <div class="dishes">
-      for number in 0..@progress.dishes_on_offer() {
+      for number in @progress.dishes_on_offer(@found.keys()) {
         dish = menu.dish(number)
         <button class="plain" aria-current={number == @current} on.click={order(number)}>
           <strong>{dish.title}</strong>
@@ -55,6 +63,9 @@ view MenuCard(on.close) {
             "{dish.stirrer.paddles().size} paddles, {dish.turn_count.with_noun("turn")}"
           </small>
           <StarRow count={@progress.stars(number)}/>
+          if @found.get(number) is some(count) {
+            <span class="attempt">"{count} of {dish.turn_count} found"</span>
+          }
         </button>
       }
     </div>

@@ -2,9 +2,14 @@
 // which is spoiled is dropped alone, and two tabs only clash over the very same thing. Keys count
 // dishes from 1, as the page does.
 import json
+import storage
 import ./play/attempt { Attempt }
 import ./play/menu { Seed }
 import ./rules/rings { Rings }
+
+// This goes up whenever an attempt may have changed, in any tab.
+pub var changes = 0
+live other_tabs = storage.watch("attempt/", on.outside_change: @changes += 1)
 
 fn read(key: Str) -> Text? { Storage.get(:local, key) }
 
@@ -20,7 +25,13 @@ pub fn attempt_at(number: Size, rings: Frozen<Rings>) -> Attempt? {
   if attempt.puzzle(number, [], rings) is none { none } else { attempt }
 }
 
+// The dishes that have something kept as an attempt, which may yet be spoiled.
+pub fn attempted() -> List<Size> {
+  Storage.keys(:local).filter_map(key => number_of(try key.strip_prefix("attempt/")))
+}
+
 pub fn keep(number: Size, attempt: Attempt?) {
+  @changes += 1
   write(attempt_key(number), attempt.map(kept => json.encode(kept)))
 }
 

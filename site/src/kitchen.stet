@@ -4,6 +4,7 @@ import storage
 import widgets/dialog
 import ./address
 import ./fridge
+import ./play/attempt { Attempt }
 import ./play/game { Game }
 import ./play/menu { Seed }
 import ./play/progress { Progress }
@@ -76,8 +77,22 @@ fn throw_out(detail: Str) -> Bool {
   true
 }
 
-fn resumed(number: Size) -> Game? {
-  Game.resume(number, try fridge.attempt_at(number, @rings), @rings)
+fn attempt_at(number: Size) -> Attempt? {
+  if @progress.value.can_reach(number) { fridge.attempt_at(number, @rings) } else { none }
+}
+
+fn resumed(number: Size) -> Game? { Game.resume(number, try attempt_at(number), @rings) }
+
+// How many hidden turns have been found, for each dish that has an attempt.
+pub fn found_by_dish() -> Map<Size, Size> {
+  var found = Map<Size, Size>()
+  for number in fridge.attempted() {
+    if attempt_at(number)?.puzzle(number, [], @rings) is some(puzzle) {
+      found[number] = puzzle.found
+    }
+  }
+
+  found
 }
 
 fn ordered(number: Size) -> Game { resumed(number) else Game(number, new_seed(number), @rings) }

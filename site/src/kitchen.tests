@@ -1,4 +1,5 @@
 // What the page keeps from one visit to the next.
+import json
 import test_tabs { BrowserTab, css, open_blank_tab, wait }
 import ./helpers {
   follow_hint, hold_and_wind, hue_at, look, open_kitchen, order, panel_words, press_keys, read_hint,
@@ -213,4 +214,63 @@ test "a hidden turn isn't charged twice, even by way of another seed that hides 
   if each(true, false) { tab.click("Hint") }
   serve_sunflower(tab)
   expect stars_won(tab) == 2
+}
+
+// What the menu lists after the twelve dishes, and each dish's attempt.
+fn read_menu(tab: BrowserTab) -> (List<Text>, List<Text>) {
+  tab.click("Menu")
+  titles = tab.texts(css(".dishes strong"))
+  attempts = List.filled_by(titles.size, k => k).flat_map(k => {
+    tab.texts(css(".dishes button:nth-child({k + 1}) .attempt"))
+      .map(words => "{titles[k]}: {words}")
+  })
+
+  tab.click("Close")
+  (titles[12..].map(title => title.replace("Chef's Special ", "")), attempts)
+}
+
+test "a link's special joins the menu, and serving it adds the next" {
+  set_time_limit(12m)
+  tab = open_kitchen(address: "/?dish=15&seed=5")
+  expect is_plated(tab, "Chef's Special No. 3") and tab.is_visible("Dish 15 · 11 hidden turns")
+  expect read_menu(tab) == (["No. 1"], [])
+  stir(tab)
+  wind(tab, "yellow", 5)
+  expect read_menu(tab) == (["No. 1", "No. 3"], ["Chef's Special No. 3: 1 of 11 found"])
+  for _ in 0..10 {
+    tab.press("h")
+    (knob, notches) = read_hint(tab)
+    wind(tab, knob, notches)
+  }
+
+  expect stars_won(tab) == 1 and read_menu(tab) == (["No. 1", "No. 3", "No. 4"], [])
+}
+
+test "an attempt that's impossible or unreadable is dropped alone" {
+  set_time_limit(12m)
+  tab = stir_link()
+  wind(tab, "yellow", -7)
+  order(tab, "Nothing Touching")
+  stir(tab)
+  follow_hint(tab)
+  order(tab, "Allotment Stew")
+  stir(tab)
+  wind(tab, "blue", 1)
+  saved = tab.stored(:local, "attempt/5") else panic("it wasn't saved")
+  expect read_menu(tab).1 == ["Sunflower Hotpot: 1 of 3 found", "Allotment Stew: 0 of 4 found"]
+
+  // No link or served dish leads this far.
+  var far = Game(20_000, 0, Frozen.of(Rings()))
+  far.begin()
+  tab.store(:local, "attempt/20001", json.encode(far.attempt))
+  for spoiled in [saved.replace(`"moves":[{"paddle":0`, `"moves":[{"paddle":4`), saved[..40]] {
+    expect spoiled != saved
+    tab.store(:local, "attempt/5", spoiled)
+    reload(tab)
+    expect is_plated(tab, "Dinner With a Grin")
+    expect read_menu(tab) == (["No. 1"], ["Sunflower Hotpot: 1 of 3 found"])
+  }
+
+  tab.click("Menu")
+  expect tab.count(css(".dishes button:first-child .won")) == 3
 }

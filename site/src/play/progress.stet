@@ -1,6 +1,7 @@
 // What a player has achieved, which the browser keeps between visits.
 import json { Json }
 import ../rules/puzzle { Stars }
+import ./link { linked_dishes }
 import ./menu { course_count }
 
 // `best` has the most stars won for each dish, by its number, or none if it has never been served.
@@ -27,5 +28,32 @@ pub fn Progress.first_unserved(self) -> Size {
   number
 }
 
-// Every course is on offer from the start, and the specials are added one at a time.
-pub fn Progress.dishes_on_offer(self) -> Size { max(@best.size, course_count) + 1 }
+// Every course is on offer from the start, and so is the first special. Serving one adds the next,
+// and a link can add any.
+pub fn Progress.dishes_on_offer(self, attempted: [Size]) -> List<Size> {
+  claim every number: Size {
+    result.has(number)
+      == (number <= course_count
+        or attempted.has(number)
+        or @stars(number) > 0
+        or @stars(number - 1) > 0)
+  }
+
+  last = max(max(@best.size, course_count), attempted.max() else 0)
+  var offered = List<Size>()
+  for number in 0..=last {
+    if number <= course_count
+        or attempted.has(number)
+        or @stars(number) > 0
+        or @stars(number - 1) > 0 {
+      offered.push(number)
+    }
+  }
+
+  offered
+}
+
+// Past the dishes that have links, the only way to one is to serve the one before.
+pub fn Progress.can_reach(self, number: Size) -> Bool {
+  number < linked_dishes or number <= @best.size
+}
