@@ -4,7 +4,7 @@ import storage
 import widgets/dialog
 import ./address
 import ./fridge
-import ./play/attempt { Attempt }
+import ./play/attempt { Attempt, to_keep }
 import ./play/game { Game }
 import ./play/menu { Seed }
 import ./play/progress { Progress }
@@ -19,7 +19,7 @@ pub live has_sound = storage.slot("sound", true)
 
 pub var game = opening_game()
 
-// The game's attempt as it was when it was last put in the fridge, or taken out.
+// The game's attempt as it was when this tab last saved it, or resumed it.
 var kept = @game.attempt
 
 // A remark that's shown for a few seconds.
@@ -111,17 +111,22 @@ fn new_seed(number: Size) -> Seed {
 // Every change to a game goes through here, so that none is left unsaved.
 fn play(change: fn(edit Game)) {
   change(edit @game)
-  if @game.attempt == @kept { return }
-  @kept = @game.attempt
+  if @game.attempt != @kept { save(replace(edit @kept, @game.attempt)) }
+}
+
+fn save(before: Attempt?) {
+  number = @game.number
 
   // Serving is a change too, so the stars allow for what any tab has paid up to then.
-  @game.add_paid(fridge.paid_for(@game.number, @game.seed))
-  for hidden_turn in @game.puzzle.bought { fridge.pay(@game.number, @game.seed, hidden_turn) }
-  fridge.keep(@game.number, @kept)
-  fridge.set_last_played(@game.number)
+  @game.add_paid(fridge.paid_for(number, @game.seed))
+  for hidden_turn in @game.puzzle.bought { fridge.pay(number, @game.seed, hidden_turn) }
+  fridge.keep(number, to_keep(attempt_at(number), before, @kept))
+
+  // A pointer that only passes over the pot chooses paddles, but that isn't playing.
+  if before?.moves != @kept?.moves or before?.goal != @kept?.goal { fridge.set_last_played(number) }
   address.drop_link()
   if @game.phase == :served {
-    (number, stars) = (@game.number, @game.puzzle.stars())
+    stars = @game.puzzle.stars()
     @progress.change(it => it.record(number, stars))
   }
 }

@@ -274,3 +274,65 @@ test "an attempt that's impossible or unreadable is dropped alone" {
   tab.click("Menu")
   expect tab.count(css(".dishes button:first-child .won")) == 3
 }
+
+test "two tabs keep each other's attempts at different dishes" {
+  set_time_limit(12m)
+  first = stir_link()
+  wind(first, "yellow", -7)
+  second = stir_link(address: "/?dish=5&seed=0")
+  first.click("Menu")
+  wind(second, "yellow", -5)
+  wind(second, "blue", 5)
+  expect first.texts(css(".attempt")) == ["1 of 3 found", "2 of 4 found"]
+  first.click("Close")
+  first.press("down")
+  first.close()
+  second.close()
+
+  tab = open_kitchen()
+  expect tab.texts(css("h2")) == ["Allotment Stew"] and gauge(tab, "found") == "2 of 4"
+  expect read_menu(tab).1 == ["Sunflower Hotpot: 1 of 3 found", "Allotment Stew: 2 of 4 found"]
+  order(tab, "Sunflower Hotpot")
+  expect not has_dialog(tab) and gauge(tab, "found") == "1 of 3"
+  reload(tab)
+  expect tab.texts(css("h2")) == ["Sunflower Hotpot"]
+}
+
+test "of two tabs on one dish, the one that moved last is kept, and both of their payments" {
+  set_time_limit(12m)
+  (first, second) = (open_kitchen(address: sunflower), open_kitchen(address: sunflower))
+  stir(first)
+  wind(first, "yellow", -7)
+
+  // None of these is a move.
+  stir(second)
+  press_keys(second, ["down", "h"])
+  expect read_menu(second).1 == ["Sunflower Hotpot: 1 of 3 found"]
+
+  wind(second, "pink", 1)
+  first.press("down")
+  expect read_menu(first).1 == ["Sunflower Hotpot: 0 of 3 found"]
+  first.click("Hint")
+  wind(first, "blue", 5)
+  expect read_menu(first).1 == ["Sunflower Hotpot: 2 of 3 found"]
+  wind(first, "pink", 5)
+  second.press("down")
+  expect stars_won(first) == 1 and read_menu(second).1 == []
+}
+
+test "two tabs that serve at the same moment keep each other's stars" {
+  set_time_limit(12m)
+  tabs = [stir_link(address: "/?dish=1&seed=0"), stir_link()]
+  wind(tabs[1], "yellow", -7)
+  wind(tabs[1], "blue", 5)
+  tabs[1].press("h")
+  for tab in tabs {
+    notches = read_hint(tab).1
+    for _ in 0..notches.abs() {
+      tab.press(if notches > 0 { "right" } else { "left" })
+    }
+  }
+
+  wait(2s)
+  expect tabs[0].stored(:local, "progress") == `{"best":[3,null,2]}`
+}

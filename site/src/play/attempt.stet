@@ -56,3 +56,28 @@ pub fn Attempt.puzzle(self, number: Size, homes: [Point], rings: Frozen<Rings>) 
   (moves, tangle) = (try turns_of(@moves, paddles), try turns_of(@tangle, paddles))
   Puzzle.resume(homes, dish.scramble(@seed), rings, moves, tangle, @goal)
 }
+
+// What the browser should keep for a dish, when a tab's attempt goes from `before` to `now`.
+// `stored` is what it has, which may be another tab's. The tab that moved last is kept.
+pub fn to_keep(stored: Attempt?, before: Attempt?, now: Attempt?) -> Attempt? {
+  spec has_moved = before is some(earlier) and earlier.moves != now?.moves
+
+  // A move is always kept, and so is any change if no other tab has been at the dish.
+  claim if has_moved or stored == before { result == now }
+
+  // Nothing but a move can replace another tab's moves, or bring back a dish that it has served.
+  claim if not has_moved and stored is some(other) and not other.moves.is_empty() {
+    result is some(kept) and kept.seed == other.seed and kept.moves == other.moves
+  }
+
+  claim if not has_moved and stored is none and before is not none { result is none }
+
+  earlier = before else return if stored?.moves.is_empty() == false { stored } else { now }
+  latest = try now
+  if latest.moves != earlier.moves { return latest }
+  other = try stored
+  if other.seed != latest.seed or other.moves != latest.moves { return other }
+
+  // Both tabs are at the same place, and only one may have taken a hint there.
+  Attempt { ..latest, goal: if latest.goal == earlier.goal { other.goal } else { latest.goal } }
+}
