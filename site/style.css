@@ -47,7 +47,7 @@ main > footer {
   flex-direction: column;
   justify-content: end;
   gap: 0.6rem;
-  min-height: 15rem;
+  min-height: 17.5rem;
 }
 main > footer > p { margin: 0; font: 1.08rem/1.3 var(--font-heading); }
 main > footer > p.notice { font: 600 0.85rem/1.25 var(--font-sans); color: #ffc93c; }
@@ -76,6 +76,8 @@ main > footer > p.notice { font: 600 0.85rem/1.25 var(--font-sans); color: #ffc9
 .pips .found { background: #8fd43c; }
 .buttons { display: flex; gap: 0.5rem; }
 .buttons button { flex: 1; min-height: 2.6rem; }
+.buttons.minor { gap: 0.25rem; }
+.buttons.minor button { min-height: 1.9rem; padding: 0 0.2rem; font-size: 0.75rem; }
 
 nav { position: absolute; top: 1rem; right: 1rem; display: flex; gap: 0.4rem; }
 nav button { border-radius: 50%; width: 2.5rem; height: 2.5rem; }
@@ -140,7 +142,7 @@ dialog :is(li, p) { margin-top: 0.5rem; }
   canvas { grid-row-end: footer-start; }
   main > header { padding: 0.5rem 0 0 1rem; }
   main > footer {
-    min-height: 11.5rem;
+    min-height: 13.9rem;
     gap: 0.45rem;
     padding: 0.4rem 1rem 0.6rem;
     border-top: 1px solid #8a6440;
@@ -153,26 +155,26 @@ dialog :is(li, p) { margin-top: 0.5rem; }
 }
 
 /* In a tall window the pot gets the full width, with the plate above it. */
-@media (max-aspect-ratio: 1) and (height >= calc(22.5rem + 75vw)) {
+@media (max-aspect-ratio: 1) and (height >= calc(24.9rem + 75vw)) {
   main {
-    grid-template: "header plate" auto "nav plate" 1fr "pot pot" min(100vw, 100dvh - 22.5rem) "footer footer" auto / minmax(0, 4fr) minmax(0, 3fr);
+    grid-template: "header plate" auto "nav plate" 1fr "pot pot" min(100vw, 100dvh - 24.9rem) "footer footer" auto / minmax(0, 4fr) minmax(0, 3fr);
   }
   main > header { padding-top: 0.9rem; }
-  main > footer { min-height: 13.5rem; padding-bottom: 1rem; }
+  main > footer { min-height: 15.9rem; padding-bottom: 1rem; }
   main > footer > p { font-size: 1.08rem; }
   #plate { margin: 0.6rem; }
   nav { justify-content: start; margin: 0.5rem 1rem; }
 }
 
 /* A squarish window has only a strip below the pot, so the gauges come first and the title last. */
-@media (height < calc(16.5rem + 75vw)) and ((max-aspect-ratio: 1) or (width < calc(17rem + 75vh)) or ((height <= 30rem) and (width < calc(20rem + 75vh)))) {
+@media (height < calc(18.9rem + 75vw)) and ((max-aspect-ratio: 1) or (width < calc(17rem + 75vh)) or ((height <= 30rem) and (width < calc(20rem + 75vh)))) {
   main {
     grid-template: "pot nav" auto "pot plate" 1fr "footer footer" auto "header header" auto / 75vmin minmax(0, 1fr);
   }
   main > header { padding: 0.25rem 0.75rem 0.75rem; }
   main > footer {
     display: grid;
-    grid-template: "notice notice" auto "gauges buttons" auto "advice buttons" 1fr / minmax(0, 1fr) clamp(5.75rem, 23vw, 12rem);
+    grid-template: "notice notice" auto "gauges buttons" auto "advice buttons" 1fr "minor minor" auto / minmax(0, 1fr) clamp(5.75rem, 23vw, 12rem);
     gap: 0.15rem 0.6rem;
     min-height: 6rem;
     padding: 0.3rem 0.5rem 0.3rem 0.75rem;
@@ -184,4 +186,6 @@ dialog :is(li, p) { margin-top: 0.5rem; }
   .readout { font-size: 0.8rem; }
   .buttons { grid-area: buttons; flex-direction: column; gap: 0.25rem; }
   .buttons button { flex: none; min-height: 2.1rem; padding: 0 0.3rem; }
+  .buttons.minor { grid-area: minor; flex-direction: row; margin-top: 0.15rem; }
+  .buttons.minor button { flex: 1; }
 }

@@ -4,10 +4,11 @@ import storage
 import widgets/dialog
 import ./address
 import ./fridge
-import ./play/attempt { Attempt, to_keep }
+import ./play/attempt { Attempt, has_moves, to_keep }
 import ./play/game { Game }
 import ./play/menu { Seed }
 import ./play/progress { Progress }
+import ./rules/paddles { Turn }
 import ./rules/rings { Rings }
 import ./sound
 
@@ -60,21 +61,25 @@ task follow_link {
   }
 }
 
-// Throws out the dish's attempt, unless it has moves and the player would rather keep them.
+// Throws out the dish's attempt, unless it has moves and the player would rather keep them. They
+// may be another tab's.
 fn throw_out(detail: Str) -> Bool {
-  if not @game.puzzle.moves.is_empty() {
-    has_agreed = await dialog.confirm(
-      "Throw out this dish?",
-      detail: detail,
-      accept: "Throw it out",
-      decline: "Keep unstirring",
-      is_destructive: true,
-    )
-    if not has_agreed { return false }
+  if has_moves(@game.attempt) or has_moves(attempt_at(@game.number)) {
+    if not await ask("Throw out this dish?", detail, "Throw it out") { return false }
   }
 
   fridge.keep(@game.number, none)
   true
+}
+
+fn ask(question: Str, detail: Str, accept: Str) -> Bool {
+  await dialog.confirm(
+    question,
+    detail: detail,
+    accept: accept,
+    decline: "Keep unstirring",
+    is_destructive: true,
+  )
 }
 
 fn attempt_at(number: Size) -> Attempt? {
@@ -99,10 +104,11 @@ fn ordered(number: Size) -> Game { resumed(number) else Game(number, new_seed(nu
 
 // A dish is stirred differently each time that it's cooked, and is worth three stars if it can be.
 // The first few have so few scrambles that they might all have been paid for.
-fn new_seed(number: Size) -> Seed {
+fn new_seed(number: Size, unlike: [Turn] = []) -> Seed {
   var tries = 0
   loop {
     seed = Random.below(menu.seed_count)
+    if menu.dish(number).scramble(seed) == unlike { continue }
     tries += 1
     if tries > 100 or fridge.paid_for(number, seed).is_empty() { return seed }
   }
@@ -169,4 +175,23 @@ pub fn replay() { play((edit it) => it.replay()) }
 pub fn cook(number: Size) {
   play((edit it) => it.finish_turning())
   switch_to(ordered(number))
+}
+
+pub action start_over() {
+  skip if running
+
+  play((edit it) => it.finish_turning())
+  detail = "You'll lose your moves, and the stew will be as it was stirred. Paid stars stay paid."
+  if has_moves(@game.attempt) and not await ask("Start over?", detail, "Take them back") { return }
+  play((edit it) => it.start_over())
+}
+
+pub action stir_afresh() {
+  skip if running
+
+  play((edit it) => it.finish_turning())
+  if @game.phase != :playing { return }
+  if await throw_out("You'll lose your moves, and it will be stirred differently.") {
+    switch_to(Game(@game.number, new_seed(@game.number, unlike: @game.puzzle.hidden), @rings))
+  }
 }

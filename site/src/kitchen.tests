@@ -5,6 +5,7 @@ import ./helpers {
   follow_hint, hold_and_wind, hue_at, look, open_kitchen, order, panel_words, press_keys, read_hint,
   reload, stir, visit, advice,
 }
+import ./play/knobs { Knob }
 
 with test_tabs
 
@@ -335,4 +336,45 @@ test "two tabs that serve at the same moment keep each other's stars" {
 
   wait(2s)
   expect tabs[0].stored(:local, "progress") == `{"best":[3,null,2]}`
+}
+
+test "Start over takes back the moves but not the star, and Stir afresh is worth three again" {
+  set_time_limit(12m)
+  tab = stir_link()
+  tab.click("Hint")
+  wind(tab, "yellow", -7)
+  for button in ["Start over", "Stir afresh"] {
+    tab.click(button)
+    tab.click("Keep unstirring")
+    expect gauge(tab, "found") == "1 of 3"
+  }
+
+  tab.click("Start over")
+  tab.click("Take them back")
+  expect (gauge(tab, "found"), gauge(tab, "crease")) == ("0 of 3", "yellow 87")
+  expect tab.is_disabled("Undo")
+  tab.click("Hint")
+  expect read_hint(tab) == ("yellow", -7)
+  if each(true, false) {
+    // With no moves, it just ends the hint.
+    tab.click("Start over")
+    expect not has_dialog(tab) and tab.is_enabled("Hint")
+    serve_sunflower(tab)
+    expect stars_won(tab) == 2
+    return
+  }
+
+  tab.click("Stir afresh")
+  expect not has_dialog(tab) and is_plated(tab, "Sunflower Hotpot") and read_menu(tab).1 == []
+  stir(tab)
+  seed = json.try_decode<Attempt>(tab.stored(:local, "attempt/3") else "")?.seed
+    else panic("it wasn't saved")
+  dish = menu.dish(2)
+  expect dish.scramble(seed) != dish.scramble(0)
+  for turn in reverse dish.scramble(seed) {
+    knob = Knob.all[dish.stirrer.paddles().find(turn.paddle) else panic("no such paddle")]
+    wind(tab, knob.name, -turn.notches)
+  }
+
+  expect stars_won(tab) == 3
 }

@@ -54,6 +54,12 @@ pub view Dashboard() {
       }
     }
   </div>
+  <div class="buttons minor">
+    if @phase == :playing {
+      <button on.click={kitchen.start_over()}>"Start over"</button>
+      <button on.click={kitchen.stir_afresh()}>"Stir afresh"</button>
+    }
+  </div>
 }
 
 view Gauges() {

@@ -57,6 +57,8 @@ pub fn Attempt.puzzle(self, number: Size, homes: [Point], rings: Frozen<Rings>) 
   Puzzle.resume(homes, dish.scramble(@seed), rings, moves, tangle, @goal)
 }
 
+pub fn has_moves(attempt: Attempt?) -> Bool { attempt is some(it) and not it.moves.is_empty() }
+
 // What the browser should keep for a dish, when a tab's attempt goes from `before` to `now`.
 // `stored` is what it has, which may be another tab's. The tab that moved last is kept.
 pub fn to_keep(stored: Attempt?, before: Attempt?, now: Attempt?) -> Attempt? {
@@ -72,7 +74,7 @@ pub fn to_keep(stored: Attempt?, before: Attempt?, now: Attempt?) -> Attempt? {
 
   claim if not has_moved and stored is none and before is not none { result is none }
 
-  earlier = before else return if stored?.moves.is_empty() == false { stored } else { now }
+  earlier = before else return if has_moves(stored) { stored } else { now }
   latest = try now
   if latest.moves != earlier.moves { return latest }
   other = try stored

@@ -195,6 +195,21 @@ pub fn Game.take_hint(edit self) {
   @note_attempt()
 }
 
+pub fn Game.start_over(edit self) {
+  // Every move is taken back, on the same scramble, and no star comes back with them.
+  claim if @phase == :playing { @puzzle.moves.is_empty() and @puzzle.hint() is none }
+  claim @puzzle.hidden == old @puzzle.hidden and @puzzle.stars() == old @puzzle.stars()
+
+  @finish_turning()
+  if @phase != :playing { return }
+  @puzzle.start_over()
+  @controls = Controls(menu.dish(@number).stirrer.paddles(), chosen: @controls.chosen)
+  if @hint() is some(turn) { @controls.choose(@controls.crank_of(turn.paddle)) }
+  (@streak_length, @latest_find) = (streaks.length(@puzzle.stew), none)
+  @measure_crease()
+  @note_attempt()
+}
+
 pub fn Game.add_paid(edit self, paid: [Size]) {
   claim @puzzle.stars() <= old @puzzle.stars()
 

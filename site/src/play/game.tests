@@ -645,3 +645,18 @@ test "a hidden turn that was paid for before is free to hint, and its star is go
   game.take_hint()
   expect game.hint() == turn_of(game, :yellow, -7) and game.puzzle.stars() == 2
 }
+
+test "starting over leaves a game as it began, but for its paid stars and its chosen paddle" {
+  set_time_limit(2m)
+  number = each(0, 2, 7)
+  var rng = random.new(number), game = started(number), fresh = copy game
+  for _ in 0..60 { fumble(edit game, edit rng) }
+  game.take_hint()
+  stars = game.puzzle.stars()
+  game.choose_along(1)
+  game.nudge(1)
+  game.start_over()
+  if number > 0 { fresh.choose_along(game.controls.chosen) }
+  expect_alike(game, fresh)
+  expect game.puzzle.stars() == stars and (stars < 3) == (number > 0) and game.latest_find is none
+}

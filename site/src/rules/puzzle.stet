@@ -173,6 +173,14 @@ pub fn Puzzle.begin_undo(edit self) -> Turn? {
   @moves.last()?.reversed()
 }
 
+pub fn Puzzle.start_over(edit self) {
+  claim @stew.homes == old @stew.homes and @hidden == old @hidden and not @stew.is_restored()
+  claim @moves.is_empty() and @found == 0 and @hint() is none
+  claim identical(@bought, old @bought)
+
+  self = Puzzle { ..Puzzle(@stew.homes, @hidden, @stew.rings), bought: @bought }
+}
+
 // Winding one paddle to and fro is a single move, and trying it and putting it back is none.
 fn add_move(edit moves: List<Turn>, turn: Turn) {
   claim every rings: Rings {
