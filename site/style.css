@@ -99,6 +99,7 @@ footer > .stars .won:nth-child(3) { animation-delay: 0.7s; }
 
 dialog { width: 42rem; max-width: calc(100vw - 2rem); background: #2a1a10; color: var(--cream); }
 dialog h2 { outline: none; }
+dialog textarea { width: 100%; margin-top: 0.5rem; user-select: text; }
 dialog :is(li, p) { margin-top: 0.5rem; }
 .dishes {
   display: grid;

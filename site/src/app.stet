@@ -4,12 +4,15 @@ import gpu
 import graphics
 import page
 import shading { Vec2, vec2 }
+import ./address { BrowserCopier, Copier }
 import ./dialogs
 import ./keys
 import ./kitchen
 import ./panel
 import ./scene/layout { Area, Layout }
 import ./scene/scene { Scene }
+
+with Copier = BrowserCopier {}
 
 var screen: HTMLCanvasElement? = none
 var has_gpu: Bool? = none

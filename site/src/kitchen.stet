@@ -26,7 +26,7 @@ var kept = @game.attempt
 // A remark that's shown for a few seconds.
 pub var notice: Text? = none
 
-action say(words: Text) {
+pub action say(words: Text) {
   restart if running
 
   @notice = words

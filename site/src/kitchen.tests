@@ -1,6 +1,7 @@
 // What the page keeps from one visit to the next.
 import json
 import test_tabs { BrowserTab, css, open_blank_tab, wait }
+import ./address { Copier }
 import ./helpers {
   follow_hint, hold_and_wind, hue_at, look, open_kitchen, order, panel_words, press_keys, read_hint,
   reload, stir, visit, advice,
@@ -96,6 +97,13 @@ fn is_plated(tab: BrowserTab, title: Str) -> Bool {
   tab.texts(css("h2")) == [title] and tab.is_enabled("Stir it up")
 }
 
+// What's copied, after the site's name.
+fn copy_link(tab: BrowserTab) -> Text {
+  tab.click("Copy link")
+  expect tab.texts(css(".notice")) == ["Link copied."]
+  tab.copied()?.strip_prefix("https://page.test") else panic("no link to this site was copied")
+}
+
 fn has_dialog(tab: BrowserTab) -> Bool { tab.count(css("dialog")) > 0 }
 
 test "a reload keeps the moves, and the find that divides them" {
@@ -127,6 +135,7 @@ test "a link resumes its own scramble, and asks before it replaces another's mov
   visit(tab, "/?dish=3&seed=2")
   tab.click("Keep unstirring")
   expect gauge(tab, "found") == "1 of 3" and tab.address() == "/"
+  expect copy_link(tab) == sunflower
 
   visit(tab, "/?dish=3&seed=2")
   tab.click("Throw it out")
@@ -135,7 +144,7 @@ test "a link resumes its own scramble, and asks before it replaces another's mov
   expect not has_dialog(tab) and is_plated(tab, "Sunflower Hotpot")
   stir(tab)
   wind(tab, "yellow", -6)
-  expect gauge(tab, "found") == "1 of 3"
+  expect gauge(tab, "found") == "1 of 3" and copy_link(tab) == "/?dish=3&seed=2"
 
   // With no moves to lose, nothing asks. Ordering another dish takes the link away.
   press_undo(tab)
@@ -377,4 +386,55 @@ test "Start over takes back the moves but not the star, and Stir afresh is worth
   }
 
   expect stars_won(tab) == 3
+}
+
+test "a link gives another browser the same scramble, with no moves and no paid stars" {
+  set_time_limit(12m)
+  tab = open_kitchen(address: "/?from=chat#top")
+  order(tab, "Dinner With a Grin")
+  link = copy_link(tab)
+  stir(tab)
+  tab.click("Hint")
+  (fresh, hint) = (gauge(tab, "streaks"), read_hint(tab))
+  follow_hint(tab)
+  expect link.starts_with("/?dish=2&seed=") and copy_link(tab) == link
+
+  friend = open_blank_tab(browser: "friend")
+  friend.add_gpu()
+  visit(friend, link)
+  stir(friend)
+  expect gauge(friend, "streaks") == fresh and friend.is_disabled("Undo")
+  friend.click("Hint")
+  expect read_hint(friend) == hint
+}
+
+test "the last dish with a link is 9999" {
+  set_time_limit(12m)
+  tab = open_kitchen(address: "/?dish=9999&seed=999999999")
+  expect copy_link(tab) == "/?dish=9999&seed=999999999"
+  var served = Progress {}
+  served.record(9998, 3)
+  tab.store(:local, "progress", json.encode(served))
+  order(tab, "Chef's Special No. 9988")
+  expect not tab.is_visible("Copy link")
+  tab.click("Stir it up")
+  reload(tab)
+  expect tab.is_visible("Dish 10000 · 14 hidden turns") and tab.is_visible("Start over")
+}
+
+type Refuser {}
+
+Refuser is Copier {
+  fn put(self, _text: Str) -> Copier.put { :refused }
+}
+
+test "a link that the browser won't copy is shown" with Copier = Refuser {} {
+  set_time_limit(12m)
+  tab = open_kitchen(address: sunflower)
+  tab.resize(320, 320)
+  tab.click("Copy link")
+  expect tab.value("Link") == "https://page.test{sunflower}" and tab.count(css(".notice")) == 0
+  expect not tab.overflows_horizontally(css("dialog, textarea"))
+  tab.click("Close")
+  expect not has_dialog(tab)
 }

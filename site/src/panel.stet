@@ -1,8 +1,11 @@
 // The words, gauges and buttons beside the pot.
 import icons { Icon }
+import widgets/dialog { Dialog }
+import ./address { Copier }
 import ./kitchen
 import ./play/advice
 import ./play/knobs { Knob }
+import ./play/link { Link, linked_dishes }
 import ./play/menu
 
 // The game changes on every frame, so the views read it through these, which seldom do.
@@ -54,12 +57,33 @@ pub view Dashboard() {
       }
     }
   </div>
+  <MinorButtons/>
+}
+
+view MinorButtons() {
+  // The link, if the browser has refused to copy it.
+  var refused: Text? = none
+
+  fn copy_link() {
+    link = address.whole(Link { number: @number, seed: kitchen.game.seed })
+    if await Copier.put(link) is :copied { kitchen.say("Link copied.") } else { @refused = link }
+  }
+
   <div class="buttons minor">
     if @phase == :playing {
       <button on.click={kitchen.start_over()}>"Start over"</button>
       <button on.click={kitchen.stir_afresh()}>"Stir afresh"</button>
     }
+    if @number < linked_dishes { <button on.click={await copy_link()}>"Copy link"</button> }
   </div>
+  if @refused is some(link) {
+    <Dialog aria-label="Copy this link" on.close={@refused = none}>
+      <h2>"Copy this link"</h2>
+      <p>"This browser wouldn't copy it for you."</p>
+      <textarea aria-label="Link" readonly value={link}></textarea>
+      <footer><button on.click={@refused = none}>"Close"</button></footer>
+    </Dialog>
+  }
 }
 
 view Gauges() {

@@ -16,6 +16,9 @@ pub fn Link.read(dish: Str, seed: Str) -> Link? {
   Link { number: counted - 1, seed: try Seed.of(try seed.parse_digits(10)) }
 }
 
+pub fn Link.query(self) -> Text { "?dish={@number + 1}&seed={@seed}" }
+
+expect Link { number: 2, seed: 0 }.query() == "?dish=3&seed=0"
 expect Link.read("1", "0") == Link { number: 0, seed: 0 }
 expect Link.read("9999", "999999999") == Link { number: 9998, seed: 999_999_999 }
 
