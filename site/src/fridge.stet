@@ -11,10 +11,28 @@ import ./rules/rings { Rings }
 pub var changes = 0
 live other_tabs = storage.watch("attempt/", on.outside_change: @changes += 1)
 
-fn read(key: Str) -> Text? { Storage.get(:local, key) }
+// What the browser has refused to save, by its key. It stands only as long as the browser still has
+// the text that it was `replacing`, since anything else is another tab's later work.
+data Unsaved { text: Text?, replacing: Text? }
+var unsaved = Map<Text, Unsaved>()
 
+pub live has_failed = not @unsaved.is_empty()
+
+fn read(key: Str) -> Text? {
+  stored = Storage.get(:local, key)
+  if @unsaved.get(key) is some(mine) and mine.replacing == stored { mine.text } else { stored }
+}
+
+// Whatever was refused before is tried again too.
 fn write(key: Str, text: Text?) {
-  if text != read(key) { _ = Storage.set(:local, key, text) }
+  @unsaved[key] = Unsaved { text, replacing: Storage.get(:local, key) }
+  var refused = Map<Text, Unsaved>()
+  for name, mine in @unsaved {
+    if mine.text == mine.replacing or Storage.get(:local, name) != mine.replacing { continue }
+    if not Storage.set(:local, name, mine.text) { refused[name] = mine }
+  }
+
+  @unsaved = refused
 }
 
 fn attempt_key(number: Size) -> Text { "attempt/{number + 1}" }
@@ -27,7 +45,8 @@ pub fn attempt_at(number: Size, rings: Frozen<Rings>) -> Attempt? {
 
 // The dishes that have something kept as an attempt, which may yet be spoiled.
 pub fn attempted() -> List<Size> {
-  Storage.keys(:local).filter_map(key => number_of(try key.strip_prefix("attempt/")))
+  keys = Storage.keys(:local) + @unsaved.keys()
+  keys.filter_map(key => number_of(try key.strip_prefix("attempt/")))
 }
 
 pub fn keep(number: Size, attempt: Attempt?) {

@@ -1,4 +1,5 @@
 // The page's state, and all the ways in which a player can change it.
+import json
 import shading { Vec2 }
 import storage
 import widgets/dialog
@@ -9,14 +10,21 @@ import ./play/game { Game }
 import ./play/menu { Seed }
 import ./play/progress { Progress }
 import ./rules/paddles { Turn }
+import ./rules/puzzle { Stars }
 import ./rules/rings { Rings }
 import ./sound
 
 // These take a moment to work out, so all the dishes share them.
 var rings = Frozen.of(Rings())
 
-pub live progress = storage.slot("progress", Progress {})
-pub live has_sound = storage.slot("sound", true)
+pub live progress =
+  storage.slot("progress", Progress {}, shows_notice: false, on.outside_change: save_stars())
+
+pub live has_sound = storage.slot("sound", true, shows_notice: false)
+pub live wont_save = fridge.has_failed or @progress.has_failed or @has_sound.has_failed
+
+// The stars that have been won in this tab, by dish.
+var won = Map<Size, Stars>()
 
 pub var game = opening_game()
 
@@ -132,9 +140,21 @@ fn save(before: Attempt?) {
   if before?.moves != @kept?.moves or before?.goal != @kept?.goal { fridge.set_last_played(number) }
   address.drop_link()
   if @game.phase == :served {
-    stars = @game.puzzle.stars()
-    @progress.change(it => it.record(number, stars))
+    @won[number] = max(@game.puzzle.stars(), @won.get(number) else 1)
   }
+
+  save_stars()
+  if @has_sound.has_failed { @has_sound.set(@has_sound.value) }
+}
+
+// A save may be refused, or be overwritten by another tab's that comes at the same moment. Once one
+// has been refused, the slot's own `change` stops taking in other tabs' stars.
+fn save_stars() {
+  is_saved = @won.all((number, stars) => @progress.value.stars(number) >= stars)
+  if is_saved and not @progress.has_failed { return }
+  var newest = json.try_decode<Progress>(Storage.get(:local, "progress") else "") else Progress {}
+  for number, stars in @won { newest.record(number, stars) }
+  @progress.set(newest)
 }
 
 fn switch_to(take next: Game) {

@@ -438,3 +438,57 @@ test "a link that the browser won't copy is shown" with Copier = Refuser {} {
   tab.click("Close")
   expect not has_dialog(tab)
 }
+
+const wont_save_words = "This browser won't save your game, but you can play on."
+
+test "a browser that won't save is played on, and gets everything once it will" {
+  set_time_limit(12m)
+  tab = open_kitchen(address: sunflower)
+  tab.set_storage_full(true)
+  stir(tab)
+  expect tab.texts(css(".notice")) == [wont_save_words]
+  tab.click("Sound")
+  tab.click("Hint")
+  wind(tab, "yellow", -7)
+  order(tab, "Nothing Touching")
+  stir(tab)
+  follow_hint(tab)
+  expect stars_won(tab) == 3 and read_menu(tab).1 == ["Sunflower Hotpot: 1 of 3 found"]
+  order(tab, "Sunflower Hotpot")
+  expect gauge(tab, "found") == "1 of 3" and tab.stored_keys(:local).is_empty()
+
+  // Another tab finds room for its stars meanwhile.
+  tab.set_storage_full(false)
+  tab.store(:local, "progress", `{"best":[null,2]}`, is_heard: false)
+  wind(tab, "blue", 5)
+  expect tab.count(css(".notice")) == 0
+  reload(tab)
+  wind(tab, "pink", 5)
+  expect tab.stored(:local, "progress") == `{"best":[3,2,2]}`
+    and tab.stored(:local, "sound") == "false"
+}
+
+test "a save that was refused doesn't later replace what another tab has moved since" {
+  set_time_limit(12m)
+  tab = stir_link()
+  wind(tab, "yellow", -7)
+  other_tabs = tab.stored(:local, "attempt/3")
+  press_undo(tab)
+  tab.set_storage_full(true)
+  wind(tab, "pink", 1)
+  expect tab.texts(css(".notice")) == [wont_save_words]
+  tab.set_storage_full(false)
+  tab.store(:local, "attempt/3", other_tabs)
+  order(tab, "Nothing Touching")
+  tab.click("Stir it up")
+  expect tab.stored(:local, "attempt/3") == other_tabs and tab.count(css(".notice")) == 0
+}
+
+test "stars that another tab has overwritten are put back beside its own" {
+  set_time_limit(12m)
+  tab = stir_link(address: "/?dish=1&seed=0")
+  follow_hint(tab)
+  tab.store(:local, "progress", `{"best":[null,2]}`)
+  wait(1s)
+  expect tab.stored(:local, "progress") == `{"best":[3,2]}`
+}

@@ -21,6 +21,13 @@ live stars = kitchen.game.puzzle.stars()
 live can_undo = not kitchen.game.puzzle.moves.is_empty()
 live has_hint = kitchen.game.hint() is not none
 
+live notice = kitchen.notice
+  else if kitchen.wont_save {
+    "This browser won't save your game, but you can play on."
+  } else {
+    none
+  }
+
 pub view Heading() {
   <header>
     <h1>"Unstir the Leftovers"</h1>
@@ -30,7 +37,7 @@ pub view Heading() {
 }
 
 pub view Dashboard() {
-  if kitchen.notice is some(notice) { <p role="alert" class="notice">{notice}</p> }
+  if @notice is some(notice) { <p role="alert" class="notice">{notice}</p> }
   if @phase == :served { <StarRow count={@stars}/> }
   <p role="status">{@words}</p>
   if @phase == :playing { <Gauges/> }
