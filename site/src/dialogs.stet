@@ -91,10 +91,19 @@ view Help(on.close) {
         "Found counts the hidden turns that are undone now. A find ends your move, so if you wind on, Undo brings you back to it."
       </li>
       <li>
-        "A hint leads back through any of your moves that are in the way, and then through one hidden turn. Each hidden turn costs a star just once, and you always keep one star. Taking back your own moves is free."
+        "A hint leads back through any of your moves that are in the way, and then through one hidden turn. Each hidden turn costs a star just once, and you always keep one star. Taking back your own moves is free, and so is a hint that only leads back to your own find."
       </li>
       <li>
         "Any turns that bring every speck home will serve the dish, whatever Found and the gauges say."
+      </li>
+      <li>
+        "Each dish keeps your attempt until it's served, even if you close the page or order another. The menu shows how far you've got."
+      </li>
+      <li>
+        "Start over takes back all of your moves. Stir afresh throws the attempt out, for a new scramble. Copy link lets a friend try this very scramble, without your moves or stars."
+      </li>
+      <li>
+        "A star that you've paid stays with its scramble. If you meet that scramble again, the hint is free and the star is still gone."
       </li>
     </ul>
     <shortcuts.Sheet commands={keys.commands}/>
