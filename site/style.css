@@ -47,7 +47,7 @@ main > footer {
   flex-direction: column;
   justify-content: end;
   gap: 0.6rem;
-  min-height: 17.5rem;
+  min-height: 19rem;
 }
 main > footer > p { margin: 0; font: 1.08rem/1.3 var(--font-heading); }
 main > footer > p.notice { font: 600 0.85rem/1.25 var(--font-sans); color: #ffc93c; }
@@ -128,7 +128,7 @@ dialog :is(li, p) { margin-top: 0.5rem; }
     grid-template: "header pot nav" auto "footer pot nav" 1fr "footer pot plate" 50vmin / 15rem minmax(75vmin, 5fr) minmax(4rem, 2fr);
   }
   main > header { padding: 0.6rem 0.5rem 0 1rem; }
-  main > footer { min-height: 0; padding: 0 0.5rem 0.6rem 1rem; }
+  main > footer { min-height: 0; gap: 0.3rem; padding: 0 0.5rem 0.6rem 1rem; }
   main > footer > p { font-size: 0.95rem; }
   #plate { margin: 0.4rem; }
   nav { position: relative; inset: auto; grid-area: nav; flex-wrap: wrap; place-content: start end; margin: 0.5rem; }
@@ -156,12 +156,12 @@ dialog :is(li, p) { margin-top: 0.5rem; }
 }
 
 /* In a tall window the pot gets the full width, with the plate above it. */
-@media (max-aspect-ratio: 1) and (height >= calc(24.9rem + 75vw)) {
+@media (max-aspect-ratio: 1) and (height >= calc(24.3rem + 75vw)) {
   main {
-    grid-template: "header plate" auto "nav plate" 1fr "pot pot" min(100vw, 100dvh - 24.9rem) "footer footer" auto / minmax(0, 4fr) minmax(0, 3fr);
+    grid-template: "header plate" auto "nav plate" 1fr "pot pot" min(100vw, 100dvh - 24.3rem) "footer footer" auto / minmax(0, 4fr) minmax(0, 3fr);
   }
   main > header { padding-top: 0.9rem; }
-  main > footer { min-height: 15.9rem; padding-bottom: 1rem; }
+  main > footer { min-height: 15.5rem; padding-bottom: 0.5rem; }
   main > footer > p { font-size: 1.08rem; }
   #plate { margin: 0.6rem; }
   nav { justify-content: start; margin: 0.5rem 1rem; }
@@ -177,7 +177,7 @@ dialog :is(li, p) { margin-top: 0.5rem; }
     display: grid;
     grid-template: "notice notice" auto "gauges buttons" auto "advice buttons" 1fr "minor minor" auto / minmax(0, 1fr) clamp(5.75rem, 23vw, 12rem);
     gap: 0.15rem 0.6rem;
-    min-height: 6rem;
+    min-height: 8.4rem;
     padding: 0.3rem 0.5rem 0.3rem 0.75rem;
   }
   main > footer > p { grid-area: advice; font-size: 0.9rem; line-height: 1.2; }

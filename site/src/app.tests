@@ -432,6 +432,8 @@ test "in any window, the pot spans 70% of the shorter side, and nothing is cover
   set_time_limit(12m)
   tab = open_kitchen()
   phase = each("plated", "playing", "served")
+  is_refusing = phase == "playing" and each(false, true)
+  tab.set_storage_full(is_refusing)
   if phase == "playing" {
     tab.click("Menu")
     tab.click(css(".dishes strong", text: "What the Cat Left"))
@@ -440,6 +442,8 @@ test "in any window, the pot spans 70% of the shorter side, and nothing is cover
   if phase != "plated" { stir(tab) }
   if phase == "playing" { press_keys(tab, ["up", "up", "up"]) }
   if phase == "served" { follow_hint(tab) }
+  expect tab.is_visible("Copy link") and tab.is_visible("Stir afresh") == (phase == "playing")
+  expect tab.count(css(".notice")) == (if is_refusing { 1 } else { 0 })
   for width in window_sides {
     for height in window_sides {
       tab.resize(width, height)
@@ -475,6 +479,20 @@ fn is_within(box: BoundingBox, outer: BoundingBox) -> Bool {
     and outer.y <= box.y <= outer.y + outer.height - box.height
 }
 
+test "the pot stays put as the buttons of play appear" {
+  set_time_limit(12m)
+  tab = open_kitchen(address: "/?dish=6&seed=0")
+  windows = [(375, 553), (375, 667), (390, 780), (568, 320), (900, 600)]
+  plated = windows.map(((width, height)) => pot_in(tab, width, height))
+  stir(tab)
+  expect windows.map(((width, height)) => pot_in(tab, width, height)) == plated
+}
+
+fn pot_in(tab: BrowserTab, width: Int, height: Int) -> BoundingBox {
+  tab.resize(width, height)
+  tab.bounding_box(css("#pot"))
+}
+
 test "in windows of every shape, the words are clear of the cloth" {
   set_time_limit(12m)
   tab = open_sunflower()
@@ -502,7 +520,7 @@ test "in the smallest window, scrolling reaches every word, and the paddles scro
   expect is_within(tab.bounding_box(css("#crease")), window)
   tab.scroll_by(css("#crease"), 0, 1000)
   wait(1s)
-  expect tab.bounding_boxes(css(all_words)).all(box => is_within(box, window))
+  expect tab.bounding_boxes(css("{all_words}, .buttons button")).all(box => is_within(box, window))
   follow_hint(tab)
   expect advice(tab) == "Served! Every speck is home, after 1 move."
 }

@@ -39,6 +39,9 @@ pub action say(words: Text) {
 
   @notice = words
   await sleep(8s)
+
+  // In a small window the pot shifts as the words go, which would wind a paddle that's held.
+  while @game.controls.hand is not none { await sleep(1s) }
   @notice = none
 }
 
