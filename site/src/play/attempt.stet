@@ -37,17 +37,45 @@ pub fn Attempt.new(seed: Seed, puzzle: Puzzle, controls: Controls) -> Attempt {
 }
 
 fn windings_of(turns: [Turn], controls: Controls) -> List<Winding> {
+  claim spell_out(result, turns, controls.paddles())
+
   turns.map(turn => Winding { paddle: controls.crank_of(turn.paddle), notches: turn.notches })
 }
 
 fn turns_of(windings: [Winding], paddles: [Paddle]) -> List<Turn>? {
+  claim if result is some(turns) { spell_out(windings, turns, paddles) }
+
   if windings.any(winding => winding.paddle >= paddles.size) { return none }
   if windings.sum(winding => winding.notches.abs()) > most_notches { return none }
   windings.map(winding => Turn { paddle: paddles[winding.paddle], notches: winding.notches })
 }
 
+pub spec fn Attempt.describes(self, puzzle: Puzzle, number: Size) -> Bool {
+  paddles = menu.dish(number).stirrer.paddles()
+  puzzle.hidden == menu.dish(number).scramble(@seed)
+    and puzzle.goal == @goal
+    and spell_out(@moves, puzzle.moves, paddles)
+    and spell_out(@tangle, puzzle.stew.tangle, paddles)
+}
+
+spec fn spell_out(windings: [Winding], turns: [Turn], paddles: [Paddle]) -> Bool {
+  windings.size == turns.size and every k, turn in turns {
+    paddles.get(windings[k].paddle) == turn.paddle and windings[k].notches == turn.notches
+  }
+}
+
 // The puzzle as it was left, or none if this attempt is impossible at that dish.
 pub fn Attempt.puzzle(self, number: Size, homes: [Point], rings: Frozen<Rings>) -> Puzzle? {
+  spec pot = menu.dish(number).stirrer.paddles()
+  claim if result is some(puzzle) {
+    puzzle.stew.homes == homes
+      and puzzle.stew.rings.value == rings.value
+      and @describes(puzzle, number)
+      and (every turn in puzzle.moves { pot.has(turn.paddle) })
+      and (every turn in puzzle.stew.tangle { pot.has(turn.paddle) })
+      and (number > 0 or puzzle.bought.is_empty())
+  }
+
   dish = menu.dish(number)
   paddles = dish.stirrer.paddles()
 
@@ -59,10 +87,14 @@ pub fn Attempt.puzzle(self, number: Size, homes: [Point], rings: Frozen<Rings>) 
 
 pub fn has_moves(attempt: Attempt?) -> Bool { attempt is some(it) and not it.moves.is_empty() }
 
+fn Attempt.is_level_with(self, other: Attempt?) -> Bool {
+  other is some(it) and it.seed == @seed and it.moves == @moves
+}
+
 // What the browser should keep for a dish, when a tab's attempt goes from `before` to `now`.
 // `stored` is what it has, which may be another tab's. The tab that moved last is kept.
 pub fn to_keep(stored: Attempt?, before: Attempt?, now: Attempt?) -> Attempt? {
-  spec has_moved = before is some(earlier) and earlier.moves != now?.moves
+  spec has_moved = before is some(earlier) and not earlier.is_level_with(now)
 
   // A move is always kept, and so is any change if no other tab has been at the dish.
   claim if has_moved or stored == before { result == now }
@@ -76,9 +108,9 @@ pub fn to_keep(stored: Attempt?, before: Attempt?, now: Attempt?) -> Attempt? {
 
   earlier = before else return if has_moves(stored) { stored } else { now }
   latest = try now
-  if latest.moves != earlier.moves { return latest }
+  if not earlier.is_level_with(now) { return now }
   other = try stored
-  if other.seed != latest.seed or other.moves != latest.moves { return other }
+  if not other.is_level_with(now) { return other }
 
   // Both tabs are at the same place, and only one may have taken a hint there.
   Attempt { ..latest, goal: if latest.goal == earlier.goal { other.goal } else { latest.goal } }

@@ -58,6 +58,7 @@ pub type Game {
   claim @controls.paddles() == menu.dish(@number).stirrer.paddles()
   claim @puzzle.hidden.size == menu.dish(@number).turn_count
   claim @puzzle.hidden == menu.dish(@number).scramble(@seed)
+  claim @picture.homes == menu.picture_of(@number).homes
 
   // Each hidden turn is one that the player could make, with a crank of this pot.
   claim every turn in @puzzle.hidden {
@@ -70,6 +71,9 @@ pub type Game {
 
   // Nothing can be turned until the stirring is over.
   claim if @phase is :plated | :covering | :stirring { @puzzle.moves.is_empty() }
+
+  // There's an attempt from the start of the stirring until the dish is served.
+  claim (@attempt is none) == (@phase is :plated | :served | :replaying)
 
   // The first dish's hint is free.
   claim if @number == 0 { @puzzle.bought.is_empty() }
@@ -108,6 +112,12 @@ pub fn Game.resume(number: Size, attempt: Attempt, rings: Frozen<Rings>) -> Game
       and game.cues.is_empty()
   }
 
+  claim if result is some(game) {
+    attempt.describes(game.puzzle, number)
+      and game.controls.chosen == attempt.chosen
+      and game.puzzle.stew.rings.value == rings.value
+  }
+
   picture = Frozen.of(menu.picture_of(number))
   puzzle = try attempt.puzzle(number, picture.homes, rings)
   if puzzle.stew.is_restored() { return none }
@@ -125,6 +135,21 @@ pub fn Game.resume(number: Size, attempt: Attempt, rings: Frozen<Rings>) -> Game
     controls,
     showpiece: Stew(picture.homes, rings),
     picture,
+  }
+}
+
+// A game that's resumed has the specks, moves, way home, hint and chosen paddle that it was left
+// with.
+pub proof fn coming_back_changes_nothing(left: Game) {
+  require left.phase == :playing
+
+  spec attempt = Attempt(left.seed, left.puzzle, left.controls)
+  claim if Game.resume(left.number, attempt, left.puzzle.stew.rings) is some(back) {
+    back.puzzle.stew.specks == left.puzzle.stew.specks
+      and back.puzzle.moves == left.puzzle.moves
+      and back.puzzle.stew.tangle == left.puzzle.stew.tangle
+      and back.hint() == left.hint()
+      and back.controls.chosen == left.controls.chosen
   }
 }
 
@@ -148,8 +173,7 @@ pub fn Game.hint(self) -> Turn? {
 
 pub fn Game.begin(edit self) {
   if @phase != :plated { return }
-  @enter(:covering)
-  @note_attempt()
+  (@phase, @phase_seconds, @attempt) = (:covering, 0, Attempt(@seed, @puzzle, @controls))
 }
 
 pub fn Game.press(edit self, at: Vec2) {
@@ -232,7 +256,11 @@ fn Game.choose(edit self, index: Int) {
   @note_attempt()
 }
 
-fn Game.note_attempt(edit self) { @attempt = Attempt(@seed, @puzzle, @controls) }
+fn Game.note_attempt(edit self) {
+  proved require @phase == :playing
+
+  @attempt = Attempt(@seed, @puzzle, @controls)
+}
 
 fn Game.take_crank(edit self, index: Int) {
   @controls.choose(index)
@@ -275,10 +303,11 @@ fn approach(level: F32, is_rising: Bool, amount: F32) -> F32 {
   saturate(if is_rising { level + amount } else { level - amount })
 }
 
-// Winning doesn't go through here, since the phase has to change together with the stew.
+// Beginning and winning don't go through here, since the attempt has to change with the phase.
 fn Game.enter(edit self, phase: Phase) {
   proved require (phase is :served | :replaying) == (@phase is :served | :replaying)
-  proved require if phase is :plated | :covering | :stirring { @puzzle.moves.is_empty() }
+  proved require phase != :plated and @phase != :plated
+  proved require if phase is :covering | :stirring { @puzzle.moves.is_empty() }
 
   (@phase, @phase_seconds) = (phase, 0)
 }
@@ -303,6 +332,12 @@ fn Game.play(edit self, seconds: F32) {
 
   // Found is never out of date while the paddles are still.
   claim if @phase == :playing and @controls.is_at_rest() { @puzzle.found == @puzzle.undone() }
+
+  // The attempt is of this very moment if they're still, and otherwise stays as it was.
+  claim if @phase == :playing {
+    @attempt
+      == (if @controls.is_at_rest() { Attempt(@seed, @puzzle, @controls) } else { old @attempt })
+  }
 
   // It chimes once each time that it rises, and then the chosen paddle sparkles.
   claim @cues.count(cue => cue is :found)
@@ -343,6 +378,16 @@ fn Game.pass_notch(edit self, turn: Turn) {
   claim @phase is :playing | :served and @controls.paddles() == old @controls.paddles()
   claim every i, speck in old @puzzle.stew.specks {
     @puzzle.stew.specks[i] == turn.carry(speck, old @puzzle.stew.rings.value)
+  }
+
+  // This goes for the first dish's hint too, which isn't the puzzle's.
+  claim if @phase == :playing
+      and (old self).hint() is some(whole)
+      and whole.paddle == turn.paddle
+      and whole != turn {
+    @hint() is some(rest)
+      and rest.paddle == whole.paddle
+      and rest.notches == whole.notches - turn.notches
   }
 
   @puzzle.turn(turn)

@@ -42,15 +42,18 @@ pub fn Progress.dishes_on_offer(self, attempted: [Size]) -> List<Size> {
   last = max(max(@best.size, course_count), attempted.max() else 0)
   var offered = List<Size>()
   for number in 0..=last {
-    if number <= course_count
-        or attempted.has(number)
-        or @stars(number) > 0
-        or @stars(number - 1) > 0 {
-      offered.push(number)
+    invariant every earlier: Size {
+      offered.has(earlier) == (earlier < number and @is_on_offer(earlier, attempted))
     }
+
+    if @is_on_offer(number, attempted) { offered.push(number) }
   }
 
   offered
+}
+
+fn Progress.is_on_offer(self, number: Size, attempted: [Size]) -> Bool {
+  number <= course_count or attempted.has(number) or max(@stars(number), @stars(number - 1)) > 0
 }
 
 // Past the dishes that have links, the only way to one is to serve the one before.

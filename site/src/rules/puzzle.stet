@@ -12,12 +12,12 @@ pub type Stars = Int where 1 <= it <= 3
 // turns of paddles that are apart from it can come and go beneath it.
 data Bookmark { paddle: Paddle, nth: Size } where nth > 0
 
-fn Bookmark.place_in(self, tangle: [Turn]) -> Size? {
-  claim (result is none) == (turn_count(tangle, @paddle) < @nth)
+fn Bookmark.place_in(self, paddles: [Paddle]) -> Size? {
+  claim (result is none) == (paddles.count(paddle => paddle == @paddle) < @nth)
 
   var seen = 0
-  for place, turn in tangle {
-    if turn.paddle == @paddle { seen += 1 }
+  for place, paddle in paddles {
+    if paddle == @paddle { seen += 1 }
     if seen == @nth { return place }
   }
 
@@ -96,6 +96,8 @@ pub fn Puzzle.resume(
       and puzzle.moves == moves
       and puzzle.stew.tangle == tangle
       and puzzle.goal == goal
+      and puzzle.stew.rings.value == rings.value
+      and (goal is not none or puzzle.bought.is_empty())
   }
 
   var puzzle = stirred_up(homes, hidden, rings)
@@ -155,6 +157,13 @@ pub fn Puzzle.turn(edit self, turn: Turn) {
     (@hint() is none) == ((old self).hint() is none)
   }
 
+  // A half-followed hint stays on its turn, with just the notches that are left.
+  claim if (old self).hint() is some(whole) and whole.paddle == turn.paddle and whole != turn {
+    @hint() is some(rest)
+      and rest.paddle == whole.paddle
+      and rest.notches == whole.notches - turn.notches
+  }
+
   is_new_move = @has_move_ended() and turn.notches != 0
   @stew.turn(turn)
   if is_new_move { @moves.push(turn) } else { add_move(edit @moves, turn) }
@@ -177,6 +186,9 @@ pub fn Puzzle.start_over(edit self) {
   claim @stew.homes == old @stew.homes and @hidden == old @hidden and not @stew.is_restored()
   claim @moves.is_empty() and @found == 0 and @hint() is none
   claim identical(@bought, old @bought)
+  claim every kept in @stew.tangle {
+    any turn in @hidden { turn.paddle == kept.paddle }
+  }
 
   self = Puzzle { ..Puzzle(@stew.homes, @hidden, @stew.rings), bought: @bought }
 }
@@ -211,6 +223,8 @@ fn add_move(edit moves: List<Turn>, turn: Turn) {
 pub fn Puzzle.pause(edit self) -> Bool {
   claim @found == @undone() and result == (@found > old @found)
 
+  claim @hint() == (old self).hint()
+
   // Nothing is found in a stew that's as it was stirred, and everything is in one that's unstirred.
   claim if @stew.tangle == @hidden { @found == 0 }
   claim if @stew.tangle.is_empty() { @found == @hidden.size }
@@ -232,6 +246,10 @@ pub fn Puzzle.undone(self) -> Size { @hidden.size - turns_left(@hidden, @stew.ta
 fn turns_left(hidden: [Turn], tangle: [Turn]) -> List<Size> {
   claim result.size <= tangle.size
   claim if tangle == hidden { result.size == hidden.size }
+  claim result.size <= hidden.size
+  claim every paddle: Paddle {
+    turn_count(hidden[..result.size], paddle) <= turn_count(tangle, paddle)
+  }
 
   var places = List<Size>(), own = List<Paddle>()
   for place, turn in tangle {
@@ -306,8 +324,8 @@ pub fn Puzzle.hint(self) -> Turn? {
     :hidden_turn(k) => {
       paddle = @hidden[k - 1].paddle
       hinted = Bookmark { paddle, nth: turn_count(@hidden[..k - 1], paddle) + 1 }
-      place = try hinted.place_in(@stew.tangle)
-      @stew.tangle[tangles.top_of(@stew.tangle, place)].reversed()
+      order = @stew.tangle.map(turn => turn.paddle)
+      @stew.tangle[tangles.top_of(order, try hinted.place_in(order))].reversed()
     }
     :home => @stew.next_turn_home()
   }

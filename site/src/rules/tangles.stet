@@ -48,15 +48,19 @@ pub spec fn has_joined(before: [Turn], place: Int, turn: Turn, after: [Turn]) ->
   }
 }
 
-// Climbs from a turn through those that lie on it, to one that can be reversed now.
-pub fn top_of(tangle: [Turn], place: Size) -> Size {
-  require place < tangle.size
-  claim result >= place and is_uncovered(tangle, result)
-  claim if is_uncovered(tangle, place) { result == place }
+// Climbs from a turn through those that lie on it, to one that can be reversed now. It's given only
+// the tangle's paddles, so the answer can't change as a turn is wound.
+pub fn top_of(paddles: [Paddle], place: Size) -> Size {
+  require place < paddles.size
+  claim place <= result < paddles.size
+  claim every later in result + 1..paddles.size { not paddles[later].overlaps(paddles[result]) }
+  claim if every later in place + 1..paddles.size { not paddles[later].overlaps(paddles[place]) } {
+    result == place
+  }
 
   var top = place
-  for later in place + 1..tangle.size {
-    if tangle[later].paddle.overlaps(tangle[top].paddle) { top = later }
+  for later in place + 1..paddles.size {
+    if paddles[later].overlaps(paddles[top]) { top = later }
   }
 
   top
@@ -133,7 +137,24 @@ pub fn is_reordering(turns: [Turn], tangle: [Turn]) -> Bool {
   }
 
   var rest: List<Turn> = tangle
-  for turn in reverse turns {
+  for k, turn in reverse turns {
+    // If what's left of the two is the same stirring, so were they.
+    invariant every rings: Rings {
+      every speck: Point {
+        if stirred(turns[..k], speck, rings) == stirred(rest, speck, rings) {
+          stirred(turns, speck, rings) == stirred(tangle, speck, rings)
+        }
+      }
+    }
+
+    prove every rings: Rings {
+      every speck: Point {
+        turn.carry(turn.reversed().carry(speck, rings), rings) == speck
+      }
+    } by {
+      paddles.turning_back_undoes(turn.reversed(), speck, rings)
+    }
+
     size = rest.size
     rest = extended(rest, turn.reversed())
     if rest.size >= size { return false }
