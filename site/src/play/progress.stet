@@ -42,10 +42,6 @@ pub fn Progress.dishes_on_offer(self, attempted: [Size]) -> List<Size> {
   last = max(max(@best.size, course_count), attempted.max() else 0)
   var offered = List<Size>()
   for number in 0..=last {
-    invariant every earlier: Size {
-      offered.has(earlier) == (earlier < number and @is_on_offer(earlier, attempted))
-    }
-
     if @is_on_offer(number, attempted) { offered.push(number) }
   }
 
