@@ -68,7 +68,7 @@ task follow_link {
     @kept = none
     @game = Game(link.number, link.seed, @rings)
   } else {
-    cook(link.number)
+    switch_to(@game)
   }
 }
 

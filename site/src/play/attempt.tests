@@ -1,3 +1,5 @@
+import ../rules/tangles
+
 fn after(notches: Notches, seed: Seed = 0, goal: Goal? = none, chosen: Size = 0) -> Attempt {
   moves: List<Winding> = if notches == 0 { [] } else { [Winding { paddle: 0, notches }] }
   Attempt { seed, moves, tangle: moves, goal, chosen }
@@ -17,4 +19,34 @@ test "where two tabs have the same moves, one's hint outlasts the other's choice
   expect to_keep(after(2, goal: :home), after(2), after(2, chosen: 1))
     == after(2, goal: :home, chosen: 1)
   expect to_keep(after(2, chosen: 1), after(2), after(2, goal: :home)) == after(2, goal: :home)
+}
+
+test "whatever is saved, it's either resumed as just that or else refused" (
+  number: u8,
+  anything: Attempt,
+  windings: List<(u8, i8)>,
+) {
+  (dish, rings) = (menu.dish(number), Frozen.of(Rings()))
+  (pot, controls) = (dish.stirrer.paddles(), Controls(dish.stirrer.paddles()))
+  moves = windings.map(((k, notches)) => Turn { paddle: pot[k % pot.size], notches })
+  var tangle = dish.scramble(anything.seed)
+  for move in moves { tangle = tangles.extended(tangle, move) }
+  likely = Attempt {
+    seed: anything.seed,
+    moves: windings_of(moves, controls),
+    tangle: windings_of(tangle, controls),
+    goal: none,
+    chosen: 0,
+  }
+
+  for attempt in [
+    anything,
+    likely,
+    Attempt { ..likely, moves: anything.moves },
+    Attempt { ..likely, tangle: anything.tangle },
+    Attempt { ..likely, goal: anything.goal, chosen: anything.chosen },
+  ] {
+    puzzle = attempt.puzzle(number, [], rings) else continue
+    expect Attempt(attempt.seed, puzzle, Controls(pot, chosen: attempt.chosen)) == attempt
+  }
 }

@@ -660,3 +660,19 @@ test "starting over leaves a game as it began, but for its paid stars and its ch
   expect_alike(game, fresh)
   expect game.puzzle.stars() == stars and (stars < 3) == (number > 0) and game.latest_find is none
 }
+
+test "a find that's come back to sparkles after an Undo, but not for being resumed" {
+  var game = sunflower()
+  wind(edit game, :yellow, -7, sparkles: [:yellow])
+  wind(edit game, :yellow, -2)
+  game = come_back(game)
+  expect (game.puzzle.found, game.crease, game.controls.chosen) == (0, 66, Int(Knob.yellow))
+  press_undo(edit game, sparkles: [:yellow])
+  expect game.puzzle.found == 1 and game.puzzle.moves == [turn_of(game, :yellow, -7)]
+
+  game = come_back(game)
+  sparkled = settle(edit game)
+  expect sparkled.is_empty() and game.puzzle.found == 1
+  press_undo(edit game)
+  expect game.puzzle.found == 0 and game.puzzle.moves.is_empty()
+}
