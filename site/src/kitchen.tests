@@ -359,7 +359,7 @@ test "Start over takes back the moves but not the star, and Stir afresh is worth
   }
 
   tab.click("Start over")
-  tab.click("Take them back")
+  tab.click("Take back my moves")
   expect (gauge(tab, "found"), gauge(tab, "crease")) == ("0 of 3", "yellow 87")
   expect tab.is_disabled("Undo")
   tab.click("Hint")
