@@ -6,7 +6,7 @@ Drag around a paddle's hub to wind it, or use the arrow keys. The last turn leav
 
     stet run      # serves it at http://127.0.0.1:8080
     stet prove    # proves the claims
-    stet test     # takes a few minutes, since the page's tests draw in software
+    stet test     # takes about ten minutes, since the page's tests draw in software
 
 ## A question for the owner
 
@@ -28,10 +28,10 @@ Drag around a paddle's hub to wind it, or use the arrow keys. The last turn leav
 - **Start over** takes back every move and ends any hint. **Stir afresh** throws the attempt out, and plates another scramble. Each asks first if there are moves.
 - **Copy link** gives an address such as `?dish=3&seed=0`, for dishes 1 to 9999 and seeds 0 to 999999999, in digits alone. Opening it resumes that scramble, or else plates it in place of the dish's attempt, after asking if that has moves. The link stays in the address bar only while its dish is plated, and other parameters are left alone.
 - **Paid stars belong to the scramble,** and outlast its attempt. A dish that's plated at random avoids the scrambles that have been paid for, unless nearly all have.
-- **An attempt that's unreadable or impossible is dropped alone.** If the browser won't save, the page says so, keeps everything until it's closed, and tries again at the next save.
+- **An attempt that's unreadable or impossible is dropped alone.** That includes one with more than 16,777,216 notches, which a crank can't count. If the browser won't save, the page says so, keeps everything until it's closed, and tries again at the next save.
 - **Of two tabs on one dish, the one that moved last is kept.** Choosing a paddle or taking a hint isn't a move, and nor is "Stir it up", so those never replace another tab's moves.
 
-In any window from 320 by 320 up, the pot spans at least 70% of the shorter side, and no words lie on the cloth. In a small, squarish one the title comes last, and the page scrolls.
+In any window from 320 by 320 up, the pot spans at least 70% of the shorter side, and no words lie on the cloth. No button is covered or out of reach. In a small, squarish one the title comes last, and the page scrolls. Each paddle's rim is an unbroken line in its knob's color, and the chosen one's is bolder.
 
 ## The rules
 
@@ -45,18 +45,26 @@ Each speck is at a whole-number point. The points around a hub are sorted into r
 
 **Proved of the game,** for every dish and seed, and whatever the player does:
 - A dish is won exactly when every speck is at its home in the picture, whichever turns took it there. The player's turns are made a notch at a time, so none can jump over the win.
-- A dish has the paddles and the number of hidden turns that the menu gives it. Each hidden turn is of 3 to 7 notches, on a paddle that has a crank.
+- A dish has the paddles and the number of hidden turns that the menu gives it, and those turns are its seed's, whether it's new or resumed from any attempt at all. Each hidden turn is of 3 to 7 notches, on a paddle that has a crank.
 - The puzzle's specks are always just where the hidden turns, and then the player's listed moves, take the picture's, and in play those are the specks that the scene is given. There are no moves until the stirring is over.
 - Only a find divides the windings in a row of one paddle, and no winding changes a move that a find has ended. Reversing any other last move, or one whose Undo has begun, takes just that one off the list, at once or a notch at a time. Reversing them all, however finds have divided them, puts every speck back where the hidden turns left it.
 - Found is counted afresh on each step of play that leaves the paddles still. A step chimes for a find just when Found rises, and then once, with a sparkle on the chosen paddle. The count is none if the stew's turns are just the hidden ones, and all if it has no turns left. The counts between are only tested.
 - No stirring can ruin a dish. The stew keeps a list of turns, all of this pot's paddles, and reversing those brings every speck home.
-- Asking for a hint in play gives one, unless a crank that was still moving wins the dish. A hint reverses a turn of that list which no later one overlaps, and following it, at once or a notch at a time, leaves one turn fewer. No turn of another paddle can end a hint that you've paid for.
-- A hint costs at most one star. It's free if the last hidden turn that's counted as left has been paid for, or if none is, and always on the first dish.
+- Asking for a hint in play gives one, unless a crank that was still moving wins the dish. A hint reverses a turn of that list which no later one overlaps, and following it, at once or a notch at a time, leaves one turn fewer. A half-followed hint stays on its turn, with just the notches that are left. No turn of another paddle can end a hint that you've paid for.
+- A hint costs at most one star. It's free if the last hidden turn that's counted as left has been paid for, or if none is, or if one of the player's listed finds had undone it, and always on the first dish.
 - Recording a dish's stars keeps the better of the old and the new, and changes no other dish's.
+
+**Proved of leftovers and links:**
+- A game has an attempt from "Stir it up" until it's served. Each step of play that leaves the paddles still notes it afresh, and any other step that doesn't serve the dish leaves it alone.
+- If a game's attempt is resumed, it has the same specks, moves, list of turns, hint and chosen paddle, and is in play with no lid, sparkle or chime. That a real attempt is never refused is only tested, and so are its finds and knobs.
+- Start over leaves no moves and no hint that was asked for, with the same scramble and the same stars. Taking in earlier payments marks just those hidden turns as paid, and gives no star back.
+- In choosing between two tabs' attempts at a dish, a move is always kept. No other change replaces the other tab's moves, or brings back an attempt that it has ended.
+- Given which dishes have attempts and stars, the menu lists just those that it should.
+- A link that's accepted is for the dish and the seed that it spells out, and they're in range. That every such link is accepted is only tested.
 
 The proofs are about calls that return. That moving one speck never panics is proved too, but that the rest of the game doesn't is only tested.
 
-**Checked on every call:** a new puzzle isn't already solved. `Puzzle.new` panics if its hidden turns leave every speck at home, and the rule about winning rests on that check. That no seed sets it off is only tested.
+**Checked on every call:** a new puzzle isn't already solved. `Puzzle.new` panics if its hidden turns leave every speck at home, and `Game.resume` refuses an attempt whose moves do. The rule about winning rests on those checks. That no seed sets the first off is only tested.
 
 **Only tested:**
 - That a turn moves specks the right way and about the right distance, and that paddles which are apart are counted so.
@@ -64,11 +72,13 @@ The proofs are about calls that return. That moving one speck never panics is pr
 - That the lid comes off and play begins, and that the pointer and each key become the right turns.
 - That Undo winds the right crank back, and that a hint's words name its turn.
 - Against slow models, in every pot: which hidden turns count as undone, which move a find ends, that a hint leads through just what's in the way and ends with its hidden turn, and that nobody pays for their own moves.
-- That what the tips say of the hidden turns is true, and that the menu loses no moves unasked.
+- That what the tips say of the hidden turns is true, and that no button or link loses moves unasked.
+- That all play after coming back goes as it would have, against a game that never left, in every pot.
+- All that goes through the browser: what's saved and read back, which dish opens, that payments outlast reloads, links and new starts, two tabs, storage that's full or spoiled, the address bar and the clipboard.
 - That the replay shows the hidden turns and ends at the picture. It stirs a stew of its own, through the cranks, and no claim ties that one to the puzzle.
-- Streaks and Crease, that the paddle which sparkles is the one that made the find, saving, and the other sounds.
+- Streaks and Crease, that the paddle which sparkles is the one that made the find, that the first dish begins with the hinted paddle chosen, and the other sounds.
 - The layout, in 144 windows from 320 to 1650 pixels a side. In seven small ones, the pixels behind the words are checked for cloth.
-- What's drawn. Tests read the page's words, and look at its pixels for the vegetables, specks, paddles, hints, sparkles, lid, steam and crockery. Between notches, and in the shape of each streak, the picture follows a floating-point copy of the stirring, which never feeds back into the rules.
+- What's drawn. Tests read the page's words, and look at its pixels for the vegetables, specks, paddles, rims, hints, sparkles, lid, steam and crockery. Between notches, and in the shape of each streak, the picture follows a floating-point copy of the stirring, which never feeds back into the rules.
 
 It has only been run on Chromium's software GPU, and nobody has listened to the sounds.
 
@@ -123,8 +133,8 @@ It's all in site/src.
 
 - rules/ has the whole-number rules and their proofs. Start with rings.stet, and then paddles.stet and stew.stet.
 - food/ shapes the ingredients, and lays them out as pictures.
-- play/ has the cranks, the menu, and game.stet, which takes a dish from start to finish.
+- play/ has the cranks, the menu, and game.stet, which takes a dish from start to finish. attempt.stet has what's saved of one. Resuming makes each listed move again, so hundreds of them take a few seconds.
 - scene/ draws a game. There are no images, since shaders cut out every shape.
-- The files beside them are the page, whose state is in kitchen.stet.
+- The files beside them are the page, whose state is in kitchen.stet. fridge.stet keeps the attempts and payments, and address.stet has the link.
 
-The page uses Stet's look, icons, dialog, tooltips and shortcuts. It leaves out extra/undo, which restores a copy of the old value, because here Undo winds the paddle back where you can watch it. It leaves out toasts, since they'd cover the pot, and one line of advice says all that's needed.
+The page uses Stet's look, icons, dialog, tooltips and shortcuts. It leaves out extra/undo, which restores a copy of the old value, because here Undo winds the paddle back where you can watch it. It leaves out toasts, since they'd cover the pot, and a line above the advice says all that's needed.
