@@ -205,7 +205,10 @@ pub action start_over() {
 
   play((edit it) => it.finish_turning())
   detail = "You'll lose your moves, and the stew will be as it was stirred. Paid stars stay paid."
-  if has_moves(@game.attempt) and not await ask("Start over?", detail, "Take back my moves") { return }
+  if has_moves(@game.attempt) and not await ask("Start over?", detail, "Take back my moves") {
+    return
+  }
+
   play((edit it) => it.start_over())
 }
 

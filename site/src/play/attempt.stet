@@ -94,7 +94,8 @@ fn Attempt.is_level_with(self, other: Attempt?) -> Bool {
 // What the browser should keep for a dish, when a tab's attempt goes from `before` to `now`.
 // `stored` is what it has, which may be another tab's. The tab that moved last is kept.
 pub fn to_keep(stored: Attempt?, before: Attempt?, now: Attempt?) -> Attempt? {
-  spec has_moved = before is some(earlier) and not earlier.is_level_with(now)
+  spec has_moved =
+    before is some(earlier) and (earlier.seed != now?.seed or earlier.moves != now?.moves)
 
   // A move is always kept, and so is any change if no other tab has been at the dish.
   claim if has_moved or stored == before { result == now }
