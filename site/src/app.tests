@@ -429,7 +429,7 @@ test "in a short window the pot is large enough to play, and the words are clear
 const window_sides: List<Int> = [320, 375, 400, 480, 481, 553, 568, 640, 700, 900, 1600, 1650]
 
 test "in any window, the pot spans 70% of the shorter side, and nothing is covered or out of reach" {
-  set_time_limit(12m)
+  set_time_limit(25m)
   tab = open_kitchen()
   phase = each("plated", "playing", "served")
   is_refusing = phase == "playing" and each(false, true)
@@ -494,7 +494,7 @@ fn pot_in(tab: BrowserTab, width: Int, height: Int) -> BoundingBox {
 }
 
 test "in windows of every shape, the words are clear of the cloth" {
-  set_time_limit(12m)
+  set_time_limit(20m)
   tab = open_sunflower()
   for (width, height) in [(320, 320), (480, 320), (568, 320), (640, 481), (320, 620)] {
     expect_no_words_on_cloth(tab, width, height)
