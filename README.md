@@ -10,7 +10,7 @@ Drag around a paddle's hub to wind it, or use the arrow keys. The last turn leav
 
 ## A question for the owner
 
-**Are two seeds that hide the very same turns one scramble?** The second dish has only 72 scrambles, so it happens. They count as one here, since otherwise a link with the other seed would give back a star. So they share their payments, and a link to either resumes an attempt at the other.
+**Can a scramble that has already cost a star be served by eye?** Take a hint, serve the dish, open its link again, and solve it with no Crease and no hint. Serving by eye earns three stars, but no link or new start may give back a paid star. The older rule is kept here, so that dish has two stars, and no eye. Stir afresh gives a scramble that can earn one.
 
 ## Finds, moves and hints
 
@@ -20,6 +20,14 @@ Drag around a paddle's hub to wind it, or use the arrow keys. The last turn leav
 - **A hint back to your own find is free,** for as long as Undo can return to that find.
 - **The first dish's hint is free,** and play begins with its paddle chosen.
 
+## Serving by eye
+
+- **Show Crease** is a switch that starts on, is the same for every dish and tab, and is remembered like Sound. While it's off, Crease has no number or bar, no tip mentions it, and its row just names the chosen paddle. It changes no speck, move, find or hint.
+- **A dish is served by eye** if, since "Stir it up", Crease was never on show and no hint was taken, not even a free one. It earns three stars, with an eye beside them. The first dish is a lesson, and is never served by eye. Nor is a scramble that has cost a star.
+- **One glance counts,** and Undo, Start over, a reload or another dish doesn't wipe out a glance or a hint. Only the next "Stir it up" does. Having the switch on does no harm while the dish is plated, under the lid, or in a hidden tab. But an attempt comes back straight into play, so resuming it with the switch on is a glance.
+- **Two tabs on one scramble share their glances and hints,** whichever moved last.
+- **The menu keeps a dish's eye for good,** however it's served later. Dishes that were served before there was a switch have none, and attempts from then can't earn one, since Crease was on show.
+
 ## Leftovers and links
 
 - **Each dish keeps one attempt,** from "Stir it up" until it's served. It comes back straight into play, as it was when the paddles were last still. Ordering a dish resumes its attempt, and asks nothing.
@@ -28,6 +36,7 @@ Drag around a paddle's hub to wind it, or use the arrow keys. The last turn leav
 - **Start over** takes back every move and ends any hint. **Stir afresh** throws the attempt out, and plates another scramble. Each asks first if there are moves.
 - **Copy link** gives an address such as `?dish=3&seed=0`, for dishes 1 to 9999 and seeds 0 to 999999999, in digits alone. Opening it resumes that scramble, or else plates it in place of the dish's attempt, after asking if that has moves. The link stays in the address bar only while its dish is plated, and other parameters are left alone.
 - **Paid stars belong to the scramble,** and outlast its attempt. A dish that's plated at random avoids the scrambles that have been paid for, unless nearly all have.
+- **Two seeds that hide the very same turns are one scramble.** They share their payments, and a link to either resumes an attempt at the other.
 - **An attempt that's unreadable or impossible is dropped alone.** That includes one with more than 16,777,216 notches, which a crank can't count. If the browser won't save, the page says so, keeps everything until it's closed, and tries again at the next save.
 - **Of two tabs on one dish, the one that moved last is kept.** Choosing a paddle or taking a hint isn't a move, and nor is "Stir it up", so those never replace another tab's moves.
 
