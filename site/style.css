@@ -60,7 +60,7 @@ main > footer > p.notice { font: 600 0.85rem/1.25 var(--font-sans); color: #ffc9
   gap: 0.4rem;
   font-size: 0.85rem;
 }
-.readout > :last-child { text-align: right; font-variant-numeric: tabular-nums; }
+.readout > :last-child { grid-column: 3; text-align: right; font-variant-numeric: tabular-nums; }
 .gauge, .pips { height: 0.6rem; }
 .gauge { border-radius: 1rem; background: #ffffff1f; }
 .gauge div {
@@ -76,8 +76,13 @@ main > footer > p.notice { font: 600 0.85rem/1.25 var(--font-sans); color: #ffc9
 .pips .found { background: #8fd43c; }
 .buttons { display: flex; gap: 0.5rem; }
 .buttons button { flex: 1; min-height: 2.6rem; }
+
+/* In a narrow row the words take two lines, so that it's no taller. */
 .buttons.minor { gap: 0.25rem; }
-.buttons.minor button { min-height: 1.9rem; padding: 0 0.2rem; font-size: 0.75rem; }
+.buttons.minor :is(button, label) { min-height: 1.9rem; font-size: 0.75rem; line-height: 1.1; }
+.buttons.minor button { padding: 0 0.2rem; white-space: normal; }
+.buttons.minor label { flex: 0 0 min-content; display: flex; align-items: center; gap: 0.3rem; margin-left: auto; }
+.buttons.minor input { flex: none; margin: 0; }
 
 nav { position: absolute; top: 1rem; right: 1rem; display: flex; gap: 0.4rem; }
 nav button { border-radius: 50%; width: 2.5rem; height: 2.5rem; }
@@ -121,6 +126,13 @@ dialog :is(li, p) { margin-top: 0.5rem; }
 .dishes strong { font: 600 1.1rem var(--font-heading); }
 .dishes .stars { grid-area: 1 / 2 / 3; align-self: center; }
 .dishes .attempt { font-size: 0.85rem; color: #8fd43c; }
+
+/* Where there's height to spare beside the pot, the switch has a line of its own. */
+@media (height >= 36rem) and (aspect-ratio > 1) and (width >= calc(17rem + 75vh)) {
+  main > footer { min-height: 21.2rem; }
+  .buttons.minor { flex-wrap: wrap; }
+  .buttons.minor label { flex: none; gap: 0.5rem; margin: 0 50% 0 0; font-size: 0.85rem; }
+}
 
 /* On a phone that's held sideways, there's only room for the plate on the far side of the pot. */
 @media (height <= 30rem) {

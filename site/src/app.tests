@@ -391,7 +391,7 @@ fn pot_width(tab: BrowserTab) -> F64 {
   min(box.width, box.height) * 2200.0 / 2260.0
 }
 
-const all_words = "main > header > *, main > footer > p, .readout > span"
+const all_words = "main > header > *, main > footer > p, .readout > span, main label"
 
 // The bare table is dark everywhere, and the cloth's checks are red or pale.
 fn expect_no_words_on_cloth(tab: BrowserTab, width: Int, height: Int) {
@@ -454,7 +454,7 @@ test "in any window, the pot spans 70% of the shorter side, and nothing is cover
 
 fn layout_fault(tab: BrowserTab, width: F64, height: F64) -> Text? {
   if pot_width(tab) < 0.7 * min(width, height) { return "the pot is too small" }
-  if tab.overflows_horizontally(css("html, .readout > span, .buttons button")) {
+  if tab.overflows_horizontally(css("html, .readout > span, .buttons > *")) {
     return "something is too wide"
   }
 
@@ -486,6 +486,17 @@ test "the pot stays put as the buttons of play appear" {
   plated = windows.map(((width, height)) => pot_in(tab, width, height))
   stir(tab)
   expect windows.map(((width, height)) => pot_in(tab, width, height)) == plated
+}
+
+// If it moved, it would wind a paddle that's held.
+test "the pot stays put as Crease is switched off, though the tip changes" {
+  set_time_limit(12m)
+  tab = open_kitchen(address: "/?dish={each(3, 5)}&seed=0")
+  stir(tab)
+  windows = [(320, 320), (320, 620), (375, 553), (375, 667), (390, 780), (568, 320), (900, 600)]
+  with_crease = windows.map(((width, height)) => pot_in(tab, width, height))
+  tab.click("Show Crease")
+  expect windows.map(((width, height)) => pot_in(tab, width, height)) == with_crease
 }
 
 fn pot_in(tab: BrowserTab, width: Int, height: Int) -> BoundingBox {

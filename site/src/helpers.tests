@@ -136,3 +136,35 @@ pub fn around_hub(knob: Str, notches: F64, distance: F64) -> (F64, F64) {
   angle = (notches * 30.0).to_radians()
   ((if knob == "blue" { -338.0 } else { 338.0 }) + distance * angle.sin(), -distance * angle.cos())
 }
+
+// It hides pink 5 counterclockwise, blue 5 counterclockwise, and then yellow 7 clockwise.
+pub const sunflower = "/?dish=3&seed=0"
+
+pub fn gauge(tab: BrowserTab, name: Str) -> Text {
+  tab.texts(css("#{name} > :last-child")).join("")
+}
+
+// Chooses a paddle and winds it by the keys, and waits until it's still.
+pub fn wind(tab: BrowserTab, knob: Str, notches: Int) {
+  for _ in 0..7 {
+    if (gauge(tab, "crease") + gauge(tab, "paddle")).starts_with(knob) { break }
+    tab.press("down")
+  }
+
+  press_keys(tab, List.filled(notches.abs(), if notches > 0 { "right" } else { "left" }))
+  wait(1s)
+}
+
+pub fn press_undo(tab: BrowserTab) {
+  tab.click("Undo")
+  wait(2s)
+}
+
+pub fn serve_sunflower(tab: BrowserTab) {
+  for (knob, notches) in [("yellow", -7), ("blue", 5), ("pink", 5)] { wind(tab, knob, notches) }
+}
+
+pub fn stars_won(tab: BrowserTab) -> Int {
+  expect tab.is_visible("Next dish")
+  tab.count(css("footer .won"))
+}

@@ -2,6 +2,7 @@
 import json
 import shading { Vec2 }
 import storage
+import tab
 import widgets/dialog
 import ./address
 import ./fridge
@@ -21,7 +22,10 @@ pub live progress =
   storage.slot("progress", Progress {}, shows_notice: false, on.outside_change: save_stars())
 
 pub live has_sound = storage.slot("sound", true, shows_notice: false)
-pub live wont_save = fridge.has_failed or @progress.has_failed or @has_sound.has_failed
+pub live shows_crease = storage.slot("show-crease", true, shows_notice: false)
+
+pub live wont_save =
+  fridge.has_failed or @progress.has_failed or @has_sound.has_failed or @shows_crease.has_failed
 
 // The stars that have been won in this tab, by dish.
 var won = Map<Size, Stars>()
@@ -127,8 +131,23 @@ fn new_seed(number: Size, unlike: [Turn] = []) -> Seed {
 
 // Every change to a game goes through here, so that none is left unsaved.
 fn play(change: fn(edit Game)) {
+  @game.show_crease(@shows_crease.value)
   change(edit @game)
   if @game.attempt != @kept { save(replace(edit @kept, @game.attempt)) }
+}
+
+// The game hears of the switch with each change, but Crease can't wait for a frame that may not
+// come.
+fn heed_switch() {
+  play((edit _) => {})
+}
+
+// Nothing is on show in a hidden tab.
+task follow_switch {
+  run while tab.visible
+  restart on @shows_crease.value
+
+  heed_switch()
 }
 
 fn save(before: Attempt?) {
@@ -148,6 +167,7 @@ fn save(before: Attempt?) {
 
   save_stars()
   if @has_sound.has_failed { @has_sound.set(@has_sound.value) }
+  if @shows_crease.has_failed { @shows_crease.set(@shows_crease.value) }
 }
 
 // A save may be refused, or be overwritten by another tab's that comes at the same moment. Once one
@@ -163,6 +183,7 @@ fn save_stars() {
 fn switch_to(take next: Game) {
   @kept = next.attempt
   @game = next
+  heed_switch()
   address.drop_link()
   if @kept is not none { fridge.set_last_played(@game.number) }
 }
@@ -175,6 +196,8 @@ pub fn step(seconds: F32) {
 }
 
 pub fn toggle_sound() { @has_sound.set(not @has_sound.value) }
+
+pub fn show_crease(is_on: Bool) { @shows_crease.set(is_on) }
 
 pub fn press(at: Vec2) { play((edit it) => it.press(at)) }
 

@@ -4,7 +4,7 @@ import test_tabs { BrowserTab, css, open_blank_tab, wait }
 import ./address { Copier }
 import ./helpers {
   follow_hint, hold_and_wind, hue_at, look, open_kitchen, order, panel_words, press_keys, read_hint,
-  reload, stir, visit, advice,
+  reload, stir, visit, advice, gauge, press_undo, serve_sunflower, stars_won, sunflower, wind,
 }
 import ./play/knobs { Knob }
 
@@ -66,31 +66,10 @@ test "stars and sound that were saved before there were attempts carry over" {
     == [3, 0, 2]
 }
 
-// It hides pink 5 counterclockwise, blue 5 counterclockwise, and then yellow 7 clockwise.
-const sunflower = "/?dish=3&seed=0"
-
 fn stir_link(address: Str = sunflower) -> BrowserTab {
   tab = open_kitchen(address: address)
   stir(tab)
   tab
-}
-
-fn gauge(tab: BrowserTab, name: Str) -> Text { tab.texts(css("#{name} > :last-child")).join("") }
-
-// Chooses a paddle and winds it by the keys, and waits until it's still.
-fn wind(tab: BrowserTab, knob: Str, notches: Int) {
-  for _ in 0..7 {
-    if gauge(tab, "crease").starts_with(knob) { break }
-    tab.press("down")
-  }
-
-  press_keys(tab, List.filled(notches.abs(), if notches > 0 { "right" } else { "left" }))
-  wait(1s)
-}
-
-fn press_undo(tab: BrowserTab) {
-  tab.click("Undo")
-  wait(2s)
 }
 
 fn is_plated(tab: BrowserTab, title: Str) -> Bool {
@@ -174,15 +153,6 @@ test "a link that isn't a dish says so and changes nothing, and other parameters
   stir(tab)
   wind(tab, "pink", 7)
   expect gauge(tab, "found") == "1 of 3" and tab.address() == "/?from=chat"
-}
-
-fn serve_sunflower(tab: BrowserTab) {
-  for (knob, notches) in [("yellow", -7), ("blue", 5), ("pink", 5)] { wind(tab, knob, notches) }
-}
-
-fn stars_won(tab: BrowserTab) -> Int {
-  expect tab.is_visible("Next dish")
-  tab.count(css("footer .won"))
 }
 
 test "a hint outlasts a reload, and its star stays paid after the dish is served" {

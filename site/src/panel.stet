@@ -15,7 +15,7 @@ live phase = kitchen.game.phase
 live words = advice.for_game(kitchen.game)
 live streak_length = kitchen.game.streak_length
 live knob = Knob.all[kitchen.game.controls.chosen]
-live crease = kitchen.game.crease
+live crease = kitchen.game.crease_on_show()
 live found = kitchen.game.puzzle.found
 live stars = kitchen.game.puzzle.stars()
 live can_undo = not kitchen.game.puzzle.moves.is_empty()
@@ -82,6 +82,15 @@ view MinorButtons() {
       <button on.click={kitchen.stir_afresh()}>"Stir afresh"</button>
     }
     if @number < linked_dishes { <button on.click={await copy_link()}>"Copy link"</button> }
+    <label>
+      <input
+        type="checkbox"
+        role="switch"
+        checked={kitchen.shows_crease.value}
+        on.change={kitchen.show_crease(checked)}
+      />
+      "Show Crease"
+    </label>
   </div>
   if @refused is some(link) {
     <Dialog aria-label="Copy this link" on.close={@refused = none}>
@@ -103,11 +112,15 @@ view Gauges() {
       <div class="gauge"><div style.width="{@percent}%"></div></div>
       <span>"×{@streak_length.to_fixed(2)}"</span>
     </div>
-    <div class="readout" id="crease">
-      <span>"Crease"</span>
-      <div class="gauge"><div style.width="{@crease}%"></div></div>
-      <span>"{@knob.name} {@crease}"</span>
-    </div>
+    if @crease is some(crease) {
+      <div class="readout" id="crease">
+        <span>"Crease"</span>
+        <div class="gauge"><div style.width="{crease}%"></div></div>
+        <span>"{@knob.name} {crease}"</span>
+      </div>
+    } else {
+      <div class="readout" id="paddle"><span>"Paddle"</span><span>{@knob.name}</span></div>
+    }
     <div class="readout" id="found">
       <span>"Found"</span>
       <div class="pips">

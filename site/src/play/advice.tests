@@ -24,6 +24,7 @@ fn is_borne_out(words: Str, hidden: [Turn]) -> Bool {
 
   // These say nothing of the hidden turns. Any other tip needs a line above.
   words.contains("Crease")
+    or words.contains("line up")
     or words.contains("Undo puts it back")
     or words.contains("nothing has bent")
 }
@@ -31,6 +32,14 @@ fn is_borne_out(words: Str, hidden: [Turn]) -> Bool {
 test "what a dish's tip says of its hidden turns is true" (seed: Int) {
   for number in 1..=menu.course_count {
     dish = menu.dish(number)
-    expect is_borne_out(tip(number), dish.stirrer.scramble(dish.turn_count, seed))
+    for shows_crease in [true, false] {
+      expect is_borne_out(tip(number, shows_crease), dish.stirrer.scramble(dish.turn_count, seed))
+    }
   }
+}
+
+test "no tip mentions Crease while it's switched off, and the other tips stay as they are" {
+  number = each(0..30)
+  expect not tip(number, false).lower_ascii().contains("crease")
+  expect tip(number, true).contains("Crease") or tip(number, false) == tip(number, true)
 }

@@ -30,8 +30,8 @@ pub data Find { crank: Int, seconds_ago: F32 = 0 }
 // `showpiece` is the stew that's seen outside the puzzle itself, and `script` has the turns that a
 // replay has yet to give it. `crispness` goes from 0 for specks
 // to 1 for whole vegetables, and `lid` from 0 when it's out of sight to 1 when it's on the pot.
-// In play, `crease` is measured at the chosen paddle's rim. `attempt` is how things stood when the
-// paddles were last still.
+// In play, `crease` is measured at the chosen paddle's rim, and the page only gets it by way of
+// `crease_on_show`. `attempt` is how things stood when the paddles were last still.
 pub type Game {
   pub readonly number: Size,
   pub readonly seed: Seed,
@@ -43,9 +43,10 @@ pub type Game {
   pub readonly crispness: F32 = 1,
   pub readonly lid: F32 = 0,
   pub readonly streak_length: F64,
-  pub readonly crease: Int,
+  pub readonly shows_crease: Bool = false,
   pub readonly latest_find: Find? = none,
   pub readonly attempt: Attempt? = none,
+  crease: Int,
   showpiece: Stew,
   script: List<Turn> = [],
   cues: List<Cue> = [],
@@ -159,6 +160,10 @@ pub fn Game.visible_stew(self) -> read Stew {
   if @phase is :stirring | :playing { @puzzle.stew } else { @showpiece }
 }
 
+pub fn Game.crease_on_show(self) -> Int? {
+  if @shows_crease and @phase == :playing { @crease } else { none }
+}
+
 // The first dish is a lesson, so its hint is always on, and free.
 pub fn Game.hint(self) -> Turn? {
   claim if result is some(turn) {
@@ -232,6 +237,13 @@ pub fn Game.start_over(edit self) {
   (@streak_length, @latest_find) = (streaks.length(@puzzle.stew), none)
   @measure_crease()
   @note_attempt()
+}
+
+pub fn Game.show_crease(edit self, is_on: Bool) {
+  // The switch changes no speck, move, find or hint.
+  claim identical(self, Game { ..old self, shows_crease: is_on })
+
+  @shows_crease = is_on
 }
 
 pub fn Game.add_paid(edit self, paid: [Size]) {
