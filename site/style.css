@@ -93,13 +93,15 @@ nav button, .buttons button:not(.primary) {
 }
 :is(nav, .buttons) button:not(.primary, :disabled):hover { background: #4a2c18; }
 
-.stars { display: flex; gap: 0.1em; color: #8a7058; }
+.stars, .stars > span { display: flex; gap: 0.1em; color: #8a7058; }
 .stars svg { width: 1em; height: 1em; }
 .stars .won svg { color: #ffc93c; fill: currentColor; }
+.stars .eye { align-items: center; margin-inline: 0.2em; color: #5cc8d7; }
 footer > .stars { font-size: 2.2rem; line-height: 1; }
-footer > .stars .won { animation: pop 0.5s 0.3s backwards cubic-bezier(0.3, 1.8, 0.6, 1); }
+footer > .stars :is(.won, .eye) { animation: pop 0.5s 0.3s backwards cubic-bezier(0.3, 1.8, 0.6, 1); }
 footer > .stars .won:nth-child(2) { animation-delay: 0.5s; }
 footer > .stars .won:nth-child(3) { animation-delay: 0.7s; }
+footer > .stars .eye { animation-delay: 0.9s; }
 @keyframes pop { from { scale: 0; } }
 
 dialog { width: 42rem; max-width: calc(100vw - 2rem); background: #2a1a10; color: var(--cream); }

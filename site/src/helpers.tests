@@ -1,6 +1,10 @@
 // What the page's tests share. Places are in the pot's units, and are found on the screen from the
 // box that the style sheet leaves for the pot.
+import json
 import test_tabs { BrowserTab, becomes_true, css, role, open_blank_tab, wait }
+import ./play/attempt { Attempt }
+import ./play/knobs { Knob }
+import ./play/menu
 
 pub type Hue = orange | green | white | brown | teal | red | yellow | blue | pink | other
 
@@ -162,6 +166,18 @@ pub fn press_undo(tab: BrowserTab) {
 
 pub fn serve_sunflower(tab: BrowserTab) {
   for (knob, notches) in [("yellow", -7), ("blue", 5), ("pink", 5)] { wind(tab, knob, notches) }
+}
+
+// The scramble is found from what's been saved, and has to be a new one.
+pub fn serve_another_sunflower(tab: BrowserTab) {
+  seed = json.try_decode<Attempt>(tab.stored(:local, "attempt/3") else "")?.seed
+    else panic("it wasn't saved")
+  dish = menu.dish(2)
+  expect dish.scramble(seed) != dish.scramble(0)
+  for turn in reverse dish.scramble(seed) {
+    knob = Knob.all[dish.stirrer.paddles().find(turn.paddle) else panic("no such paddle")]
+    wind(tab, knob.name, -turn.notches)
+  }
 }
 
 pub fn stars_won(tab: BrowserTab) -> Int {

@@ -4,9 +4,9 @@ import test_tabs { BrowserTab, css, open_blank_tab, wait }
 import ./address { Copier }
 import ./helpers {
   follow_hint, hold_and_wind, hue_at, look, open_kitchen, order, panel_words, press_keys, read_hint,
-  reload, stir, visit, advice, gauge, press_undo, serve_sunflower, stars_won, sunflower, wind,
+  reload, stir, visit, advice, gauge, press_undo, serve_another_sunflower, serve_sunflower,
+  stars_won, sunflower, wind,
 }
-import ./play/knobs { Knob }
 
 with test_tabs
 
@@ -346,15 +346,7 @@ test "Start over takes back the moves but not the star, and Stir afresh is worth
   tab.click("Stir afresh")
   expect not has_dialog(tab) and is_plated(tab, "Sunflower Hotpot") and read_menu(tab).1 == []
   stir(tab)
-  seed = json.try_decode<Attempt>(tab.stored(:local, "attempt/3") else "")?.seed
-    else panic("it wasn't saved")
-  dish = menu.dish(2)
-  expect dish.scramble(seed) != dish.scramble(0)
-  for turn in reverse dish.scramble(seed) {
-    knob = Knob.all[dish.stirrer.paddles().find(turn.paddle) else panic("no such paddle")]
-    wind(tab, knob.name, -turn.notches)
-  }
-
+  serve_another_sunflower(tab)
   expect stars_won(tab) == 3
 }
 

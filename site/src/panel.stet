@@ -18,6 +18,7 @@ live knob = Knob.all[kitchen.game.controls.chosen]
 live crease = kitchen.game.crease_on_show()
 live found = kitchen.game.puzzle.found
 live stars = kitchen.game.puzzle.stars()
+live is_served_by_eye = kitchen.game.is_served_by_eye()
 live can_undo = not kitchen.game.puzzle.moves.is_empty()
 live has_hint = kitchen.game.hint() is not none
 
@@ -38,7 +39,7 @@ pub view Heading() {
 
 pub view Dashboard() {
   if @notice is some(notice) { <p role="alert" class="notice">{notice}</p> }
-  if @phase == :served { <StarRow count={@stars}/> }
+  if @phase == :served { <StarRow count={@stars} has_eye={@is_served_by_eye}/> }
   <p role="status">{@words}</p>
   if @phase == :playing { <Gauges/> }
   <div class="buttons">
@@ -131,10 +132,16 @@ view Gauges() {
   </div>
 }
 
-pub view StarRow(count: Int) {
-  <span class="stars" role="img" aria-label="{count} of 3 stars">
-    for k in 0..3 {
-      <span class.won={k < count}><Icon name={icons.star}/></span>
+// A screen reader doesn't look inside an image, so the eye is one of its own.
+pub view StarRow(count: Int, has_eye: Bool = false) {
+  <span class="stars">
+    <span role="img" aria-label="{count} of 3 stars">
+      for k in 0..3 {
+        <span class.won={k < count}><Icon name={icons.star}/></span>
+      }
+    </span>
+    if has_eye {
+      <span class="eye" role="img" aria-label="Served by eye"><Icon name={icons.eye}/></span>
     }
   </span>
 }

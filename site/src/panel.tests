@@ -1,8 +1,8 @@
-// The switch for Crease.
-import test_tabs { BrowserTab, css, wait }
+// The switch for Crease, and serving by eye.
+import test_tabs { BrowserTab, becomes_true, css, role, wait }
 import ./helpers {
   advice, gauge, hold_and_wind, open_kitchen, order, panel_words, press_keys, read_hint, reload,
-  stir, sunflower, wind,
+  stir, sunflower, wind, press_undo, serve_another_sunflower, serve_sunflower, stars_won, visit,
 }
 
 with test_tabs
@@ -71,4 +71,122 @@ test "the switch leaves a hint, and a paddle that's held, as they are" {
   }
 
   expect panel_words(tab) == before
+}
+
+fn stir_without_crease(address: Str = sunflower) -> BrowserTab {
+  tab = open_kitchen(address: address)
+  tab.click("Show Crease")
+  stir(tab)
+  tab
+}
+
+// The stars of the dish that's been served, and whether it has an eye, as its words must agree.
+fn award(tab: BrowserTab) -> (Int, Bool) {
+  has_eye = tab.is_visible(role(:img, "Served by eye"))
+  expect advice(tab).starts_with(if has_eye { "Served by eye! " } else { "Served! " })
+  (stars_won(tab), has_eye)
+}
+
+fn start_over(tab: BrowserTab) {
+  tab.click("Start over")
+  tab.click("Take back my moves")
+}
+
+test "a dish that's served with no Crease and no hint earns an eye" {
+  set_time_limit(12m)
+  tab = stir_without_crease()
+  serve_sunflower(tab)
+  expect advice(tab) == "Served by eye! Every speck is home, after 3 moves."
+  expect award(tab) == (3, true)
+
+  // It's too late for the switch to matter.
+  tab.click("Show Crease")
+  tab.click("Replay")
+  expect becomes_true(30s, () => tab.is_enabled("Replay"))
+  expect award(tab) == (3, true)
+}
+
+test "one glance at Crease costs the eye, and Start over doesn't wipe it out" {
+  set_time_limit(12m)
+  tab = stir_without_crease()
+  wind(tab, "yellow", -7)
+  tab.click("Show Crease")
+  expect (gauge(tab, "crease"), gauge(tab, "found")) == ("yellow 9", "1 of 3")
+  tab.click("Show Crease")
+  start_over(tab)
+  serve_sunflower(tab)
+  expect advice(tab) == "Served! Every speck is home, after 3 moves." and award(tab) == (3, false)
+}
+
+test "a free hint costs the eye" {
+  set_time_limit(12m)
+  tab = stir_without_crease()
+  wind(tab, "yellow", -7)
+  wind(tab, "yellow", -2)
+  tab.click("Hint")
+  expect read_hint(tab) == ("yellow", 2)
+  for (knob, notches) in [("yellow", 2), ("blue", 5), ("pink", 5)] { wind(tab, knob, notches) }
+  expect award(tab) == (3, false)
+}
+
+test "Undo and Start over are allowed" {
+  set_time_limit(12m)
+  tab = stir_without_crease()
+  wind(tab, "pink", 1)
+  press_undo(tab)
+  wind(tab, "yellow", -7)
+  start_over(tab)
+  serve_sunflower(tab)
+  expect advice(tab) == "Served by eye! Every speck is home, after 3 moves."
+  expect award(tab) == (3, true)
+}
+
+test "Stir afresh gives another chance of an eye" {
+  set_time_limit(12m)
+  tab = open_kitchen(address: sunflower)
+  stir(tab)
+  tab.click("Show Crease")
+  tab.click("Stir afresh")
+  stir(tab)
+  serve_another_sunflower(tab)
+  expect award(tab) == (3, true)
+}
+
+test "the first dish is never served by eye, but a later one is" {
+  set_time_limit(12m)
+  tab = stir_without_crease(address: "/?dish=1&seed=0")
+  wind(tab, "blue", 5)
+  expect award(tab) == (3, false)
+  visit(tab, "/?dish=5&seed=0")
+  stir(tab)
+  expect advice(tab).starts_with("Streaks can lead") and not advice(tab).contains("Crease")
+  for (knob, notches) in [("yellow", -5), ("blue", 5), ("pink", 3), ("yellow", -4)] {
+    wind(tab, knob, notches)
+  }
+
+  expect advice(tab) == "Served by eye! Every speck is home, after 4 moves."
+}
+
+test "the switch does no harm under the lid, but does once the lid is off" {
+  set_time_limit(12m)
+  tab = open_kitchen(address: sunflower)
+  tab.click("Stir it up")
+  is_in_time = each(true, false)
+  wait(if is_in_time { 2500ms } else { 4s })
+  expect has_crease(tab) != is_in_time
+  tab.click("Show Crease")
+  wait(2s)
+  serve_sunflower(tab)
+  expect award(tab) == (3, is_in_time)
+}
+
+test "a link can't win back a paid star by serving its scramble by eye" {
+  set_time_limit(12m)
+  tab = stir_without_crease()
+  tab.click("Hint")
+  serve_sunflower(tab)
+  visit(tab, sunflower)
+  stir(tab)
+  serve_sunflower(tab)
+  expect award(tab) == (2, false)
 }

@@ -11,7 +11,10 @@ pub fn for_game(game: Game) -> Text {
     :covering | :stirring => "No peeking…"
     :playing => tip(game.number, game.shows_crease)
     :replaying => "Here's what happened under the lid, and how it comes undone."
-    :served => "Served! Every speck is home, after {game.puzzle.moves.size.with_noun("move")}."
+    :served => {
+      cheer = if game.is_served_by_eye() { "Served by eye!" } else { "Served!" }
+      "{cheer} Every speck is home, after {game.puzzle.moves.size.with_noun("move")}."
+    }
   }
 }
 

@@ -31,7 +31,8 @@ pub data Find { crank: Int, seconds_ago: F32 = 0 }
 // replay has yet to give it. `crispness` goes from 0 for specks
 // to 1 for whole vegetables, and `lid` from 0 when it's out of sight to 1 when it's on the pot.
 // In play, `crease` is measured at the chosen paddle's rim, and the page only gets it by way of
-// `crease_on_show`. `attempt` is how things stood when the paddles were last still.
+// `crease_on_show`. `attempt` is how things stood when the paddles were last still. The dish can be
+// served by eye for as long as it `is_unaided`.
 pub type Game {
   pub readonly number: Size,
   pub readonly seed: Seed,
@@ -44,6 +45,7 @@ pub type Game {
   pub readonly lid: F32 = 0,
   pub readonly streak_length: F64,
   pub readonly shows_crease: Bool = false,
+  pub readonly is_unaided: Bool = false,
   pub readonly latest_find: Find? = none,
   pub readonly attempt: Attempt? = none,
   crease: Int,
@@ -92,6 +94,7 @@ pub fn Game.new(number: Size, seed: Seed, rings: Frozen<Rings>) -> Game {
   Game {
     number,
     seed,
+    is_unaided: number > 0,
     streak_length: streaks.length(puzzle.stew),
     crease: creases.sharpness(puzzle.stew.homes, puzzle.stew.specks, controls.crank().paddle),
     puzzle,
@@ -164,6 +167,8 @@ pub fn Game.crease_on_show(self) -> Int? {
   if @shows_crease and @phase == :playing { @crease } else { none }
 }
 
+pub fn Game.is_served_by_eye(self) -> Bool { @is_unaided and @phase is :served | :replaying }
+
 // The first dish is a lesson, so its hint is always on, and free.
 pub fn Game.hint(self) -> Turn? {
   claim if result is some(turn) {
@@ -220,6 +225,7 @@ pub fn Game.take_hint(edit self) {
   @finish_turning()
   if @phase == :playing and @hint() is none { @puzzle.take_hint() }
   turn = @hint() else return
+  @is_unaided = false
   @take_crank(@controls.crank_of(turn.paddle))
   @note_attempt()
 }
@@ -241,15 +247,19 @@ pub fn Game.start_over(edit self) {
 
 pub fn Game.show_crease(edit self, is_on: Bool) {
   // The switch changes no speck, move, find or hint.
-  claim identical(self, Game { ..old self, shows_crease: is_on })
+  claim identical(self, Game { ..old self, shows_crease: is_on, is_unaided: @is_unaided })
 
   @shows_crease = is_on
+  if is_on and @phase == :playing { @is_unaided = false }
 }
 
 pub fn Game.add_paid(edit self, paid: [Size]) {
   claim @puzzle.stars() <= old @puzzle.stars()
 
   if @number > 0 { @puzzle.add_paid(paid) }
+
+  // Serving by eye earns three stars, and nothing may give back one that's been paid.
+  if not @puzzle.bought.is_empty() { @is_unaided = false }
 }
 
 // Shows the hidden turns with the lid off, and then takes them back.
@@ -322,6 +332,7 @@ fn Game.enter(edit self, phase: Phase) {
   proved require if phase is :covering | :stirring { @puzzle.moves.is_empty() }
 
   (@phase, @phase_seconds) = (phase, 0)
+  if phase == :playing and @shows_crease { @is_unaided = false }
 }
 
 fn Game.rattle(edit self, since: F32) {

@@ -676,3 +676,70 @@ test "a find that's come back to sparkles after an Undo, but not for being resum
   press_undo(edit game)
   expect game.puzzle.found == 0 and game.puzzle.moves.is_empty()
 }
+
+fn serve_unasked(edit game: Game) {
+  game.release()
+  run_for(edit game, 3)
+  while game.puzzle.stew.next_turn_home() is some(turn) { wind_by_hand(edit game, turn) }
+}
+
+test "the switch changes no speck, move, find, hint or sound, whenever it's flipped" {
+  set_time_limit(4m)
+  number = each(0, 2, 7, 21)
+  var rng = random.new(number), same_rng = copy rng, flips = random.new(number + 1)
+  var steady = Game(number, 7, Frozen.of(Rings())), flipped = copy steady
+  for _ in 0..400 {
+    flipped.show_crease(flips.chance(0.5))
+    dabble(edit steady, edit rng)
+    dabble(edit flipped, edit same_rng)
+    cues = (steady.take_cues(), flipped.take_cues())
+    expect cues.0 == cues.1 and steady.latest_find == flipped.latest_find
+    expect_alike(steady, flipped)
+  }
+
+  expect steady.phase is :playing | :served
+}
+
+type Deed = stir | pass_time | wind(Bool) | next_paddle | undo | start_over | hint | switch(Bool)
+
+test "a dish is served by eye just if someone watching never saw Crease or a hint" (
+  deeds: List<Deed>,
+  is_lesson: Bool,
+) {
+  set_time_limit(12m)
+  var game = Game(if is_lesson { 0 } else { 1 }, 7, Frozen.of(Rings()))
+  var is_on = false, has_seen_aid = false
+  for deed in deeds + [:stir, :pass_time, :pass_time] {
+    match deed {
+      :stir => game.begin()
+      :pass_time => run_for(edit game, 2)
+      :wind(is_clockwise) => game.nudge(if is_clockwise { 1 } else { -1 })
+      :next_paddle => game.choose_along(1)
+      :undo => game.undo()
+      :start_over => game.start_over()
+      :hint => game.take_hint()
+      :switch(to) => {
+        is_on = to
+        game.show_crease(to)
+      }
+    }
+
+    has_crease = is_on and game.phase == :playing
+    expect (game.crease_on_show() is not none) == has_crease
+    if has_crease or game.hint() is not none { has_seen_aid = true }
+    expect not game.is_served_by_eye() or game.phase == :served
+  }
+
+  serve_unasked(edit game)
+  expect game.phase == :served and game.is_served_by_eye() == not has_seen_aid
+}
+
+test "asking for a hint as the winning turn settles gives none, so the dish is served by eye" {
+  var game = sunflower()
+  wind(edit game, :yellow, -7, sparkles: [:yellow])
+  wind(edit game, :blue, 5, sparkles: [:blue])
+  game.choose_along(1)
+  game.nudge(5)
+  game.take_hint()
+  expect game.is_served_by_eye() and game.puzzle.stars() == 3
+}
