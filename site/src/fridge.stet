@@ -54,9 +54,8 @@ pub fn keep(number: Size, attempt: Attempt?) {
   write(attempt_key(number), attempt.map(kept => json.encode(kept)))
 }
 
-// Two seeds can hide the same turns, so a scramble is known by those, as in "paid/3/1-5,0-5,2+7/".
-// A payment is just a key that's there, with the number of its hidden turn at the end.
-fn paid_prefix(number: Size, seed: Seed) -> Text {
+// Two seeds can hide the same turns, so a scramble is known by those, as in "3/1-5,0-5,2+7".
+fn scramble_name(number: Size, seed: Seed) -> Text {
   dish = menu.dish(number)
   paddles = dish.stirrer.paddles()
   turns = dish.scramble(seed).map(turn => {
@@ -64,8 +63,11 @@ fn paid_prefix(number: Size, seed: Seed) -> Text {
     "{paddle}{if turn.notches > 0 { "+" } else { "" }}{turn.notches}"
   })
 
-  "paid/{number + 1}/{turns.join(",")}/"
+  "{number + 1}/{turns.join(",")}"
 }
+
+// A payment is just a key that's there, with the number of its hidden turn at the end.
+fn paid_prefix(number: Size, seed: Seed) -> Text { "paid/{scramble_name(number, seed)}/" }
 
 // The hidden turns of a scramble that have cost a star, counting from 1.
 pub fn paid_for(number: Size, seed: Seed) -> List<Size> {
@@ -77,6 +79,16 @@ pub fn paid_for(number: Size, seed: Seed) -> List<Size> {
 
 pub fn pay(number: Size, seed: Seed, hidden_turn: Size) {
   write("{paid_prefix(number, seed)}{hidden_turn}", "paid")
+}
+
+// This key is there while a scramble has had no glance or hint since it was stirred up. It's apart
+// from the attempt, which another tab may overwrite, and a browser that's full can still remove it.
+fn unaided_key(number: Size, seed: Seed) -> Text { "unaided/{scramble_name(number, seed)}" }
+
+pub fn is_unaided(number: Size, seed: Seed) -> Bool { read(unaided_key(number, seed)) is not none }
+
+pub fn set_unaided(number: Size, seed: Seed, is_so: Bool) {
+  write(unaided_key(number, seed), if is_so { "so far" } else { none })
 }
 
 pub fn last_played() -> Size? { number_of(try read("last-played")) }

@@ -101,7 +101,10 @@ fn attempt_at(number: Size) -> Attempt? {
   if @progress.value.can_reach(number) { fridge.attempt_at(number, @rings) } else { none }
 }
 
-fn resumed(number: Size) -> Game? { Game.resume(number, try attempt_at(number), @rings) }
+fn resumed(number: Size) -> Game? {
+  attempt = try attempt_at(number)
+  Game.resume(number, attempt, @rings, is_unaided: fridge.is_unaided(number, attempt.seed))
+}
 
 // How many hidden turns have been found, for each dish that has an attempt.
 pub fn found_by_dish() -> Map<Size, Size> {
@@ -131,8 +134,10 @@ fn new_seed(number: Size, unlike: [Turn] = []) -> Seed {
 
 // Every change to a game goes through here, so that none is left unsaved.
 fn play(change: fn(edit Game)) {
+  was_unaided = @game.is_unaided
   @game.show_crease(@shows_crease.value)
   change(edit @game)
+  if was_unaided and not @game.is_unaided { fridge.set_unaided(@game.number, @game.seed, false) }
   if @game.attempt != @kept { save(replace(edit @kept, @game.attempt)) }
 }
 
@@ -152,11 +157,19 @@ task follow_switch {
 
 fn save(before: Attempt?) {
   number = @game.number
+  stored = attempt_at(number)
 
   // Serving is a change too, so the stars allow for what any tab has paid up to then.
   @game.add_paid(fridge.paid_for(number, @game.seed))
   for hidden_turn in @game.puzzle.bought { fridge.pay(number, @game.seed, hidden_turn) }
-  fridge.keep(number, to_keep(attempt_at(number), before, @kept))
+
+  // So does the eye, for glances and hints. "Stir it up" wipes those out, unless another tab has
+  // this scramble in play.
+  is_fresh =
+    before is none and stored.map(it => menu.dish(number).scramble(it.seed)) != @game.puzzle.hidden
+  if not is_fresh and not fridge.is_unaided(number, @game.seed) { @game.note_aid() }
+  fridge.set_unaided(number, @game.seed, @game.is_unaided)
+  fridge.keep(number, to_keep(stored, before, @kept))
 
   // A pointer that only passes over the pot chooses paddles, but that isn't playing.
   if before?.moves != @kept?.moves or before?.goal != @kept?.goal { fridge.set_last_played(number) }

@@ -190,3 +190,127 @@ test "a link can't win back a paid star by serving its scramble by eye" {
   serve_sunflower(tab)
   expect award(tab) == (2, false)
 }
+
+fn glance(tab: BrowserTab) {
+  tab.click("Show Crease")
+  expect has_crease(tab)
+  tab.click("Show Crease")
+}
+
+// This starts with yellow found, and ends there.
+fn take_free_hint(tab: BrowserTab) {
+  wind(tab, "yellow", -2)
+  tab.click("Hint")
+  wind(tab, "yellow", 2)
+}
+
+fn finish_sunflower(tab: BrowserTab) {
+  wind(tab, "blue", 5)
+  wind(tab, "pink", 5)
+}
+
+test "leaving a dish and coming back neither costs its eye nor wipes out a glance or a hint" {
+  set_time_limit(20m)
+  tab = stir_without_crease()
+  wind(tab, "yellow", -7)
+  aid = each("none", "glance", "hint", "glance with storage full")
+  tab.set_storage_full(aid == "glance with storage full")
+  if aid == "hint" { take_free_hint(tab) } else if aid != "none" { glance(tab) }
+  reload(tab)
+  tab.set_storage_full(false)
+
+  // Crease is on show for another dish meanwhile.
+  order(tab, "Gravy Boat")
+  stir(tab)
+  glance(tab)
+  order(tab, "Sunflower Hotpot")
+  finish_sunflower(tab)
+  expect award(tab) == (3, aid == "none")
+}
+
+test "a dish that's left under the lid comes back in play, where the switch counts" {
+  set_time_limit(12m)
+  tab = open_kitchen(address: sunflower)
+  tab.click("Stir it up")
+  order(tab, "Gravy Boat")
+  is_in_time = each(true, false)
+  if is_in_time { tab.click("Show Crease") }
+  reload(tab)
+  expect has_crease(tab) != is_in_time
+  if not is_in_time { tab.click("Show Crease") }
+  reload(tab)
+  serve_sunflower(tab)
+  expect award(tab) == (3, is_in_time)
+}
+
+test "a glance in an earlier attempt at the scramble does no harm" {
+  set_time_limit(12m)
+  tab = stir_without_crease()
+  glance(tab)
+  serve_sunflower(tab)
+  expect award(tab) == (3, false)
+  visit(tab, sunflower)
+  stir(tab)
+  serve_sunflower(tab)
+  expect award(tab) == (3, true)
+}
+
+test "an attempt from before there was a switch is resumed, but can't be served by eye" {
+  set_time_limit(12m)
+  tab = open_kitchen()
+  tab.click("Show Crease")
+  tangle = `[{"paddle":1,"notches":-5},{"paddle":0,"notches":-5}]`
+  moves = `[{"paddle":2,"notches":-7}]`
+  tab.store(
+    :local,
+    "attempt/3",
+    `{"seed":0,"moves":` + moves + `,"tangle":` + tangle + `,"chosen":2}`,
+  )
+  order(tab, "Sunflower Hotpot")
+  finish_sunflower(tab)
+  expect award(tab) == (3, false)
+}
+
+test "a glance or a hint in one tab counts in another on that scramble, even once it's served" {
+  set_time_limit(20m)
+  first = stir_without_crease()
+  wind(first, "yellow", -7)
+  second = open_kitchen()
+  first.hide()
+  aid = each("none", "glance", "hint")
+  if aid == "glance" { glance(second) }
+  if aid == "hint" { take_free_hint(second) }
+  finish_sunflower(second)
+  first.show()
+  finish_sunflower(first)
+  expect [award(first), award(second)] == [(3, aid == "none"), (3, aid == "none")]
+}
+
+test "stirring a scramble up in a second tab doesn't wipe out the first one's glance" {
+  set_time_limit(12m)
+  second = open_kitchen(address: sunflower)
+  first = stir_without_crease()
+  wind(first, "yellow", -7)
+  glance(first)
+  first.close()
+  stir(second)
+  reload(second)
+  finish_sunflower(second)
+  expect award(second) == (3, false)
+}
+
+test "another tab's switch is a glance here too, unless this tab is hidden" {
+  set_time_limit(12m)
+  first = stir_without_crease()
+  second = open_kitchen(address: "/?dish=5&seed=0")
+  is_hidden = each(true, false)
+  if is_hidden { first.hide() }
+  for _ in 0..2 {
+    second.click("Show Crease")
+    wait(1s)
+  }
+
+  first.show()
+  serve_sunflower(first)
+  expect award(first) == (3, is_hidden)
+}

@@ -104,8 +104,13 @@ pub fn Game.new(number: Size, seed: Seed, rings: Frozen<Rings>) -> Game {
   }
 }
 
-// The answer is none if the attempt is impossible.
-pub fn Game.resume(number: Size, attempt: Attempt, rings: Frozen<Rings>) -> Game? {
+// The answer is none if the attempt is impossible. Whether it `is_unaided` is kept apart from it.
+pub fn Game.resume(
+  number: Size,
+  attempt: Attempt,
+  rings: Frozen<Rings>,
+  is_unaided: Bool = false,
+) -> Game? {
   // It comes back straight into play, with no lid, sparkle or chime.
   claim if result is some(game) {
     game.number == number
@@ -131,6 +136,7 @@ pub fn Game.resume(number: Size, attempt: Attempt, rings: Frozen<Rings>) -> Game
     number,
     seed: attempt.seed,
     phase: :playing,
+    is_unaided: is_unaided and number > 0 and attempt.goal is none,
     crispness: 0,
     streak_length: streaks.length(puzzle.stew),
     crease: creases.sharpness(puzzle.stew.homes, puzzle.stew.specks, controls.crank().paddle),
@@ -252,6 +258,9 @@ pub fn Game.show_crease(edit self, is_on: Bool) {
   @shows_crease = is_on
   if is_on and @phase == :playing { @is_unaided = false }
 }
+
+// Takes in a glance or a hint from another tab.
+pub fn Game.note_aid(edit self) { @is_unaided = false }
 
 pub fn Game.add_paid(edit self, paid: [Size]) {
   claim @puzzle.stars() <= old @puzzle.stars()

@@ -743,3 +743,12 @@ test "asking for a hint as the winning turn settles gives none, so the dish is s
   game.take_hint()
   expect game.is_served_by_eye() and game.puzzle.stars() == 3
 }
+
+test "whatever the browser says, the first dish and one with a hint on aren't resumed unaided" {
+  (number, has_hint) = each((0, false), (2, false), (2, true))
+  var game = started(number)
+  if has_hint { game.take_hint() }
+  attempt = game.attempt else panic("there's no attempt")
+  back = Game.resume(number, attempt, game.puzzle.stew.rings, is_unaided: true)
+  expect back?.is_unaided == (number == 2 and not has_hint)
+}
