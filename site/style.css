@@ -126,7 +126,7 @@ dialog :is(li, p) { margin-top: 0.5rem; }
 }
 .dishes button:hover, .dishes [aria-current="true"] { background: #f5932c38; }
 .dishes strong { font: 600 1.1rem var(--font-heading); }
-.dishes .stars { grid-area: 1 / 2 / 3; align-self: center; }
+.dishes .stars { grid-area: 1 / 2 / 3; align-self: center; flex-direction: row-reverse; }
 .dishes .attempt { font-size: 0.85rem; color: #8fd43c; }
 
 /* Where there's height to spare beside the pot, the switch has a line of its own. */

@@ -2,6 +2,7 @@ import test_tabs { BoundingBox, BrowserTab, becomes_true, css, open_tab, wait }
 import ./helpers {
   advice, on_screen, hold_and_wind, around_hub, brightness_at, read_hint, drag, follow_hint, stir,
   hue_at, hue_on_side_plate, hues_around, look, open_kitchen, point, order, panel_words, press_keys,
+  serve_sunflower, sunflower, visit,
 }
 import ./rules/paddles { Paddle }
 import ./rules/stirrers { Stirrer }
@@ -431,7 +432,7 @@ const window_sides: List<Int> = [320, 375, 400, 480, 481, 553, 568, 640, 700, 90
 test "in any window, the pot spans 70% of the shorter side, and nothing is covered or out of reach" {
   set_time_limit(25m)
   tab = open_kitchen()
-  phase = each("plated", "playing", "served")
+  phase = each("plated", "playing", "served", "served by eye")
   is_refusing = phase == "playing" and each(false, true)
   tab.set_storage_full(is_refusing)
   if phase == "playing" {
@@ -439,9 +440,16 @@ test "in any window, the pot spans 70% of the shorter side, and nothing is cover
     tab.click(css(".dishes strong", text: "What the Cat Left"))
   }
 
+  if phase == "served by eye" {
+    tab.click("Show Crease")
+    visit(tab, sunflower)
+  }
+
   if phase != "plated" { stir(tab) }
   if phase == "playing" { press_keys(tab, ["up", "up", "up"]) }
   if phase == "served" { follow_hint(tab) }
+  if phase == "served by eye" { serve_sunflower(tab) }
+  expect tab.is_visible(css(".eye")) == (phase == "served by eye")
   expect tab.is_visible("Copy link") and tab.is_visible("Stir afresh") == (phase == "playing")
   expect tab.count(css(".notice")) == (if is_refusing { 1 } else { 0 })
   for width in window_sides {
@@ -454,7 +462,7 @@ test "in any window, the pot spans 70% of the shorter side, and nothing is cover
 
 fn layout_fault(tab: BrowserTab, width: F64, height: F64) -> Text? {
   if pot_width(tab) < 0.7 * min(width, height) { return "the pot is too small" }
-  if tab.overflows_horizontally(css("html, .readout > span, .buttons > *")) {
+  if tab.overflows_horizontally(css("html, .readout > span, .buttons > *, .stars")) {
     return "something is too wide"
   }
 

@@ -40,11 +40,13 @@ view MenuCard(on.close) {
   live progress = kitchen.progress.value
   live current = kitchen.game.number
   var found = Map<Size, Size>()
+  var eyes = List<Size>()
 
   task look_in_fridge {
     restart on fridge.changes
 
     @found = kitchen.found_by_dish()
+    @eyes = fridge.dishes_with_eyes()
   }
 
   fn order(number: Size) {
@@ -62,7 +64,7 @@ view MenuCard(on.close) {
           <small>
             "{dish.stirrer.paddles().size} paddles, {dish.turn_count.with_noun("turn")}"
           </small>
-          <StarRow count={@progress.stars(number)}/>
+          <StarRow count={@progress.stars(number)} has_eye={@eyes.has(number)}/>
           if @found.get(number) is some(count) {
             <span class="attempt">"{count} of {dish.turn_count} found"</span>
           }

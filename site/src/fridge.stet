@@ -4,12 +4,14 @@
 import json
 import storage
 import ./play/attempt { Attempt }
+import ./play/game { Game }
 import ./play/menu { Seed }
 import ./rules/rings { Rings }
 
-// This goes up whenever an attempt may have changed, in any tab.
+// This goes up whenever an attempt or an eye may have changed, in any tab.
 pub var changes = 0
 live other_tabs = storage.watch("attempt/", on.outside_change: @changes += 1)
+live other_tabs_eyes = storage.watch("eye/", on.outside_change: @changes += 1)
 
 // What the browser has refused to save, by its key. It stands only as long as the browser still has
 // the text that it was `replacing`, since anything else is another tab's later work.
@@ -44,9 +46,11 @@ pub fn attempt_at(number: Size, rings: Frozen<Rings>) -> Attempt? {
 }
 
 // The dishes that have something kept as an attempt, which may yet be spoiled.
-pub fn attempted() -> List<Size> {
+pub fn attempted() -> List<Size> { dishes_under("attempt/") }
+
+fn dishes_under(prefix: Str) -> List<Size> {
   keys = Storage.keys(:local) + @unsaved.keys()
-  keys.filter_map(key => number_of(try key.strip_prefix("attempt/")))
+  keys.filter_map(key => number_of(try key.strip_prefix(prefix)))
 }
 
 pub fn keep(number: Size, attempt: Attempt?) {
@@ -90,6 +94,17 @@ pub fn is_unaided(number: Size, seed: Seed) -> Bool { read(unaided_key(number, s
 pub fn set_unaided(number: Size, seed: Seed, is_so: Bool) {
   write(unaided_key(number, seed), if is_so { "so far" } else { none })
 }
+
+// An eye is just a key that's there. Among the stars it could be overwritten, by a tab that saves
+// at the same moment or that still has an older page.
+pub fn give_eye(game: Game) {
+  proved require game.is_served_by_eye()
+
+  @changes += 1
+  write("eye/{game.number + 1}", "won")
+}
+
+pub fn dishes_with_eyes() -> List<Size> { dishes_under("eye/") }
 
 pub fn last_played() -> Size? { number_of(try read("last-played")) }
 

@@ -178,6 +178,7 @@ fn save(before: Attempt?) {
     @won[number] = max(@game.puzzle.stars(), @won.get(number) else 1)
   }
 
+  if @game.is_served_by_eye() { fridge.give_eye(@game) }
   save_stars()
   if @has_sound.has_failed { @has_sound.set(@has_sound.value) }
   if @shows_crease.has_failed { @shows_crease.set(@shows_crease.value) }

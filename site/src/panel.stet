@@ -133,7 +133,7 @@ view Gauges() {
 }
 
 // A screen reader doesn't look inside an image, so the eye is one of its own.
-pub view StarRow(count: Int, has_eye: Bool = false) {
+pub view StarRow(count: Int, has_eye: Bool) {
   <span class="stars">
     <span role="img" aria-label="{count} of 3 stars">
       for k in 0..3 {

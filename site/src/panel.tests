@@ -87,6 +87,21 @@ fn award(tab: BrowserTab) -> (Int, Bool) {
   (stars_won(tab), has_eye)
 }
 
+// The dishes that have an eye in the menu, with their stars.
+fn eyes_in_menu(tab: BrowserTab) -> List<Text> {
+  tab.click("Menu")
+  var eyes = List<Text>()
+  for k, title in tab.texts(css(".dishes strong")) {
+    row = ".dishes button:nth-child({k + 1})"
+    if tab.is_visible(css("{row} [role=img][aria-label='Served by eye']")) {
+      eyes.push("{title}: {tab.count(css("{row} .won"))}")
+    }
+  }
+
+  tab.click("Close")
+  eyes
+}
+
 fn start_over(tab: BrowserTab) {
   tab.click("Start over")
   tab.click("Take back my moves")
@@ -104,6 +119,9 @@ test "a dish that's served with no Crease and no hint earns an eye" {
   tab.click("Replay")
   expect becomes_true(30s, () => tab.is_enabled("Replay"))
   expect award(tab) == (3, true)
+  tab.click("Show Crease")
+  reload(tab)
+  expect not tab.is_checked("Show Crease") and eyes_in_menu(tab) == ["Sunflower Hotpot: 3"]
 }
 
 test "one glance at Crease costs the eye, and Start over doesn't wipe it out" {
@@ -116,6 +134,7 @@ test "one glance at Crease costs the eye, and Start over doesn't wipe it out" {
   start_over(tab)
   serve_sunflower(tab)
   expect advice(tab) == "Served! Every speck is home, after 3 moves." and award(tab) == (3, false)
+  expect eyes_in_menu(tab) == []
 }
 
 test "a free hint costs the eye" {
@@ -129,7 +148,7 @@ test "a free hint costs the eye" {
   expect award(tab) == (3, false)
 }
 
-test "Undo and Start over are allowed" {
+test "Undo and Start over are allowed, and the menu keeps the eye however the dish is served later" {
   set_time_limit(12m)
   tab = stir_without_crease()
   wind(tab, "pink", 1)
@@ -139,6 +158,13 @@ test "Undo and Start over are allowed" {
   serve_sunflower(tab)
   expect advice(tab) == "Served by eye! Every speck is home, after 3 moves."
   expect award(tab) == (3, true)
+
+  visit(tab, "/?dish=3&seed=2")
+  tab.click("Show Crease")
+  stir(tab)
+  tab.click("Hint")
+  for (knob, notches) in [("yellow", -6), ("pink", 6), ("yellow", -7)] { wind(tab, knob, notches) }
+  expect award(tab) == (2, false) and eyes_in_menu(tab) == ["Sunflower Hotpot: 3"]
 }
 
 test "Stir afresh gives another chance of an eye" {
@@ -165,6 +191,7 @@ test "the first dish is never served by eye, but a later one is" {
   }
 
   expect advice(tab) == "Served by eye! Every speck is home, after 4 moves."
+  expect eyes_in_menu(tab) == ["Allotment Stew: 3"]
 }
 
 test "the switch does no harm under the lid, but does once the lid is off" {
@@ -188,7 +215,7 @@ test "a link can't win back a paid star by serving its scramble by eye" {
   visit(tab, sunflower)
   stir(tab)
   serve_sunflower(tab)
-  expect award(tab) == (2, false)
+  expect award(tab) == (2, false) and eyes_in_menu(tab) == []
 }
 
 fn glance(tab: BrowserTab) {
@@ -313,4 +340,50 @@ test "another tab's switch is a glance here too, unless this tab is hidden" {
   first.show()
   serve_sunflower(first)
   expect award(first) == (3, is_hidden)
+}
+
+test "dishes that were served before there was a switch have no eye" {
+  set_time_limit(12m)
+  tab = open_kitchen()
+  tab.store(:local, "progress", `{"best":[3,3,3]}`)
+  reload(tab)
+  expect tab.texts(css("h2")) == ["Fish Friday"] and eyes_in_menu(tab) == []
+}
+
+test "two tabs that serve by eye at the same moment both get their eyes, as an open menu shows" {
+  set_time_limit(12m)
+  first = stir_without_crease()
+  second = open_kitchen(address: "/?dish=5&seed=0")
+  stir(second)
+  for (knob, notches) in [("yellow", -7), ("blue", 5), ("pink", 4)] { wind(first, knob, notches) }
+  for (knob, notches) in [("yellow", -5), ("blue", 5), ("pink", 3), ("yellow", -3)] {
+    wind(second, knob, notches)
+  }
+
+  first.press("right")
+  second.press("left")
+  first.click("Menu")
+  wait(2s)
+  expect first.count(css(".dishes .eye")) == 2
+
+  // An older page saves the stars as it always has.
+  first.close()
+  second.store(:local, "progress", `{"best":[1,null,3,null,3]}`, is_heard: false)
+  reload(second)
+  expect eyes_in_menu(second) == ["Sunflower Hotpot: 3", "Allotment Stew: 3"]
+}
+
+test "an eye that the browser won't save is shown, and is saved once it will" {
+  set_time_limit(12m)
+  tab = open_kitchen(address: sunflower)
+  tab.set_storage_full(true)
+  tab.click("Show Crease")
+  stir(tab)
+  serve_sunflower(tab)
+  expect award(tab) == (3, true) and eyes_in_menu(tab) == ["Sunflower Hotpot: 3"]
+  tab.set_storage_full(false)
+  tab.click("Next dish")
+  stir(tab)
+  reload(tab)
+  expect eyes_in_menu(tab) == ["Sunflower Hotpot: 3"]
 }
