@@ -215,6 +215,7 @@ test "a dish can be played with the keys that the help lists" {
 
   tab.click("Help")
   expect tab.is_visible("How to unstir") and tab.is_visible("Wind counterclockwise")
+  expect tab.has_text(css("dialog"), "Show Crease") and tab.has_text(css("dialog"), "served by eye")
 }
 
 test "H takes a hint, and Z takes back one move at a time" {

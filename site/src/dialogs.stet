@@ -99,13 +99,19 @@ view Help(on.close) {
         "Any turns that bring every speck home will serve the dish, whatever Found and the gauges say."
       </li>
       <li>
+        "Turn off Show Crease to go by the look of the stew. Serve a dish with no Crease and no hint since you stirred it up, and it's served by eye. That earns three stars, and an eye that stays in the menu. The first dish is a lesson, and can't earn one."
+      </li>
+      <li>
+        "One glance at Crease costs the eye, and so does a free hint. Undo and Start over are allowed, but don't wipe those out. The switch is the same for every dish, so turn it off before the lid lifts, or before you come back to an attempt."
+      </li>
+      <li>
         "Each dish keeps your attempt until it's served, even if you close the page or order another. The menu shows how far you've got."
       </li>
       <li>
         "Start over takes back all of your moves. Stir afresh throws the attempt out, for a new scramble. Copy link lets a friend try this very scramble, without your moves or stars."
       </li>
       <li>
-        "A star that you've paid stays with its scramble. If you meet that scramble again, the hint is free and the star is still gone."
+        "A star that you've paid stays with its scramble. If you meet that scramble again, the hint is free and the star is still gone, so it can't be served by eye."
       </li>
     </ul>
     <shortcuts.Sheet commands={keys.commands}/>
