@@ -27,6 +27,9 @@ fn read(key: Str) -> Text? {
 
 // Whatever was refused before is tried again too.
 fn write(key: Str, text: Text?) {
+  // No eye is ever taken away.
+  proved require text is not none or not key.starts_with("eye/")
+
   @unsaved[key] = Unsaved { text, replacing: Storage.get(:local, key) }
   var refused = Map<Text, Unsaved>()
   for name, mine in @unsaved {

@@ -81,8 +81,25 @@ pub type Game {
   // The first dish's hint is free.
   claim if @number == 0 { @puzzle.bought.is_empty() }
 
+  // A dish that can still be served by eye has no Crease or hint on show, and all three stars.
+  claim if @is_unaided {
+    @number > 0
+      and not (@shows_crease and @phase == :playing)
+      and @puzzle.goal is none
+      and @puzzle.bought.is_empty()
+  }
+
+  // Nothing wipes out a glance or a hint.
+  claim every method { old @is_unaided or not @is_unaided }
+
+  // Nothing but those and a paid star costs the eye. Time alone does only by lifting the lid.
+  claim every method except [take_hint, show_crease, note_aid, add_paid, step, rattle, enter] {
+    @is_unaided == old @is_unaided
+  }
+
 pub fn Game.new(number: Size, seed: Seed, rings: Frozen<Rings>) -> Game {
   claim result.number == number and result.seed == seed and result.phase == :plated
+  claim result.is_unaided == (number > 0)
 
   dish = menu.dish(number)
   picture = Frozen.of(menu.picture_of(number))
@@ -125,6 +142,7 @@ pub fn Game.resume(
     attempt.describes(game.puzzle, number)
       and game.controls.chosen == attempt.chosen
       and game.puzzle.stew.rings.value == rings.value
+      and game.is_unaided == (is_unaided and number > 0 and attempt.goal is none)
   }
 
   picture = Frozen.of(menu.picture_of(number))
@@ -148,18 +166,20 @@ pub fn Game.resume(
   }
 }
 
-// A game that's resumed has the specks, moves, way home, hint and chosen paddle that it was left
-// with.
+// A game that's resumed has the specks, moves, way home, hint, chosen paddle and chance of an eye
+// that it was left with.
 pub proof fn coming_back_changes_nothing(left: Game) {
   require left.phase == :playing
 
   spec attempt = Attempt(left.seed, left.puzzle, left.controls)
-  claim if Game.resume(left.number, attempt, left.puzzle.stew.rings) is some(back) {
+  claim if Game.resume(left.number, attempt, left.puzzle.stew.rings, is_unaided: left.is_unaided)
+      is some(back) {
     back.puzzle.stew.specks == left.puzzle.stew.specks
       and back.puzzle.moves == left.puzzle.moves
       and back.puzzle.stew.tangle == left.puzzle.stew.tangle
       and back.hint() == left.hint()
       and back.controls.chosen == left.controls.chosen
+      and back.is_unaided == left.is_unaided
   }
 }
 
@@ -173,7 +193,17 @@ pub fn Game.crease_on_show(self) -> Int? {
   if @shows_crease and @phase == :playing { @crease } else { none }
 }
 
-pub fn Game.is_served_by_eye(self) -> Bool { @is_unaided and @phase is :served | :replaying }
+pub fn Game.is_served_by_eye(self) -> Bool {
+  claim result == (@is_unaided and @puzzle.stew.specks == @picture.homes)
+  claim if result { @puzzle.stars() == 3 and @number > 0 }
+
+  @is_unaided and @phase is :served | :replaying
+}
+
+// Nobody is shown Crease or a hint, and is then still in line for an eye.
+pub proof fn help_on_show_costs_the_eye(game: Game) {
+  claim if game.crease_on_show() is not none or game.hint() is not none { not game.is_unaided }
+}
 
 // The first dish is a lesson, so its hint is always on, and free.
 pub fn Game.hint(self) -> Turn? {
@@ -227,11 +257,13 @@ pub fn Game.undo(edit self) {
 
 pub fn Game.take_hint(edit self) {
   claim if @phase == :playing { @hint() is not none }
+  claim @is_unaided == (old @is_unaided and @phase != :playing)
 
   @finish_turning()
-  if @phase == :playing and @hint() is none { @puzzle.take_hint() }
-  turn = @hint() else return
+  if @phase != :playing { return }
   @is_unaided = false
+  if @hint() is none { @puzzle.take_hint() }
+  turn = @hint() else return
   @take_crank(@controls.crank_of(turn.paddle))
   @note_attempt()
 }
@@ -254,6 +286,7 @@ pub fn Game.start_over(edit self) {
 pub fn Game.show_crease(edit self, is_on: Bool) {
   // The switch changes no speck, move, find or hint.
   claim identical(self, Game { ..old self, shows_crease: is_on, is_unaided: @is_unaided })
+  claim @is_unaided == (old @is_unaided and @crease_on_show() is none)
 
   @shows_crease = is_on
   if is_on and @phase == :playing { @is_unaided = false }
@@ -264,6 +297,7 @@ pub fn Game.note_aid(edit self) { @is_unaided = false }
 
 pub fn Game.add_paid(edit self, paid: [Size]) {
   claim @puzzle.stars() <= old @puzzle.stars()
+  claim @is_unaided == (old @is_unaided and @puzzle.stars() == 3)
 
   if @number > 0 { @puzzle.add_paid(paid) }
 
@@ -311,6 +345,8 @@ pub fn Game.finish_turning(edit self) {
 // ## Time
 
 pub fn Game.step(edit self, seconds: F32) {
+  claim @is_unaided == (old @is_unaided and @crease_on_show() is none)
+
   last_step = @phase_seconds
   @phase_seconds += seconds
   if edit @latest_find is some(find) { find.seconds_ago += seconds }

@@ -184,7 +184,7 @@ pub fn Puzzle.begin_undo(edit self) -> Turn? {
 
 pub fn Puzzle.start_over(edit self) {
   claim @stew.homes == old @stew.homes and @hidden == old @hidden and not @stew.is_restored()
-  claim @moves.is_empty() and @found == 0 and @hint() is none
+  claim @moves.is_empty() and @found == 0 and @hint() is none and @goal is none
   claim identical(@bought, old @bought)
   claim every kept in @stew.tangle {
     any turn in @hidden { turn.paddle == kept.paddle }
