@@ -2,11 +2,11 @@
 
 A puzzle for a browser that has WebGPU. In a thick enough stew, stirring backward undoes stirring forward. Each dish starts as a picture in carrots, peas and rice, crumbles into specks, and is scrambled under a lid by a few turns of overlapping paddles. Wind them back, last turn first, and the specks snap into crisp vegetables.
 
-Drag around a paddle's hub to wind it, or use the arrow keys. The last turn leaves a whole circle and bends the earlier ones. Streaks shows which way to wind, and Crease where to stop. Undo is free, and a star buys a hint to a hidden turn. Twelve dishes hide from one to ten turns, and endless specials follow, with up to fourteen. A served dish can be replayed with the lid off. The browser keeps your stars and your half-solved dishes, and a link passes a scramble on to a friend.
+Drag around a paddle's hub to wind it, or use the arrow keys. The last turn leaves a whole circle and bends the earlier ones. Streaks shows which way to wind, and Crease where to stop. Undo is free, and a star buys a hint to a hidden turn. Switch Crease off and take no hint, and the dish is served by eye. Twelve dishes hide from one to ten turns, and endless specials follow, with up to fourteen. A served dish can be replayed with the lid off. The browser keeps your stars, your eyes and your half-solved dishes, and a link passes a scramble on to a friend.
 
     stet run      # serves it at http://127.0.0.1:8080
     stet prove    # proves the claims
-    stet test     # takes about a quarter of an hour, since the page's tests draw in software
+    stet test     # takes about 25 minutes, since the page's tests draw in software
 
 ## A question for the owner
 
@@ -71,6 +71,13 @@ Each speck is at a whole-number point. The points around a hub are sorted into r
 - Given which dishes have attempts and stars, the menu lists just those that it should.
 - A link that's accepted is for the dish and the seed that it spells out, and they're in range. That every such link is accepted is only tested.
 
+**Proved of serving by eye,** within one tab's game:
+- The switch changes nothing in a game but whether Crease is on show, and its chance of an eye.
+- Every dish but the first starts with that chance. It's gone whenever the game gives the page a Crease reading or a hint, or has a paid star, and nothing brings it back. Nothing else costs it, apart from word of a glance or a hint in another tab.
+- A dish is served by eye exactly when every speck is home and it still has the chance. It then has three stars.
+- A resumed game has the chance only if it's told so, and then has it just as it was left. Remembering that in the browser is only tested.
+- The page saves an eye only for a game that's been served by eye, and the function that writes eyes is never asked to remove one. That the eye is then saved, and shown on the right dish, is only tested.
+
 The proofs are about calls that return. That moving one speck never panics is proved too, but that the rest of the game doesn't is only tested.
 
 **Checked on every call:** a new puzzle isn't already solved. `Puzzle.new` panics if its hidden turns leave every speck at home, and `Game.resume` refuses an attempt whose moves do. The rule about winning rests on those checks. That no seed sets the first off is only tested.
@@ -83,7 +90,8 @@ The proofs are about calls that return. That moving one speck never panics is pr
 - Against slow models, in every pot: which hidden turns count as undone, which move a find ends, that a hint leads through just what's in the way and ends with its hidden turn, and that nobody pays for their own moves.
 - That what the tips say of the hidden turns is true, and that no button or link loses moves unasked.
 - That all play after coming back goes as it would have, against a game that never left, in every pot.
-- All that goes through the browser: what's saved and read back, which dish opens, that payments outlast reloads, links and new starts, two tabs, storage that's full or spoiled, the address bar and the clipboard.
+- All that goes through the browser: what's saved and read back, which dish opens, that payments outlast reloads, links and new starts, that the switch, glances, hints and eyes are remembered, two tabs, storage that's full or spoiled, the address bar and the clipboard.
+- That the switch reaches the game, that no tip mentions Crease while it's off, and that later play goes the same either way.
 - That the replay shows the hidden turns and ends at the picture. It stirs a stew of its own, through the cranks, and no claim ties that one to the puzzle.
 - Streaks and Crease, that the paddle which sparkles is the one that made the find, that the first dish begins with the hinted paddle chosen, and the other sounds.
 - The layout, in 144 windows from 320 to 1650 pixels a side. In seven small ones, the pixels behind the words are checked for cloth.
@@ -144,6 +152,6 @@ It's all in site/src.
 - food/ shapes the ingredients, and lays them out as pictures.
 - play/ has the cranks, the menu, and game.stet, which takes a dish from start to finish. attempt.stet has what's saved of one. Resuming makes each listed move again, so hundreds of them take a few seconds.
 - scene/ draws a game. There are no images, since shaders cut out every shape.
-- The files beside them are the page, whose state is in kitchen.stet. fridge.stet keeps the attempts and payments, and address.stet has the link.
+- The files beside them are the page, whose state is in kitchen.stet. fridge.stet keeps the attempts, payments and eyes, and address.stet has the link.
 
 The page uses Stet's look, icons, dialog, tooltips and shortcuts. It leaves out extra/undo, which restores a copy of the old value, because here Undo winds the paddle back where you can watch it. It leaves out toasts, since they'd cover the pot, and a line above the advice says all that's needed.
