@@ -2,7 +2,6 @@
 import json
 import shading { Vec2 }
 import storage
-import tab
 import widgets/dialog
 import ./address
 import ./fridge
@@ -147,12 +146,11 @@ fn heed_switch() {
   play((edit _) => {})
 }
 
-// Nothing is on show in a hidden tab.
+// Nothing is on show in a hidden tab, so that one waits for its next frame.
 task follow_switch {
-  run while tab.visible
   restart on @shows_crease.value
 
-  heed_switch()
+  if Window.is_visible() { heed_switch() }
 }
 
 fn save(before: Attempt?) {
