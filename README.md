@@ -6,7 +6,7 @@ Drag around a paddle's hub to wind it, or use the arrow keys. The last turn leav
 
     stet run      # serves it at http://127.0.0.1:8080
     stet prove    # proves the claims
-    stet test     # takes about 25 minutes, since the page's tests draw in software
+    stet test     # takes about a quarter of an hour, since the page's tests draw in software
 
 ## A question for the owner
 
