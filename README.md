@@ -52,33 +52,36 @@ Each speck is at a whole-number point. The points around a hub are sorted into r
 - Two turns in a row of one paddle do the same as one turn of their sum. Paddles that the game counts as not overlapping can be turned in either order.
 - A paddle moves nothing beyond its rim. Every speck of a picture starts in the pot. None is lost or leaves it, and two that start apart never share a place.
 
-**Proved of the game,** for every dish and seed, and whatever the player does:
-- A dish is won exactly when every speck is at its home in the picture, whichever turns took it there. The player's turns are made a notch at a time, so none can jump over the win.
-- A dish has the paddles and the number of hidden turns that the menu gives it, and those turns are its seed's, whether it's new or resumed from any attempt at all. Each hidden turn is of 3 to 7 notches, on a paddle that has a crank.
-- The puzzle's specks are always just where the hidden turns, and then the player's listed moves, take the picture's, and in play those are the specks that the scene is given. There are no moves until the stirring is over.
-- Only a find divides the windings in a row of one paddle, and no winding changes a move that a find has ended. Reversing any other last move, or one whose Undo has begun, takes just that one off the list, at once or a notch at a time. Reversing them all, however finds have divided them, puts every speck back where the hidden turns left it.
-- Found is counted afresh on each step of play that leaves the paddles still. A step chimes for a find just when Found rises, and then once, with a sparkle on the chosen paddle. The count is none if the stew's turns are just the hidden ones, and all if it has no turns left. The counts between are only tested.
-- No stirring can ruin a dish. The stew keeps a list of turns, all of this pot's paddles, and reversing those brings every speck home.
-- Asking for a hint in play gives one, unless a crank that was still moving wins the dish. A hint reverses a turn of that list which no later one overlaps, and following it, at once or a notch at a time, leaves one turn fewer. A half-followed hint stays on its turn, with just the notches that are left. No turn of another paddle can end a hint that you've paid for.
-- A hint costs at most one star. It's free if the last hidden turn that's counted as left has been paid for, or if none is, or if one of the player's listed finds had undone it, and always on the first dish.
+**Proved of the game,** for every dish and seed:
+- A dish is won exactly when every speck is at its home in the picture, whichever turns took it there. Paddles turn a notch at a time, so no winding can jump over the win.
+- A dish, new or resumed, has the paddles and the number of hidden turns that the menu gives it, and those turns are its seed's. Each is of 3 to 7 notches, on a paddle that the player can wind.
+- The specks are always just where the hidden turns, and then the player's moves, take the picture. There are no moves until the stirring is over.
+- Windings in a row of one paddle are one move, unless a find divides them. Winding on never changes a move that a find has ended.
+- Once Undo has begun, winding the last move back takes just that move off the list. Winding them all back puts every speck where the hidden turns left it.
+- Found is counted afresh whenever the paddles come to rest, and a find chimes just when it rises, and only once. It's 0 if the stew has just the hidden turns in it, and all of them if it has no turns left. The counts between are only tested, and so is the sparkle.
+- No stirring can ruin a dish. The game always knows a way home, by turns of this pot's paddles.
+- Asking for a hint in play gives one, unless a paddle that was still moving wins the dish. Following it makes the way home one turn shorter, and if it's half followed, it asks for just the notches that are left. A hint to a hidden turn can't be ended by winding another paddle.
+- Taking a hint costs at most one star. It's free on the first dish, or if no hidden turn is left, or if the one that it leads to has been paid for, or if Undo could return to the find of it. Which turn that is, and that nothing else costs a star, are only tested.
 - Recording a dish's stars keeps the better of the old and the new, and changes no other dish's.
 
 **Proved of leftovers and links:**
-- A game has an attempt from "Stir it up" until it's served. Each step of play that leaves the paddles still notes it afresh, and any other step that doesn't serve the dish leaves it alone.
-- If a game's attempt is resumed, it has the same specks, moves, list of turns, hint and chosen paddle, and is in play with no lid, sparkle or chime. That a real attempt is never refused is only tested, and so are its finds and knobs.
-- Start over leaves no moves and no hint that was asked for, with the same scramble and the same stars. Taking in earlier payments marks just those hidden turns as paid, and gives no star back.
-- In choosing between two tabs' attempts at a dish, a move is always kept. No other change replaces the other tab's moves, or brings back an attempt that it has ended.
-- Given which dishes have attempts and stars, the menu lists just those that it should.
+- A game has an attempt from "Stir it up" until it's served. It's brought up to date whenever the paddles come to rest.
+- A resumed game has the same specks, moves, way home, hint and chosen paddle, and is in play with no lid, sparkle or chime. Its stars, finds and knobs are only tested, and so is that a real attempt is never refused.
+- Start over leaves no moves and no hint that was asked for, with the same scramble and the same stars.
+- When a game is told of earlier payments, it marks just those hidden turns as paid, and gives no star back.
+- When the game chooses which of two tabs' attempts to keep, a move always wins. Choosing a paddle, taking a hint or "Stir it up" never replaces the other tab's moves, and the first two never bring back an attempt that it has ended. Stir afresh and links don't go by this rule, and that they ask first is only tested.
+- Given which dishes have attempts and stars, the menu lists just the dishes named above.
 - A link that's accepted is for the dish and the seed that it spells out, and they're in range. That every such link is accepted is only tested.
 
-**Proved of serving by eye,** within one tab's game:
-- The switch changes nothing in a game but whether Crease is on show, and its chance of an eye.
-- Every dish but the first starts with that chance. It's gone whenever the game gives the page a Crease reading or a hint, or has a paid star, and nothing brings it back. Nothing else costs it, apart from word of a glance or a hint in another tab.
+**Proved of serving by eye:**
+- Flipping the switch changes nothing but whether Crease is on show, and the chance of an eye.
+- Every dish but the first starts with that chance. Crease on show, a hint or a paid star ends it, and nothing in that game brings it back.
+- Winding, Undo and Start over don't end it. But the page also ends it if the browser's storage doesn't say that the scramble is unaided, and when that happens is only tested.
 - A dish is served by eye exactly when every speck is home and it still has the chance. It then has three stars.
-- A resumed game has the chance only if it's told so, and then has it just as it was left. Remembering that in the browser is only tested.
-- The page saves an eye only for a game that's been served by eye, and the function that writes eyes is never asked to remove one. That the eye is then saved, and shown on the right dish, is only tested.
+- A resumed game has the chance only if the page says that it had it when it was left.
+- The function that gives an eye is only called for a dish that's been served by eye, and the page never asks its store of eyes to remove one.
 
-The proofs are about calls that return. That moving one speck never panics is proved too, but that the rest of the game doesn't is only tested.
+**What the proofs leave out.** They're about one game in one open page. What the browser saves and gives back, and what's drawn, are only tested, and REVIEWS.md lists known bugs there. Moving one speck is proved never to crash, but that the rest of the game doesn't is only tested.
 
 **Checked on every call:** a new puzzle isn't already solved. `Puzzle.new` panics if its hidden turns leave every speck at home, and `Game.resume` refuses an attempt whose moves do. The rule about winning rests on those checks. That no seed sets the first off is only tested.
 
@@ -90,7 +93,7 @@ The proofs are about calls that return. That moving one speck never panics is pr
 - Against slow models, in every pot: which hidden turns count as undone, which move a find ends, that a hint leads through just what's in the way and ends with its hidden turn, and that nobody pays for their own moves.
 - That what the tips say of the hidden turns is true, and that no button or link loses moves unasked.
 - That all play after coming back goes as it would have, against a game that never left, in every pot.
-- All that goes through the browser: what's saved and read back, which dish opens, that payments outlast reloads, links and new starts, that the switch, glances, hints and eyes are remembered, two tabs, storage that's full or spoiled, the address bar and the clipboard.
+- All that goes through the browser: what's saved and read back, which dish opens, that payments outlast reloads, links and new starts, that the switch, glances, hints and eyes are remembered, that an eye is shown on the right dish, two tabs, storage that's full or spoiled, the address bar and the clipboard.
 - That the switch reaches the game, that no tip mentions Crease while it's off, and that later play goes the same either way.
 - That the replay shows the hidden turns and ends at the picture. It stirs a stew of its own, through the cranks, and no claim ties that one to the puzzle.
 - Streaks and Crease, that the paddle which sparkles is the one that made the find, that the first dish begins with the hinted paddle chosen, and the other sounds.
