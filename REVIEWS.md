@@ -37,3 +37,32 @@ README.md allows each of these, and I saw each happen.
 - **Should a scramble that was read with Crease earn an eye from memory?** Find two turns with Crease, Stir afresh, turn the switch off, and open the old link. Repeating those turns and the last is "Served by eye!"
 - **Is a long wait to resume all right?** The page took about 1 second to open with 100 moves, 5 with 500, and 21 with 2,000.
 - **May a full browser give a star back?** With storage full, take a hint, reload and solve the dish: it gets three stars. The page does say that it won't save.
+
+## 2027-01-08, of 4db7fe6
+
+The code is as it was in the review above, so I looked elsewhere, and didn't try bugs 1 to 4 again. I drove the built page in Chromium 156, mostly with the GPU's draw calls skipped.
+
+I tried the sound's output, background tabs, high contrast, keys alone, a double click on Next dish, taps outside a dialog, a second finger and a cancelled touch, a crash of the GPU's process, the replay, eleven odd addresses, and play past dish 9999. In 208 window sizes, with a dish plated, in play, hinted and served, and with the menu or a question open, no button was covered or out of reach.
+
+I also played 37 random games on the page itself, of about 1,300 steps in all, often without waiting for a paddle to stop. All 87 reloads came back the same, and the 27 dishes that were served had the right stars and eyes. No proved rule failed.
+
+### Bugs, worst first
+
+**5. A link that's opened in a background tab, and never looked at, costs the eye.**
+- Input: open `?dish=3&seed=0`, turn the switch off, stir it up, and wind yellow 7 counterclockwise. Order Gravy Boat, and turn the switch on while that's plated. Open `?dish=3&seed=0` in a background tab, and close that without ever showing it. Turn the switch off, order Sunflower Hotpot, and wind blue 5 clockwise and pink 5 clockwise.
+- Right: "Served by eye!", since Crease was never on show. README.md says that the switch does no harm "in a hidden tab". It also calls resuming with the switch on a glance, but the eye is kept if the background tab has no link, or has `?dish=3&seed=2`, and those open on the attempt too.
+- Seen: "Served! Every speck is home, after 3 moves.", with three stars and no eye.
+
+**6. On a touch screen, the first drag of a resumed dish is silent, and then all its clicks sound at once.**
+- Input: open `?dish=3&seed=0`, stir it up, and close the tab. Open the page in a new one, with Sound on. Touching nothing else first, drag yellow 9 counterclockwise and let go. Some seconds later, drag it 1 clockwise.
+- Right: one click for the last notch, at its usual peak of 0.12 of full scale, as there is if the page was tapped first. A browser may keep the first drag silent, but its clicks shouldn't come later.
+- Seen: the ten clicks sound together, with a peak of 1.07, which is nine times the usual and past full scale. After a first drag of 24 notches it's 2.54. After the right one, of 7, the burst comes with the chime, at 0.80. I measured these, and didn't listen.
+
+**7. In high contrast, the menu's current dish can hardly be read.**
+- Input: turn on forced colors, as Windows' contrast themes do. Open `?dish=3&seed=0`, and press Menu. I used Chromium's emulation of them.
+- Right: Sunflower Hotpot is as easy to read as the other dishes.
+- Seen: its words are black on dark brown in the dark theme, and white on pale peach in the light one.
+
+### For the owner to decide
+
+- **Should a very long move be quicker to undo?** On `?dish=5&seed=0`, holding the right arrow for 30 seconds makes one move of 900 notches. Undo winds that back at 36 notches a second at most, and pressing it again to hurry froze the page for nearly 6 seconds. Nothing was lost.
