@@ -19,12 +19,25 @@ pub fn open_kitchen(address: Str = "/") -> BrowserTab {
 
 pub fn visit(tab: BrowserTab, address: Str) {
   tab.visit(address)
-  tab.set_gpu_drawing(false)
-  tab.set_frame_rate(10)
+  stop_drawing(tab)
 }
 
 pub fn reload(tab: BrowserTab) {
   tab.reload()
+  stop_drawing(tab)
+}
+
+pub fn go_back(tab: BrowserTab) {
+  tab.back()
+  stop_drawing(tab)
+}
+
+pub fn go_forward(tab: BrowserTab) {
+  tab.forward()
+  stop_drawing(tab)
+}
+
+fn stop_drawing(tab: BrowserTab) {
   tab.set_gpu_drawing(false)
   tab.set_frame_rate(10)
 }

@@ -5,7 +5,7 @@ import ./address { Copier }
 import ./helpers {
   follow_hint, hold_and_wind, hue_at, look, open_kitchen, order, panel_words, press_keys, read_hint,
   reload, stir, visit, advice, gauge, press_undo, serve_another_sunflower, serve_sunflower,
-  stars_won, sunflower, wind,
+  stars_won, sunflower, wind, go_back, go_forward,
 }
 
 with test_tabs
@@ -453,4 +453,37 @@ test "stars that another tab has overwritten are put back beside its own" {
   tab.store(:local, "progress", `{"best":[null,2]}`)
   wait(1s)
   expect tab.stored(:local, "progress") == `{"best":[3,2]}`
+}
+
+test "Back shows the newer attempt, and the next move adds to it" {
+  set_time_limit(12m)
+  tab = stir_link()
+  visit(tab, sunflower)
+  wind(tab, "yellow", -7)
+  wind(tab, "blue", 5)
+  go_back(tab)
+  expect gauge(tab, "found") == "2 of 3"
+  wind(tab, "blue", 1)
+  reload(tab)
+  expect gauge(tab, "found") == "1 of 3"
+  press_undo(tab)
+  expect gauge(tab, "found") == "2 of 3"
+  wind(tab, "pink", 5)
+  expect advice(tab) == "Served! Every speck is home, after 3 moves."
+}
+
+test "Back resumes the dish last played, and Forward doesn't bring it back once it's served" {
+  set_time_limit(12m)
+  tab = stir_link(address: "/?dish=5&seed=0")
+  visit(tab, sunflower)
+  order(tab, "Allotment Stew")
+  for (knob, notches) in [("yellow", -5), ("blue", 5), ("pink", 3)] { wind(tab, knob, notches) }
+  go_back(tab)
+  expect tab.texts(css("h2")) == ["Allotment Stew"] and gauge(tab, "found") == "3 of 4"
+  wind(tab, "yellow", -4)
+  expect advice(tab) == "Served! Every speck is home, after 4 moves."
+  go_forward(tab)
+  expect is_plated(tab, "Nothing Touching") and read_menu(tab).1 == []
+  tab.click("Menu")
+  expect tab.count(css(".dishes button:nth-child(5) .won")) == 3
 }
