@@ -197,3 +197,7 @@ pub fn stars_won(tab: BrowserTab) -> Int {
   expect tab.is_visible("Next dish")
   tab.count(css("footer .won"))
 }
+
+pub fn all_saved(tab: BrowserTab) -> Map<Text, Text> {
+  Map.of(tab.stored_keys(:local), key => (key, tab.stored(:local, key) else panic("it's gone")))
+}

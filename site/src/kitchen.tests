@@ -5,7 +5,7 @@ import ./address { Copier }
 import ./helpers {
   follow_hint, hold_and_wind, hue_at, look, open_kitchen, order, panel_words, press_keys, read_hint,
   reload, stir, visit, advice, gauge, press_undo, serve_another_sunflower, serve_sunflower,
-  stars_won, sunflower, wind, go_back, go_forward,
+  stars_won, sunflower, wind, go_back, go_forward, all_saved,
 }
 
 with test_tabs
@@ -486,4 +486,45 @@ test "Back resumes the dish last played, and Forward doesn't bring it back once 
   expect is_plated(tab, "Nothing Touching") and read_menu(tab).1 == []
   tab.click("Menu")
   expect tab.count(css(".dishes button:nth-child(5) .won")) == 3
+}
+
+// Another browser, which has saved the same things and loads the address afresh.
+fn open_twin(saved: Map<Text, Text>, address: Str) -> BrowserTab {
+  twin = open_blank_tab(browser: "twin")
+  twin.add_gpu()
+  for key, text in saved { twin.store(:local, key, text) }
+  visit(twin, address)
+  twin
+}
+
+test "however a page was left, Back shows and saves just what loading it afresh would" {
+  set_time_limit(20m)
+  tab = open_kitchen(address: sunflower)
+  tab.click("Show Crease")
+  left = each("plated", "under the lid", "turning", "asking", "served", "by a fragment")
+  if left == "under the lid" { tab.click("Stir it up") }
+  if left is "turning" | "asking" | "served" { stir(tab) }
+  if left == "turning" { tab.press("right") }
+  if left == "served" { serve_sunflower(tab) }
+  if left == "asking" {
+    wind(tab, "blue", 1)
+    visit(tab, "/?dish=3&seed=2")
+    expect has_dialog(tab)
+  }
+
+  // The next page moves on at this dish, and ends at another with the switch on.
+  address = tab.address()
+  visit(tab, if left == "by a fragment" { "{sunflower}#top" } else { "{sunflower}&from=chat" })
+  if tab.is_visible("Stir it up") { stir(tab) }
+  wind(tab, "pink", 1)
+  order(tab, "Dinner With a Grin")
+  tab.click("Show Crease")
+  tab.click("Stir it up")
+
+  saved = all_saved(tab)
+  go_back(tab)
+  twin = open_twin(saved, address)
+  wait(2s)
+  expect tab.screen() == twin.screen()
+  expect all_saved(tab) == all_saved(twin)
 }
