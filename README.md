@@ -32,6 +32,7 @@ Drag around a paddle's hub to wind it, or use the arrow keys. The last turn leav
 
 - **Each dish keeps one attempt,** from "Stir it up" until it's served. It comes back straight into play, as it was when the paddles were last still. Ordering a dish resumes its attempt, and asks nothing.
 - **The page opens** on the dish last played if that has an attempt, and otherwise on the first unserved one. Stirring, resuming, moving and taking a hint count as playing, but plating doesn't.
+- **Back and Forward show just what a reload would,** since the page is loaded afresh.
 - **The menu** lists the twelve dishes, the first special, and each special that has an attempt, has stars, or follows one with stars.
 - **Start over** takes back every move and ends any hint. **Stir afresh** throws the attempt out, and plates another scramble. Each asks first if there are moves.
 - **Copy link** gives an address such as `?dish=3&seed=0`, for dishes 1 to 9999 and seeds 0 to 999999999, in digits alone. Opening it resumes that scramble, or else plates it in place of the dish's attempt, after asking if that has moves. The link stays in the address bar only while its dish is plated, and other parameters are left alone.

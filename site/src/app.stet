@@ -9,6 +9,7 @@ import ./dialogs
 import ./keys
 import ./kitchen
 import ./panel
+import ./presence
 import ./scene/layout { Area, Layout }
 import ./scene/scene { Scene }
 
@@ -64,6 +65,7 @@ fn area_of(selector: Str) -> Area? {
 }
 
 view Page() {
+  if presence.has_left { return }
   <main class="dark" on.keydown={keys.press(event)}>
     <Stove/>
     <panel.Heading/>

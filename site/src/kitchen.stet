@@ -9,6 +9,7 @@ import ./play/attempt { Attempt, has_moves, to_keep }
 import ./play/game { Game }
 import ./play/menu { Seed }
 import ./play/progress { Progress }
+import ./presence
 import ./rules/paddles { Turn }
 import ./rules/puzzle { Stars }
 import ./rules/rings { Rings }
@@ -59,6 +60,8 @@ fn opening_game() -> Game {
 
 // The page has opened on the link's dish, and on its attempt if there is one.
 task follow_link {
+  run while not presence.has_left
+
   link = address.link() else {
     if address.has_link() { say("That link isn't a dish.") }
     address.drop_link()
@@ -133,6 +136,7 @@ fn new_seed(number: Size, unlike: [Turn] = []) -> Seed {
 
 // Every change to a game goes through here, so that none is left unsaved.
 fn play(change: fn(edit Game)) {
+  if presence.has_left { return }
   was_unaided = @game.is_unaided
   @game.show_crease(@shows_crease.value)
   change(edit @game)

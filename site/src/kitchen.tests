@@ -492,6 +492,7 @@ test "Back resumes the dish last played, and Forward doesn't bring it back once 
 fn open_twin(saved: Map<Text, Text>, address: Str) -> BrowserTab {
   twin = open_blank_tab(browser: "twin")
   twin.add_gpu()
+  twin.resize(900, 600)
   for key, text in saved { twin.store(:local, key, text) }
   visit(twin, address)
   twin
