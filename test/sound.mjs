@@ -52,6 +52,7 @@ function listen() {
   AudioScheduledSourceNode.prototype.start = function (when) {
     this.addEventListener("ended", () => window.heard++);
     start.call(this, when);
+    window.onNote?.(this.context);
   };
 
   // Drawing is slow without a real GPU.
@@ -111,7 +112,7 @@ async function dragYellow(tab, from, to) {
   await tab.until(`JSON.parse(localStorage["attempt/3"]).moves[0].notches === ${to}`);
 }
 
-const [click, chime] = [1, 2];
+const [click, chime, rattle] = [1, 2, 3];
 
 async function firstDragOfResumedDish() {
   const first = await openTab("/?dish=3&seed=0");
@@ -131,7 +132,48 @@ async function firstDragOfResumedDish() {
   await tab.close();
 }
 
+// A script's events don't count as the player's, so the browser plays none of this dish's sounds.
+async function everySoundThatIsHeldBack() {
+  const tab = await openTab("/?dish=2&seed=0");
+  await tab.run(`document.querySelector(".primary").click()`);
+  for (const words of ["0 of 2", "1 of 2"]) {
+    await tab.shows(words);
+    await followHint(tab);
+  }
+
+  await tab.shows("Served!");
+  await tap(tab, ".primary");
+  await tab.shows("Stir it up");
+  await tap(tab, ".primary");
+  await tab.shows("0 of 3");
+  assert.equal(await tab.notes(3 * rattle), 3 * rattle);
+
+  // The browser stops the sound in the middle of a note, as for a phone call, and then lets it on.
+  await tab.run("onNote = context => (onNote = null, (stopped = context).suspend())");
+  await press(tab, "ArrowRight");
+  await tab.until(`window.stopped && stopped.state !== "running"`);
+  await tab.notes(0);
+  await tab.run("stopped.resume().catch(() => {})");
+  assert.equal(await tab.notes(0), 0);
+  await press(tab, "ArrowLeft");
+  assert.equal(await tab.notes(click), click);
+  await tab.close();
+}
+
+function press(tab, key) {
+  const event = `new KeyboardEvent("keydown", { key: "${key}", bubbles: true })`;
+  return tab.run(`document.querySelector("main").dispatchEvent(${event})`);
+}
+
+async function followHint(tab) {
+  await press(tab, "h");
+  await tab.shows("Drag the");
+  const [, notches, way] = (await tab.run("document.body.innerText")).match(/(\d+) notches (\w+)/);
+  for (let k = 0; k < notches; k++) await press(tab, way === "clockwise" ? "ArrowRight" : "ArrowLeft");
+}
+
 try {
+  await everySoundThatIsHeldBack();
   await firstDragOfResumedDish();
 } finally {
   await Promise.all([once(chromium, "close"), send("Browser.close")]);
