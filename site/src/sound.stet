@@ -23,6 +23,9 @@ fn chime(frequencies: [F64]) {
 fn note(frequency: F64, delay: F64, seconds: F64) {
   if @audio is none and window.supports("AudioContext") { @audio = AudioContext() }
   context = @audio else return
+
+  // A note would wait for a clock that's stopped, and then sound along with all the others.
+  if context.state != :running { return }
   start = context.current_time + delay
   tone = OscillatorNode(context, frequency: frequency, type: :triangle)
   volume = GainNode(context)
@@ -32,4 +35,31 @@ fn note(frequency: F64, delay: F64, seconds: F64) {
   volume.connect(context.destination)
   tone.start(start)
   tone.stop(start + seconds)
+}
+
+// A first drag by touch comes before sound is allowed, so the clock may have to be started later.
+// If the browser stops it again, as for a phone call, the notes that were cut off go with it.
+task mind_clock {
+  run while @audio is some(context)
+
+  window.on_pointerup(_ => wake(context))
+  window.on_keydown(_ => wake(context))
+  loop {
+    _ = await context.next_statechange()
+    if context.state != :running { discard(context) }
+  }
+}
+
+// The browser doesn't answer this until it allows sound.
+action wake(context: AudioContext) {
+  restart if running
+
+  await context.resume() catch _ {}
+}
+
+action discard(context: AudioContext) {
+  overlap if running
+
+  @audio = none
+  await context.close() catch _ {}
 }
