@@ -1,8 +1,8 @@
-import test_tabs { BoundingBox, BrowserTab, becomes_true, css, open_tab, wait }
+import test_tabs { BoundingBox, BrowserTab, becomes_true, css, open_blank_tab, open_tab, wait }
 import ./helpers {
   advice, on_screen, hold_and_wind, around_hub, brightness_at, read_hint, drag, follow_hint, stir,
   hue_at, hue_on_side_plate, hues_around, look, open_kitchen, point, order, panel_words, press_keys,
-  serve_sunflower, sunflower, visit,
+  serve_sunflower, sunflower, visit, gauge, wind,
 }
 import ./rules/paddles { Paddle }
 import ./rules/stirrers { Stirrer }
@@ -543,4 +543,53 @@ test "in the smallest window, scrolling reaches every word, and the paddles scro
   expect tab.bounding_boxes(css("{all_words}, .buttons button")).all(box => is_within(box, window))
   follow_hint(tab)
   expect advice(tab) == "Served! Every speck is home, after 1 move."
+}
+
+// The point in the window that's some way from a paddle's hub, and some notches clockwise from up.
+fn beside_hub(tab: BrowserTab, paddle: Paddle, notches: Int, distance: F64) -> (F64, F64) {
+  (angle, canvas) = (F64(notches * 30).to_radians(), tab.bounding_box(css("canvas")))
+  across = F64(paddle.hub.x) + distance * angle.sin()
+  (x, y) = on_screen(tab, "#pot", 2260, across, F64(paddle.hub.y) - distance * angle.cos())
+  (canvas.x + x, canvas.y + y)
+}
+
+// A finger goes by the window, wherever the page has moved to.
+fn touch(tab: BrowserTab, point: (F64, F64), is_down: Bool = true) {
+  canvas = tab.bounding_box(css("canvas"))
+  (x, y) = (point.0 - canvas.x, point.1 - canvas.y)
+  if is_down { tab.finger_move(css("canvas"), x, y) } else { tab.finger_down(css("canvas"), x, y) }
+}
+
+// The advice and Streaks after each of several tremors.
+fn tremble(tab: BrowserTab, point: (F64, F64)) -> List<(Text, Text)> {
+  List.filled_by(4, k => {
+    touch(tab, (point.0, point.1 + (if k % 2 == 0 { 0.5 } else { 0.0 })))
+    wait(500ms)
+    (advice(tab), gauge(tab, "streaks"))
+  })
+}
+
+test "in a narrow window, a paddle that's held where its hint ends stays there, as does the pot" {
+  set_time_limit(12m)
+  tab = open_blank_tab()
+  tab.add_gpu()
+  tab.add_touch_screen()
+  tab.resize(320, each(480, 520, 568))
+  visit(tab, "/?dish=5&seed=0")
+  stir(tab)
+  wind(tab, "yellow", -5)
+  wind(tab, "blue", 5)
+  tab.tap("Hint")
+  expect read_hint(tab) == ("pink", 3)
+
+  pot = tab.bounding_box(css("#pot"))
+  path = List.filled_by(4, k => beside_hub(tab, Stirrer.four.paddles()[1], k, 175))
+  for k, point in path { touch(tab, point, is_down: k > 0) }
+  wait(1s)
+  still = (advice(tab), gauge(tab, "streaks"))
+  expect still.0.starts_with("Streaks can lead") and tremble(tab, path[3]) == List.filled(4, still)
+  expect tab.bounding_box(css("#pot")) == pot
+  tab.finger_up()
+  wait(1s)
+  expect gauge(tab, "found") == "3 of 4"
 }
