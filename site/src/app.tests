@@ -593,3 +593,49 @@ test "in a narrow window, a paddle that's held where its hint ends stays there, 
   wait(1s)
   expect gauge(tab, "found") == "3 of 4"
 }
+
+test "a held paddle isn't wound by the page moving under the hand, in any layout or for any reason" {
+  set_time_limit(20m)
+  tab = open_kitchen(address: "/?dish=5&seed=0")
+  stir(tab)
+  unwound = gauge(tab, "streaks")
+  for (width, height) in [(320, 320), (320, 520), (320, 620), (375, 780), (640, 320), (900, 600)] {
+    tab.resize(width, height)
+    tab.scroll_by(css("#streaks"), 0, -1000)
+
+    // Just beside the hub, a few pixels up or down are a whole notch.
+    point = beside_hub(tab, Stirrer.four.paddles()[2], 3, 100)
+    touch(tab, point, is_down: false)
+    for cause in ["a notice comes", "it goes", "the window grows"] {
+      if cause == "the window grows" {
+        tab.resize(width, height + 40)
+      } else {
+        // This changes the tip too, and may scroll the page.
+        tab.set_storage_full(cause == "a notice comes")
+        tab.press_in("Show Crease", "space")
+        expect tab.count(css(".notice")) == (if cause == "a notice comes" { 1 } else { 0 })
+      }
+
+      readings = tremble(tab, point).map(reading => reading.1)
+      expect (width, height, cause, readings) == (width, height, cause, List.filled(4, unwound))
+    }
+
+    // The press did take hold of the paddle, since it chose it.
+    tab.finger_up()
+    wait(500ms)
+    expect gauge(tab, "crease").starts_with("yellow") and tab.is_disabled("Undo")
+    tab.press("down")
+  }
+}
+
+test "in any window, the pot stays put as a hint takes the place of the longest tip" {
+  set_time_limit(12m)
+  tab = open_kitchen(address: "/?dish=6&seed=0")
+  stir(tab)
+  windows = window_sides.flat_map(width => [320, 480, 520, 568, 700].map(height => (width, height)))
+  with_tip = windows.map(((width, height)) => pot_in(tab, width, height))
+  tab.click("Hint")
+  for k, (width, height) in windows {
+    expect (width, height, pot_in(tab, width, height)) == (width, height, with_tip[k])
+  }
+}
