@@ -43,7 +43,7 @@ Drag around a paddle's hub to wind it, or use the arrow keys. The last turn leav
 
 A sound that the browser won't play at its moment is never played. So on a touch screen, the first drag of a resumed dish may be silent.
 
-In any window from 320 by 320 up, the pot spans at least 70% of the shorter side, and no words lie on the cloth. No button is covered or out of reach. In a small, squarish one the title comes last, and the page scrolls. Each paddle's rim is an unbroken line in its knob's color, and the chosen one's is bolder.
+In any window from 320 by 320 up, the pot spans at least 70% of the shorter side, and no words lie on the cloth. No button is covered or out of reach. In a small, squarish one the title comes last, and the page scrolls. A held paddle turns only as far as the hand takes it, even if the page moves under it. Each paddle's rim is an unbroken line in its knob's color, and the chosen one's is bolder.
 
 ## The rules
 

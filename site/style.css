@@ -184,8 +184,11 @@ dialog :is(li, p) { margin-top: 0.5rem; }
 /* A squarish window has only a strip below the pot, so the gauges come first and the title last. */
 @media (height < calc(18.9rem + 75vw)) and ((max-aspect-ratio: 1) or (width < calc(17rem + 75vh)) or ((height <= 30rem) and (width < calc(20rem + 75vh)))) {
   main {
-    grid-template: "pot nav" auto "pot plate" 1fr "footer footer" auto "header header" auto / 75vmin minmax(0, 1fr);
+    grid-template: "pot nav" min-content "pot plate" 0fr "footer footer" auto "header header" min-content / 75vmin minmax(0, 1fr);
   }
+
+  /* The words wrap a lot here, so the window alone sizes the pot, and the footer gets the rest. */
+  #pot { min-height: max(75vmin, 100dvh - 14.75rem); }
   main > header { padding: 0.25rem 0.75rem 0.75rem; }
   main > footer {
     display: grid;

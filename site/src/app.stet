@@ -48,10 +48,12 @@ task play {
   }
 }
 
-// Where an event happened, in the pot's units.
-fn place_of(event: PointerEvent) -> Vec2? {
-  measure_layout()
-    ?.place(vec2(F32(event.x / max(event.width, 1.0)), F32(event.y / max(event.height, 1.0))))
+fn point_of(event: PointerEvent) -> Vec2 { vec2(F32(event.client_x), F32(event.client_y)) }
+
+// Where a point of the window is just now, in the pot's units.
+fn place_of(point: Vec2) -> Vec2? {
+  canvas = try area_of("canvas")
+  measure_layout()?.place((point - canvas.center) / canvas.size + vec2(0.5, 0.5))
 }
 
 fn measure_layout() -> Layout? {
@@ -86,14 +88,20 @@ view Stove() {
   // The pointer that's pressed. Others are ignored until it's lifted.
   var holder: Int? = none
 
+  // Where the pointer last was. This is in the window, so only the hand itself can change it.
+  var last_point = vec2(0, 0)
+
   fn press(event: PointerEvent) {
     if event.button != 0 or (@holder is some(id) and id != event.id) { return }
     @holder = event.id
-    kitchen.press(place_of(event) else return)
+    @last_point = point_of(event)
+    kitchen.press(place_of(@last_point) else return)
   }
 
   fn move(event: PointerEvent) {
-    if @holder is none or @holder == event.id { kitchen.point(place_of(event) else return) }
+    if @holder is some(id) and id != event.id { return }
+    from = replace(edit @last_point, point_of(event))
+    kitchen.point(place_of(from) else return, place_of(@last_point) else return)
   }
 
   fn lift(event: PointerEvent) {

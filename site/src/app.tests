@@ -497,7 +497,7 @@ test "the pot stays put as the buttons of play appear" {
   expect windows.map(((width, height)) => pot_in(tab, width, height)) == plated
 }
 
-// If it moved, it would wind a paddle that's held.
+// If it moved, it would take a knob from under the hand.
 test "the pot stays put as Crease is switched off, though the tip changes" {
   set_time_limit(12m)
   tab = open_kitchen(address: "/?dish={each(3, 5)}&seed=0")

@@ -44,8 +44,8 @@ pub action say(words: Text) {
   @notice = words
   await sleep(8s)
 
-  // In a small window the pot shifts as the words go, which would wind a paddle that's held.
-  while @game.controls.hand is not none { await sleep(1s) }
+  // In a small window the pot shifts as the words go, which would take a knob from under the hand.
+  while @game.controls.is_held { await sleep(1s) }
   @notice = none
 }
 
@@ -217,7 +217,7 @@ pub fn show_crease(is_on: Bool) { @shows_crease.set(is_on) }
 
 pub fn press(at: Vec2) { play((edit it) => it.press(at)) }
 
-pub fn point(at: Vec2) { play((edit it) => it.point(at)) }
+pub fn point(from: Vec2, to: Vec2) { play((edit it) => it.point(from, to)) }
 
 pub fn release() { play((edit it) => it.release()) }
 

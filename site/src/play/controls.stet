@@ -4,12 +4,12 @@ import shading { Vec2 }
 import ../rules/paddles { Paddle, Turn }
 import ./crank { Crank }
 
-// `hand` is where the chosen crank is being held. `finished` has the turns of cranks that were
-// still moving when another was chosen, until the next step reports them.
+// Where the hand is isn't kept, since the pot may move under it. `finished` has the turns of cranks
+// that were still moving when another was chosen, until the next step reports them.
 pub type Controls {
   pub readonly cranks: List<Crank>,
   pub readonly chosen: Int = 0,
-  pub readonly hand: Vec2? = none,
+  pub readonly is_held: Bool = false,
   finished: List<Turn> = [],
 }
   claim every turn in @finished { @cranks.map(crank => crank.paddle).has(turn.paddle) }
@@ -28,7 +28,7 @@ pub fn Controls.new(paddles: [Paddle], moves: [Turn] = [], chosen: Int = 0) -> C
 pub fn Controls.crank(self) -> Crank { @cranks[@chosen] }
 
 pub fn Controls.is_at_rest(self) -> Bool {
-  @hand is none and @crank().is_at_rest() and @finished.is_empty()
+  not @is_held and @crank().is_at_rest() and @finished.is_empty()
 }
 
 // Where paddles overlap, a place belongs to the one whose hub is nearest.
@@ -51,29 +51,27 @@ pub fn Controls.choose(edit self, index: Int) {
 // Lets go, and jumps to where the chosen crank would have settled.
 pub fn Controls.finish(edit self) {
   @finished.push(@cranks[@chosen].finish())
-  @hand = none
+  @is_held = false
 }
 
 pub fn Controls.grab(edit self, at: Vec2) {
   @choose(@crank_at(at) else return)
-  @hand = at
+  @is_held = true
 }
 
-pub fn Controls.drag(edit self, to: Vec2) {
-  from = @hand else return
-  @cranks[@chosen].drag(from, to)
-  @hand = to
+pub fn Controls.drag(edit self, from: Vec2, to: Vec2) {
+  if @is_held { @cranks[@chosen].drag(from, to) }
 }
 
 pub fn Controls.release(edit self) {
   @cranks[@chosen].release()
-  @hand = none
+  @is_held = false
 }
 
 // Lets go, and stops at the notch that the crank is at.
 pub fn Controls.halt(edit self) {
   @cranks[@chosen].halt()
-  @hand = none
+  @is_held = false
 }
 
 // Starts a turn that needs no hand.

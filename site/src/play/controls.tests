@@ -19,9 +19,8 @@ test "dragging around a hub winds that crank, which settles at the nearest notch
   var controls = Controls(pair)
   hub = vec2(338, 0)
   controls.grab(hub + vec2(250, 0))
-  for tens in 0..=41 {
-    controls.drag(hub + direction(F32(tens * 10).to_radians()) * 250)
-  }
+  path = List.filled_by(42, tens => hub + direction(F32(tens * 10).to_radians()) * 250)
+  for k in 1..path.size { controls.drag(path[k - 1], path[k]) }
 
   controls.release()
   passed = settle(edit controls)
@@ -32,7 +31,7 @@ test "dragging around a hub winds that crank, which settles at the nearest notch
 test "dragging straight across a hub doesn't spin it" {
   var controls = Controls(pair)
   controls.grab(vec2(335, 1))
-  controls.drag(vec2(341, 1))
+  controls.drag(vec2(335, 1), vec2(341, 1))
   passed = settle(edit controls)
   expect passed.is_empty()
 }

@@ -228,10 +228,10 @@ pub fn Game.press(edit self, at: Vec2) {
 }
 
 // Just pointing at a paddle chooses it, so that it's clear which one a press would take.
-pub fn Game.point(edit self, at: Vec2) {
+pub fn Game.point(edit self, from: Vec2, to: Vec2) {
   if @phase != :playing { return }
-  @controls.drag(at)
-  if @controls.is_at_rest() and @controls.crank_at(at) is some(index) { @choose(index) }
+  @controls.drag(from, to)
+  if @controls.is_at_rest() and @controls.crank_at(to) is some(index) { @choose(index) }
 }
 
 pub fn Game.release(edit self) { @controls.release() }

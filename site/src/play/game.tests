@@ -18,11 +18,11 @@ fn started(number: Size, seed: Seed = 7) -> Game {
 }
 
 fn drag_around(edit game: Game, turn: Turn) {
-  for k in 0..=20 {
-    game.point(
-      position(turn.paddle.hub) + direction(F32(turn.notches * k) * notch_angle / 20) * 150
-    )
-  }
+  path = List.filled_by(21, k => {
+    position(turn.paddle.hub) + direction(F32(turn.notches * k) * notch_angle / 20) * 150
+  })
+
+  for k in 1..path.size { game.point(path[k - 1], path[k]) }
 }
 
 fn wind_by_hand(edit game: Game, turn: Turn) {
@@ -157,11 +157,15 @@ test "there's a sound for each hidden turn, each notch, each find and the win" {
   }
 }
 
+fn anywhere(edit rng: random.Rng) -> Vec2 {
+  vec2(F32(rng.between(-1200, 1200)), F32(rng.between(-1200, 1200)))
+}
+
 fn fumble(edit game: Game, edit rng: random.Rng) {
-  at = vec2(F32(rng.between(-1200, 1200)), F32(rng.between(-1200, 1200)))
+  at = anywhere(edit rng)
   match rng.below(12) {
     0 => game.press(at)
-    1..=3 => game.point(at)
+    1..=3 => game.point(anywhere(edit rng), at)
     4 => game.release()
     5 => game.nudge(rng.between(-1, 1))
     6 => game.choose_along(rng.between(-1, 1))
@@ -251,7 +255,7 @@ test "each find is shown once, on its own paddle, by keys or by hand and at any 
     (crank, hub) = (game.controls.crank_of(turn.paddle), position(turn.paddle.hub))
     is_by_hand = rng.chance(0.5)
     if is_by_hand {
-      if rng.chance(0.5) { game.point(hub) }
+      if rng.chance(0.5) { game.point(hub, hub) }
       game.press(hub + vec2(150, 0))
     } else {
       while game.controls.chosen != crank { game.choose_along(1) }
