@@ -201,3 +201,22 @@ pub fn stars_won(tab: BrowserTab) -> Int {
 pub fn all_saved(tab: BrowserTab) -> Map<Text, Text> {
   Map.of(tab.stored_keys(:local), key => (key, tab.stored(:local, key) else panic("it's gone")))
 }
+
+pub fn stir_without_crease(address: Str = sunflower) -> BrowserTab {
+  tab = open_kitchen(address: address)
+  tab.click("Show Crease")
+  stir(tab)
+  tab
+}
+
+// The stars of the dish that's been served, and whether it has an eye, as its words must agree.
+pub fn award(tab: BrowserTab) -> (Int, Bool) {
+  has_eye = tab.is_visible(role(:img, "Served by eye"))
+  expect advice(tab).starts_with(if has_eye { "Served by eye! " } else { "Served! " })
+  (stars_won(tab), has_eye)
+}
+
+pub fn finish_sunflower(tab: BrowserTab) {
+  wind(tab, "blue", 5)
+  wind(tab, "pink", 5)
+}

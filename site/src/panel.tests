@@ -1,8 +1,9 @@
 // The switch for Crease, and serving by eye.
-import test_tabs { BrowserTab, becomes_true, css, role, wait }
+import test_tabs { BrowserTab, becomes_true, css, wait }
 import ./helpers {
   advice, gauge, hold_and_wind, open_kitchen, order, panel_words, press_keys, read_hint, reload,
-  stir, sunflower, wind, press_undo, serve_another_sunflower, serve_sunflower, stars_won, visit,
+  stir, sunflower, wind, press_undo, serve_another_sunflower, serve_sunflower, visit, award,
+  finish_sunflower, stir_without_crease,
 }
 
 with test_tabs
@@ -71,20 +72,6 @@ test "the switch leaves a hint, and a paddle that's held, as they are" {
   }
 
   expect panel_words(tab) == before
-}
-
-fn stir_without_crease(address: Str = sunflower) -> BrowserTab {
-  tab = open_kitchen(address: address)
-  tab.click("Show Crease")
-  stir(tab)
-  tab
-}
-
-// The stars of the dish that's been served, and whether it has an eye, as its words must agree.
-fn award(tab: BrowserTab) -> (Int, Bool) {
-  has_eye = tab.is_visible(role(:img, "Served by eye"))
-  expect advice(tab).starts_with(if has_eye { "Served by eye! " } else { "Served! " })
-  (stars_won(tab), has_eye)
 }
 
 // The dishes that have an eye in the menu, with their stars.
@@ -229,11 +216,6 @@ fn take_free_hint(tab: BrowserTab) {
   wind(tab, "yellow", -2)
   tab.click("Hint")
   wind(tab, "yellow", 2)
-}
-
-fn finish_sunflower(tab: BrowserTab) {
-  wind(tab, "blue", 5)
-  wind(tab, "pink", 5)
 }
 
 test "leaving a dish and coming back neither costs its eye nor wipes out a glance or a hint" {
