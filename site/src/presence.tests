@@ -1,8 +1,11 @@
 // A dish that the player can't see.
 import test_tabs { BrowserTab, becomes_true, css, wait }
 import ./helpers {
-  advice, award, finish_sunflower, gauge, press_keys, reload, stir_without_crease, wind,
+  advice, award, finish_sunflower, gauge, press_keys, reload, stir_without_crease, wind, all_saved,
+  open_kitchen, order, panel_words, point, stir, sunflower,
 }
+import ./keys
+import ./rules/stirrers { Stirrer }
 
 with test_tabs
 
@@ -34,4 +37,77 @@ test "with no GPU the keys do nothing, and play goes on where it was once there 
   finish_sunflower(tab)
   expect advice(tab) == "Served by eye! Every speck is home, after 3 moves."
   expect award(tab) == (3, true)
+}
+
+// Every key, a drag round each paddle, and another tab's switch.
+fn try_everything(tab: BrowserTab) {
+  for command in keys.commands { tab.press(command.keys) }
+  for paddle in Stirrer.three.paddles() {
+    point(tab, F64(paddle.hub.x), F64(paddle.hub.y - 175))
+    tab.pointer_down()
+    point(tab, F64(paddle.hub.x + 175), F64(paddle.hub.y))
+    tab.pointer_up()
+  }
+
+  for is_on in ["true", "false"] {
+    tab.store(:local, "show-crease", is_on)
+    wait(200ms)
+  }
+}
+
+test "from the moment that the GPU goes, nothing plays the dish or costs its eye" {
+  set_time_limit(20m)
+  tab = open_kitchen(address: sunflower)
+  tab.click("Show Crease")
+  state = each("plated", "playing", "asking")
+  if state != "plated" {
+    stir(tab)
+    wind(tab, "yellow", -7)
+  }
+
+  (words, saved) = (panel_words(tab), all_saved(tab))
+  if state == "asking" { tab.click("Start over") }
+  tab.lose_gpu(missing_for: 20s)
+  expect not tab.is_visible("Take back my moves")
+  try_everything(tab)
+  expect becomes_true(5s, () => tab.is_visible(needs_gpu_words))
+  try_everything(tab)
+  wait_for_gpu(tab)
+  expect panel_words(tab) == words and all_saved(tab) == saved
+}
+
+test "a dish that's resumed with the switch on and no GPU is a glance only once the GPU is back" {
+  set_time_limit(12m)
+  tab = stir_without_crease()
+  wind(tab, "yellow", -7)
+  order(tab, "Gravy Boat")
+  tab.click("Show Crease")
+  take_gpu_away(tab, true)
+  order(tab, "Gravy Boat")
+  order(tab, "Sunflower Hotpot")
+  is_in_time = each(true, false)
+  if is_in_time { tab.store(:local, "show-crease", "false") }
+  wait_for_gpu(tab)
+  expect gauge(tab, "crease") == (if is_in_time { "" } else { "yellow 9" })
+  finish_sunflower(tab)
+  expect award(tab) == (3, is_in_time)
+}
+
+test "a paddle that's held as the GPU goes stays where it was, and can be let go meanwhile" {
+  set_time_limit(12m)
+  tab = stir_without_crease()
+  hub = Stirrer.three.paddles()[2].hub
+  for notch in 0..=9 {
+    angle = F64(notch * -30).to_radians()
+    point(tab, F64(hub.x) + 175.0 * angle.sin(), F64(hub.y) - 175.0 * angle.cos())
+    if notch == 0 { tab.pointer_down() }
+    if notch == 7 {
+      wait(2s)
+      take_gpu_away(tab, false)
+    }
+  }
+
+  tab.pointer_up()
+  wait_for_gpu(tab)
+  expect gauge(tab, "found") == "1 of 3"
 }
