@@ -1,8 +1,8 @@
 // A dish that the player can't see.
-import test_tabs { BrowserTab, becomes_true, css, wait }
+import test_tabs { BrowserTab, becomes_true, open_blank_tab, wait }
 import ./helpers {
   advice, award, finish_sunflower, gauge, press_keys, reload, stir_without_crease, wind, all_saved,
-  open_kitchen, order, panel_words, point, stir, sunflower,
+  open_kitchen, order, panel_words, point, stir, sunflower, visit,
 }
 import ./keys
 import ./rules/stirrers { Stirrer }
@@ -78,10 +78,7 @@ test "from the moment that the GPU goes, nothing plays the dish or costs its eye
 
 test "a dish that's resumed with the switch on and no GPU is a glance only once the GPU is back" {
   set_time_limit(12m)
-  tab = stir_without_crease()
-  wind(tab, "yellow", -7)
-  order(tab, "Gravy Boat")
-  tab.click("Show Crease")
+  tab = leave_sunflower()
   take_gpu_away(tab, true)
   order(tab, "Gravy Boat")
   order(tab, "Sunflower Hotpot")
@@ -110,4 +107,41 @@ test "a paddle that's held as the GPU goes stays where it was, and can be let go
   tab.pointer_up()
   wait_for_gpu(tab)
   expect gauge(tab, "found") == "1 of 3"
+}
+
+// Sunflower Hotpot is left with a find and a chance of an eye, and then the switch is turned on.
+fn leave_sunflower() -> BrowserTab {
+  tab = stir_without_crease()
+  wind(tab, "yellow", -7)
+  order(tab, "Gravy Boat")
+  tab.click("Show Crease")
+  tab
+}
+
+fn open_in_background(address: Str) -> BrowserTab {
+  tab = open_blank_tab()
+  tab.add_gpu()
+  tab.resize(900, 600)
+  tab.hide()
+  visit(tab, address)
+  wait(1s)
+  tab
+}
+
+test "a link that's opened in a background tab costs the eye only if that tab is shown" {
+  set_time_limit(12m)
+  tab = leave_sunflower()
+  background = open_in_background(sunflower)
+  is_shown = each(false, true)
+  if is_shown {
+    background.show()
+    wait(200ms)
+    expect gauge(background, "crease") == "yellow 9"
+  }
+
+  background.close()
+  tab.click("Show Crease")
+  order(tab, "Sunflower Hotpot")
+  finish_sunflower(tab)
+  expect award(tab) == (3, not is_shown) and advice(tab).ends_with("after 3 moves.")
 }
