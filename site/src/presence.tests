@@ -145,3 +145,22 @@ test "a link that's opened in a background tab costs the eye only if that tab is
   finish_sunflower(tab)
   expect award(tab) == (3, not is_shown) and advice(tab).ends_with("after 3 moves.")
 }
+
+test "a tab that's never shown changes nothing that's saved, whatever it opens or hears" {
+  set_time_limit(12m)
+  tab = leave_sunflower()
+  saved = all_saved(tab)
+  background = open_in_background("/")
+  for address in ["/?dish=3&seed=2", "/?dish=x", "/?dish=5&seed=0", sunflower] {
+    visit(background, address)
+    wait(1s)
+    expect (address, all_saved(tab)) == (address, saved)
+  }
+
+  for _ in 0..2 { tab.click("Show Crease") }
+  background.lose_gpu()
+  wait(10s)
+  reload(background)
+  wait(1s)
+  expect all_saved(tab) == saved
+}
