@@ -41,6 +41,8 @@ Drag around a paddle's hub to wind it, or use the arrow keys. The last turn leav
 - **An attempt that's unreadable or impossible is dropped alone.** That includes one with more than 16,777,216 notches, which a crank can't count. If the browser won't save, the page says so, keeps everything until it's closed, and tries again at the next save.
 - **Of two tabs on one dish, the one that moved last is kept.** Choosing a paddle or taking a hint isn't a move, and nor is "Stir it up", so those never replace another tab's moves.
 
+**A dish is played only while its pot can be drawn.** While the page is looking for a GPU, or says that it needs WebGPU, it has no gauges or buttons of play. No key or pointer stirs, winds, undoes or takes a hint, and Crease isn't on show. Once the GPU is back, play goes on where it was.
+
 A sound that the browser won't play at its moment is never played. So on a touch screen, the first drag of a resumed dish may be silent.
 
 In any window from 320 by 320 up, the pot spans at least 70% of the shorter side, and no words lie on the cloth. No button is covered or out of reach. In a small, squarish one the title comes last, and the page scrolls. A held paddle turns only as far as the hand takes it, even if the page moves under it. Each paddle's rim is an unbroken line in its knob's color, and the chosen one's is bolder.

@@ -1,6 +1,5 @@
-// The page: it finds a GPU, and draws the pot on each frame.
+// The page, which draws the pot on each frame.
 import browser
-import gpu
 import graphics
 import page
 import shading { Vec2, vec2 }
@@ -9,30 +8,21 @@ import ./dialogs
 import ./keys
 import ./kitchen
 import ./panel
+import ./play/game { Game }
 import ./presence
 import ./scene/layout { Area, Layout }
 import ./scene/scene { Scene }
 
 with Copier = BrowserCopier {}
 
+// Hints and Crease are what cost stars and eyes. These two claim to give them only in sight.
+claim never uses Game.take_hint except [kitchen.take_hint]
+claim never uses Game.show_crease except [kitchen.pass_on_switch]
+
 var screen: HTMLCanvasElement? = none
-var has_gpu: Bool? = none
-
-// A browser may take its GPU away, as after a long sleep, and then have none for a while.
-task find_gpu {
-  loop {
-    @has_gpu = await gpu.start()
-    if @has_gpu == true {
-      await gpu.lost()
-      @has_gpu = none
-    }
-
-    await sleep(2s)
-  }
-}
 
 task play {
-  run while @has_gpu == true and @screen is some(canvas)
+  run while presence.has_pot and @screen is some(canvas)
 
   var scene = Scene(kitchen.game), time = 0.0
   var last_frame = await Window.next_frame()
@@ -74,10 +64,10 @@ view Page() {
     <div id="plate"></div>
     <div id="pot"></div>
     <footer>
-      if @has_gpu == false {
-        <p role="alert">"This page needs a browser with WebGPU."</p>
-      } else {
+      if presence.has_pot {
         <panel.Dashboard/>
+      } else if presence.has_gpu == false {
+        <p role="alert">"This page needs a browser with WebGPU."</p>
       }
     </footer>
     <dialogs.Toolbar/>

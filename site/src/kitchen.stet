@@ -138,10 +138,31 @@ fn new_seed(number: Size, unlike: [Turn] = []) -> Seed {
 fn play(change: fn(edit Game)) {
   if presence.has_left { return }
   was_unaided = @game.is_unaided
-  @game.show_crease(@shows_crease.value)
+  pass_on_switch()
   change(edit @game)
   if was_unaided and not @game.is_unaided { fridge.set_unaided(@game.number, @game.seed, false) }
   if @game.attempt != @kept { save(replace(edit @kept, @game.attempt)) }
+}
+
+fn pass_on_switch() {
+  claim before Game.show_crease(_, is_on) {
+    if is_on { last presence.can_see_pot() returned true }
+  }
+
+  @game.show_crease(@shows_crease.value and presence.can_see_pot())
+}
+
+// Keys and the pointer don't play a dish that can't be seen.
+fn play_in_sight(change: fn(edit Game)) {
+  if presence.can_see_pot() { play(change) }
+}
+
+// Nor does the answer to a question that was asked while it could be.
+task withdraw_questions {
+  run while not presence.has_pot
+
+  start_over.stop()
+  stir_afresh.stop()
 }
 
 // The game hears of the switch with each change, but Crease can't wait for a frame that may not
@@ -152,7 +173,7 @@ fn heed_switch() {
 
 // Nothing is on show in a hidden tab, so that one waits for its next frame.
 task follow_switch {
-  restart on @shows_crease.value
+  restart on @shows_crease.value, presence.has_pot
 
   if Window.is_visible() { heed_switch() }
 }
@@ -215,23 +236,28 @@ pub fn toggle_sound() { @has_sound.set(not @has_sound.value) }
 
 pub fn show_crease(is_on: Bool) { @shows_crease.set(is_on) }
 
-pub fn press(at: Vec2) { play((edit it) => it.press(at)) }
+pub fn press(at: Vec2) { play_in_sight((edit it) => it.press(at)) }
 
-pub fn point(from: Vec2, to: Vec2) { play((edit it) => it.point(from, to)) }
+pub fn point(from: Vec2, to: Vec2) { play_in_sight((edit it) => it.point(from, to)) }
 
+// A paddle can be let go of at any time.
 pub fn release() { play((edit it) => it.release()) }
 
-pub fn nudge(notches: Int) { play((edit it) => it.nudge(notches)) }
+pub fn nudge(notches: Int) { play_in_sight((edit it) => it.nudge(notches)) }
 
-pub fn choose_along(places: Int) { play((edit it) => it.choose_along(places)) }
+pub fn choose_along(places: Int) { play_in_sight((edit it) => it.choose_along(places)) }
 
-pub fn begin() { play((edit it) => it.begin()) }
+pub fn begin() { play_in_sight((edit it) => it.begin()) }
 
-pub fn undo() { play((edit it) => it.undo()) }
+pub fn undo() { play_in_sight((edit it) => it.undo()) }
 
-pub fn take_hint() { play((edit it) => it.take_hint()) }
+pub fn take_hint() {
+  claim before Game.take_hint(_) { last presence.can_see_pot() returned true }
 
-pub fn replay() { play((edit it) => it.replay()) }
+  play_in_sight((edit it) => it.take_hint())
+}
+
+pub fn replay() { play_in_sight((edit it) => it.replay()) }
 
 // A paddle that's still moving finishes its turn first, so that it's kept too.
 pub fn cook(number: Size) {

@@ -1,7 +1,27 @@
-// Whether the player is at this page.
+// Whether the player can see the pot.
 import browser
+import gpu
 
+// This is none while the page is finding out.
+pub var has_gpu: Bool? = none
 pub var has_left = false
+
+pub live has_pot = @has_gpu == true and not @has_left
+
+pub fn can_see_pot() -> Bool { @has_pot }
+
+// A browser may take its GPU away, as after a long sleep, and then have none for a while.
+task find_gpu {
+  loop {
+    @has_gpu = await gpu.start()
+    if @has_gpu == true {
+      await gpu.lost()
+      @has_gpu = none
+    }
+
+    await sleep(2s)
+  }
+}
 
 // For Back and Forward, a browser may bring a page back as it was left, however much has been saved
 // since. So a page that's been left plays no more, and is loaded afresh.
