@@ -8,7 +8,11 @@ pub var has_left = false
 
 pub live has_pot = @has_gpu == true and not @has_left
 
-pub fn can_see_pot() -> Bool { @has_pot }
+pub fn can_see_pot() -> Bool {
+  claim if result { Window.is_visible() returned true }
+
+  @has_pot
+}
 
 // A browser may take its GPU away, as after a long sleep, and then have none for a while.
 task find_gpu {
