@@ -24,7 +24,7 @@ Drag around a paddle's hub to wind it, or use the arrow keys. The last turn leav
 
 - **Show Crease** is a switch that starts on, is the same for every dish and tab, and is remembered like Sound. While it's off, Crease has no number or bar, no tip mentions it, and its row just names the chosen paddle. It changes no speck, move, find or hint.
 - **A dish is served by eye** if, since "Stir it up", Crease was never on show and no hint was taken, not even a free one. It earns three stars, with an eye beside them. The first dish is a lesson, and is never served by eye. Nor is a scramble that has cost a star.
-- **One glance counts,** and Undo, Start over, a reload or another dish doesn't wipe out a glance or a hint. Only the next "Stir it up" does. Having the switch on does no harm while the dish is plated, under the lid, or in a hidden tab. But an attempt comes back straight into play, so resuming it with the switch on is a glance.
+- **One glance counts,** and Undo, Start over, a reload or another dish doesn't wipe out a glance or a hint. Only the next "Stir it up" does. Having the switch on does no harm while the dish is plated, under the lid, or in a hidden tab. But an attempt comes back straight into play, so resuming it with the switch on is a glance, even when a reload does it. In a background tab, that's only once the tab is shown.
 - **Two tabs on one scramble share their glances and hints,** whichever moved last.
 - **The menu keeps a dish's eye for good,** however it's served later. Dishes that were served before there was a switch have none, and attempts from then can't earn one, since Crease was on show.
 

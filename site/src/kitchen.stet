@@ -171,11 +171,11 @@ fn heed_switch() {
   play((edit _) => {})
 }
 
-// Nothing is on show in a hidden tab, so that one waits for its next frame.
+// A hidden tab shows no Crease until its next frame.
 task follow_switch {
   restart on @shows_crease.value, presence.has_pot
 
-  if Window.is_visible() { heed_switch() }
+  heed_switch()
 }
 
 fn save(before: Attempt?) {
@@ -252,7 +252,7 @@ pub fn begin() { play_in_sight((edit it) => it.begin()) }
 pub fn undo() { play_in_sight((edit it) => it.undo()) }
 
 pub fn take_hint() {
-  claim before Game.take_hint(_) { last presence.can_see_pot() returned true }
+  claim before Game.take_hint(_) { presence.can_see_pot() returned true }
 
   play_in_sight((edit it) => it.take_hint())
 }

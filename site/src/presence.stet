@@ -11,7 +11,7 @@ pub live has_pot = @has_gpu == true and not @has_left
 pub fn can_see_pot() -> Bool {
   claim if result { Window.is_visible() returned true }
 
-  @has_pot
+  @has_pot and Window.is_visible()
 }
 
 // A browser may take its GPU away, as after a long sleep, and then have none for a while.
