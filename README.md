@@ -6,11 +6,9 @@ Drag around a paddle's hub to wind it, or use the arrow keys. The last turn leav
 
     stet run      # serves it at http://127.0.0.1:8080
     stet prove    # proves the claims
-    stet test     # takes about a quarter of an hour, since the page's tests draw in software
+    stet test     # takes about 20 minutes, since the page's tests draw in software
 
-## A question for the owner
-
-**Can a scramble that has already cost a star be served by eye?** Take a hint, serve the dish, open its link again, and solve it with no Crease and no hint. Serving by eye earns three stars, but no link or new start may give back a paid star. The older rule is kept here, so that dish has two stars, and no eye. Stir afresh gives a scramble that can earn one.
+`stet test --scripts` also runs test/sound.mjs, which listens to the page in Chromium.
 
 ## Finds, moves and hints
 
@@ -23,8 +21,8 @@ Drag around a paddle's hub to wind it, or use the arrow keys. The last turn leav
 ## Serving by eye
 
 - **Show Crease** is a switch that starts on, is the same for every dish and tab, and is remembered like Sound. While it's off, Crease has no number or bar, no tip mentions it, and its row just names the chosen paddle. It changes no speck, move, find or hint.
-- **A dish is served by eye** if, since "Stir it up", Crease was never on show and no hint was taken, not even a free one. It earns three stars, with an eye beside them. The first dish is a lesson, and is never served by eye. Nor is a scramble that has cost a star.
-- **One glance counts,** and Undo, Start over, a reload or another dish doesn't wipe out a glance or a hint. Only the next "Stir it up" does. Having the switch on does no harm while the dish is plated, under the lid, or in a hidden tab. But an attempt comes back straight into play, so resuming it with the switch on is a glance, even when a reload does it. In a background tab, that's only once the tab is shown.
+- **A dish is served by eye** if, since "Stir it up", Crease was never on show and no hint was taken, not even a free one. It earns three stars, with an eye beside them. The first dish is a lesson, and is never served by eye. Nor is a scramble that has cost a star, even if it's stirred up again.
+- **One glance counts,** and Undo, Start over, a reload or another dish doesn't wipe out a glance or a hint. Only the next "Stir it up" does, so a scramble that's stirred up again can earn an eye from memory. Having the switch on does no harm while the dish is plated, under the lid, or in a hidden tab. But an attempt comes back straight into play, so resuming it in a visible tab with the switch on is a glance, even when a reload does it. In a background tab it's a glance only once that tab is shown.
 - **Two tabs on one scramble share their glances and hints,** whichever moved last.
 - **The menu keeps a dish's eye for good,** however it's served later. Dishes that were served before there was a switch have none, and attempts from then can't earn one, since Crease was on show.
 
@@ -32,20 +30,30 @@ Drag around a paddle's hub to wind it, or use the arrow keys. The last turn leav
 
 - **Each dish keeps one attempt,** from "Stir it up" until it's served. It comes back straight into play, as it was when the paddles were last still. Ordering a dish resumes its attempt, and asks nothing.
 - **The page opens** on the dish last played if that has an attempt, and otherwise on the first unserved one. Stirring, resuming, moving and taking a hint count as playing, but plating doesn't.
-- **Back and Forward show just what a reload would,** since the page is loaded afresh.
+- **Back and Forward show just what a reload would,** since the page is loaded afresh. With one tab, no way of leaving the page and coming back loses a saved move without asking.
 - **The menu** lists the twelve dishes, the first special, and each special that has an attempt, has stars, or follows one with stars.
 - **Start over** takes back every move and ends any hint. **Stir afresh** throws the attempt out, and plates another scramble. Each asks first if there are moves.
 - **Copy link** gives an address such as `?dish=3&seed=0`, for dishes 1 to 9999 and seeds 0 to 999999999, in digits alone. Opening it resumes that scramble, or else plates it in place of the dish's attempt, after asking if that has moves. The link stays in the address bar only while its dish is plated, and other parameters are left alone.
 - **Paid stars belong to the scramble,** and outlast its attempt. A dish that's plated at random avoids the scrambles that have been paid for, unless nearly all have.
 - **Two seeds that hide the very same turns are one scramble.** They share their payments, and a link to either resumes an attempt at the other.
-- **An attempt that's unreadable or impossible is dropped alone.** That includes one with more than 16,777,216 notches, which a crank can't count. If the browser won't save, the page says so, keeps everything until it's closed, and tries again at the next save.
+- **An attempt that's unreadable or impossible is dropped alone.** That includes one with more than 16,777,216 notches, which a crank can't count. If the browser won't save, the page says so, keeps everything until it's closed or left, and tries again at the next save.
 - **Of two tabs on one dish, the one that moved last is kept.** Choosing a paddle or taking a hint isn't a move, and nor is "Stir it up", so those never replace another tab's moves.
 
-**A dish is played only while its pot can be drawn.** While the page is looking for a GPU, or says that it needs WebGPU, it has no gauges or buttons of play. No key or pointer stirs, winds, undoes or takes a hint, and Crease isn't on show. Once the GPU is back, play goes on where it was.
+## The page
 
-A sound that the browser won't play at its moment is never played. So on a touch screen, the first drag of a resumed dish may be silent.
+- **A dish is played only while its pot can be drawn.** While the page is looking for a GPU, or says that it needs WebGPU, it has no gauges or buttons of play. No key or pointer stirs, winds, undoes or takes a hint, Crease isn't on show, and a question from Start over or Stir afresh is withdrawn. Once the GPU is back, play goes on where it was.
+- **A page that has never been shown, or that says it needs WebGPU, costs no star or eye.**
+- **A held paddle turns only as far as the hand takes it,** even if the page moves under it. In a small window a notice can still shift the pot, but a hint or a tip doesn't.
+- **A sound that the browser won't play at its moment is never played.** So on a touch screen, the first drag of a resumed dish may be silent.
 
-In any window from 320 by 320 up, the pot spans at least 70% of the shorter side, and no words lie on the cloth. No button is covered or out of reach. In a small, squarish one the title comes last, and the page scrolls. A held paddle turns only as far as the hand takes it, even if the page moves under it. Each paddle's rim is an unbroken line in its knob's color, and the chosen one's is bolder.
+In any window from 320 by 320 up, the pot spans at least 70% of the shorter side, and no words lie on the cloth. No button is covered or out of reach. In a small, squarish one the title comes last, and the page scrolls. Each paddle's rim is an unbroken line in its knob's color, and the chosen one's is bolder.
+
+## Known limits
+
+- **A browser that won't save may forget a paid star,** along with all else that it refused, at a reload, Back or Forward.
+- **Hundreds of moves may take seconds to resume,** and a move of hundreds of notches may take seconds to undo.
+- **An old tab can cost a new attempt its eye.** If a tab is left open on an attempt that had a glance or a hint, and that scramble is served and stirred up again in another, just passing the pointer over the old tab's paddles brings that back. This is bug 2 in REVIEWS.md.
+- **In high contrast (forced colors), the menu's current dish can hardly be read.** This is bug 7 there.
 
 ## The rules
 
@@ -84,9 +92,10 @@ Each speck is at a whole-number point. The points around a hub are sorted into r
 - Winding, Undo and Start over don't end it. But the page also ends it if the browser's storage doesn't say that the scramble is unaided, and when that happens is only tested.
 - A dish is served by eye exactly when every speck is home and it still has the chance. It then has three stars.
 - A resumed game has the chance only if the page says that it had it when it was left.
+- The page takes a hint, or turns Crease on, only after its check that the pot can be seen has passed, and that passes only in a visible tab. That it fails with no GPU, and that the other keys and the pointer go by it, are only tested.
 - The function that gives an eye is only called for a dish that's been served by eye, and the page never asks its store of eyes to remove one.
 
-**What the proofs leave out.** They're about one game in one open page. What the browser saves and gives back, and what's drawn, are only tested, and REVIEWS.md lists known bugs there. Moving one speck is proved never to crash, but that the rest of the game doesn't is only tested.
+**What the proofs leave out.** They're about one game in one open page. What the browser saves and gives back, and what's drawn, are only tested, and have the known limits above. Moving one speck is proved never to crash, but that the rest of the game doesn't is only tested.
 
 **Checked on every call:** a new puzzle isn't already solved. `Puzzle.new` panics if its hidden turns leave every speck at home, and `Game.resume` refuses an attempt whose moves do. The rule about winning rests on those checks. That no seed sets the first off is only tested.
 
@@ -98,10 +107,12 @@ Each speck is at a whole-number point. The points around a hub are sorted into r
 - Against slow models, in every pot: which hidden turns count as undone, which move a find ends, that a hint leads through just what's in the way and ends with its hidden turn, and that nobody pays for their own moves.
 - That what the tips say of the hidden turns is true, and that no button or link loses moves unasked.
 - That all play after coming back goes as it would have, against a game that never left, in every pot.
-- All that goes through the browser: what's saved and read back, which dish opens, that payments outlast reloads, links and new starts, that the switch, glances, hints and eyes are remembered, that an eye is shown on the right dish, two tabs, storage that's full or spoiled, the address bar and the clipboard.
+- All that goes through the browser: what's saved and read back, which dish opens, that payments outlast reloads, links and new starts, that the switch, glances, hints and eyes are remembered, that an eye is shown on the right dish, Back and Forward, two tabs, background tabs, a GPU that's missing or lost, storage that's full or spoiled, the address bar and the clipboard.
 - That the switch reaches the game, that no tip mentions Crease while it's off, and that later play goes the same either way.
 - That the replay shows the hidden turns and ends at the picture. It stirs a stew of its own, through the cranks, and no claim ties that one to the puzzle.
 - Streaks and Crease, that the paddle which sparkles is the one that made the find, that the first dish begins with the hinted paddle chosen, and the other sounds.
+- That no sound is played late, in Chromium alone.
+- That a held paddle stays put as the words change, and as the page scrolls or the window grows.
 - The layout, in 144 windows from 320 to 1650 pixels a side. In seven small ones, the pixels behind the words are checked for cloth.
 - What's drawn. Tests read the page's words, and look at its pixels for the vegetables, specks, paddles, rims, hints, sparkles, lid, steam and crockery. Between notches, and in the shape of each streak, the picture follows a floating-point copy of the stirring, which never feeds back into the rules.
 
@@ -158,8 +169,8 @@ It's all in site/src.
 
 - rules/ has the whole-number rules and their proofs. Start with rings.stet, and then paddles.stet and stew.stet.
 - food/ shapes the ingredients, and lays them out as pictures.
-- play/ has the cranks, the menu, and game.stet, which takes a dish from start to finish. attempt.stet has what's saved of one. Resuming makes each listed move again, so hundreds of them take a few seconds.
+- play/ has the cranks, the menu, and game.stet, which takes a dish from start to finish. attempt.stet has what's saved of one. Resuming makes each listed move again.
 - scene/ draws a game. There are no images, since shaders cut out every shape.
-- The files beside them are the page, whose state is in kitchen.stet. fridge.stet keeps the attempts, payments and eyes, and address.stet has the link.
+- The files beside them are the page, whose state is in kitchen.stet. fridge.stet keeps the attempts, payments and eyes, address.stet has the link, and presence.stet knows whether the player can see the pot.
 
 The page uses Stet's look, icons, dialog, tooltips and shortcuts. It leaves out extra/undo, which restores a copy of the old value, because here Undo winds the paddle back where you can watch it. It leaves out toasts, since they'd cover the pot, and a line above the advice says all that's needed.

@@ -15,7 +15,7 @@ import ./scene/scene { Scene }
 
 with Copier = BrowserCopier {}
 
-// Hints and Crease are what cost stars and eyes. These two claim to give them only in sight.
+// Hints and Crease cost stars and eyes, so they come only by functions that check they'll be seen.
 claim never uses Game.take_hint except [kitchen.take_hint]
 claim never uses Game.show_crease except [kitchen.pass_on_switch]
 

@@ -146,7 +146,7 @@ test "a link that's opened in a background tab costs the eye only if that tab is
   expect award(tab) == (3, not is_shown) and advice(tab).ends_with("after 3 moves.")
 }
 
-test "a tab that's never shown changes nothing that's saved, whatever it opens or hears" {
+test "a tab that's never shown costs no move, star or eye, whatever it opens or hears" {
   set_time_limit(12m)
   tab = leave_sunflower()
   saved = all_saved(tab)
