@@ -9,7 +9,7 @@ import os from "node:os";
 import path from "node:path";
 import { setTimeout as sleep } from "node:timers/promises";
 
-const { SITE, PORT, CHROME_PATH } = process.env;
+const { SITE, CHROME_PATH } = process.env;
 const server = http.createServer((request, response) => {
   const name = new URL(request.url, "http://127.0.0.1").pathname;
   const file = path.join(SITE, name === "/" ? "index.html" : name);
@@ -17,7 +17,7 @@ const server = http.createServer((request, response) => {
   response.setHeader("content-type", file.endsWith(".js") ? "text/javascript" : "text/html");
   response.end(fs.readFileSync(file));
 });
-await once(server.listen(PORT, "127.0.0.1"), "listening");
+await once(server.listen(0, "127.0.0.1"), "listening");
 
 const profile = fs.mkdtempSync(path.join(os.tmpdir(), "unstir-"));
 const flags = `--headless --no-sandbox --remote-debugging-pipe --enable-unsafe-webgpu
@@ -86,7 +86,7 @@ async function openTab(address) {
   await tab.send("Page.enable");
   await tab.send("Emulation.setTouchEmulationEnabled", { enabled: true });
   await tab.send("Page.addScriptToEvaluateOnNewDocument", { source: `(${listen})()` });
-  await tab.send("Page.navigate", { url: `http://127.0.0.1:${PORT}${address}` });
+  await tab.send("Page.navigate", { url: `http://127.0.0.1:${server.address().port}${address}` });
   await tab.shows("Copy link");
   return tab;
 }
