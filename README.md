@@ -6,7 +6,7 @@ Drag around a paddle's hub to wind it, or use the arrow keys. The last turn leav
 
     stet run      # serves it at http://127.0.0.1:8080
     stet prove    # proves the claims
-    stet test     # takes about 20 minutes, since the page's tests draw in software
+    stet test     # takes about half an hour, since the page's tests draw in software
 
 `stet test --scripts` also runs test/sound.mjs, which listens to the page in Chromium.
 
