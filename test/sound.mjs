@@ -160,6 +160,25 @@ async function everySoundThatIsHeldBack() {
   await tab.close();
 }
 
+// This needs a new browser, and leaves it as new.
+async function soundThatIsTurnedOff() {
+  const tab = await openTab("/?dish=3&seed=0");
+  await tap(tab, "[aria-label=Sound]");
+  await tap(tab, ".primary");
+  await tab.shows("0 of 3");
+  await dragYellow(tab, 0, -7);
+  await tab.shows("1 of 3");
+  assert.equal(await tab.notes(0), 0);
+  await tap(tab, "[aria-label=Sound]");
+  assert.equal(await tab.notes(0), 0);
+  await press(tab, "ArrowDown");
+  await tab.shows("blue");
+  await press(tab, "ArrowRight");
+  assert.equal(await tab.notes(click), click);
+  await tab.run("localStorage.clear()");
+  await tab.close();
+}
+
 function press(tab, key) {
   const event = `new KeyboardEvent("keydown", { key: "${key}", bubbles: true })`;
   return tab.run(`document.querySelector("main").dispatchEvent(${event})`);
@@ -173,6 +192,7 @@ async function followHint(tab) {
 }
 
 try {
+  await soundThatIsTurnedOff();
   await everySoundThatIsHeldBack();
   await firstDragOfResumedDish();
 } finally {

@@ -2,7 +2,7 @@ import test_tabs { BoundingBox, BrowserTab, becomes_true, css, open_blank_tab, o
 import ./helpers {
   advice, on_screen, hold_and_wind, around_hub, brightness_at, read_hint, drag, follow_hint, stir,
   hue_at, hue_on_side_plate, hues_around, look, open_kitchen, point, order, panel_words, press_keys,
-  serve_sunflower, sunflower, visit, gauge, wind,
+  serve_sunflower, sunflower, visit, gauge, wind, reload,
 }
 import ./rules/paddles { Paddle }
 import ./rules/stirrers { Stirrer }
@@ -638,4 +638,46 @@ test "in any window, the pot stays put as a hint takes the place of the longest 
   for k, (width, height) in windows {
     expect (width, height, pot_in(tab, width, height)) == (width, height, with_tip[k])
   }
+}
+
+test "a touch that's cancelled lets go of its paddle" {
+  set_time_limit(12m)
+  tab = open_blank_tab()
+  tab.add_gpu()
+  tab.add_touch_screen()
+  tab.resize(900, 600)
+  visit(tab, sunflower)
+  stir(tab)
+  for k in 0..=7 {
+    touch(tab, beside_hub(tab, Stirrer.three.paddles()[2], -k, 175), is_down: k > 0)
+  }
+
+  wait(2s)
+  expect gauge(tab, "found") == "0 of 3"
+  tab.cancel_touch()
+  wait(1s)
+  expect gauge(tab, "found") == "1 of 3"
+  reload(tab)
+  expect gauge(tab, "found") == "1 of 3"
+}
+
+test "a notice goes after eight seconds, but not while a paddle is held" {
+  set_time_limit(12m)
+  tab = open_kitchen(address: sunflower)
+  stir(tab)
+  tab.click("Copy link")
+  wait(7s)
+  expect tab.is_visible("Link copied.")
+  wait(2s)
+  expect not tab.is_visible("Link copied.")
+
+  tab.click("Copy link")
+  hub = Stirrer.three.paddles()[2].hub
+  point(tab, F64(hub.x), F64(hub.y - 175))
+  tab.pointer_down()
+  wait(12s)
+  expect tab.is_visible("Link copied.")
+  tab.pointer_up()
+  wait(2s)
+  expect not tab.is_visible("Link copied.")
 }

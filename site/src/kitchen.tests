@@ -529,3 +529,24 @@ test "however a page was left, Back shows and saves just what loading it afresh 
   expect tab.screen() == twin.screen()
   expect all_saved(tab) == all_saved(twin)
 }
+
+test "a dish that's left for another while a paddle is turning is kept with that turn finished" {
+  set_time_limit(12m)
+  tab = stir_link()
+  wind(tab, "yellow", 0)
+  for _ in 0..7 { tab.press("left") }
+  expect gauge(tab, "found") == "0 of 3"
+  order(tab, "Gravy Boat")
+  expect read_menu(tab).1 == ["Sunflower Hotpot: 1 of 3 found"]
+  order(tab, "Sunflower Hotpot")
+  expect (gauge(tab, "found"), gauge(tab, "crease")) == ("1 of 3", "yellow 9")
+}
+
+test "a link may have leading zeros, in any order, and the rest of the address is left alone" {
+  set_time_limit(12m)
+  tab = open_kitchen(address: "/?seed=000&dish=03&from=chat#top")
+  expect is_plated(tab, "Sunflower Hotpot") and tab.count(css(".notice")) == 0
+  stir(tab)
+  wind(tab, "yellow", -7)
+  expect gauge(tab, "found") == "1 of 3" and tab.address() == "/?from=chat#top"
+}

@@ -1,5 +1,5 @@
 // The switch for Crease, and serving by eye.
-import test_tabs { BrowserTab, becomes_true, css, wait }
+import test_tabs { BrowserTab, becomes_true, css, open_blank_tab, wait }
 import ./helpers {
   advice, gauge, hold_and_wind, open_kitchen, order, panel_words, press_keys, read_hint, reload,
   stir, sunflower, wind, press_undo, serve_another_sunflower, serve_sunflower, visit, award,
@@ -368,4 +368,59 @@ test "an eye that the browser won't save is shown, and is saved once it will" {
   stir(tab)
   reload(tab)
   expect eyes_in_menu(tab) == ["Sunflower Hotpot: 3"]
+}
+
+// The text that players' browsers already have, so it must go on being written and read just so.
+const unaided_key = "unaided/3/1-5,0-5,2+7"
+const paid_key = "paid/3/1-5,0-5,2+7/3"
+
+const saved_after_a_hint: List<(Text, Text)> = [
+  (
+    "attempt/3",
+    `{"seed":0,"moves":[{"paddle":2,"notches":-7}],"tangle":[{"paddle":1,"notches":-5},{"paddle":0,"notches":-5}],"chosen":2}`,
+  ),
+  ("eye/2", "won"),
+  ("last-played", "3"),
+  (paid_key, "paid"),
+  ("progress", `{"best":[null,3]}`),
+  ("show-crease", "false"),
+  ("sound", "false"),
+]
+
+test "each thing is saved under the key, and as the text, that it always has been" {
+  set_time_limit(12m)
+  tab = open_kitchen(address: "/?dish=2&seed=0")
+  tab.click("Sound")
+  tab.click("Show Crease")
+  stir(tab)
+  wind(tab, "pink", 6)
+  wind(tab, "blue", 5)
+  visit(tab, sunflower)
+  stir(tab)
+  expect tab.stored(:local, unaided_key) == "so far"
+  tab.click("Hint")
+  wind(tab, "yellow", -7)
+  expect tab.stored(:local, unaided_key) is none
+  for (key, text) in saved_after_a_hint { expect (key, tab.stored(:local, key)) == (key, text) }
+}
+
+test "a browser that has just those keys plays on from them" {
+  set_time_limit(12m)
+  tab = open_blank_tab()
+  tab.add_gpu()
+  tab.resize(900, 600)
+  for (key, text) in saved_after_a_hint { tab.store(:local, key, text) }
+  is_unaided = each(false, true)
+  if is_unaided {
+    tab.store(:local, paid_key, none)
+    tab.store(:local, unaided_key, "so far")
+  }
+
+  visit(tab, "/")
+  expect tab.texts(css("h2")) == ["Sunflower Hotpot"] and not has_crease(tab)
+  expect (gauge(tab, "found"), gauge(tab, "paddle")) == ("1 of 3", "yellow")
+  expect eyes_in_menu(tab) == ["Dinner With a Grin: 3"]
+  finish_sunflower(tab)
+  expect award(tab) == (if is_unaided { (3, true) } else { (2, false) })
+  expect advice(tab).ends_with("! Every speck is home, after 3 moves.")
 }

@@ -1,5 +1,5 @@
 // A dish that the player can't see.
-import test_tabs { BrowserTab, becomes_true, open_blank_tab, wait }
+import test_tabs { BrowserTab, becomes_true, css, open_blank_tab, wait }
 import ./helpers {
   advice, award, finish_sunflower, gauge, press_keys, reload, stir_without_crease, wind, all_saved,
   open_kitchen, order, panel_words, point, stir, sunflower, visit,
@@ -163,4 +163,22 @@ test "a tab that's never shown costs no move, star or eye, whatever it opens or 
   reload(background)
   wait(1s)
   expect all_saved(tab) == saved
+}
+
+test "Stir afresh's question goes with the GPU, and throws nothing out until it's asked again" {
+  set_time_limit(12m)
+  tab = open_kitchen(address: sunflower)
+  stir(tab)
+  wind(tab, "yellow", -7)
+  tab.click("Stir afresh")
+  expect tab.is_visible("Throw it out")
+  take_gpu_away(tab, false)
+  expect tab.count(css("dialog")) == 0
+  wait_for_gpu(tab)
+  expect tab.count(css("dialog")) == 0 and gauge(tab, "found") == "1 of 3"
+  tab.click("Copy link")
+  expect tab.copied() == "https://page.test{sunflower}"
+  tab.click("Stir afresh")
+  tab.click("Throw it out")
+  expect tab.texts(css("h2")) == ["Sunflower Hotpot"] and tab.is_enabled("Stir it up")
 }
