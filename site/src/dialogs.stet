@@ -3,11 +3,13 @@ import icons { Icon }
 import widgets/dialog { ConfirmDialog, Dialog }
 import widgets/shortcuts
 import widgets/tooltips { Tooltips }
-import ./fridge
 import ./keys
 import ./kitchen
 import ./panel { StarRow }
 import ./play/menu
+import ./saving/fridge
+import ./saving/settings
+import ./saving/stars
 
 pub view Toolbar() {
   var shows_menu = false
@@ -24,10 +26,10 @@ pub view Toolbar() {
       class="icon"
       aria-label="Sound"
       data-tip="Sound"
-      aria-pressed={kitchen.has_sound.value}
-      on.click={kitchen.toggle_sound()}
+      aria-pressed={settings.has_sound}
+      on.click={settings.toggle_sound()}
     >
-      <Icon name={if kitchen.has_sound.value { icons.volume_2 } else { icons.volume_x }}/>
+      <Icon name={if settings.has_sound { icons.volume_2 } else { icons.volume_x }}/>
     </button>
   </nav>
   if @shows_menu { <MenuCard on.close={@shows_menu = false}/> }
@@ -37,7 +39,6 @@ pub view Toolbar() {
 }
 
 view MenuCard(on.close) {
-  live progress = kitchen.progress.value
   live current = kitchen.game.number
   var found = Map<Size, Size>()
   var eyes = List<Size>()
@@ -57,14 +58,14 @@ view MenuCard(on.close) {
   <Dialog aria-label="Tonight's leftovers" on.close={on.close()}>
     <h2>"Tonight's leftovers"</h2>
     <div class="dishes">
-      for number in @progress.dishes_on_offer(@found.keys()) {
+      for number in stars.progress.dishes_on_offer(@found.keys()) {
         dish = menu.dish(number)
         <button class="plain" aria-current={number == @current} on.click={order(number)}>
           <strong>{dish.title}</strong>
           <small>
             "{dish.stirrer.paddles().size} paddles, {dish.turn_count.with_noun("turn")}"
           </small>
-          <StarRow count={@progress.stars(number)} has_eye={@eyes.has(number)}/>
+          <StarRow count={stars.progress.stars(number)} has_eye={@eyes.has(number)}/>
           if @found.get(number) is some(count) {
             <span class="attempt">"{count} of {dish.turn_count} found"</span>
           }

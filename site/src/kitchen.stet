@@ -1,34 +1,21 @@
 // The page's state, and all the ways in which a player can change it.
-import json
 import shading { Vec2 }
-import storage
 import widgets/dialog
 import ./address
-import ./fridge
-import ./play/attempt { Attempt, has_moves, to_keep }
+import ./play/attempt { has_moves }
 import ./play/game { Game }
 import ./play/menu { Seed }
-import ./play/progress { Progress }
 import ./presence
 import ./rules/paddles { Turn }
-import ./rules/puzzle { Stars }
 import ./rules/rings { Rings }
+import ./saving/fridge
+import ./saving/saving
+import ./saving/settings
+import ./saving/stars
 import ./sound
 
 // These take a moment to work out, so all the dishes share them.
 var rings = Frozen.of(Rings())
-
-pub live progress =
-  storage.slot("progress", Progress {}, shows_notice: false, on.outside_change: save_stars())
-
-pub live has_sound = storage.slot("sound", true, shows_notice: false)
-pub live shows_crease = storage.slot("show-crease", true, shows_notice: false)
-
-pub live wont_save =
-  fridge.has_failed or @progress.has_failed or @has_sound.has_failed or @shows_crease.has_failed
-
-// The stars that have been won in this tab, by dish.
-var won = Map<Size, Stars>()
 
 pub var game = opening_game()
 
@@ -55,7 +42,7 @@ fn opening_game() -> Game {
   }
 
   if fridge.last_played() is some(number) and resumed(number) is some(last) { return last }
-  ordered(@progress.value.first_unserved())
+  ordered(stars.progress.first_unserved())
 }
 
 // The page has opened on the link's dish, and on its attempt if there is one.
@@ -81,7 +68,7 @@ task follow_link {
 // Throws out the dish's attempt, unless it has moves and the player would rather keep them. They
 // may be another tab's.
 fn throw_out(detail: Str) -> Bool {
-  if has_moves(@game.attempt) or has_moves(attempt_at(@game.number)) {
+  if has_moves(@game.attempt) or has_moves(fridge.attempt_at(@game.number, @rings)) {
     if not await ask("Throw out this dish?", detail, "Throw it out") { return false }
   }
 
@@ -99,12 +86,8 @@ fn ask(question: Str, detail: Str, accept: Str) -> Bool {
   )
 }
 
-fn attempt_at(number: Size) -> Attempt? {
-  if @progress.value.can_reach(number) { fridge.attempt_at(number, @rings) } else { none }
-}
-
 fn resumed(number: Size) -> Game? {
-  attempt = try attempt_at(number)
+  attempt = try fridge.attempt_at(number, @rings)
   Game.resume(number, attempt, @rings, is_unaided: fridge.is_unaided(number, attempt.seed))
 }
 
@@ -112,7 +95,7 @@ fn resumed(number: Size) -> Game? {
 pub fn found_by_dish() -> Map<Size, Size> {
   var found = Map<Size, Size>()
   for number in fridge.attempted() {
-    if attempt_at(number)?.puzzle(number, [], @rings) is some(puzzle) {
+    if fridge.attempt_at(number, @rings)?.puzzle(number, [], @rings) is some(puzzle) {
       found[number] = puzzle.found
     }
   }
@@ -141,7 +124,17 @@ fn play(change: fn(edit Game)) {
   pass_on_switch()
   change(edit @game)
   if was_unaided and not @game.is_unaided { fridge.set_unaided(@game.number, @game.seed, false) }
-  if @game.attempt != @kept { save(replace(edit @kept, @game.attempt)) }
+  if @game.attempt != @kept { save() }
+}
+
+fn save() {
+  before = replace(edit @kept, @game.attempt)
+  stored = fridge.attempt_at(@game.number, @rings)
+  saving.share_aid(edit @game, stored, before)
+  saving.record(@game, stored, before)
+
+  // A dish that has something to save is no longer plated.
+  address.drop_link()
 }
 
 fn pass_on_switch() {
@@ -149,7 +142,7 @@ fn pass_on_switch() {
     if is_on { last presence.can_see_pot() returned true }
   }
 
-  @game.show_crease(@shows_crease.value and presence.can_see_pot())
+  @game.show_crease(settings.shows_crease and presence.can_see_pot())
 }
 
 // Keys and the pointer don't play a dish that can't be seen.
@@ -173,48 +166,9 @@ fn heed_switch() {
 
 // A hidden tab shows no Crease until its next frame.
 task follow_switch {
-  restart on @shows_crease.value, presence.has_pot
+  restart on settings.shows_crease, presence.has_pot
 
   heed_switch()
-}
-
-fn save(before: Attempt?) {
-  number = @game.number
-  stored = attempt_at(number)
-
-  // Serving is a change too, so the stars allow for what any tab has paid up to then.
-  @game.add_paid(fridge.paid_for(number, @game.seed))
-  for hidden_turn in @game.puzzle.bought { fridge.pay(number, @game.seed, hidden_turn) }
-
-  // So does the eye, for glances and hints. "Stir it up" wipes those out, unless another tab has
-  // this scramble in play.
-  is_fresh =
-    before is none and stored.map(it => menu.dish(number).scramble(it.seed)) != @game.puzzle.hidden
-  if not is_fresh and not fridge.is_unaided(number, @game.seed) { @game.note_aid() }
-  fridge.set_unaided(number, @game.seed, @game.is_unaided)
-  fridge.keep(number, to_keep(stored, before, @kept))
-
-  // A pointer that only passes over the pot chooses paddles, but that isn't playing.
-  if before?.moves != @kept?.moves or before?.goal != @kept?.goal { fridge.set_last_played(number) }
-  address.drop_link()
-  if @game.phase == :served {
-    @won[number] = max(@game.puzzle.stars(), @won.get(number) else 1)
-  }
-
-  if @game.is_served_by_eye() { fridge.give_eye(@game) }
-  save_stars()
-  if @has_sound.has_failed { @has_sound.set(@has_sound.value) }
-  if @shows_crease.has_failed { @shows_crease.set(@shows_crease.value) }
-}
-
-// A save may be refused, or be overwritten by another tab's that comes at the same moment. Once one
-// has been refused, the slot's own `change` stops taking in other tabs' stars.
-fn save_stars() {
-  is_saved = @won.all((number, stars) => @progress.value.stars(number) >= stars)
-  if is_saved and not @progress.has_failed { return }
-  var newest = json.try_decode<Progress>(Storage.get(:local, "progress") else "") else Progress {}
-  for number, stars in @won { newest.record(number, stars) }
-  @progress.set(newest)
 }
 
 fn switch_to(take next: Game) {
@@ -228,13 +182,9 @@ fn switch_to(take next: Game) {
 pub fn step(seconds: F32) {
   play((edit it) => it.step(seconds))
   for cue in @game.take_cues() {
-    if @has_sound.value { sound.play(cue) }
+    if settings.has_sound { sound.play(cue) }
   }
 }
-
-pub fn toggle_sound() { @has_sound.set(not @has_sound.value) }
-
-pub fn show_crease(is_on: Bool) { @shows_crease.set(is_on) }
 
 pub fn press(at: Vec2) { play_in_sight((edit it) => it.press(at)) }
 

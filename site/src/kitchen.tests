@@ -7,6 +7,7 @@ import ./helpers {
   reload, stir, visit, advice, gauge, press_undo, serve_another_sunflower, serve_sunflower,
   stars_won, sunflower, wind, go_back, go_forward, all_saved,
 }
+import ./play/progress { Progress }
 
 with test_tabs
 

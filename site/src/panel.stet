@@ -7,6 +7,8 @@ import ./play/advice
 import ./play/knobs { Knob }
 import ./play/link { Link, linked_dishes }
 import ./play/menu
+import ./saving/saving
+import ./saving/settings
 
 // The game changes on every frame, so the views read it through these, which seldom do.
 live number = kitchen.game.number
@@ -23,7 +25,7 @@ live can_undo = not kitchen.game.puzzle.moves.is_empty()
 live has_hint = kitchen.game.hint() is not none
 
 live notice = kitchen.notice
-  else if kitchen.wont_save {
+  else if saving.has_failed {
     "This browser won't save your game, but you can play on."
   } else {
     none
@@ -87,8 +89,8 @@ view MinorButtons() {
       <input
         type="checkbox"
         role="switch"
-        checked={kitchen.shows_crease.value}
-        on.change={kitchen.show_crease(checked)}
+        checked={settings.shows_crease}
+        on.change={settings.show_crease(checked)}
       />
       "Show Crease"
     </label>

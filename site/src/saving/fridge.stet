@@ -1,12 +1,13 @@
-// Where the leftovers are kept: the browser's storage. Each thing has a key of its own, so that one
-// which is spoiled is dropped alone, and two tabs only clash over the very same thing. Keys count
-// dishes from 1, as the page does.
+// Where the leftovers are kept: attempts, payments, eyes and the dish last played. Each has a key
+// of its own in the browser's storage, so that one which is spoiled is dropped alone, and two tabs
+// only clash over the very same thing. Keys count dishes from 1, as the page does.
 import json
 import storage
-import ./play/attempt { Attempt }
-import ./play/game { Game }
-import ./play/menu { Seed }
-import ./rules/rings { Rings }
+import ../play/attempt { Attempt }
+import ../play/game { Game }
+import ../play/menu { Seed }
+import ../rules/rings { Rings }
+import ./stars
 
 // This goes up whenever an attempt or an eye may have changed, in any tab.
 pub var changes = 0
@@ -42,8 +43,9 @@ fn write(key: Str, text: Text?) {
 
 fn attempt_key(number: Size) -> Text { "attempt/{number + 1}" }
 
-// One that's unreadable or impossible counts as none.
+// One that's unreadable or impossible counts as none, as does one at a dish that nothing leads to.
 pub fn attempt_at(number: Size, rings: Frozen<Rings>) -> Attempt? {
+  if not stars.progress.can_reach(number) { return none }
   attempt = try json.try_decode<Attempt>(try read(attempt_key(number)))
   if attempt.puzzle(number, [], rings) is none { none } else { attempt }
 }
