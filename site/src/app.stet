@@ -5,6 +5,7 @@ import page
 import shading { Vec2, vec2 }
 import ./address { BrowserCopier, Copier }
 import ./dialogs
+import ./input
 import ./keys
 import ./kitchen
 import ./panel
@@ -16,7 +17,7 @@ import ./scene/scene { Scene }
 with Copier = BrowserCopier {}
 
 // Hints and Crease cost stars and eyes, so they come only by functions that check they'll be seen.
-claim never uses Game.take_hint except [kitchen.take_hint]
+claim never uses Game.take_hint except [input.take_hint]
 claim never uses Game.show_crease except [kitchen.pass_on_switch]
 
 var screen: HTMLCanvasElement? = none
@@ -85,19 +86,19 @@ view Stove() {
     if event.button != 0 or (@holder is some(id) and id != event.id) { return }
     @holder = event.id
     @last_point = point_of(event)
-    kitchen.press(place_of(@last_point) else return)
+    input.press(place_of(@last_point) else return)
   }
 
   fn move(event: PointerEvent) {
     if @holder is some(id) and id != event.id { return }
     from = replace(edit @last_point, point_of(event))
-    kitchen.point(place_of(from) else return, place_of(@last_point) else return)
+    input.point(place_of(from) else return, place_of(@last_point) else return)
   }
 
   fn lift(event: PointerEvent) {
     if @holder != event.id { return }
     @holder = none
-    kitchen.release()
+    input.release()
   }
 
   <canvas

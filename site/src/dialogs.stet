@@ -5,6 +5,7 @@ import widgets/shortcuts
 import widgets/tooltips { Tooltips }
 import ./keys
 import ./kitchen
+import ./orders
 import ./panel { StarRow }
 import ./play/menu
 import ./saving/fridge
@@ -46,7 +47,7 @@ view MenuCard(on.close) {
   task look_in_fridge {
     restart on fridge.changes
 
-    @found = kitchen.found_by_dish()
+    @found = orders.found_by_dish()
     @eyes = fridge.dishes_with_eyes()
   }
 

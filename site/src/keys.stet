@@ -1,6 +1,6 @@
 // The whole game can be played from the keyboard.
 import widgets/shortcuts { Command, Listener }
-import ./kitchen
+import ./input
 
 pub type Action = clockwise | counterclockwise | next_paddle | previous_paddle | undo | hint
 
@@ -17,12 +17,12 @@ var listener = Listener()
 
 pub fn press(event: KeyEvent) {
   match @listener.press(event, commands) {
-    :clockwise => kitchen.nudge(1)
-    :counterclockwise => kitchen.nudge(-1)
-    :next_paddle => kitchen.choose_along(1)
-    :previous_paddle => kitchen.choose_along(-1)
-    :undo => kitchen.undo()
-    :hint => kitchen.take_hint()
+    :clockwise => input.nudge(1)
+    :counterclockwise => input.nudge(-1)
+    :next_paddle => input.choose_along(1)
+    :previous_paddle => input.choose_along(-1)
+    :undo => input.undo()
+    :hint => input.take_hint()
     none => {}
   }
 }

@@ -7,7 +7,9 @@ import ./helpers {
   reload, stir, visit, advice, gauge, press_undo, serve_another_sunflower, serve_sunflower,
   stars_won, sunflower, wind, go_back, go_forward, all_saved,
 }
+import ./play/menu
 import ./play/progress { Progress }
+import ./rules/rings { Rings }
 
 with test_tabs
 

@@ -2,12 +2,14 @@
 import icons { Icon }
 import widgets/dialog { Dialog }
 import ./address { Copier }
+import ./input
 import ./kitchen
+import ./notices
 import ./play/advice
 import ./play/knobs { Knob }
 import ./play/link { Link, linked_dishes }
 import ./play/menu
-import ./saving/saving
+import ./questions
 import ./saving/settings
 
 // The game changes on every frame, so the views read it through these, which seldom do.
@@ -24,13 +26,6 @@ live is_served_by_eye = kitchen.game.is_served_by_eye()
 live can_undo = not kitchen.game.puzzle.moves.is_empty()
 live has_hint = kitchen.game.hint() is not none
 
-live notice = kitchen.notice
-  else if saving.has_failed {
-    "This browser won't save your game, but you can play on."
-  } else {
-    none
-  }
-
 pub view Heading() {
   <header>
     <h1>"Unstir the Leftovers"</h1>
@@ -40,27 +35,27 @@ pub view Heading() {
 }
 
 pub view Dashboard() {
-  if @notice is some(notice) { <p role="alert" class="notice">{notice}</p> }
+  if notices.notice is some(notice) { <p role="alert" class="notice">{notice}</p> }
   if @phase == :served { <StarRow count={@stars} has_eye={@is_served_by_eye}/> }
   <p role="status">{@words}</p>
   if @phase == :playing { <Gauges/> }
   <div class="buttons">
     match @phase {
       :plated | :covering | :stirring => {
-        <button class="primary" autofocus disabled={@phase != :plated} on.click={kitchen.begin()}>
+        <button class="primary" autofocus disabled={@phase != :plated} on.click={input.begin()}>
           "Stir it up"
         </button>
       }
       :playing => {
-        <button disabled={not @can_undo} on.click={kitchen.undo()}>
+        <button disabled={not @can_undo} on.click={input.undo()}>
           <Icon name={icons.undo_2}/>"Undo"
         </button>
-        <button disabled={@has_hint} on.click={kitchen.take_hint()}>
+        <button disabled={@has_hint} on.click={input.take_hint()}>
           <Icon name={icons.lightbulb}/>"Hint"
         </button>
       }
       :served | :replaying => {
-        <button disabled={@phase == :replaying} on.click={kitchen.replay()}>
+        <button disabled={@phase == :replaying} on.click={input.replay()}>
           <Icon name={icons.play}/>"Replay"
         </button>
         <button class="primary" autofocus on.click={kitchen.cook(@number + 1)}>"Next dish"</button>
@@ -76,13 +71,13 @@ view MinorButtons() {
 
   fn copy_link() {
     link = address.whole(Link { number: @number, seed: kitchen.game.seed })
-    if await Copier.put(link) is :copied { kitchen.say("Link copied.") } else { @refused = link }
+    if await Copier.put(link) is :copied { notices.say("Link copied.") } else { @refused = link }
   }
 
   <div class="buttons minor">
     if @phase == :playing {
-      <button on.click={kitchen.start_over()}>"Start over"</button>
-      <button on.click={kitchen.stir_afresh()}>"Stir afresh"</button>
+      <button on.click={questions.start_over()}>"Start over"</button>
+      <button on.click={questions.stir_afresh()}>"Stir afresh"</button>
     }
     if @number < linked_dishes { <button on.click={await copy_link()}>"Copy link"</button> }
     <label>
