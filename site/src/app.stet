@@ -18,7 +18,7 @@ with Copier = BrowserCopier {}
 
 // Hints and Crease cost stars and eyes, so they come only by functions that check they'll be seen.
 claim never uses Game.take_hint except [input.take_hint]
-claim never uses Game.show_crease except [kitchen.pass_on_switch]
+claim never uses Game.show_crease except [kitchen.update_crease]
 
 var screen: HTMLCanvasElement? = none
 

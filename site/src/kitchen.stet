@@ -3,6 +3,7 @@ import ./address
 import ./orders
 import ./play/game { Game }
 import ./presence
+import ./saving/chance
 import ./saving/fridge
 import ./saving/saving
 import ./saving/settings
@@ -16,11 +17,16 @@ var kept = @game.attempt
 // Every change to a game goes through here, so that none is left unsaved.
 pub fn play(change: fn(edit Game)) {
   if presence.has_left { return }
-  was_unaided = @game.is_unaided
-  pass_on_switch()
-  change(edit @game)
-  if was_unaided and not @game.is_unaided { fridge.set_unaided(@game.number, @game.seed, false) }
+  update_crease()
+  watch_for_aid(change)
   if @game.attempt != @kept { save() }
+}
+
+// Makes a change, and tells the browser if that costs the game its chance of an eye.
+fn watch_for_aid(change: fn(edit Game)) {
+  was_unaided = @game.is_unaided
+  change(edit @game)
+  if was_unaided and not @game.is_unaided { chance.give_up(@game.number, @game.seed) }
 }
 
 fn save() {
@@ -33,25 +39,22 @@ fn save() {
   address.drop_link()
 }
 
-fn pass_on_switch() {
+// The game shows Crease only while the switch is on and the player can see the pot.
+fn update_crease() {
   claim before Game.show_crease(_, is_on) {
     if is_on { last presence.can_see_pot() returned true }
   }
 
-  @game.show_crease(settings.shows_crease and presence.can_see_pot())
+  is_wanted_in_sight = settings.wants_crease and presence.can_see_pot()
+  watch_for_aid((edit it) => it.show_crease(is_wanted_in_sight))
 }
 
-// The game hears of the switch with each change, but Crease can't wait for a frame that may not
-// come.
-fn heed_switch() {
-  play((edit _) => {})
-}
+// Each frame updates Crease, but the switch and the GPU can't wait for one that may not come. A tab
+// that was hidden does wait, and shows no Crease until then.
+task update_crease_between_frames {
+  restart on settings.wants_crease, presence.has_pot
 
-// A hidden tab shows no Crease until its next frame.
-task follow_switch {
-  restart on settings.shows_crease, presence.has_pot
-
-  heed_switch()
+  update_crease()
 }
 
 pub fn step(seconds: F32) {
@@ -74,7 +77,7 @@ pub fn cook(number: Size) {
 pub fn switch_to(take next: Game, keeps_link: Bool = false) {
   @kept = next.attempt
   @game = next
-  heed_switch()
+  update_crease()
   if not keeps_link { address.drop_link() }
   if @kept is not none { fridge.set_last_played(@game.number) }
 }

@@ -5,6 +5,7 @@ import ./play/game { Game }
 import ./play/menu { Seed }
 import ./rules/paddles { Turn }
 import ./rules/rings { Rings }
+import ./saving/chance
 import ./saving/fridge
 import ./saving/stars
 
@@ -28,7 +29,7 @@ pub fn plated(number: Size, seed: Seed) -> Game { Game(number, seed, @rings) }
 
 fn resumed(number: Size) -> Game? {
   attempt = try attempt_at(number)
-  Game.resume(number, attempt, @rings, is_unaided: fridge.is_unaided(number, attempt.seed))
+  Game.resume(number, attempt, @rings, is_unaided: chance.is_kept(number, attempt.seed))
 }
 
 pub fn attempt_at(number: Size) -> Attempt? { fridge.attempt_at(number, @rings) }

@@ -84,8 +84,8 @@ view MinorButtons() {
       <input
         type="checkbox"
         role="switch"
-        checked={settings.shows_crease}
-        on.change={settings.show_crease(checked)}
+        checked={settings.wants_crease}
+        on.change={settings.set_wants_crease(checked)}
       />
       "Show Crease"
     </label>

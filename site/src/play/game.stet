@@ -12,6 +12,8 @@ import ./creases
 import ./menu { Seed }
 import ./streaks
 
+part aid
+
 pub type Phase = plated | covering | stirring | playing | served | replaying
 
 // Something that has just happened, and is worth a sound.
@@ -92,8 +94,9 @@ pub type Game {
   // Nothing wipes out a glance or a hint.
   claim every method { old @is_unaided or not @is_unaided }
 
-  // Nothing but those and a paid star costs the eye. Time alone does only by lifting the lid.
-  claim every method except [take_hint, show_crease, note_aid, add_paid, step, rattle, enter] {
+  // Nothing but those and a paid star costs the eye, by the five methods of aid.stet. Time alone
+  // does only by lifting the lid, which `step` does by way of `rattle`.
+  claim every method except [show_crease, lift_lid, take_hint, add_paid, note_aid, step, rattle] {
     @is_unaided == old @is_unaided
   }
 
@@ -189,22 +192,6 @@ pub fn Game.visible_stew(self) -> read Stew {
   if @phase is :stirring | :playing { @puzzle.stew } else { @showpiece }
 }
 
-pub fn Game.crease_on_show(self) -> Int? {
-  if @shows_crease and @phase == :playing { @crease } else { none }
-}
-
-pub fn Game.is_served_by_eye(self) -> Bool {
-  claim result == (@is_unaided and @puzzle.stew.specks == @picture.homes)
-  claim if result { @puzzle.stars() == 3 and @number > 0 }
-
-  @is_unaided and @phase is :served | :replaying
-}
-
-// Nobody is shown Crease or a hint, and is then still in line for an eye.
-pub proof fn help_on_show_costs_the_eye(game: Game) {
-  claim if game.crease_on_show() is not none or game.hint() is not none { not game.is_unaided }
-}
-
 // The first dish is a lesson, so its hint is always on, and free.
 pub fn Game.hint(self) -> Turn? {
   claim if result is some(turn) {
@@ -255,19 +242,6 @@ pub fn Game.undo(edit self) {
   }
 }
 
-pub fn Game.take_hint(edit self) {
-  claim if @phase == :playing { @hint() is not none }
-  claim @is_unaided == (old @is_unaided and @phase != :playing)
-
-  @finish_turning()
-  if @phase != :playing { return }
-  @is_unaided = false
-  if @hint() is none { @puzzle.take_hint() }
-  turn = @hint() else return
-  @take_crank(@controls.crank_of(turn.paddle))
-  @note_attempt()
-}
-
 pub fn Game.start_over(edit self) {
   // Every move is taken back, on the same scramble, and no star comes back with them.
   claim if @phase == :playing { @puzzle.moves.is_empty() and @puzzle.hint() is none }
@@ -281,28 +255,6 @@ pub fn Game.start_over(edit self) {
   (@streak_length, @latest_find) = (streaks.length(@puzzle.stew), none)
   @measure_crease()
   @note_attempt()
-}
-
-pub fn Game.show_crease(edit self, is_on: Bool) {
-  // The switch changes no speck, move, find or hint.
-  claim identical(self, Game { ..old self, shows_crease: is_on, is_unaided: @is_unaided })
-  claim @is_unaided == (old @is_unaided and @crease_on_show() is none)
-
-  @shows_crease = is_on
-  if is_on and @phase == :playing { @is_unaided = false }
-}
-
-// Takes in a glance or a hint from another tab.
-pub fn Game.note_aid(edit self) { @is_unaided = false }
-
-pub fn Game.add_paid(edit self, paid: [Size]) {
-  claim @puzzle.stars() <= old @puzzle.stars()
-  claim @is_unaided == (old @is_unaided and @puzzle.stars() == 3)
-
-  if @number > 0 { @puzzle.add_paid(paid) }
-
-  // Serving by eye earns three stars, and nothing may give back one that's been paid.
-  if not @puzzle.bought.is_empty() { @is_unaided = false }
 }
 
 // Shows the hidden turns with the lid off, and then takes them back.
@@ -370,14 +322,14 @@ fn approach(level: F32, is_rising: Bool, amount: F32) -> F32 {
   saturate(if is_rising { level + amount } else { level - amount })
 }
 
-// Beginning and winning don't go through here, since the attempt has to change with the phase.
+// Beginning and winning don't go through here, since the attempt has to change with the phase. Nor
+// does lifting the lid, which may cost the eye.
 fn Game.enter(edit self, phase: Phase) {
   proved require (phase is :served | :replaying) == (@phase is :served | :replaying)
-  proved require phase != :plated and @phase != :plated
+  proved require phase is not :plated | :playing and @phase != :plated
   proved require if phase is :covering | :stirring { @puzzle.moves.is_empty() }
 
   (@phase, @phase_seconds) = (phase, 0)
-  if phase == :playing and @shows_crease { @is_unaided = false }
 }
 
 fn Game.rattle(edit self, since: F32) {
@@ -385,7 +337,7 @@ fn Game.rattle(edit self, since: F32) {
 
   (before, now) = (since / rattle_seconds, @phase_seconds / rattle_seconds)
   if now >= F32(@puzzle.hidden.size) {
-    @enter(:playing)
+    @lift_lid()
   } else if now.ceil() > before.ceil() {
     @cues.push(:rattle)
   }

@@ -7,7 +7,7 @@
 //   since its key is fixed and can't be removed, so the fridge has its own list of refusals.
 import ../play/attempt { Attempt, to_keep }
 import ../play/game { Game }
-import ../play/menu
+import ./chance
 import ./fridge
 import ./settings
 import ./stars
@@ -22,7 +22,7 @@ pub live has_failed = fridge.has_failed or stars.has_failed or settings.has_fail
 pub fn share_aid(edit game: Game, stored: Attempt?, before: Attempt?) {
   // A payment costs the eye, so it comes first.
   share_payments(edit game)
-  share_chance(edit game, stored, before)
+  chance.share(edit game, stored, before)
 }
 
 // Keeps the attempt, or what it was served with.
@@ -39,14 +39,6 @@ pub fn record(game: Game, stored: Attempt?, before: Attempt?) {
 fn share_payments(edit game: Game) {
   game.add_paid(fridge.paid_for(game.number, game.seed))
   for hidden_turn in game.puzzle.bought { fridge.pay(game.number, game.seed, hidden_turn) }
-}
-
-// "Stir it up" wipes out glances and hints, unless another tab has this scramble in play.
-fn share_chance(edit game: Game, stored: Attempt?, before: Attempt?) {
-  is_fresh = before is none
-    and stored.map(it => menu.dish(game.number).scramble(it.seed)) != game.puzzle.hidden
-  if not is_fresh and not fridge.is_unaided(game.number, game.seed) { game.note_aid() }
-  fridge.set_unaided(game.number, game.seed, game.is_unaided)
 }
 
 fn keep_attempt(game: Game, stored: Attempt?, before: Attempt?) {

@@ -5,12 +5,15 @@ live sound = storage.slot("sound", true, shows_notice: false)
 live crease = storage.slot("show-crease", true, shows_notice: false)
 
 pub live has_sound = @sound.value
-pub live shows_crease = @crease.value
+
+// This is only the switch. `kitchen.update_crease` decides whether Crease is on show.
+pub live wants_crease = @crease.value
+
 pub live has_failed = @sound.has_failed or @crease.has_failed
 
 pub fn toggle_sound() { @sound.set(not @sound.value) }
 
-pub fn show_crease(is_on: Bool) { @crease.set(is_on) }
+pub fn set_wants_crease(is_on: Bool) { @crease.set(is_on) }
 
 // Saves whatever the browser has refused.
 pub fn retry() {
