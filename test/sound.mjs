@@ -97,13 +97,18 @@ async function tap(tab, selector) {
   await tab.touch("touchEnd");
 }
 
+// These are in the pot's units. Its box in the page shows `potSpan` of them across.
+const potSpan = 2260;
+const armLength = 175;
+const yellowHub = { x: -336, y: 194 };
+
 // Drags Sunflower Hotpot's yellow knob from one notch to another, and waits until that's saved.
 async function dragYellow(tab, from, to) {
   const pot = await tab.box("#pot");
-  const scale = Math.min(pot.width, pot.height) / 2260;
+  const scale = Math.min(pot.width, pot.height) / potSpan;
   const knob = notch => ({
-    x: pot.x + pot.width / 2 + (-336 + 175 * Math.sin((notch * Math.PI) / 6)) * scale,
-    y: pot.y + pot.height / 2 + (194 - 175 * Math.cos((notch * Math.PI) / 6)) * scale,
+    x: pot.x + pot.width / 2 + (yellowHub.x + armLength * Math.sin((notch * Math.PI) / 6)) * scale,
+    y: pot.y + pot.height / 2 + (yellowHub.y - armLength * Math.cos((notch * Math.PI) / 6)) * scale,
   });
   await tab.touch("touchStart", knob(from));
   for (let notch = from; notch !== to; ) await tab.touch("touchMove", knob((notch += Math.sign(to - from))));

@@ -1,8 +1,9 @@
-import test_tabs { BoundingBox, BrowserTab, becomes_true, css, open_blank_tab, open_tab, wait }
+import test_tabs { BoundingBox, BrowserTab, becomes_true, css, open_tab, wait }
 import ./helpers {
-  advice, on_screen, hold_and_wind, around_hub, brightness_at, read_hint, drag, follow_hint, stir,
-  hue_at, hue_on_side_plate, hues_around, look, open_kitchen, point, order, panel_words, press_keys,
-  serve_sunflower, sunflower, visit, gauge, wind, reload,
+  advice, around_hub, brightness_at, drag, follow_hint, gauge, hold_and_wind, hue_at,
+  hue_on_side_plate, hues_around, look, on_canvas, open_in_play, open_kitchen, order, paddle_of,
+  panel_words, point, pot_span, press_keys, read_hint, reload, serve_sunflower, stir, sunflower,
+  visit, wind,
 }
 import ./rules/paddles { Paddle }
 import ./rules/stirrers { Stirrer }
@@ -34,7 +35,7 @@ test "touching the pot puts the lid on, and stirs it into streaks of all three i
   look(tab)
   before = hues_around(tab, 0, 0, 560)
   clear_air = brightness_around_pot(tab)
-  point(tab, 0, 0)
+  point(tab, (0, 0))
   tab.pointer_down()
   tab.pointer_up()
   wait(1900ms)
@@ -65,8 +66,7 @@ fn brightness_around_pot(tab: BrowserTab) -> List<Int> {
 test "each of seven rims is an unbroken line in its knob's color, with dark edges" {
   set_time_limit(12m)
   tab = open_kitchen()
-  tab.click("Menu")
-  tab.click(css(".dishes strong", text: "What the Cat Left"))
+  order(tab, "What the Cat Left")
   stir(tab)
 
   // With fewer pixels, smoothing would leave none of them in a thin line's own color.
@@ -75,16 +75,14 @@ test "each of seven rims is an unbroken line in its knob's color, with dark edge
   colors = [0x38a8ff, 0xff5fb0, 0xffe14a, 0xa070ff, 0x30e8d0, 0xff3838, 0xc4d0e0]
   for k, paddle in Stirrer.seven.paddles() {
     // These are between the studs.
-    angles = List.filled_by(24, step => (F64(step) * 15.0 + 7.5).to_radians())
-    clear = angles.filter(angle => is_clear_of_others(paddle, on_rim(paddle, angle)))
+    places = List.filled_by(
+      24,
+      step => around_hub(paddle, F64(step) / 2.0 + 0.25, distance: F64(paddle.radius)),
+    )
+    clear = places.filter(place => is_clear_of_others(paddle, place))
     expect clear.size >= 6
-    expect clear.filter(angle => not shows_rim(tab, paddle, angle, colors[k])) == []
+    expect clear.filter(place => not shows_rim(tab, paddle, place, colors[k])) == []
   }
-}
-
-fn on_rim(paddle: Paddle, angle: F64) -> (F64, F64) {
-  radius = F64(paddle.radius)
-  (F64(paddle.hub.x) + radius * angle.cos(), F64(paddle.hub.y) + radius * angle.sin())
 }
 
 // Whether no other paddle's rim or crank lies over a place.
@@ -95,12 +93,13 @@ fn is_clear_of_others(paddle: Paddle, place: (F64, F64)) -> Bool {
   })
 }
 
-fn shows_rim(tab: BrowserTab, paddle: Paddle, angle: F64, rgb: Int) -> Bool {
-  place = on_rim(paddle, angle)
-  (x, y) = on_screen(tab, "#pot", 2260, place.0, place.1)
+fn shows_rim(tab: BrowserTab, paddle: Paddle, place: (F64, F64), rgb: Int) -> Bool {
+  (x, y) = on_canvas(tab, place)
+  outward = (place.1 - F64(paddle.hub.y)).atan2(place.0 - F64(paddle.hub.x))
   steps = List.filled_by(9, k => F64(k - 4) / 2.0)
-  across =
-    steps.map(step => tab.color_at(css("canvas"), x + step * angle.cos(), y + step * angle.sin()))
+  across = steps.map(
+    step => tab.color_at(css("canvas"), x + step * outward.cos(), y + step * outward.sin())
+  )
   (r, g, b) = (rgb >> 16, (rgb >> 8) & 255, rgb & 255)
   across.any(color => (color.r - r).abs() + (color.g - g).abs() + (color.b - b).abs() < 70)
     and across.any(color => color.r + color.g + color.b < 200)
@@ -143,14 +142,16 @@ test "a hint marks where the knob should stop, and there the dish sparkles and t
   stir(tab)
   look(tab)
   (knob, notches) = read_hint(tab)
-  (middle, edge) = (around_hub(knob, F64(notches), 175), around_hub(knob, F64(notches), 209))
+  paddle = paddle_of(tab, knob)
+  (middle, edge) =
+    (around_hub(paddle, F64(notches)), around_hub(paddle, F64(notches), distance: 209))
   expect brightness_at(tab, middle.0, middle.1) < 240 and brightness_at(tab, edge.0, edge.1) > 600
 
   // Two notches round, the knob has come with the pointer.
   hold_and_wind(tab, knob, 0, 2 * notches.sign())
   wait(1s)
   look(tab)
-  (x, y) = around_hub(knob, F64(2 * notches.sign()), 175)
+  (x, y) = around_hub(paddle, F64(2 * notches.sign()))
   expect hue_at(tab, x + 8.0, y + 8.0).name == knob
 
   // The paddle's rim touches the pot's, so some sparkles fly over the dark enamel.
@@ -169,10 +170,8 @@ test "a hint marks where the knob should stop, and there the dish sparkles and t
 }
 
 fn sparkles_on_rim(tab: BrowserTab, knob: Str) -> Int {
-  places = List.filled_by(
-    24,
-    k => around_hub(knob, (if knob == "blue" { 8.4 } else { 2.4 }) + F64(k) * 0.05, 738),
-  )
+  (paddle, first) = (paddle_of(tab, knob), if knob == "blue" { 8.4 } else { 2.4 })
+  places = List.filled_by(24, k => around_hub(paddle, first + F64(k) * 0.05, distance: 738))
   places.count(((x, y)) => brightness_at(tab, x, y) > 560)
 }
 
@@ -190,7 +189,8 @@ test "stars are saved, and the menu lists them and cooks any dish" {
   expect tab.count(css(".dishes button")) == 13 and tab.count(css(".dishes .won")) == 3
   expect tab.count(css(".dishes button:first-child .won")) == 3
   expect tab.texts(css(".dishes small"))[11] == "7 paddles, 10 turns"
-  tab.click(css(".dishes strong", text: "Gravy Boat"))
+  tab.click("Close")
+  order(tab, "Gravy Boat")
   expect tab.is_visible("Dish 7 · 5 hidden turns")
 
   // The boat's hull is of carrots, and the sea of peas.
@@ -220,7 +220,7 @@ test "a dish can be played with the keys that the help lists" {
 
 test "H takes a hint, and Z takes back one move at a time" {
   set_time_limit(12m)
-  tab = open_sunflower()
+  tab = open_in_play()
   streaks = tab.texts(css("#streaks"))
   tab.press("h")
   hint = read_hint(tab)
@@ -241,7 +241,7 @@ test "H takes a hint, and Z takes back one move at a time" {
 
 test "Crease names the chosen paddle and dips at its right notch, and Found follows Undo" {
   set_time_limit(12m)
-  tab = open_sunflower()
+  tab = open_in_play()
   for knob in ["blue", "pink", "yellow"] {
     expect read_crease(tab).0 == knob
     tab.press("down")
@@ -276,7 +276,7 @@ fn read_crease(tab: BrowserTab) -> (Text, Int) {
 
 test "the up and down arrows go opposite ways round the paddles" {
   set_time_limit(12m)
-  tab = open_sunflower()
+  tab = open_in_play()
   tab.press("h")
   knobs: List<Text> = ["blue", "pink", "yellow"]
   first = knobs.find(read_hint(tab).0) else panic("no such knob")
@@ -290,7 +290,7 @@ test "the up and down arrows go opposite ways round the paddles" {
 
 test "keys don't play the dish from behind a dialog" {
   set_time_limit(12m)
-  tab = open_sunflower()
+  tab = open_in_play()
   for dialog in ["Help", "Menu"] {
     tab.click(dialog)
     press_keys(tab, ["h", "right"])
@@ -304,7 +304,7 @@ test "keys don't play the dish from behind a dialog" {
 
 test "pressing Enter too often on Menu doesn't throw a half-solved dish away" {
   set_time_limit(12m)
-  tab = open_sunflower()
+  tab = open_in_play()
   press_keys(tab, ["right"])
   tab.focus("Menu")
   press_keys(tab, ["enter", "enter", "enter"])
@@ -314,7 +314,7 @@ test "pressing Enter too often on Menu doesn't throw a half-solved dish away" {
 
 test "no button loses a player's moves until they've agreed to it" {
   set_time_limit(12m)
-  tab = open_sunflower()
+  tab = open_in_play()
   press_keys(tab, ["right", "down", "left"])
   before = panel_words(tab)
   for button in 1..=tab.count(css("nav button")) {
@@ -331,15 +331,6 @@ test "no button loses a player's moves until they've agreed to it" {
 
   order(tab, "Sunflower Hotpot")
   expect panel_words(tab) == before
-}
-
-// This dish has three paddles, so the next one isn't also the previous one.
-fn open_sunflower() -> BrowserTab {
-  tab = open_kitchen()
-  tab.click("Menu")
-  tab.click(css(".dishes strong", text: "Sunflower Hotpot"))
-  stir(tab)
-  tab
 }
 
 test "the sound can be turned off, and stays off" {
@@ -376,8 +367,7 @@ test "on a phone the pot fills the width, and a second finger doesn't disturb th
 
   (knob, notches) = read_hint(tab)
   for k in 0..=notches.abs() {
-    place = around_hub(knob, F64(k * notches.sign()), 175)
-    (x, y) = on_screen(tab, "#pot", 2260, place.0, place.1)
+    (x, y) = on_canvas(tab, around_hub(paddle_of(tab, knob), F64(k * notches.sign())))
     if k == 0 { tab.finger_down(css("canvas"), x, y) } else { tab.finger_move(css("canvas"), x, y) }
     tab.finger_down(css("canvas"), 390.0 - x, y, finger: 2)
     tab.finger_up(finger: 2)
@@ -387,10 +377,10 @@ test "on a phone the pot fills the width, and a second finger doesn't disturb th
   expect advice(tab) == "Served! Every speck is home, after 1 move."
 }
 
-// The pot is 2200 units across its rim, in a box that shows 2260.
+// In pixels. The pot is 2200 units across its rim.
 fn pot_width(tab: BrowserTab) -> F64 {
   box = tab.bounding_box(css("#pot"))
-  min(box.width, box.height) * 2200.0 / 2260.0
+  min(box.width, box.height) * 2200.0 / pot_span
 }
 
 const all_words = "main > header > *, main > footer > p, .readout > span, main label"
@@ -415,7 +405,7 @@ fn expect_no_words_on_cloth(tab: BrowserTab, width: Int, height: Int) {
 
 test "in a short window the pot is large enough to play, and the words are clear of the cloth" {
   set_time_limit(12m)
-  tab = open_sunflower()
+  tab = open_in_play()
   (width, height, least) = each((400, 400, 280.0), (375, 553, 263.0))
   expect_no_words_on_cloth(tab, width, height)
   expect pot_width(tab) >= least
@@ -436,11 +426,7 @@ test "in any window, the pot spans 70% of the shorter side, and nothing is cover
   phase = each("plated", "playing", "served", "served by eye")
   is_refusing = phase == "playing" and each(false, true)
   tab.set_storage_full(is_refusing)
-  if phase == "playing" {
-    tab.click("Menu")
-    tab.click(css(".dishes strong", text: "What the Cat Left"))
-  }
-
+  if phase == "playing" { order(tab, "What the Cat Left") }
   if phase == "served by eye" {
     tab.click("Show Crease")
     visit(tab, sunflower)
@@ -500,8 +486,7 @@ test "the pot stays put as the buttons of play appear" {
 // If it moved, it would take a knob from under the hand.
 test "the pot stays put as Crease is switched off, though the tip changes" {
   set_time_limit(12m)
-  tab = open_kitchen(address: "/?dish={each(3, 5)}&seed=0")
-  stir(tab)
+  tab = open_in_play(address: "/?dish={each(3, 5)}&seed=0")
   windows = [(320, 320), (320, 620), (375, 553), (375, 667), (390, 780), (568, 320), (900, 600)]
   with_crease = windows.map(((width, height)) => pot_in(tab, width, height))
   tab.click("Show Crease")
@@ -515,7 +500,7 @@ fn pot_in(tab: BrowserTab, width: Int, height: Int) -> BoundingBox {
 
 test "in windows of every shape, the words are clear of the cloth" {
   set_time_limit(20m)
-  tab = open_sunflower()
+  tab = open_in_play()
   for (width, height) in [(320, 320), (480, 320), (568, 320), (640, 481), (320, 620)] {
     expect_no_words_on_cloth(tab, width, height)
   }
@@ -545,11 +530,9 @@ test "in the smallest window, scrolling reaches every word, and the paddles scro
   expect advice(tab) == "Served! Every speck is home, after 1 move."
 }
 
-// The point in the window that's some way from a paddle's hub, and some notches clockwise from up.
-fn beside_hub(tab: BrowserTab, paddle: Paddle, notches: Int, distance: F64) -> (F64, F64) {
-  (angle, canvas) = (F64(notches * 30).to_radians(), tab.bounding_box(css("canvas")))
-  across = F64(paddle.hub.x) + distance * angle.sin()
-  (x, y) = on_screen(tab, "#pot", 2260, across, F64(paddle.hub.y) - distance * angle.cos())
+// Where a place in the pot is in the window, as the page is just now.
+fn in_window(tab: BrowserTab, place: (F64, F64)) -> (F64, F64) {
+  (canvas, (x, y)) = (tab.bounding_box(css("canvas")), on_canvas(tab, place))
   (canvas.x + x, canvas.y + y)
 }
 
@@ -571,11 +554,7 @@ fn tremble(tab: BrowserTab, point: (F64, F64)) -> List<(Text, Text)> {
 
 test "in a narrow window, a paddle that's held where its hint ends stays there, as does the pot" {
   set_time_limit(12m)
-  tab = open_blank_tab()
-  tab.add_gpu()
-  tab.add_touch_screen()
-  tab.resize(320, each(480, 520, 568))
-  visit(tab, "/?dish=5&seed=0")
+  tab = open_kitchen(address: "/?dish=5&seed=0", size: (320, each(480, 520, 568)), has_touch: true)
   stir(tab)
   wind(tab, "yellow", -5)
   wind(tab, "blue", 5)
@@ -583,7 +562,7 @@ test "in a narrow window, a paddle that's held where its hint ends stays there, 
   expect read_hint(tab) == ("pink", 3)
 
   pot = tab.bounding_box(css("#pot"))
-  path = List.filled_by(4, k => beside_hub(tab, Stirrer.four.paddles()[1], k, 175))
+  path = List.filled_by(4, k => in_window(tab, around_hub(paddle_of(tab, "pink"), F64(k))))
   for k, point in path { touch(tab, point, is_down: k > 0) }
   wait(1s)
   still = (advice(tab), gauge(tab, "streaks"))
@@ -596,15 +575,14 @@ test "in a narrow window, a paddle that's held where its hint ends stays there, 
 
 test "a held paddle isn't wound by the page moving under the hand, in any layout or for any reason" {
   set_time_limit(20m)
-  tab = open_kitchen(address: "/?dish=5&seed=0")
-  stir(tab)
+  tab = open_in_play(address: "/?dish=5&seed=0")
   unwound = gauge(tab, "streaks")
   for (width, height) in [(320, 320), (320, 520), (320, 620), (375, 780), (640, 320), (900, 600)] {
     tab.resize(width, height)
     tab.scroll_by(css("#streaks"), 0, -1000)
 
     // Just beside the hub, a few pixels up or down are a whole notch.
-    point = beside_hub(tab, Stirrer.four.paddles()[2], 3, 100)
+    point = in_window(tab, around_hub(paddle_of(tab, "yellow"), 3, distance: 100))
     touch(tab, point, is_down: false)
     for cause in ["a notice comes", "it goes", "the window grows"] {
       if cause == "the window grows" {
@@ -630,8 +608,7 @@ test "a held paddle isn't wound by the page moving under the hand, in any layout
 
 test "in any window, the pot stays put as a hint takes the place of the longest tip" {
   set_time_limit(12m)
-  tab = open_kitchen(address: "/?dish=6&seed=0")
-  stir(tab)
+  tab = open_in_play(address: "/?dish=6&seed=0")
   windows = window_sides.flat_map(width => [320, 480, 520, 568, 700].map(height => (width, height)))
   with_tip = windows.map(((width, height)) => pot_in(tab, width, height))
   tab.click("Hint")
@@ -642,14 +619,11 @@ test "in any window, the pot stays put as a hint takes the place of the longest 
 
 test "a touch that's cancelled lets go of its paddle" {
   set_time_limit(12m)
-  tab = open_blank_tab()
-  tab.add_gpu()
-  tab.add_touch_screen()
-  tab.resize(900, 600)
-  visit(tab, sunflower)
+  tab = open_kitchen(address: sunflower, has_touch: true)
   stir(tab)
+  yellow = paddle_of(tab, "yellow")
   for k in 0..=7 {
-    touch(tab, beside_hub(tab, Stirrer.three.paddles()[2], -k, 175), is_down: k > 0)
+    touch(tab, in_window(tab, around_hub(yellow, F64(-k))), is_down: k > 0)
   }
 
   wait(2s)
@@ -663,8 +637,7 @@ test "a touch that's cancelled lets go of its paddle" {
 
 test "a notice goes after eight seconds, but not while a paddle is held" {
   set_time_limit(12m)
-  tab = open_kitchen(address: sunflower)
-  stir(tab)
+  tab = open_in_play()
   tab.click("Copy link")
   wait(7s)
   expect tab.is_visible("Link copied.")
@@ -672,9 +645,7 @@ test "a notice goes after eight seconds, but not while a paddle is held" {
   expect not tab.is_visible("Link copied.")
 
   tab.click("Copy link")
-  hub = Stirrer.three.paddles()[2].hub
-  point(tab, F64(hub.x), F64(hub.y - 175))
-  tab.pointer_down()
+  hold_and_wind(tab, "yellow", 0, 0)
   wait(12s)
   expect tab.is_visible("Link copied.")
   tab.pointer_up()

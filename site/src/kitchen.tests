@@ -3,9 +3,10 @@ import json
 import test_tabs { BrowserTab, css, open_blank_tab, wait }
 import ./address { Copier }
 import ./helpers {
-  follow_hint, hold_and_wind, hue_at, look, open_kitchen, order, panel_words, press_keys, read_hint,
-  reload, stir, visit, advice, gauge, press_undo, serve_another_sunflower, serve_sunflower,
-  stars_won, sunflower, wind, go_back, go_forward, all_saved,
+  MenuWords, advice, all_saved, follow_hint, gauge, go_back, go_forward, hold_and_wind, hue_at,
+  look, open_in_play, open_kitchen, order, panel_words, press_keys, press_undo, read_hint,
+  read_menu, reload, serve_another_sunflower, serve_sunflower, stars_won, stir, sunflower, visit,
+  wind,
 }
 import ./play/menu
 import ./play/progress { Progress }
@@ -69,12 +70,6 @@ test "stars and sound that were saved before there were attempts carry over" {
     == [3, 0, 2]
 }
 
-fn stir_link(address: Str = sunflower) -> BrowserTab {
-  tab = open_kitchen(address: address)
-  stir(tab)
-  tab
-}
-
 fn is_plated(tab: BrowserTab, title: Str) -> Bool {
   tab.texts(css("h2")) == [title] and tab.is_enabled("Stir it up")
 }
@@ -109,7 +104,7 @@ test "a reload keeps the moves, and the find that divides them" {
 
 test "a link resumes its own scramble, and asks before it replaces another's moves" {
   set_time_limit(12m)
-  tab = stir_link()
+  tab = open_in_play()
   wind(tab, "yellow", -7)
   visit(tab, sunflower)
   expect not has_dialog(tab) and gauge(tab, "found") == "1 of 3" and tab.address() == "/"
@@ -138,7 +133,7 @@ test "a link resumes its own scramble, and asks before it replaces another's mov
 
 test "a link that isn't a dish says so and changes nothing, and other parameters are ignored" {
   set_time_limit(12m)
-  tab = stir_link()
+  tab = open_in_play()
   wind(tab, "yellow", -7)
   for query in [
     "dish=0&seed=1", "dish=10000&seed=1", "dish=x&seed=1", "dish=3", "dish=3&seed=-1",
@@ -160,7 +155,7 @@ test "a link that isn't a dish says so and changes nothing, and other parameters
 
 test "a hint outlasts a reload, and its star stays paid after the dish is served" {
   set_time_limit(12m)
-  tab = stir_link()
+  tab = open_in_play()
   wind(tab, "yellow", -7)
   tab.click("Hint")
   wind(tab, "blue", 2)
@@ -185,7 +180,7 @@ test "a hidden turn isn't charged twice, even by way of another seed that hides 
       .filled_by(9000, k => k + 1)
       .first_where(seed => dish.scramble(seed) == dish.scramble(0))
     else panic("no other seed does")
-  tab = stir_link()
+  tab = open_in_play()
   tab.click("Hint")
   visit(tab, "/?dish=3&seed={twin}")
   expect read_hint(tab) == ("yellow", -7)
@@ -199,39 +194,33 @@ test "a hidden turn isn't charged twice, even by way of another seed that hides 
   expect stars_won(tab) == 2
 }
 
-// What the menu lists after the twelve dishes, and each dish's attempt.
-fn read_menu(tab: BrowserTab) -> (List<Text>, List<Text>) {
-  tab.click("Menu")
-  titles = tab.texts(css(".dishes strong"))
-  attempts = List.filled_by(titles.size, k => k).flat_map(k => {
-    tab.texts(css(".dishes button:nth-child({k + 1}) .attempt"))
-      .map(words => "{titles[k]}: {words}")
-  })
-
-  tab.click("Close")
-  (titles[12..].map(title => title.replace("Chef's Special ", "")), attempts)
-}
-
 test "a link's special joins the menu, and serving it adds the next" {
   set_time_limit(12m)
   tab = open_kitchen(address: "/?dish=15&seed=5")
   expect is_plated(tab, "Chef's Special No. 3") and tab.is_visible("Dish 15 · 11 hidden turns")
-  expect read_menu(tab) == (["No. 1"], [])
+  expect read_menu(tab) == MenuWords { specials: ["No. 1"], attempts: [], eyes: [] }
   stir(tab)
   wind(tab, "yellow", 5)
-  expect read_menu(tab) == (["No. 1", "No. 3"], ["Chef's Special No. 3: 1 of 11 found"])
+  expect read_menu(tab) == MenuWords {
+    specials: ["No. 1", "No. 3"],
+    attempts: ["Chef's Special No. 3: 1 of 11 found"],
+    eyes: [],
+  }
+
   for _ in 0..10 {
     tab.press("h")
     (knob, notches) = read_hint(tab)
     wind(tab, knob, notches)
   }
 
-  expect stars_won(tab) == 1 and read_menu(tab) == (["No. 1", "No. 3", "No. 4"], [])
+  expect stars_won(tab) == 1
+    and read_menu(tab)
+      == MenuWords { specials: ["No. 1", "No. 3", "No. 4"], attempts: [], eyes: [] }
 }
 
 test "an attempt that's impossible or unreadable is dropped alone" {
   set_time_limit(12m)
-  tab = stir_link()
+  tab = open_in_play()
   wind(tab, "yellow", -7)
   order(tab, "Nothing Touching")
   stir(tab)
@@ -240,7 +229,8 @@ test "an attempt that's impossible or unreadable is dropped alone" {
   stir(tab)
   wind(tab, "blue", 1)
   saved = tab.stored(:local, "attempt/5") else panic("it wasn't saved")
-  expect read_menu(tab).1 == ["Sunflower Hotpot: 1 of 3 found", "Allotment Stew: 0 of 4 found"]
+  expect read_menu(tab).attempts
+    == ["Sunflower Hotpot: 1 of 3 found", "Allotment Stew: 0 of 4 found"]
 
   // No link or served dish leads this far.
   var far = Game(20_000, 0, Frozen.of(Rings()))
@@ -251,7 +241,8 @@ test "an attempt that's impossible or unreadable is dropped alone" {
     tab.store(:local, "attempt/5", spoiled)
     reload(tab)
     expect is_plated(tab, "Dinner With a Grin")
-    expect read_menu(tab) == (["No. 1"], ["Sunflower Hotpot: 1 of 3 found"])
+    expect read_menu(tab)
+      == MenuWords { specials: ["No. 1"], attempts: ["Sunflower Hotpot: 1 of 3 found"], eyes: [] }
   }
 
   tab.click("Menu")
@@ -260,9 +251,9 @@ test "an attempt that's impossible or unreadable is dropped alone" {
 
 test "two tabs keep each other's attempts at different dishes" {
   set_time_limit(12m)
-  first = stir_link()
+  first = open_in_play()
   wind(first, "yellow", -7)
-  second = stir_link(address: "/?dish=5&seed=0")
+  second = open_in_play(address: "/?dish=5&seed=0")
   first.click("Menu")
   wind(second, "yellow", -5)
   wind(second, "blue", 5)
@@ -274,7 +265,8 @@ test "two tabs keep each other's attempts at different dishes" {
 
   tab = open_kitchen()
   expect tab.texts(css("h2")) == ["Allotment Stew"] and gauge(tab, "found") == "2 of 4"
-  expect read_menu(tab).1 == ["Sunflower Hotpot: 1 of 3 found", "Allotment Stew: 2 of 4 found"]
+  expect read_menu(tab).attempts
+    == ["Sunflower Hotpot: 1 of 3 found", "Allotment Stew: 2 of 4 found"]
   order(tab, "Sunflower Hotpot")
   expect not has_dialog(tab) and gauge(tab, "found") == "1 of 3"
   reload(tab)
@@ -290,22 +282,22 @@ test "of two tabs on one dish, the one that moved last is kept, and both of thei
   // None of these is a move.
   stir(second)
   press_keys(second, ["down", "h"])
-  expect read_menu(second).1 == ["Sunflower Hotpot: 1 of 3 found"]
+  expect read_menu(second).attempts == ["Sunflower Hotpot: 1 of 3 found"]
 
   wind(second, "pink", 1)
   first.press("down")
-  expect read_menu(first).1 == ["Sunflower Hotpot: 0 of 3 found"]
+  expect read_menu(first).attempts == ["Sunflower Hotpot: 0 of 3 found"]
   first.click("Hint")
   wind(first, "blue", 5)
-  expect read_menu(first).1 == ["Sunflower Hotpot: 2 of 3 found"]
+  expect read_menu(first).attempts == ["Sunflower Hotpot: 2 of 3 found"]
   wind(first, "pink", 5)
   second.press("down")
-  expect stars_won(first) == 1 and read_menu(second).1 == []
+  expect stars_won(first) == 1 and read_menu(second).attempts == []
 }
 
 test "two tabs that serve at the same moment keep each other's stars" {
   set_time_limit(12m)
-  tabs = [stir_link(address: "/?dish=1&seed=0"), stir_link()]
+  tabs = [open_in_play(address: "/?dish=1&seed=0"), open_in_play()]
   wind(tabs[1], "yellow", -7)
   wind(tabs[1], "blue", 5)
   tabs[1].press("h")
@@ -322,7 +314,7 @@ test "two tabs that serve at the same moment keep each other's stars" {
 
 test "Start over takes back the moves but not the star, and Stir afresh is worth three again" {
   set_time_limit(12m)
-  tab = stir_link()
+  tab = open_in_play()
   tab.click("Hint")
   wind(tab, "yellow", -7)
   for button in ["Start over", "Stir afresh"] {
@@ -347,7 +339,9 @@ test "Start over takes back the moves but not the star, and Stir afresh is worth
   }
 
   tab.click("Stir afresh")
-  expect not has_dialog(tab) and is_plated(tab, "Sunflower Hotpot") and read_menu(tab).1 == []
+  expect not has_dialog(tab)
+    and is_plated(tab, "Sunflower Hotpot")
+    and read_menu(tab).attempts == []
   stir(tab)
   serve_another_sunflower(tab)
   expect stars_won(tab) == 3
@@ -364,9 +358,7 @@ test "a link gives another browser the same scramble, with no moves and no paid 
   follow_hint(tab)
   expect link.starts_with("/?dish=2&seed=") and copy_link(tab) == link
 
-  friend = open_blank_tab(browser: "friend")
-  friend.add_gpu()
-  visit(friend, link)
+  friend = open_kitchen(address: link, browser: "friend")
   stir(friend)
   expect gauge(friend, "streaks") == fresh and friend.is_disabled("Undo")
   friend.click("Hint")
@@ -418,7 +410,7 @@ test "a browser that won't save is played on, and gets everything once it will" 
   order(tab, "Nothing Touching")
   stir(tab)
   follow_hint(tab)
-  expect stars_won(tab) == 3 and read_menu(tab).1 == ["Sunflower Hotpot: 1 of 3 found"]
+  expect stars_won(tab) == 3 and read_menu(tab).attempts == ["Sunflower Hotpot: 1 of 3 found"]
   order(tab, "Sunflower Hotpot")
   expect gauge(tab, "found") == "1 of 3" and tab.stored_keys(:local).is_empty()
 
@@ -435,7 +427,7 @@ test "a browser that won't save is played on, and gets everything once it will" 
 
 test "a save that was refused doesn't later replace what another tab has moved since" {
   set_time_limit(12m)
-  tab = stir_link()
+  tab = open_in_play()
   wind(tab, "yellow", -7)
   other_tabs = tab.stored(:local, "attempt/3")
   press_undo(tab)
@@ -451,7 +443,7 @@ test "a save that was refused doesn't later replace what another tab has moved s
 
 test "stars that another tab has overwritten are put back beside its own" {
   set_time_limit(12m)
-  tab = stir_link(address: "/?dish=1&seed=0")
+  tab = open_in_play(address: "/?dish=1&seed=0")
   follow_hint(tab)
   tab.store(:local, "progress", `{"best":[null,2]}`)
   wait(1s)
@@ -460,7 +452,7 @@ test "stars that another tab has overwritten are put back beside its own" {
 
 test "Back shows the newer attempt, and the next move adds to it" {
   set_time_limit(12m)
-  tab = stir_link()
+  tab = open_in_play()
   visit(tab, sunflower)
   wind(tab, "yellow", -7)
   wind(tab, "blue", 5)
@@ -477,7 +469,7 @@ test "Back shows the newer attempt, and the next move adds to it" {
 
 test "Back resumes the dish last played, and Forward doesn't bring it back once it's served" {
   set_time_limit(12m)
-  tab = stir_link(address: "/?dish=5&seed=0")
+  tab = open_in_play(address: "/?dish=5&seed=0")
   visit(tab, sunflower)
   order(tab, "Allotment Stew")
   for (knob, notches) in [("yellow", -5), ("blue", 5), ("pink", 3)] { wind(tab, knob, notches) }
@@ -486,19 +478,9 @@ test "Back resumes the dish last played, and Forward doesn't bring it back once 
   wind(tab, "yellow", -4)
   expect advice(tab) == "Served! Every speck is home, after 4 moves."
   go_forward(tab)
-  expect is_plated(tab, "Nothing Touching") and read_menu(tab).1 == []
+  expect is_plated(tab, "Nothing Touching") and read_menu(tab).attempts == []
   tab.click("Menu")
   expect tab.count(css(".dishes button:nth-child(5) .won")) == 3
-}
-
-// Another browser, which has saved the same things and loads the address afresh.
-fn open_twin(saved: Map<Text, Text>, address: Str) -> BrowserTab {
-  twin = open_blank_tab(browser: "twin")
-  twin.add_gpu()
-  twin.resize(900, 600)
-  for key, text in saved { twin.store(:local, key, text) }
-  visit(twin, address)
-  twin
 }
 
 test "however a page was left, Back shows and saves just what loading it afresh would" {
@@ -527,7 +509,9 @@ test "however a page was left, Back shows and saves just what loading it afresh 
 
   saved = all_saved(tab)
   go_back(tab)
-  twin = open_twin(saved, address)
+
+  // Another browser has saved the same things, and loads the address afresh.
+  twin = open_kitchen(address: address, browser: "twin", saved: saved)
   wait(2s)
   expect tab.screen() == twin.screen()
   expect all_saved(tab) == all_saved(twin)
@@ -535,12 +519,12 @@ test "however a page was left, Back shows and saves just what loading it afresh 
 
 test "a dish that's left for another while a paddle is turning is kept with that turn finished" {
   set_time_limit(12m)
-  tab = stir_link()
+  tab = open_in_play()
   wind(tab, "yellow", 0)
   for _ in 0..7 { tab.press("left") }
   expect gauge(tab, "found") == "0 of 3"
   order(tab, "Gravy Boat")
-  expect read_menu(tab).1 == ["Sunflower Hotpot: 1 of 3 found"]
+  expect read_menu(tab).attempts == ["Sunflower Hotpot: 1 of 3 found"]
   order(tab, "Sunflower Hotpot")
   expect (gauge(tab, "found"), gauge(tab, "crease")) == ("1 of 3", "yellow 9")
 }

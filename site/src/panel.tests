@@ -1,9 +1,9 @@
 // The switch for Crease, and serving by eye.
-import test_tabs { BrowserTab, becomes_true, css, open_blank_tab, wait }
+import test_tabs { BrowserTab, becomes_true, css, wait }
 import ./helpers {
-  advice, gauge, hold_and_wind, open_kitchen, order, panel_words, press_keys, read_hint, reload,
-  stir, sunflower, wind, press_undo, serve_another_sunflower, serve_sunflower, visit, award,
-  finish_sunflower, stir_without_crease,
+  advice, award, finish_sunflower, gauge, hold_and_wind, open_in_play, open_kitchen, order,
+  panel_words, press_keys, press_undo, read_hint, read_menu, reload, serve_another_sunflower,
+  serve_sunflower, stir, sunflower, visit, wind,
 }
 
 with test_tabs
@@ -30,8 +30,7 @@ test "with the switch off, the page names the paddle, but has no Crease reading 
 
 test "the switch is the same for every dish and tab, and is remembered" {
   set_time_limit(12m)
-  tab = open_kitchen(address: sunflower)
-  stir(tab)
+  tab = open_in_play()
   other = open_kitchen(address: "/?dish=5&seed=0")
   expect has_crease(tab)
   other.click("Show Crease")
@@ -46,8 +45,7 @@ test "the switch is the same for every dish and tab, and is remembered" {
 
 test "a switch that the browser won't save still works, and is saved once it will" {
   set_time_limit(12m)
-  tab = open_kitchen(address: sunflower)
-  stir(tab)
+  tab = open_in_play()
   tab.set_storage_full(true)
   tab.click("Show Crease")
   expect not has_crease(tab) and tab.count(css(".notice")) == 1
@@ -60,8 +58,7 @@ test "a switch that the browser won't save still works, and is saved once it wil
 
 test "the switch leaves a hint, and a paddle that's held, as they are" {
   set_time_limit(12m)
-  tab = open_kitchen(address: "/?dish=1&seed=0")
-  stir(tab)
+  tab = open_in_play(address: "/?dish=1&seed=0")
   hold_and_wind(tab, "blue", 0, 2)
   wait(1s)
   before = panel_words(tab)
@@ -74,21 +71,6 @@ test "the switch leaves a hint, and a paddle that's held, as they are" {
   expect panel_words(tab) == before
 }
 
-// The dishes that have an eye in the menu, with their stars.
-fn eyes_in_menu(tab: BrowserTab) -> List<Text> {
-  tab.click("Menu")
-  var eyes = List<Text>()
-  for k, title in tab.texts(css(".dishes strong")) {
-    row = ".dishes button:nth-child({k + 1})"
-    if tab.is_visible(css("{row} [role=img][aria-label='Served by eye']")) {
-      eyes.push("{title}: {tab.count(css("{row} .won"))}")
-    }
-  }
-
-  tab.click("Close")
-  eyes
-}
-
 fn start_over(tab: BrowserTab) {
   tab.click("Start over")
   tab.click("Take back my moves")
@@ -96,7 +78,7 @@ fn start_over(tab: BrowserTab) {
 
 test "a dish that's served with no Crease and no hint earns an eye" {
   set_time_limit(12m)
-  tab = stir_without_crease()
+  tab = open_in_play(shows_crease: false)
   serve_sunflower(tab)
   expect advice(tab) == "Served by eye! Every speck is home, after 3 moves."
   expect award(tab) == (3, true)
@@ -108,12 +90,12 @@ test "a dish that's served with no Crease and no hint earns an eye" {
   expect award(tab) == (3, true)
   tab.click("Show Crease")
   reload(tab)
-  expect not tab.is_checked("Show Crease") and eyes_in_menu(tab) == ["Sunflower Hotpot: 3"]
+  expect not tab.is_checked("Show Crease") and read_menu(tab).eyes == ["Sunflower Hotpot: 3"]
 }
 
 test "one glance at Crease costs the eye, and Start over doesn't wipe it out" {
   set_time_limit(12m)
-  tab = stir_without_crease()
+  tab = open_in_play(shows_crease: false)
   wind(tab, "yellow", -7)
   tab.click("Show Crease")
   expect (gauge(tab, "crease"), gauge(tab, "found")) == ("yellow 9", "1 of 3")
@@ -121,12 +103,12 @@ test "one glance at Crease costs the eye, and Start over doesn't wipe it out" {
   start_over(tab)
   serve_sunflower(tab)
   expect advice(tab) == "Served! Every speck is home, after 3 moves." and award(tab) == (3, false)
-  expect eyes_in_menu(tab) == []
+  expect read_menu(tab).eyes == []
 }
 
 test "a free hint costs the eye" {
   set_time_limit(12m)
-  tab = stir_without_crease()
+  tab = open_in_play(shows_crease: false)
   wind(tab, "yellow", -7)
   wind(tab, "yellow", -2)
   tab.click("Hint")
@@ -137,7 +119,7 @@ test "a free hint costs the eye" {
 
 test "Undo and Start over are allowed, and the menu keeps the eye however the dish is served later" {
   set_time_limit(12m)
-  tab = stir_without_crease()
+  tab = open_in_play(shows_crease: false)
   wind(tab, "pink", 1)
   press_undo(tab)
   wind(tab, "yellow", -7)
@@ -151,13 +133,12 @@ test "Undo and Start over are allowed, and the menu keeps the eye however the di
   stir(tab)
   tab.click("Hint")
   for (knob, notches) in [("yellow", -6), ("pink", 6), ("yellow", -7)] { wind(tab, knob, notches) }
-  expect award(tab) == (2, false) and eyes_in_menu(tab) == ["Sunflower Hotpot: 3"]
+  expect award(tab) == (2, false) and read_menu(tab).eyes == ["Sunflower Hotpot: 3"]
 }
 
 test "Stir afresh gives another chance of an eye" {
   set_time_limit(12m)
-  tab = open_kitchen(address: sunflower)
-  stir(tab)
+  tab = open_in_play()
   tab.click("Show Crease")
   tab.click("Stir afresh")
   stir(tab)
@@ -167,7 +148,7 @@ test "Stir afresh gives another chance of an eye" {
 
 test "the first dish is never served by eye, but a later one is" {
   set_time_limit(12m)
-  tab = stir_without_crease(address: "/?dish=1&seed=0")
+  tab = open_in_play(address: "/?dish=1&seed=0", shows_crease: false)
   wind(tab, "blue", 5)
   expect award(tab) == (3, false)
   visit(tab, "/?dish=5&seed=0")
@@ -178,7 +159,7 @@ test "the first dish is never served by eye, but a later one is" {
   }
 
   expect advice(tab) == "Served by eye! Every speck is home, after 4 moves."
-  expect eyes_in_menu(tab) == ["Allotment Stew: 3"]
+  expect read_menu(tab).eyes == ["Allotment Stew: 3"]
 }
 
 test "the switch does no harm under the lid, but does once the lid is off" {
@@ -196,13 +177,13 @@ test "the switch does no harm under the lid, but does once the lid is off" {
 
 test "a link can't win back a paid star by serving its scramble by eye" {
   set_time_limit(12m)
-  tab = stir_without_crease()
+  tab = open_in_play(shows_crease: false)
   tab.click("Hint")
   serve_sunflower(tab)
   visit(tab, sunflower)
   stir(tab)
   serve_sunflower(tab)
-  expect award(tab) == (2, false) and eyes_in_menu(tab) == []
+  expect award(tab) == (2, false) and read_menu(tab).eyes == []
 }
 
 fn glance(tab: BrowserTab) {
@@ -220,7 +201,7 @@ fn take_free_hint(tab: BrowserTab) {
 
 test "leaving a dish and coming back neither costs its eye nor wipes out a glance or a hint" {
   set_time_limit(20m)
-  tab = stir_without_crease()
+  tab = open_in_play(shows_crease: false)
   wind(tab, "yellow", -7)
   aid = each("none", "glance", "hint", "glance with storage full")
   tab.set_storage_full(aid == "glance with storage full")
@@ -254,7 +235,7 @@ test "a dish that's left under the lid comes back in play, where the switch coun
 
 test "a glance in an earlier attempt at the scramble does no harm" {
   set_time_limit(12m)
-  tab = stir_without_crease()
+  tab = open_in_play(shows_crease: false)
   glance(tab)
   serve_sunflower(tab)
   expect award(tab) == (3, false)
@@ -282,7 +263,7 @@ test "an attempt from before there was a switch is resumed, but can't be served 
 
 test "a glance or a hint in one tab counts in another on that scramble, even once it's served" {
   set_time_limit(20m)
-  first = stir_without_crease()
+  first = open_in_play(shows_crease: false)
   wind(first, "yellow", -7)
   second = open_kitchen()
   first.hide()
@@ -298,7 +279,7 @@ test "a glance or a hint in one tab counts in another on that scramble, even onc
 test "stirring a scramble up in a second tab doesn't wipe out the first one's glance" {
   set_time_limit(12m)
   second = open_kitchen(address: sunflower)
-  first = stir_without_crease()
+  first = open_in_play(shows_crease: false)
   wind(first, "yellow", -7)
   glance(first)
   first.close()
@@ -310,7 +291,7 @@ test "stirring a scramble up in a second tab doesn't wipe out the first one's gl
 
 test "another tab's switch is a glance here too, unless this tab is hidden" {
   set_time_limit(12m)
-  first = stir_without_crease()
+  first = open_in_play(shows_crease: false)
   second = open_kitchen(address: "/?dish=5&seed=0")
   is_hidden = each(true, false)
   if is_hidden { first.hide() }
@@ -329,14 +310,13 @@ test "dishes that were served before there was a switch have no eye" {
   tab = open_kitchen()
   tab.store(:local, "progress", `{"best":[3,3,3]}`)
   reload(tab)
-  expect tab.texts(css("h2")) == ["Fish Friday"] and eyes_in_menu(tab) == []
+  expect tab.texts(css("h2")) == ["Fish Friday"] and read_menu(tab).eyes == []
 }
 
 test "two tabs that serve by eye at the same moment both get their eyes, as an open menu shows" {
   set_time_limit(12m)
-  first = stir_without_crease()
-  second = open_kitchen(address: "/?dish=5&seed=0")
-  stir(second)
+  first = open_in_play(shows_crease: false)
+  second = open_in_play(address: "/?dish=5&seed=0")
   for (knob, notches) in [("yellow", -7), ("blue", 5), ("pink", 4)] { wind(first, knob, notches) }
   for (knob, notches) in [("yellow", -5), ("blue", 5), ("pink", 3), ("yellow", -3)] {
     wind(second, knob, notches)
@@ -352,7 +332,7 @@ test "two tabs that serve by eye at the same moment both get their eyes, as an o
   first.close()
   second.store(:local, "progress", `{"best":[1,null,3,null,3]}`, is_heard: false)
   reload(second)
-  expect eyes_in_menu(second) == ["Sunflower Hotpot: 3", "Allotment Stew: 3"]
+  expect read_menu(second).eyes == ["Sunflower Hotpot: 3", "Allotment Stew: 3"]
 }
 
 test "an eye that the browser won't save is shown, and is saved once it will" {
@@ -362,12 +342,12 @@ test "an eye that the browser won't save is shown, and is saved once it will" {
   tab.click("Show Crease")
   stir(tab)
   serve_sunflower(tab)
-  expect award(tab) == (3, true) and eyes_in_menu(tab) == ["Sunflower Hotpot: 3"]
+  expect award(tab) == (3, true) and read_menu(tab).eyes == ["Sunflower Hotpot: 3"]
   tab.set_storage_full(false)
   tab.click("Next dish")
   stir(tab)
   reload(tab)
-  expect eyes_in_menu(tab) == ["Sunflower Hotpot: 3"]
+  expect read_menu(tab).eyes == ["Sunflower Hotpot: 3"]
 }
 
 // The text that players' browsers already have, so it must go on being written and read just so.
@@ -406,20 +386,17 @@ test "each thing is saved under the key, and as the text, that it always has bee
 
 test "a browser that has just those keys plays on from them" {
   set_time_limit(12m)
-  tab = open_blank_tab()
-  tab.add_gpu()
-  tab.resize(900, 600)
-  for (key, text) in saved_after_a_hint { tab.store(:local, key, text) }
+  var saved = Map.of(saved_after_a_hint, pair => pair)
   is_unaided = each(false, true)
   if is_unaided {
-    tab.store(:local, paid_key, none)
-    tab.store(:local, unaided_key, "so far")
+    _ = saved.swap_remove(paid_key)
+    saved[unaided_key] = "so far"
   }
 
-  visit(tab, "/")
+  tab = open_kitchen(saved: saved)
   expect tab.texts(css("h2")) == ["Sunflower Hotpot"] and not has_crease(tab)
   expect (gauge(tab, "found"), gauge(tab, "paddle")) == ("1 of 3", "yellow")
-  expect eyes_in_menu(tab) == ["Dinner With a Grin: 3"]
+  expect read_menu(tab).eyes == ["Dinner With a Grin: 3"]
   finish_sunflower(tab)
   expect award(tab) == (if is_unaided { (3, true) } else { (2, false) })
   expect advice(tab).ends_with("! Every speck is home, after 3 moves.")

@@ -1,11 +1,11 @@
 // A dish that the player can't see.
-import test_tabs { BrowserTab, becomes_true, css, open_blank_tab, wait }
+import test_tabs { BrowserTab, becomes_true, css, wait }
 import ./helpers {
-  advice, award, finish_sunflower, gauge, press_keys, reload, stir_without_crease, wind, all_saved,
-  open_kitchen, order, panel_words, point, stir, sunflower, visit,
+  advice, all_saved, around_hub, award, finish_sunflower, gauge, hold_and_wind, open_in_play,
+  open_kitchen, order, paddle_of, panel_words, point, press_keys, reload, stir, sunflower, visit,
+  wind,
 }
 import ./keys
-import ./rules/stirrers { Stirrer }
 
 with test_tabs
 
@@ -25,7 +25,7 @@ fn wait_for_gpu(tab: BrowserTab) {
 
 test "with no GPU the keys do nothing, and play goes on where it was once there is one" {
   set_time_limit(12m)
-  tab = stir_without_crease()
+  tab = open_in_play(shows_crease: false)
   wind(tab, "yellow", -7)
   is_reloaded = each(true, false)
   take_gpu_away(tab, is_reloaded)
@@ -42,10 +42,8 @@ test "with no GPU the keys do nothing, and play goes on where it was once there 
 // Every key, a drag round each paddle, and another tab's switch.
 fn try_everything(tab: BrowserTab) {
   for command in keys.commands { tab.press(command.keys) }
-  for paddle in Stirrer.three.paddles() {
-    point(tab, F64(paddle.hub.x), F64(paddle.hub.y - 175))
-    tab.pointer_down()
-    point(tab, F64(paddle.hub.x + 175), F64(paddle.hub.y))
+  for knob in ["blue", "pink", "yellow"] {
+    hold_and_wind(tab, knob, 0, 3)
     tab.pointer_up()
   }
 
@@ -92,18 +90,11 @@ test "a dish that's resumed with the switch on and no GPU is a glance only once 
 
 test "a paddle that's held as the GPU goes stays where it was, and can be let go meanwhile" {
   set_time_limit(12m)
-  tab = stir_without_crease()
-  hub = Stirrer.three.paddles()[2].hub
-  for notch in 0..=9 {
-    angle = F64(notch * -30).to_radians()
-    point(tab, F64(hub.x) + 175.0 * angle.sin(), F64(hub.y) - 175.0 * angle.cos())
-    if notch == 0 { tab.pointer_down() }
-    if notch == 7 {
-      wait(2s)
-      take_gpu_away(tab, false)
-    }
-  }
-
+  tab = open_in_play(shows_crease: false)
+  hold_and_wind(tab, "yellow", 0, -7)
+  wait(2s)
+  take_gpu_away(tab, false)
+  for notch in [-8.0, -9.0] { point(tab, around_hub(paddle_of(tab, "yellow"), notch)) }
   tab.pointer_up()
   wait_for_gpu(tab)
   expect gauge(tab, "found") == "1 of 3"
@@ -111,27 +102,18 @@ test "a paddle that's held as the GPU goes stays where it was, and can be let go
 
 // Sunflower Hotpot is left with a find and a chance of an eye, and then the switch is turned on.
 fn leave_sunflower() -> BrowserTab {
-  tab = stir_without_crease()
+  tab = open_in_play(shows_crease: false)
   wind(tab, "yellow", -7)
   order(tab, "Gravy Boat")
   tab.click("Show Crease")
   tab
 }
 
-fn open_in_background(address: Str) -> BrowserTab {
-  tab = open_blank_tab()
-  tab.add_gpu()
-  tab.resize(900, 600)
-  tab.hide()
-  visit(tab, address)
-  wait(1s)
-  tab
-}
-
 test "a link that's opened in a background tab costs the eye only if that tab is shown" {
   set_time_limit(12m)
   tab = leave_sunflower()
-  background = open_in_background(sunflower)
+  background = open_kitchen(address: sunflower, is_hidden: true)
+  wait(1s)
   is_shown = each(false, true)
   if is_shown {
     background.show()
@@ -150,7 +132,8 @@ test "a tab that's never shown costs no move, star or eye, whatever it opens or 
   set_time_limit(12m)
   tab = leave_sunflower()
   saved = all_saved(tab)
-  background = open_in_background("/")
+  background = open_kitchen(is_hidden: true)
+  wait(1s)
   for address in ["/?dish=3&seed=2", "/?dish=x", "/?dish=5&seed=0", sunflower] {
     visit(background, address)
     wait(1s)
@@ -167,8 +150,7 @@ test "a tab that's never shown costs no move, star or eye, whatever it opens or 
 
 test "Stir afresh's question goes with the GPU, and throws nothing out until it's asked again" {
   set_time_limit(12m)
-  tab = open_kitchen(address: sunflower)
-  stir(tab)
+  tab = open_in_play()
   wind(tab, "yellow", -7)
   tab.click("Stir afresh")
   expect tab.is_visible("Throw it out")

@@ -25,9 +25,13 @@ fn drag_around(edit game: Game, turn: Turn) {
   for k in 1..path.size { game.point(path[k - 1], path[k]) }
 }
 
-fn wind_by_hand(edit game: Game, turn: Turn) {
+fn hold_and_wind(edit game: Game, turn: Turn) {
   game.press(position(turn.paddle.hub) + vec2(150, 0))
   drag_around(edit game, turn)
+}
+
+fn wind_by_hand(edit game: Game, turn: Turn) {
+  hold_and_wind(edit game, turn)
   game.release()
   run_for(edit game, 2)
 }
@@ -295,9 +299,8 @@ fn turn_of(game: Game, knob: Knob, notches: Int) -> Turn {
   Turn { paddle: game.controls.cranks[Int(knob)].paddle, notches }
 }
 
-// Lets the paddles settle, and returns the one that has just sparkled, once for each chime.
-fn settle(edit game: Game) -> List<Knob> {
-  run_for(edit game, 2)
+// The paddle that has sparkled in the last two seconds, once for each chime.
+fn take_sparkles(edit game: Game) -> List<Knob> {
   chimes = game.take_cues().count(cue => cue == :found)
   if game.latest_find is some(find) and find.seconds_ago < 2 {
     expect chimes > 0
@@ -308,12 +311,14 @@ fn settle(edit game: Game) -> List<Knob> {
   []
 }
 
+fn settle(edit game: Game) -> List<Knob> {
+  run_for(edit game, 2)
+  take_sparkles(edit game)
+}
+
 fn wind(edit game: Game, knob: Knob, notches: Int, sparkles: List<Knob> = []) {
-  turn = turn_of(game, knob, notches)
-  game.press(position(turn.paddle.hub) + vec2(150, 0))
-  drag_around(edit game, turn)
-  game.release()
-  sparkled = settle(edit game)
+  wind_by_hand(edit game, turn_of(game, knob, notches))
+  sparkled = take_sparkles(edit game)
   expect sparkled == sparkles
 }
 
@@ -340,9 +345,7 @@ test "passing the right notch, or holding the paddle there, isn't a find" {
   wind(edit game, :yellow, -9)
   expect game.puzzle.found == 0
 
-  back = turn_of(game, :yellow, 2)
-  game.press(position(back.paddle.hub) + vec2(150, 0))
-  drag_around(edit game, back)
+  hold_and_wind(edit game, turn_of(game, :yellow, 2))
   while_held = settle(edit game)
   expect while_held.is_empty() and game.puzzle.found == 0
   game.release()
@@ -606,8 +609,7 @@ test "a dish that's left with a paddle held or moving comes back as it was when 
   still = game
   match each("held", "moving", "undoing") {
     "held" => {
-      game.press(position(game.controls.crank().paddle.hub) + vec2(150, 0))
-      drag_around(edit game, turn_of(game, :yellow, 3))
+      hold_and_wind(edit game, turn_of(game, :yellow, 3))
       run_for(edit game, 2)
     }
     "moving" => game.nudge(5)
