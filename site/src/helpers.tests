@@ -152,6 +152,30 @@ pub fn gauge(tab: BrowserTab, name: Str) -> Text {
   tab.texts(css("#{name} > :last-child")).join("")
 }
 
+pub fn is_plated(tab: BrowserTab, title: Str) -> Bool {
+  tab.texts(css("h2")) == [title] and tab.is_enabled("Stir it up")
+}
+
+pub fn has_dialog(tab: BrowserTab) -> Bool { tab.count(css("dialog")) > 0 }
+
+pub fn has_crease(tab: BrowserTab) -> Bool { tab.count(css("#crease")) > 0 }
+
+// The paddle and the number, which the bar has to agree with.
+pub fn read_crease(tab: BrowserTab) -> (Text, Int) {
+  words = tab.texts(css("#crease > :last-child")).join("")
+  (knob, number) = words.cut(' ')
+  crease = number?.to_int() else panic("no number")
+  expect tab.attribute(css("#crease .gauge div"), "style") == "width: {crease}%;"
+  (knob, crease)
+}
+
+// What's copied, after the site's name.
+pub fn copy_link(tab: BrowserTab) -> Text {
+  tab.click("Copy link")
+  expect tab.texts(css(".notice")) == ["Link copied."]
+  tab.copied()?.strip_prefix("https://page.test") else panic("no link to this site was copied")
+}
+
 // The knob and the notches that the hint on the page asks for.
 pub fn read_hint(tab: BrowserTab) -> (Text, Int) {
   sentence = advice(tab)

@@ -1,15 +1,33 @@
-// A dish that the player can't see.
-import test_tabs { BrowserTab, becomes_true, css, wait }
+// A dish that the player can't see: with no GPU, in a hidden tab, or on a page that's been left.
+import test_tabs { BrowserTab, becomes_true, css, open_tab, wait }
 import ./helpers {
-  advice, all_saved, around_hub, award, finish_sunflower, gauge, hold_and_wind, open_in_play,
-  open_kitchen, order, paddle_of, panel_words, point, press_keys, reload, stir, sunflower, visit,
-  wind,
+  advice, all_saved, around_hub, award, drag, finish_sunflower, gauge, go_back, go_forward,
+  has_dialog, hold_and_wind, hue_at, is_plated, look, open_in_play, open_kitchen, order, paddle_of,
+  panel_words, point, press_keys, press_undo, read_hint, read_menu, reload, serve_sunflower, stir,
+  sunflower, visit, wind,
 }
 import ./keys
 
 with test_tabs
 
 const needs_gpu_words = "This page needs a browser with WebGPU."
+
+test "a browser with no GPU is told so" { expect open_tab("/").is_visible(needs_gpu_words) }
+
+test "a half-wound dish outlasts the loss of the GPU" {
+  set_time_limit(12m)
+  tab = open_kitchen()
+  stir(tab)
+  (knob, notches) = read_hint(tab)
+  drag(tab, knob, notches.sign())
+  tab.lose_gpu()
+  wait(10s)
+  look(tab)
+  expect read_hint(tab) == (knob, notches - notches.sign())
+  expect hue_at(tab, 0, 820) == :white
+    or hue_at(tab, 20, 840) == :white
+    or hue_at(tab, -30, 800) == :white
+}
 
 fn take_gpu_away(tab: BrowserTab, is_reloaded: Bool) {
   tab.lose_gpu(missing_for: 30s)
@@ -163,4 +181,71 @@ test "Stir afresh's question goes with the GPU, and throws nothing out until it'
   tab.click("Stir afresh")
   tab.click("Throw it out")
   expect tab.texts(css("h2")) == ["Sunflower Hotpot"] and tab.is_enabled("Stir it up")
+}
+
+test "Back shows the newer attempt, and the next move adds to it" {
+  set_time_limit(12m)
+  tab = open_in_play()
+  visit(tab, sunflower)
+  wind(tab, "yellow", -7)
+  wind(tab, "blue", 5)
+  go_back(tab)
+  expect gauge(tab, "found") == "2 of 3"
+  wind(tab, "blue", 1)
+  reload(tab)
+  expect gauge(tab, "found") == "1 of 3"
+  press_undo(tab)
+  expect gauge(tab, "found") == "2 of 3"
+  wind(tab, "pink", 5)
+  expect advice(tab) == "Served! Every speck is home, after 3 moves."
+}
+
+test "Back resumes the dish last played, and Forward doesn't bring it back once it's served" {
+  set_time_limit(12m)
+  tab = open_in_play(address: "/?dish=5&seed=0")
+  visit(tab, sunflower)
+  order(tab, "Allotment Stew")
+  for (knob, notches) in [("yellow", -5), ("blue", 5), ("pink", 3)] { wind(tab, knob, notches) }
+  go_back(tab)
+  expect tab.texts(css("h2")) == ["Allotment Stew"] and gauge(tab, "found") == "3 of 4"
+  wind(tab, "yellow", -4)
+  expect advice(tab) == "Served! Every speck is home, after 4 moves."
+  go_forward(tab)
+  expect is_plated(tab, "Nothing Touching") and read_menu(tab).attempts == []
+  tab.click("Menu")
+  expect tab.count(css(".dishes button:nth-child(5) .won")) == 3
+}
+
+test "however a page was left, Back shows and saves just what loading it afresh would" {
+  set_time_limit(20m)
+  tab = open_kitchen(address: sunflower)
+  tab.click("Show Crease")
+  left = each("plated", "under the lid", "turning", "asking", "served", "by a fragment")
+  if left == "under the lid" { tab.click("Stir it up") }
+  if left is "turning" | "asking" | "served" { stir(tab) }
+  if left == "turning" { tab.press("right") }
+  if left == "served" { serve_sunflower(tab) }
+  if left == "asking" {
+    wind(tab, "blue", 1)
+    visit(tab, "/?dish=3&seed=2")
+    expect has_dialog(tab)
+  }
+
+  // The next page moves on at this dish, and ends at another with the switch on.
+  address = tab.address()
+  visit(tab, if left == "by a fragment" { "{sunflower}#top" } else { "{sunflower}&from=chat" })
+  if tab.is_visible("Stir it up") { stir(tab) }
+  wind(tab, "pink", 1)
+  order(tab, "Dinner With a Grin")
+  tab.click("Show Crease")
+  tab.click("Stir it up")
+
+  saved = all_saved(tab)
+  go_back(tab)
+
+  // Another browser has saved the same things, and loads the address afresh.
+  twin = open_kitchen(address: address, browser: "twin", saved: saved)
+  wait(2s)
+  expect tab.screen() == twin.screen()
+  expect all_saved(tab) == all_saved(twin)
 }

@@ -1,16 +1,14 @@
-// What the page keeps from one visit to the next.
+// What the page keeps from one visit to the next, and between tabs.
 import json
-import test_tabs { BrowserTab, css, open_blank_tab, wait }
-import ./address { Copier }
-import ./helpers {
-  MenuWords, advice, all_saved, follow_hint, gauge, go_back, go_forward, hold_and_wind, hue_at,
-  look, open_in_play, open_kitchen, order, panel_words, press_keys, press_undo, read_hint,
-  read_menu, reload, serve_another_sunflower, serve_sunflower, stars_won, stir, sunflower, visit,
-  wind,
+import test_tabs { css, open_blank_tab, wait }
+import ../helpers {
+  MenuWords, advice, award, finish_sunflower, follow_hint, gauge, has_crease, has_dialog,
+  hold_and_wind, hue_at, is_plated, look, open_in_play, open_kitchen, order, panel_words,
+  press_keys, press_undo, read_hint, read_menu, reload, serve_sunflower, stars_won, stir, sunflower,
+  visit, wind,
 }
-import ./play/menu
-import ./play/progress { Progress }
-import ./rules/rings { Rings }
+import ../play/menu
+import ../rules/rings { Rings }
 
 with test_tabs
 
@@ -70,19 +68,6 @@ test "stars and sound that were saved before there were attempts carry over" {
     == [3, 0, 2]
 }
 
-fn is_plated(tab: BrowserTab, title: Str) -> Bool {
-  tab.texts(css("h2")) == [title] and tab.is_enabled("Stir it up")
-}
-
-// What's copied, after the site's name.
-fn copy_link(tab: BrowserTab) -> Text {
-  tab.click("Copy link")
-  expect tab.texts(css(".notice")) == ["Link copied."]
-  tab.copied()?.strip_prefix("https://page.test") else panic("no link to this site was copied")
-}
-
-fn has_dialog(tab: BrowserTab) -> Bool { tab.count(css("dialog")) > 0 }
-
 test "a reload keeps the moves, and the find that divides them" {
   set_time_limit(12m)
   tab = open_kitchen(address: sunflower)
@@ -100,57 +85,6 @@ test "a reload keeps the moves, and the find that divides them" {
   expect gauge(tab, "found") == "1 of 3"
   press_undo(tab)
   expect gauge(tab, "found") == "0 of 3" and tab.is_disabled("Undo")
-}
-
-test "a link resumes its own scramble, and asks before it replaces another's moves" {
-  set_time_limit(12m)
-  tab = open_in_play()
-  wind(tab, "yellow", -7)
-  visit(tab, sunflower)
-  expect not has_dialog(tab) and gauge(tab, "found") == "1 of 3" and tab.address() == "/"
-
-  visit(tab, "/?dish=3&seed=2")
-  tab.click("Keep unstirring")
-  expect gauge(tab, "found") == "1 of 3" and tab.address() == "/"
-  expect copy_link(tab) == sunflower
-
-  visit(tab, "/?dish=3&seed=2")
-  tab.click("Throw it out")
-  expect is_plated(tab, "Sunflower Hotpot")
-  reload(tab)
-  expect not has_dialog(tab) and is_plated(tab, "Sunflower Hotpot")
-  stir(tab)
-  wind(tab, "yellow", -6)
-  expect gauge(tab, "found") == "1 of 3" and copy_link(tab) == "/?dish=3&seed=2"
-
-  // With no moves to lose, nothing asks. Ordering another dish takes the link away.
-  press_undo(tab)
-  visit(tab, sunflower)
-  expect not has_dialog(tab) and is_plated(tab, "Sunflower Hotpot") and tab.address() == sunflower
-  order(tab, "Gravy Boat")
-  expect tab.address() == "/"
-}
-
-test "a link that isn't a dish says so and changes nothing, and other parameters are ignored" {
-  set_time_limit(12m)
-  tab = open_in_play()
-  wind(tab, "yellow", -7)
-  for query in [
-    "dish=0&seed=1", "dish=10000&seed=1", "dish=x&seed=1", "dish=3", "dish=3&seed=-1",
-    "dish=3&seed=1000000000", "seed=0", "dish&seed",
-  ] {
-    visit(tab, "/?{query}")
-    expect tab.texts(css(".notice")) == ["That link isn't a dish."] and tab.address() == "/"
-    expect gauge(tab, "found") == "1 of 3"
-  }
-
-  visit(tab, "/?from=chat")
-  expect tab.count(css(".notice")) == 0 and gauge(tab, "found") == "1 of 3"
-  visit(tab, "/?dish=3&seed=999999999&from=chat")
-  tab.click("Throw it out")
-  stir(tab)
-  wind(tab, "pink", 7)
-  expect gauge(tab, "found") == "1 of 3" and tab.address() == "/?from=chat"
 }
 
 test "a hint outlasts a reload, and its star stays paid after the dish is served" {
@@ -192,30 +126,6 @@ test "a hidden turn isn't charged twice, even by way of another seed that hides 
   if each(true, false) { tab.click("Hint") }
   serve_sunflower(tab)
   expect stars_won(tab) == 2
-}
-
-test "a link's special joins the menu, and serving it adds the next" {
-  set_time_limit(12m)
-  tab = open_kitchen(address: "/?dish=15&seed=5")
-  expect is_plated(tab, "Chef's Special No. 3") and tab.is_visible("Dish 15 · 11 hidden turns")
-  expect read_menu(tab) == MenuWords { specials: ["No. 1"], attempts: [], eyes: [] }
-  stir(tab)
-  wind(tab, "yellow", 5)
-  expect read_menu(tab) == MenuWords {
-    specials: ["No. 1", "No. 3"],
-    attempts: ["Chef's Special No. 3: 1 of 11 found"],
-    eyes: [],
-  }
-
-  for _ in 0..10 {
-    tab.press("h")
-    (knob, notches) = read_hint(tab)
-    wind(tab, knob, notches)
-  }
-
-  expect stars_won(tab) == 1
-    and read_menu(tab)
-      == MenuWords { specials: ["No. 1", "No. 3", "No. 4"], attempts: [], eyes: [] }
 }
 
 test "an attempt that's impossible or unreadable is dropped alone" {
@@ -312,90 +222,6 @@ test "two tabs that serve at the same moment keep each other's stars" {
   expect tabs[0].stored(:local, "progress") == `{"best":[3,null,2]}`
 }
 
-test "Start over takes back the moves but not the star, and Stir afresh is worth three again" {
-  set_time_limit(12m)
-  tab = open_in_play()
-  tab.click("Hint")
-  wind(tab, "yellow", -7)
-  for button in ["Start over", "Stir afresh"] {
-    tab.click(button)
-    tab.click("Keep unstirring")
-    expect gauge(tab, "found") == "1 of 3"
-  }
-
-  tab.click("Start over")
-  tab.click("Take back my moves")
-  expect (gauge(tab, "found"), gauge(tab, "crease")) == ("0 of 3", "yellow 87")
-  expect tab.is_disabled("Undo")
-  tab.click("Hint")
-  expect read_hint(tab) == ("yellow", -7)
-  if each(true, false) {
-    // With no moves, it just ends the hint.
-    tab.click("Start over")
-    expect not has_dialog(tab) and tab.is_enabled("Hint")
-    serve_sunflower(tab)
-    expect stars_won(tab) == 2
-    return
-  }
-
-  tab.click("Stir afresh")
-  expect not has_dialog(tab)
-    and is_plated(tab, "Sunflower Hotpot")
-    and read_menu(tab).attempts == []
-  stir(tab)
-  serve_another_sunflower(tab)
-  expect stars_won(tab) == 3
-}
-
-test "a link gives another browser the same scramble, with no moves and no paid stars" {
-  set_time_limit(12m)
-  tab = open_kitchen(address: "/?from=chat#top")
-  order(tab, "Dinner With a Grin")
-  link = copy_link(tab)
-  stir(tab)
-  tab.click("Hint")
-  (fresh, hint) = (gauge(tab, "streaks"), read_hint(tab))
-  follow_hint(tab)
-  expect link.starts_with("/?dish=2&seed=") and copy_link(tab) == link
-
-  friend = open_kitchen(address: link, browser: "friend")
-  stir(friend)
-  expect gauge(friend, "streaks") == fresh and friend.is_disabled("Undo")
-  friend.click("Hint")
-  expect read_hint(friend) == hint
-}
-
-test "the last dish with a link is 9999" {
-  set_time_limit(12m)
-  tab = open_kitchen(address: "/?dish=9999&seed=999999999")
-  expect copy_link(tab) == "/?dish=9999&seed=999999999"
-  var served = Progress {}
-  served.record(9998, 3)
-  tab.store(:local, "progress", json.encode(served))
-  order(tab, "Chef's Special No. 9988")
-  expect not tab.is_visible("Copy link")
-  tab.click("Stir it up")
-  reload(tab)
-  expect tab.is_visible("Dish 10000 · 14 hidden turns") and tab.is_visible("Start over")
-}
-
-type Refuser {}
-
-Refuser is Copier {
-  fn put(self, _text: Str) -> Copier.put { :refused }
-}
-
-test "a link that the browser won't copy is shown" with Copier = Refuser {} {
-  set_time_limit(12m)
-  tab = open_kitchen(address: sunflower)
-  tab.resize(320, 320)
-  tab.click("Copy link")
-  expect tab.value("Link") == "https://page.test{sunflower}" and tab.count(css(".notice")) == 0
-  expect not tab.overflows_horizontally(css("dialog, textarea"))
-  tab.click("Close")
-  expect not has_dialog(tab)
-}
-
 const wont_save_words = "This browser won't save your game, but you can play on."
 
 test "a browser that won't save is played on, and gets everything once it will" {
@@ -450,73 +276,6 @@ test "stars that another tab has overwritten are put back beside its own" {
   expect tab.stored(:local, "progress") == `{"best":[3,2]}`
 }
 
-test "Back shows the newer attempt, and the next move adds to it" {
-  set_time_limit(12m)
-  tab = open_in_play()
-  visit(tab, sunflower)
-  wind(tab, "yellow", -7)
-  wind(tab, "blue", 5)
-  go_back(tab)
-  expect gauge(tab, "found") == "2 of 3"
-  wind(tab, "blue", 1)
-  reload(tab)
-  expect gauge(tab, "found") == "1 of 3"
-  press_undo(tab)
-  expect gauge(tab, "found") == "2 of 3"
-  wind(tab, "pink", 5)
-  expect advice(tab) == "Served! Every speck is home, after 3 moves."
-}
-
-test "Back resumes the dish last played, and Forward doesn't bring it back once it's served" {
-  set_time_limit(12m)
-  tab = open_in_play(address: "/?dish=5&seed=0")
-  visit(tab, sunflower)
-  order(tab, "Allotment Stew")
-  for (knob, notches) in [("yellow", -5), ("blue", 5), ("pink", 3)] { wind(tab, knob, notches) }
-  go_back(tab)
-  expect tab.texts(css("h2")) == ["Allotment Stew"] and gauge(tab, "found") == "3 of 4"
-  wind(tab, "yellow", -4)
-  expect advice(tab) == "Served! Every speck is home, after 4 moves."
-  go_forward(tab)
-  expect is_plated(tab, "Nothing Touching") and read_menu(tab).attempts == []
-  tab.click("Menu")
-  expect tab.count(css(".dishes button:nth-child(5) .won")) == 3
-}
-
-test "however a page was left, Back shows and saves just what loading it afresh would" {
-  set_time_limit(20m)
-  tab = open_kitchen(address: sunflower)
-  tab.click("Show Crease")
-  left = each("plated", "under the lid", "turning", "asking", "served", "by a fragment")
-  if left == "under the lid" { tab.click("Stir it up") }
-  if left is "turning" | "asking" | "served" { stir(tab) }
-  if left == "turning" { tab.press("right") }
-  if left == "served" { serve_sunflower(tab) }
-  if left == "asking" {
-    wind(tab, "blue", 1)
-    visit(tab, "/?dish=3&seed=2")
-    expect has_dialog(tab)
-  }
-
-  // The next page moves on at this dish, and ends at another with the switch on.
-  address = tab.address()
-  visit(tab, if left == "by a fragment" { "{sunflower}#top" } else { "{sunflower}&from=chat" })
-  if tab.is_visible("Stir it up") { stir(tab) }
-  wind(tab, "pink", 1)
-  order(tab, "Dinner With a Grin")
-  tab.click("Show Crease")
-  tab.click("Stir it up")
-
-  saved = all_saved(tab)
-  go_back(tab)
-
-  // Another browser has saved the same things, and loads the address afresh.
-  twin = open_kitchen(address: address, browser: "twin", saved: saved)
-  wait(2s)
-  expect tab.screen() == twin.screen()
-  expect all_saved(tab) == all_saved(twin)
-}
-
 test "a dish that's left for another while a paddle is turning is kept with that turn finished" {
   set_time_limit(12m)
   tab = open_in_play()
@@ -529,11 +288,54 @@ test "a dish that's left for another while a paddle is turning is kept with that
   expect (gauge(tab, "found"), gauge(tab, "crease")) == ("1 of 3", "yellow 9")
 }
 
-test "a link may have leading zeros, in any order, and the rest of the address is left alone" {
+// The text that players' browsers already have, so it must go on being written and read just so.
+const unaided_key = "unaided/3/1-5,0-5,2+7"
+const paid_key = "paid/3/1-5,0-5,2+7/3"
+
+const saved_after_a_hint: List<(Text, Text)> = [
+  (
+    "attempt/3",
+    `{"seed":0,"moves":[{"paddle":2,"notches":-7}],"tangle":[{"paddle":1,"notches":-5},{"paddle":0,"notches":-5}],"chosen":2}`,
+  ),
+  ("eye/2", "won"),
+  ("last-played", "3"),
+  (paid_key, "paid"),
+  ("progress", `{"best":[null,3]}`),
+  ("show-crease", "false"),
+  ("sound", "false"),
+]
+
+test "each thing is saved under the key, and as the text, that it always has been" {
   set_time_limit(12m)
-  tab = open_kitchen(address: "/?seed=000&dish=03&from=chat#top")
-  expect is_plated(tab, "Sunflower Hotpot") and tab.count(css(".notice")) == 0
+  tab = open_kitchen(address: "/?dish=2&seed=0")
+  tab.click("Sound")
+  tab.click("Show Crease")
   stir(tab)
+  wind(tab, "pink", 6)
+  wind(tab, "blue", 5)
+  visit(tab, sunflower)
+  stir(tab)
+  expect tab.stored(:local, unaided_key) == "so far"
+  tab.click("Hint")
   wind(tab, "yellow", -7)
-  expect gauge(tab, "found") == "1 of 3" and tab.address() == "/?from=chat#top"
+  expect tab.stored(:local, unaided_key) is none
+  for (key, text) in saved_after_a_hint { expect (key, tab.stored(:local, key)) == (key, text) }
+}
+
+test "a browser that has just those keys plays on from them" {
+  set_time_limit(12m)
+  var saved = Map.of(saved_after_a_hint, pair => pair)
+  is_unaided = each(false, true)
+  if is_unaided {
+    _ = saved.swap_remove(paid_key)
+    saved[unaided_key] = "so far"
+  }
+
+  tab = open_kitchen(saved: saved)
+  expect tab.texts(css("h2")) == ["Sunflower Hotpot"] and not has_crease(tab)
+  expect (gauge(tab, "found"), gauge(tab, "paddle")) == ("1 of 3", "yellow")
+  expect read_menu(tab).eyes == ["Dinner With a Grin: 3"]
+  finish_sunflower(tab)
+  expect award(tab) == (if is_unaided { (3, true) } else { (2, false) })
+  expect advice(tab).ends_with("! Every speck is home, after 3 moves.")
 }

@@ -1,75 +1,12 @@
-// The switch for Crease, and serving by eye.
+// Serving by eye.
 import test_tabs { BrowserTab, becomes_true, css, wait }
 import ./helpers {
-  advice, award, finish_sunflower, gauge, hold_and_wind, open_in_play, open_kitchen, order,
-  panel_words, press_keys, press_undo, read_hint, read_menu, reload, serve_another_sunflower,
-  serve_sunflower, stir, sunflower, visit, wind,
+  advice, award, finish_sunflower, gauge, has_crease, open_in_play, open_kitchen, order, press_undo,
+  read_hint, read_menu, reload, serve_another_sunflower, serve_sunflower, stir, sunflower, visit,
+  wind,
 }
 
 with test_tabs
-
-fn has_crease(tab: BrowserTab) -> Bool { tab.count(css("#crease")) > 0 }
-
-test "with the switch off, the page names the paddle, but has no Crease reading or tip" {
-  set_time_limit(12m)
-  tab = open_kitchen(address: sunflower)
-  expect tab.is_checked("Show Crease")
-  tab.click("Show Crease")
-  stir(tab)
-  expect tab.texts(css(".readout > span"))
-    == ["Streaks", "×2.51", "Paddle", "blue", "Found", "0 of 3"]
-  expect tab.count(css(".gauge")) == 1 and not advice(tab).contains("Crease")
-
-  // The keys still work while the switch has the focus.
-  tab.focus("Show Crease")
-  wind(tab, "yellow", -7)
-  tab.click("Show Crease")
-  expect (gauge(tab, "crease"), gauge(tab, "found")) == ("yellow 9", "1 of 3")
-  expect tab.count(css(".gauge")) == 2 and advice(tab).contains("Crease")
-}
-
-test "the switch is the same for every dish and tab, and is remembered" {
-  set_time_limit(12m)
-  tab = open_in_play()
-  other = open_kitchen(address: "/?dish=5&seed=0")
-  expect has_crease(tab)
-  other.click("Show Crease")
-  stir(other)
-  expect not has_crease(tab) and not has_crease(other) and not tab.is_checked("Show Crease")
-  reload(tab)
-  expect not has_crease(tab) and not tab.is_checked("Show Crease")
-  tab.click("Show Crease")
-  order(tab, "Sunflower Hotpot")
-  expect gauge(tab, "crease") == "blue 32"
-}
-
-test "a switch that the browser won't save still works, and is saved once it will" {
-  set_time_limit(12m)
-  tab = open_in_play()
-  tab.set_storage_full(true)
-  tab.click("Show Crease")
-  expect not has_crease(tab) and tab.count(css(".notice")) == 1
-  tab.set_storage_full(false)
-  press_keys(tab, ["right"])
-  expect tab.count(css(".notice")) == 0
-  reload(tab)
-  expect not tab.is_checked("Show Crease")
-}
-
-test "the switch leaves a hint, and a paddle that's held, as they are" {
-  set_time_limit(12m)
-  tab = open_in_play(address: "/?dish=1&seed=0")
-  hold_and_wind(tab, "blue", 0, 2)
-  wait(1s)
-  before = panel_words(tab)
-  for is_on in [false, true] {
-    tab.press_in("Show Crease", "space")
-    wait(1s)
-    expect has_crease(tab) == is_on and read_hint(tab) == ("blue", 3)
-  }
-
-  expect panel_words(tab) == before
-}
 
 fn start_over(tab: BrowserTab) {
   tab.click("Start over")
@@ -348,56 +285,4 @@ test "an eye that the browser won't save is shown, and is saved once it will" {
   stir(tab)
   reload(tab)
   expect read_menu(tab).eyes == ["Sunflower Hotpot: 3"]
-}
-
-// The text that players' browsers already have, so it must go on being written and read just so.
-const unaided_key = "unaided/3/1-5,0-5,2+7"
-const paid_key = "paid/3/1-5,0-5,2+7/3"
-
-const saved_after_a_hint: List<(Text, Text)> = [
-  (
-    "attempt/3",
-    `{"seed":0,"moves":[{"paddle":2,"notches":-7}],"tangle":[{"paddle":1,"notches":-5},{"paddle":0,"notches":-5}],"chosen":2}`,
-  ),
-  ("eye/2", "won"),
-  ("last-played", "3"),
-  (paid_key, "paid"),
-  ("progress", `{"best":[null,3]}`),
-  ("show-crease", "false"),
-  ("sound", "false"),
-]
-
-test "each thing is saved under the key, and as the text, that it always has been" {
-  set_time_limit(12m)
-  tab = open_kitchen(address: "/?dish=2&seed=0")
-  tab.click("Sound")
-  tab.click("Show Crease")
-  stir(tab)
-  wind(tab, "pink", 6)
-  wind(tab, "blue", 5)
-  visit(tab, sunflower)
-  stir(tab)
-  expect tab.stored(:local, unaided_key) == "so far"
-  tab.click("Hint")
-  wind(tab, "yellow", -7)
-  expect tab.stored(:local, unaided_key) is none
-  for (key, text) in saved_after_a_hint { expect (key, tab.stored(:local, key)) == (key, text) }
-}
-
-test "a browser that has just those keys plays on from them" {
-  set_time_limit(12m)
-  var saved = Map.of(saved_after_a_hint, pair => pair)
-  is_unaided = each(false, true)
-  if is_unaided {
-    _ = saved.swap_remove(paid_key)
-    saved[unaided_key] = "so far"
-  }
-
-  tab = open_kitchen(saved: saved)
-  expect tab.texts(css("h2")) == ["Sunflower Hotpot"] and not has_crease(tab)
-  expect (gauge(tab, "found"), gauge(tab, "paddle")) == ("1 of 3", "yellow")
-  expect read_menu(tab).eyes == ["Dinner With a Grin: 3"]
-  finish_sunflower(tab)
-  expect award(tab) == (if is_unaided { (3, true) } else { (2, false) })
-  expect advice(tab).ends_with("! Every speck is home, after 3 moves.")
 }
