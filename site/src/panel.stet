@@ -17,7 +17,7 @@ live number = kitchen.game.number
 live dish = menu.dish(@number)
 live phase = kitchen.game.phase
 live words = advice.for_game(kitchen.game)
-live streak_length = kitchen.game.streak_length
+live streak_length = kitchen.game.streak_length()
 live knob = Knob.all[kitchen.game.controls.chosen]
 live crease = kitchen.game.crease_on_show()
 live found = kitchen.game.puzzle.found

@@ -18,7 +18,7 @@ pub proof fn help_on_show_costs_the_eye(game: Game) {
 // ## A glance
 
 pub fn Game.crease_on_show(self) -> Int? {
-  if @shows_crease and @phase == :playing { @crease } else { none }
+  if @shows_crease and @phase == :playing { @readings.crease } else { none }
 }
 
 // Crease comes on show if it's switched on in play, or if play begins while it's on.

@@ -8,9 +8,8 @@ import ../rules/rings { Rings }
 import ../rules/stew { Stew }
 import ./attempt { Attempt }
 import ./controls { Controls }
-import ./creases
 import ./menu { Seed }
-import ./streaks
+import ./readings { Readings }
 
 part aid
 
@@ -29,29 +28,39 @@ pub const rattle_seconds = 0.4
 // A hidden turn that the player has undone.
 pub data Find { crank: Int, seconds_ago: F32 = 0 }
 
-// `showpiece` is the stew that's seen outside the puzzle itself, and `script` has the turns that a
-// replay has yet to give it. `crispness` goes from 0 for specks
-// to 1 for whole vegetables, and `lid` from 0 when it's out of sight to 1 when it's on the pot.
-// In play, `crease` is measured at the chosen paddle's rim, and the page only gets it by way of
-// `crease_on_show`. `attempt` is how things stood when the paddles were last still. The dish can be
-// served by eye for as long as it `is_unaided`.
 pub type Game {
+  // The dish's place in the menu, counting from 0.
   pub readonly number: Size,
   pub readonly seed: Seed,
   pub readonly picture: Frozen<Picture>,
   pub readonly puzzle: Puzzle,
   pub readonly controls: Controls,
-  pub readonly phase: Phase = :plated,
+  pub readonly phase: Phase,
   pub readonly phase_seconds: F32 = 0,
-  pub readonly crispness: F32 = 1,
+
+  // From 0 for specks to 1 for whole vegetables.
+  pub readonly crispness: F32,
+
+  // From 0 when it's out of sight to 1 when it's on the pot.
   pub readonly lid: F32 = 0,
-  pub readonly streak_length: F64,
+
+  // Whether Crease is on show whenever the dish is in play.
   pub readonly shows_crease: Bool = false,
-  pub readonly is_unaided: Bool = false,
+
+  // Whether the dish can still be served by eye. aid.stet has all that ends this.
+  pub readonly is_unaided: Bool,
   pub readonly latest_find: Find? = none,
-  pub readonly attempt: Attempt? = none,
-  crease: Int,
+
+  // How things stood when the paddles were last still.
+  pub readonly attempt: Attempt?,
+
+  // This is private so that the page only gets Crease by way of `crease_on_show`.
+  readings: Readings,
+
+  // The stew that's seen while the dish is plated, served or replayed.
   showpiece: Stew,
+
+  // The turns that a replay has yet to give the showpiece.
   script: List<Turn> = [],
   cues: List<Cue> = [],
 }
@@ -111,17 +120,7 @@ pub fn Game.new(number: Size, seed: Seed, rings: Frozen<Rings>) -> Game {
 
   // The first dish's hint is on from the start.
   if number == 0 { controls.choose(controls.crank_of(puzzle.hidden[0].paddle)) }
-  Game {
-    number,
-    seed,
-    is_unaided: number > 0,
-    streak_length: streaks.length(puzzle.stew),
-    crease: creases.sharpness(puzzle.stew.homes, puzzle.stew.specks, controls.crank().paddle),
-    puzzle,
-    controls,
-    showpiece: Stew(picture.homes, rings),
-    picture,
-  }
+  set_out(number, seed, picture, puzzle, controls)
 }
 
 // The answer is none if the attempt is impossible. Whether it `is_unaided` is kept apart from it.
@@ -153,19 +152,44 @@ pub fn Game.resume(
   if puzzle.stew.is_restored() { return none }
   controls =
     Controls(menu.dish(number).stirrer.paddles(), moves: puzzle.moves, chosen: attempt.chosen)
+  set_out(number, attempt.seed, picture, puzzle, controls, attempt: attempt, is_unaided: is_unaided)
+}
+
+// Every game is built here. It's in play if it has an attempt, and otherwise plated.
+fn set_out(
+  number: Size,
+  seed: Seed,
+  take picture: Frozen<Picture>,
+  take puzzle: Puzzle,
+  take controls: Controls,
+  take attempt: Attempt? = none,
+  is_unaided: Bool = true,
+) -> Game {
+  // The parts are all of this dish and seed, and the puzzle is yet to be solved.
+  spec pot = menu.dish(number).stirrer.paddles()
+  proved require picture.homes == menu.picture_of(number).homes and controls.paddles() == pot
+  proved require puzzle.hidden == menu.dish(number).scramble(seed)
+  proved require puzzle.hidden.size == menu.dish(number).turn_count
+  proved require puzzle.stew.homes == picture.homes and not puzzle.stew.is_restored()
+  proved require every turn in puzzle.stew.tangle { pot.has(turn.paddle) }
+  proved require every turn in puzzle.moves { pot.has(turn.paddle) }
+
+  // There are no moves before the stirring, and no star is paid yet but for a hint that's on.
+  proved require attempt is not none or puzzle.moves.is_empty()
+  proved require puzzle.bought.is_empty() or (number > 0 and puzzle.goal is not none)
+
   Game {
     number,
-    seed: attempt.seed,
-    phase: :playing,
-    is_unaided: is_unaided and number > 0 and attempt.goal is none,
-    crispness: 0,
-    streak_length: streaks.length(puzzle.stew),
-    crease: creases.sharpness(puzzle.stew.homes, puzzle.stew.specks, controls.crank().paddle),
+    seed,
+    phase: if attempt is none { :plated } else { :playing },
+    crispness: if attempt is none { 1 } else { 0 },
+    is_unaided: is_unaided and number > 0 and puzzle.goal is none,
     attempt,
+    readings: Readings(puzzle.stew, controls.crank().paddle),
+    showpiece: Stew(picture.homes, puzzle.stew.rings),
+    picture,
     puzzle,
     controls,
-    showpiece: Stew(picture.homes, rings),
-    picture,
   }
 }
 
@@ -191,6 +215,8 @@ pub fn Game.visible_stew(self) -> read Stew {
 
   if @phase is :stirring | :playing { @puzzle.stew } else { @showpiece }
 }
+
+pub fn Game.streak_length(self) -> F64 { @readings.streak_length }
 
 // The first dish is a lesson, so its hint is always on, and free.
 pub fn Game.hint(self) -> Turn? {
@@ -252,8 +278,8 @@ pub fn Game.start_over(edit self) {
   @puzzle.start_over()
   @controls = Controls(menu.dish(@number).stirrer.paddles(), chosen: @controls.chosen)
   if @hint() is some(turn) { @controls.choose(@controls.crank_of(turn.paddle)) }
-  (@streak_length, @latest_find) = (streaks.length(@puzzle.stew), none)
-  @measure_crease()
+  @latest_find = none
+  @measure_stew()
   @note_attempt()
 }
 
@@ -281,12 +307,11 @@ fn Game.note_attempt(edit self) {
 
 fn Game.take_crank(edit self, index: Int) {
   @controls.choose(index)
-  @measure_crease()
+  @readings.move_to(@puzzle.stew, @controls.crank().paddle)
 }
 
-fn Game.measure_crease(edit self) {
-  @crease = creases.sharpness(@puzzle.stew.homes, @puzzle.stew.specks, @controls.crank().paddle)
-}
+// Whatever moves the specks does this afterward.
+fn Game.measure_stew(edit self) { @readings = Readings(@puzzle.stew, @controls.crank().paddle) }
 
 pub fn Game.finish_turning(edit self) {
   if @phase != :playing { return }
@@ -377,9 +402,8 @@ fn Game.play(edit self, seconds: F32) {
   }
 
   if not turns.is_empty() {
-    @streak_length = streaks.length(@puzzle.stew)
-    @measure_crease()
-    @cues.push(:notch(@streak_length))
+    @measure_stew()
+    @cues.push(:notch(@streak_length()))
   }
 
   if @phase == :served {

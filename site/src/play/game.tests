@@ -4,6 +4,7 @@ import shading { direction, vec2 }
 import ../food/picture { position }
 import ../rules/paddles { Notches, Paddle }
 import ./crank { notch_angle }
+import ./creases
 import ./knobs { Knob }
 
 fn run_for(edit game: Game, seconds: Int) {
@@ -71,14 +72,14 @@ test "a crank that jumps past the winning notch, as another is chosen, still ser
 test "the streaks shorten with each hidden turn that's undone, and lengthen the other way" {
   var game = started(each(1, 4, 7))
   for turn in reverse copy game.puzzle.hidden {
-    before = game.streak_length
+    before = game.streak_length()
     wind_by_hand(edit game, turn)
-    expect game.streak_length > before
+    expect game.streak_length() > before
     wind_by_hand(edit game, Turn { ..turn, notches: -2 * turn.notches })
-    expect game.streak_length < before
+    expect game.streak_length() < before
   }
 
-  expect game.streak_length == 1.0
+  expect game.streak_length() == 1.0
 }
 
 test "undoing twice in a hurry takes back two moves exactly" {
@@ -289,7 +290,7 @@ test "cutting a long Undo short makes one click" {
   game.undo()
   game.undo()
   cues = game.take_cues()
-  expect cues == [Cue.notch(game.streak_length)]
+  expect cues == [Cue.notch(game.streak_length())]
 }
 
 // It hides pink 5 counterclockwise, blue 5 counterclockwise, and then yellow 7 clockwise.
@@ -514,21 +515,22 @@ test "Crease is lowest at the right notch, where Streaks leads on past it" {
   for notch in 0..=18 {
     if notch > 0 { game.nudge(-1) }
     run_for(edit game, 1)
-    readings.push((game.crease, game.streak_length.to_fixed(2)))
+    readings.push((game.readings.crease, game.streak_length().to_fixed(2)))
   }
 
   expect readings.count(((crease, _)) => crease <= readings[6].0) == 1
   expect [6, 10, 13].map(notch => readings[notch].1) == ["1.91", "1.86", "1.73"]
 
   game.choose_along(1)
-  expect game.crease == crease_at(game, Int(Knob.blue)) and game.crease != readings[18].0
+  expect game.readings.crease == crease_at(game, Int(Knob.blue))
+    and game.readings.crease != readings[18].0
 }
 
 test "Crease is of the chosen paddle and the stew as it is, straight after any input" {
   set_time_limit(2m)
   var rng = random.new(each(0..4)), game = started(7)
   for _ in 0..300 {
-    expect game.crease == crease_at(game, game.controls.chosen)
+    expect game.readings.crease == crease_at(game, game.controls.chosen)
     fumble(edit game, edit rng)
   }
 }
@@ -538,7 +540,7 @@ test "the first dish begins with the hinted paddle chosen, and no other gives it
   for seed in 0..6 {
     game = started(0, seed: seed)
     expect game.hint()?.paddle == game.controls.crank().paddle
-    expect game.crease == crease_at(game, game.controls.chosen)
+    expect game.readings.crease == crease_at(game, game.controls.chosen)
     hinted.add(game.controls.chosen)
     expect started(1, seed: seed).controls.chosen == 0
   }
@@ -556,8 +558,7 @@ fn expect_alike(a: Game, b: Game) {
   expect a.puzzle.stew.specks == b.puzzle.stew.specks and a.attempt == b.attempt
   expect a.puzzle.moves == b.puzzle.moves and a.puzzle.found == b.puzzle.found
   expect a.controls.cranks == b.controls.cranks and a.controls.chosen == b.controls.chosen
-  expect (a.phase, a.hint(), a.crease, a.streak_length)
-    == (b.phase, b.hint(), b.crease, b.streak_length)
+  expect (a.phase, a.hint(), a.readings) == (b.phase, b.hint(), b.readings)
 }
 
 // A jumble of input, with some headway among it.
@@ -672,7 +673,8 @@ test "a find that's come back to sparkles after an Undo, but not for being resum
   wind(edit game, :yellow, -7, sparkles: [:yellow])
   wind(edit game, :yellow, -2)
   game = come_back(game)
-  expect (game.puzzle.found, game.crease, game.controls.chosen) == (0, 66, Int(Knob.yellow))
+  expect (game.puzzle.found, game.readings.crease, game.controls.chosen)
+    == (0, 66, Int(Knob.yellow))
   press_undo(edit game, sparkles: [:yellow])
   expect game.puzzle.found == 1 and game.puzzle.moves == [turn_of(game, :yellow, -7)]
 
