@@ -19,7 +19,7 @@ pub fn for_game(game: Game) -> Text {
 }
 
 fn for_hint(game: Game, turn: Turn) -> Text {
-  knob = Knob.all[game.controls.crank_of(turn.paddle)]
+  knob = Knob.all[game.controls.number_of(turn.paddle)]
   way = if turn.notches > 0 { "clockwise" } else { "counterclockwise" }
   "Drag the {knob.name} paddle {turn.notches.abs().with_noun("notch", "notches")} {way}."
 }

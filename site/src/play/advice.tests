@@ -1,9 +1,9 @@
 import ../rules/puzzle { Puzzle }
 import ../rules/rings { Rings }
-import ./menu
+import ./menu { Seed }
 
 test "hidden turns can't be undone out of order, even if their paddles are apart" {
-  var hidden = menu.dish(7).stirrer.scramble(6, 0)
+  var hidden = menu.dish(7).scramble(0)
   var puzzle = Puzzle(menu.picture_of(7).homes, hidden, Frozen.of(Rings()))
   apart = hidden.find_last_where(turn => not turn.paddle.overlaps(hidden[5].paddle))
     else panic("none are apart")
@@ -29,11 +29,11 @@ fn is_borne_out(words: Str, hidden: [Turn]) -> Bool {
     or words.contains("nothing has bent")
 }
 
-test "what a dish's tip says of its hidden turns is true" (seed: Int) {
+test "what a dish's tip says of its hidden turns is true" (seed: Seed) {
   for number in 1..=menu.course_count {
     dish = menu.dish(number)
     for shows_crease in [true, false] {
-      expect is_borne_out(tip(number, shows_crease), dish.stirrer.scramble(dish.turn_count, seed))
+      expect is_borne_out(tip(number, shows_crease), dish.scramble(seed))
     }
   }
 }

@@ -49,7 +49,7 @@ pub fn Game.take_hint(edit self) {
   @is_unaided = false
   if @hint() is none { @puzzle.take_hint() }
   turn = @hint() else return
-  @take_crank(@controls.crank_of(turn.paddle))
+  @take_crank(@controls.number_of(turn.paddle))
   @note_attempt()
 }
 

@@ -11,8 +11,9 @@ import ./menu { Seed }
 // A crank's angle is an F32, which can't count more notches than this.
 const most_notches = 16_777_216
 
-// Paddles are numbered from 0, in the pot's order.
-pub data Winding { paddle: Size, notches: Notches }
+// A `Turn`, with its paddle's number in place of its shape.
+pub data Winding { paddle_number: Size, notches: Notches }
+pub Winding is Json { paddle_number as "paddle" }
 
 // The finds and the knobs follow from the moves. Paid stars outlast an attempt, so they're kept
 // apart from it.
@@ -39,15 +40,18 @@ pub fn Attempt.new(seed: Seed, puzzle: Puzzle, controls: Controls) -> Attempt {
 fn windings_of(turns: [Turn], controls: Controls) -> List<Winding> {
   claim spell_out(result, turns, controls.paddles())
 
-  turns.map(turn => Winding { paddle: controls.crank_of(turn.paddle), notches: turn.notches })
+  turns.map(turn => Winding {
+    paddle_number: controls.number_of(turn.paddle),
+    notches: turn.notches,
+  })
 }
 
 fn turns_of(windings: [Winding], paddles: [Paddle]) -> List<Turn>? {
   claim if result is some(turns) { spell_out(windings, turns, paddles) }
 
-  if windings.any(winding => winding.paddle >= paddles.size) { return none }
+  if windings.any(winding => winding.paddle_number >= paddles.size) { return none }
   if windings.sum(winding => winding.notches.abs()) > most_notches { return none }
-  windings.map(winding => Turn { paddle: paddles[winding.paddle], notches: winding.notches })
+  windings.map(winding => Turn { paddle: paddles[winding.paddle_number], notches: winding.notches })
 }
 
 pub spec fn Attempt.describes(self, puzzle: Puzzle, number: Size) -> Bool {
@@ -60,7 +64,7 @@ pub spec fn Attempt.describes(self, puzzle: Puzzle, number: Size) -> Bool {
 
 spec fn spell_out(windings: [Winding], turns: [Turn], paddles: [Paddle]) -> Bool {
   windings.size == turns.size and every k, turn in turns {
-    paddles.get(windings[k].paddle) == turn.paddle and windings[k].notches == turn.notches
+    paddles.get(windings[k].paddle_number) == turn.paddle and windings[k].notches == turn.notches
   }
 }
 

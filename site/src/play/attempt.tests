@@ -1,7 +1,7 @@
 import ../rules/tangles
 
 fn after(notches: Notches, seed: Seed = 0, goal: Goal? = none, chosen: Size = 0) -> Attempt {
-  moves: List<Winding> = if notches == 0 { [] } else { [Winding { paddle: 0, notches }] }
+  moves: List<Winding> = if notches == 0 { [] } else { [Winding { paddle_number: 0, notches }] }
   Attempt { seed, moves, tangle: moves, goal, chosen }
 }
 

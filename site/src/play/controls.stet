@@ -1,5 +1,8 @@
 // The pot's cranks, and the hand that winds them. Only the chosen crank can be between notches, so
 // the order in which the paddles turned is never in doubt.
+//
+// A `paddle` is always a shape. A `paddle_number` is its place in the pot's order, counting from 0,
+// which is its crank's and its knob's too, and is what's `chosen`.
 import shading { Vec2 }
 import ../rules/paddles { Paddle, Turn }
 import ./crank { Crank }
@@ -32,20 +35,20 @@ pub fn Controls.is_at_rest(self) -> Bool {
 }
 
 // Where paddles overlap, a place belongs to the one whose hub is nearest.
-pub fn Controls.crank_at(self, at: Vec2) -> Int? {
+pub fn Controls.number_at(self, at: Vec2) -> Int? {
   in_reach = @cranks.filter(crank => (at - crank.hub()).length() < F32(crank.paddle.radius))
   nearest = try in_reach.min_by(crank => (at - crank.hub()).length())
-  @crank_of(nearest.paddle)
+  @number_of(nearest.paddle)
 }
 
-pub fn Controls.crank_of(self, paddle: Paddle) -> Int {
+pub fn Controls.number_of(self, paddle: Paddle) -> Int {
   @cranks.find_where(crank => crank.paddle == paddle) else panic("the pot has no such paddle")
 }
 
-pub fn Controls.choose(edit self, index: Int) {
-  if index == @chosen { return }
+pub fn Controls.choose(edit self, paddle_number: Int) {
+  if paddle_number == @chosen { return }
   @finish()
-  @chosen = index
+  @chosen = paddle_number
 }
 
 // Lets go, and jumps to where the chosen crank would have settled.
@@ -55,7 +58,7 @@ pub fn Controls.finish(edit self) {
 }
 
 pub fn Controls.grab(edit self, at: Vec2) {
-  @choose(@crank_at(at) else return)
+  @choose(@number_at(at) else return)
   @is_held = true
 }
 
@@ -76,7 +79,7 @@ pub fn Controls.halt(edit self) {
 
 // Starts a turn that needs no hand.
 pub fn Controls.wind(edit self, turn: Turn) {
-  @choose(@crank_of(turn.paddle))
+  @choose(@number_of(turn.paddle))
   @cranks[@chosen].wind(turn.notches)
 }
 

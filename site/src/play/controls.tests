@@ -3,12 +3,12 @@ import ../rules/stirrers { Stirrer }
 
 const pair = Stirrer.two.paddles()
 
-// The notches that are passed in two seconds, each with the number of its crank.
+// The notches that are passed in two seconds, each with its paddle's number.
 fn settle(edit controls: Controls) -> List<(Int, Int)> {
   var passed = List<(Int, Int)>()
   for _ in 0..120 {
     for turn in controls.step(1.0 / 60.0, 30) {
-      passed.push((controls.crank_of(turn.paddle), turn.notches))
+      passed.push((controls.number_of(turn.paddle), turn.notches))
     }
   }
 
@@ -38,8 +38,8 @@ test "dragging straight across a hub doesn't spin it" {
 
 test "a place belongs to the nearest hub whose paddle reaches it" {
   controls = Controls(pair)
-  expect controls.crank_at(vec2(-10, 0)) == 0 and controls.crank_at(vec2(10, 0)) == 1
-  expect controls.crank_at(vec2(0, 900)) is none
+  expect controls.number_at(vec2(-10, 0)) == 0 and controls.number_at(vec2(10, 0)) == 1
+  expect controls.number_at(vec2(0, 900)) is none
 }
 
 test "a crank that's still moving finishes before the next one starts" {

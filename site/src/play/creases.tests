@@ -31,7 +31,7 @@ fn times_right(number: Size) -> Int {
   var count = 0
   for seed in 0..100 {
     var specks = copy homes
-    for turn in dish.stirrer.scramble(dish.turn_count, seed) {
+    for turn in dish.scramble(seed) {
       if is_lowest_here(homes, specks, turn.paddle, rings) { count += 1 }
       specks = specks.map(speck => turn.carry(speck, rings))
     }

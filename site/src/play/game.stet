@@ -26,7 +26,7 @@ const replay_speed = 6
 pub const rattle_seconds = 0.4
 
 // A hidden turn that the player has undone.
-pub data Find { crank: Int, seconds_ago: F32 = 0 }
+pub data Find { paddle_number: Int, seconds_ago: F32 = 0 }
 
 pub type Game {
   // The dish's place in the menu, counting from 0.
@@ -119,7 +119,7 @@ pub fn Game.new(number: Size, seed: Seed, rings: Frozen<Rings>) -> Game {
   var controls = Controls(dish.stirrer.paddles())
 
   // The first dish's hint is on from the start.
-  if number == 0 { controls.choose(controls.crank_of(puzzle.hidden[0].paddle)) }
+  if number == 0 { controls.choose(controls.number_of(puzzle.hidden[0].paddle)) }
   set_out(number, seed, picture, puzzle, controls)
 }
 
@@ -236,7 +236,7 @@ pub fn Game.begin(edit self) {
 }
 
 pub fn Game.press(edit self, at: Vec2) {
-  if @controls.crank_at(at) is some(index) { @choose(index) }
+  if @controls.number_at(at) is some(paddle_number) { @choose(paddle_number) }
   if @phase == :playing { @controls.grab(at) } else if at.length() < F32(pot_radius) { @begin() }
 }
 
@@ -244,7 +244,9 @@ pub fn Game.press(edit self, at: Vec2) {
 pub fn Game.point(edit self, from: Vec2, to: Vec2) {
   if @phase != :playing { return }
   @controls.drag(from, to)
-  if @controls.is_at_rest() and @controls.crank_at(to) is some(index) { @choose(index) }
+  if @controls.is_at_rest() and @controls.number_at(to) is some(paddle_number) {
+    @choose(paddle_number)
+  }
 }
 
 pub fn Game.release(edit self) { @controls.release() }
@@ -263,7 +265,7 @@ pub fn Game.choose_along(edit self, places: Int) {
 pub fn Game.undo(edit self) {
   @finish_turning()
   if @phase == :playing and @puzzle.begin_undo() is some(turn) {
-    @take_crank(@controls.crank_of(turn.paddle))
+    @take_crank(@controls.number_of(turn.paddle))
     @controls.wind(turn)
   }
 }
@@ -277,7 +279,7 @@ pub fn Game.start_over(edit self) {
   if @phase != :playing { return }
   @puzzle.start_over()
   @controls = Controls(menu.dish(@number).stirrer.paddles(), chosen: @controls.chosen)
-  if @hint() is some(turn) { @controls.choose(@controls.crank_of(turn.paddle)) }
+  if @hint() is some(turn) { @controls.choose(@controls.number_of(turn.paddle)) }
   @latest_find = none
   @measure_stew()
   @note_attempt()
@@ -291,11 +293,11 @@ pub fn Game.replay(edit self) {
 }
 
 // The crank that's being left settles first, so that it gets the credit for what it has undone.
-fn Game.choose(edit self, index: Int) {
-  if index == @controls.chosen { return }
+fn Game.choose(edit self, paddle_number: Int) {
+  if paddle_number == @controls.chosen { return }
   @finish_turning()
   if @phase != :playing { return }
-  @take_crank(index)
+  @take_crank(paddle_number)
   @note_attempt()
 }
 
@@ -305,8 +307,8 @@ fn Game.note_attempt(edit self) {
   @attempt = Attempt(@seed, @puzzle, @controls)
 }
 
-fn Game.take_crank(edit self, index: Int) {
-  @controls.choose(index)
+fn Game.take_crank(edit self, paddle_number: Int) {
+  @controls.choose(paddle_number)
   @readings.move_to(@puzzle.stew, @controls.crank().paddle)
 }
 
@@ -389,7 +391,7 @@ fn Game.play(edit self, seconds: F32) {
     == (old @cues).count(cue => cue is :found)
       + (if @puzzle.found > old @puzzle.found { 1 } else { 0 })
   claim if @puzzle.found > old @puzzle.found {
-    @controls.is_at_rest() and @latest_find?.crank == @controls.chosen
+    @controls.is_at_rest() and @latest_find?.paddle_number == @controls.chosen
   }
 
   turns = @controls.step(seconds, hand_speed)
@@ -439,7 +441,7 @@ fn Game.pass_notch(edit self, turn: Turn) {
 }
 
 fn Game.celebrate(edit self, cue: Cue) {
-  @latest_find = Find { crank: @controls.chosen }
+  @latest_find = Find { paddle_number: @controls.chosen }
   @cues.push(cue)
 }
 

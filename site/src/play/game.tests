@@ -107,7 +107,7 @@ test "keys make the same moves as a plain model, however they fall between frame
       :left | :right => {
         game.nudge(way)
         var notches = way
-        if moves.last() is some((crank, so_far)) and crank == chosen {
+        if moves.last() is some((paddle_number, so_far)) and paddle_number == chosen {
           notches += so_far
           _ = moves.pop()
         }
@@ -120,7 +120,7 @@ test "keys make the same moves as a plain model, however they fall between frame
       }
       :undo => {
         game.undo()
-        if moves.pop() is some((crank, _)) { chosen = crank }
+        if moves.pop() is some((paddle_number, _)) { chosen = paddle_number }
       }
     }
 
@@ -129,7 +129,8 @@ test "keys make the same moves as a plain model, however they fall between frame
 
   run_for(edit game, 10)
   expect game.controls.chosen == chosen
-  expect game.puzzle.moves.map(move => (game.controls.crank_of(move.paddle), move.notches)) == moves
+  expect game.puzzle.moves.map(move => (game.controls.number_of(move.paddle), move.notches))
+    == moves
 }
 
 test "a replay passes through the scrambled stew, ignores the hand, and ends served" {
@@ -185,7 +186,7 @@ test "replays show the hidden turns and end at the picture, straight after a win
   number = each(0..8)
   var rng = random.new(number), game = started(number)
   for turn in reverse copy game.puzzle.hidden {
-    game.choose_along(game.controls.crank_of(turn.paddle) - game.controls.chosen)
+    game.choose_along(game.controls.number_of(turn.paddle) - game.controls.chosen)
     game.nudge(-turn.notches)
   }
 
@@ -234,13 +235,14 @@ test "a hidden turn is found even though a paddle on the far side has been left 
   last = game.puzzle.hidden[9]
   wind_by_hand(edit game, Turn { paddle: apart_from(game, last)[0], notches: 2 })
   wind_by_hand(edit game, last.reversed())
-  expect game.puzzle.found == 1 and game.latest_find?.crank == game.controls.crank_of(last.paddle)
+  expect game.puzzle.found == 1
+    and game.latest_find?.paddle_number == game.controls.number_of(last.paddle)
 }
 
 test "a find counts, and sparkles on its own paddle, if another is taken before it has settled" {
   var game = started(2)
   last = game.puzzle.hidden[2]
-  game.choose_along(game.controls.crank_of(last.paddle))
+  game.choose_along(game.controls.number_of(last.paddle))
   game.nudge(-last.notches)
   for _ in 0..10 { game.step(1.0 / 30.0) }
   if each(true, false) {
@@ -250,36 +252,37 @@ test "a find counts, and sparkles on its own paddle, if another is taken before 
   }
 
   run_for(edit game, 1)
-  expect game.puzzle.found == 1 and game.latest_find?.crank == game.controls.crank_of(last.paddle)
+  expect game.puzzle.found == 1
+    and game.latest_find?.paddle_number == game.controls.number_of(last.paddle)
 }
 
 test "each find is shown once, on its own paddle, by keys or by hand and at any pace" (seed: Int) {
   set_time_limit(12m)
   var rng = random.new(seed), game = started(rng.between(1, 7)), previous: Int? = none
   for count, turn in game.puzzle.hidden.reversed().map(Turn.reversed) {
-    (crank, hub) = (game.controls.crank_of(turn.paddle), position(turn.paddle.hub))
+    (paddle_number, hub) = (game.controls.number_of(turn.paddle), position(turn.paddle.hub))
     is_by_hand = rng.chance(0.5)
     if is_by_hand {
       if rng.chance(0.5) { game.point(hub, hub) }
       game.press(hub + vec2(150, 0))
     } else {
-      while game.controls.chosen != crank { game.choose_along(1) }
+      while game.controls.chosen != paddle_number { game.choose_along(1) }
     }
 
     game.step(1.0 / 30.0)
     cues = game.take_cues()
-    expect game.puzzle.found == count and game.latest_find?.crank == previous
+    expect game.puzzle.found == count and game.latest_find?.paddle_number == previous
     expect cues.count(cue => cue == :found) == min(count, 1)
 
     if is_by_hand { drag_around(edit game, turn) } else { game.nudge(turn.notches) }
     for _ in 0..rng.below(2) * 30 { game.step(1.0 / 30.0) }
     game.release()
     for _ in 0..rng.below(3) * 10 { game.step(1.0 / 30.0) }
-    previous = crank
+    previous = paddle_number
   }
 
   run_for(edit game, 1)
-  expect game.phase == :served and game.latest_find?.crank == previous
+  expect game.phase == :served and game.latest_find?.paddle_number == previous
 }
 
 test "cutting a long Undo short makes one click" {
@@ -305,7 +308,7 @@ fn take_sparkles(edit game: Game) -> List<Knob> {
   chimes = game.take_cues().count(cue => cue == :found)
   if game.latest_find is some(find) and find.seconds_ago < 2 {
     expect chimes > 0
-    return List.filled(chimes, Knob.all[find.crank])
+    return List.filled(chimes, Knob.all[find.paddle_number])
   }
 
   expect chimes == 0
@@ -505,8 +508,12 @@ test "a hint to a notch that was only passed costs a star" {
   expect game.hint() == turn_of(game, :yellow, 2) and game.puzzle.stars() == 2
 }
 
-fn crease_at(game: Game, crank: Int) -> Int {
-  creases.sharpness(game.picture.homes, game.puzzle.stew.specks, game.controls.cranks[crank].paddle)
+fn crease_at(game: Game, paddle_number: Int) -> Int {
+  creases.sharpness(
+    game.picture.homes,
+    game.puzzle.stew.specks,
+    game.controls.cranks[paddle_number].paddle,
+  )
 }
 
 test "Crease is lowest at the right notch, where Streaks leads on past it" {
@@ -564,7 +571,7 @@ fn expect_alike(a: Game, b: Game) {
 // A jumble of input, with some headway among it.
 fn dabble(edit game: Game, edit rng: random.Rng) {
   if rng.chance(0.1) and game.puzzle.stew.next_turn_home() is some(turn) {
-    game.choose_along(game.controls.crank_of(turn.paddle) - game.controls.chosen)
+    game.choose_along(game.controls.number_of(turn.paddle) - game.controls.chosen)
     game.nudge(turn.notches)
   } else {
     fumble(edit game, edit rng)
@@ -635,8 +642,8 @@ test "an attempt with a paddle that the pot lacks, or more notches than a crank 
   wind(edit game, :pink, 1)
   var changed = game.attempt else panic("there's no attempt")
   match each(0..5) {
-    0 => changed.moves[0].paddle = 3
-    1 => changed.tangle[3].paddle = 3
+    0 => changed.moves[0].paddle_number = 3
+    1 => changed.tangle[3].paddle_number = 3
     2 => changed.chosen = 3
     3 => changed.seed = 2
     else => (changed.moves[0].notches, changed.tangle[3].notches) = (2_000_000_000, 2_000_000_000)

@@ -30,7 +30,7 @@ test "every dish has carrots, peas and rice, and plenty for each paddle to move"
 test "every dish is scrambled until the first of its hidden turns has been undone" {
   set_time_limit(2m)
   number = each(0..kinds_of_dish)
-  hidden = dish(number).stirrer.scramble(dish(number).turn_count, number)
+  hidden = dish(number).scramble(number)
   var puzzle = Puzzle(picture_of(number).homes, hidden, Frozen.of(Rings()))
   for turn in reverse hidden {
     expect not puzzle.stew.is_restored()
@@ -49,7 +49,7 @@ test "on a hundred seeds, each dish starts with a tenth of its specks far from h
   sample = List.filled_by(500, k => homes[k * homes.size / 500])
   var rng = random.new(number)
   for _ in 0..100 {
-    hidden = dish(number).stirrer.scramble(dish(number).turn_count, rng.below(1_000_000_000))
+    hidden = dish(number).scramble(rng.below(seed_count))
     specks = Puzzle(sample, hidden, rings).stew.specks
     offsets = List.filled_by(sample.size, k => specks[k].offset_from(sample[k]))
     expect offsets.count(offset => offset.length_squared() > 50 * 50) >= 50

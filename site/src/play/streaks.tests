@@ -1,15 +1,14 @@
 import ../rules/paddles { Turn }
 import ../rules/rings { Rings }
-import ./menu
+import ./menu { Seed }
 
 // A dish's stew before it's stirred, and the turns that this seed hides in it.
-fn unstirred_dish(number: Size, seed: Int) -> (Stew, List<Turn>) {
-  dish = menu.dish(number)
+fn unstirred_dish(number: Size, seed: Seed) -> (Stew, List<Turn>) {
   stew = Stew(menu.picture_of(number).homes, Frozen.of(Rings()))
-  (stew, dish.stirrer.scramble(dish.turn_count, seed))
+  (stew, menu.dish(number).scramble(seed))
 }
 
-test "the gauge reads 1 for the picture, and more after each hidden turn" {
+test "Streaks reads 1 for the picture, and more after each hidden turn" {
   set_time_limit(2m)
   (picture, hidden) = unstirred_dish(each(0..menu.course_count + 10), each(0..4))
   var stew = copy picture
@@ -21,8 +20,8 @@ test "the gauge reads 1 for the picture, and more after each hidden turn" {
   }
 }
 
-// The gauge once the last hidden turn has been undone, and at each of the 24 notches past that.
-fn readings_past_the_right_notch(number: Size, seed: Int) -> List<F64> {
+// Streaks once the last hidden turn has been undone, and at each of the 24 notches past that.
+fn readings_past_the_right_notch(number: Size, seed: Seed) -> List<F64> {
   (picture, hidden) = unstirred_dish(number, seed)
   var stew = copy picture, readings = List<F64>()
   for turn in hidden[..hidden.size - 1] { stew.turn(turn) }
@@ -37,7 +36,7 @@ fn readings_past_the_right_notch(number: Size, seed: Int) -> List<F64> {
 }
 
 // README.md gives these figures, so change it if they change.
-test "the gauge can be lowest far past the right notch, as early as the third dish" {
+test "Streaks can be lowest far past the right notch, as early as the third dish" {
   sunflower = readings_past_the_right_notch(2, 2)
   expect [0, 4, 7].map(past => sunflower[past].to_fixed(2)) == ["1.91", "1.86", "1.73"]
   for (number, seed, lowest_at) in [(2, 2, 7), (10, 2, 13), (19, 86, 16)] {

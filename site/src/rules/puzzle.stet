@@ -1,4 +1,4 @@
-// One attempt at a scrambled dish: its stew, and what the player has done to it.
+// A scrambled dish as it stands: its stew, its hidden turns, and what the player has done to it.
 import json { Json }
 import ./lattice { Point }
 import ./paddles { Paddle, Turn }

@@ -68,8 +68,8 @@ fn scramble_name(number: Size, seed: Seed) -> Text {
   dish = menu.dish(number)
   paddles = dish.stirrer.paddles()
   turns = dish.scramble(seed).map(turn => {
-    paddle = paddles.find(turn.paddle) else panic("the pot has no such paddle")
-    "{paddle}{if turn.notches > 0 { "+" } else { "" }}{turn.notches}"
+    paddle_number = paddles.find(turn.paddle) else panic("the pot has no such paddle")
+    "{paddle_number}{if turn.notches > 0 { "+" } else { "" }}{turn.notches}"
   })
 
   "{number + 1}/{turns.join(",")}"

@@ -24,7 +24,9 @@ data Handle { hub: Vec2, radius: F32, angle: F32, color: Rgb, glow: F32 }
 pub fn draw(edit pass: RenderPass, game: Game, blur: F32) {
   opacity = smoothstep(0.6, 0, game.crispness)
   if opacity == 0 { return }
-  handles = gpu.Buffer.of(List.filled_by(game.controls.cranks.size, index => Handle(game, index)))
+  handles = gpu.Buffer.of(
+    List.filled_by(game.controls.cranks.size, paddle_number => Handle(game, paddle_number))
+  )
   pass.draw_quads(
     handles,
     :premultiplied,
@@ -39,14 +41,14 @@ pub fn draw(edit pass: RenderPass, game: Game, blur: F32) {
   )
 }
 
-fn Handle.new(game: Game, index: Int) -> Handle {
-  crank = game.controls.cranks[index]
+fn Handle.new(game: Game, paddle_number: Int) -> Handle {
+  crank = game.controls.cranks[paddle_number]
   Handle {
     hub: crank.hub(),
     radius: F32(crank.paddle.radius),
     angle: crank.angle * notch_angle - tau / 4,
-    color: Knob.all[index].color,
-    glow: if index == game.controls.chosen { 1 } else { 0 },
+    color: Knob.all[paddle_number].color,
+    glow: if paddle_number == game.controls.chosen { 1 } else { 0 },
   }
 }
 

@@ -17,7 +17,7 @@ data Mark { at: Vec2, forward: Vec2, size: F32, is_goal: Bool }
 
 pub fn draw_hint(edit pass: RenderPass, game: Game, blur: F32, time: F32) {
   turn = game.hint() else return
-  crank = game.controls.cranks[game.controls.crank_of(turn.paddle)]
+  crank = game.controls.cranks[game.controls.number_of(turn.paddle)]
   pass.draw_quads(
     gpu.Buffer.of(marks(crank, turn.notches, time)),
     :premultiplied,
@@ -60,7 +60,7 @@ data Sparkle { at: Vec2, radius: F32 }
 pub fn draw_flash(edit pass: RenderPass, game: Game) {
   find = game.latest_find else return
   if find.seconds_ago >= flash_seconds { return }
-  crank = game.controls.cranks[find.crank]
+  crank = game.controls.cranks[find.paddle_number]
   pass.draw_quads(
     gpu.Buffer.of(
       List.filled_by(sparkle_count, k => Sparkle(k, crank, find.seconds_ago / flash_seconds))
