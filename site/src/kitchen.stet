@@ -14,7 +14,7 @@ pub var game = orders.opening_game()
 // The game's attempt as it was when this tab last saved it, or resumed it.
 var kept = @game.attempt
 
-// Every change to a game goes through here, so that none is left unsaved.
+// All play goes through here, by the player or by the passing of time, so none is left unsaved.
 pub fn play(change: fn(edit Game)) {
   if presence.has_left { return }
   update_crease()
