@@ -1,16 +1,43 @@
 # Unstir the Leftovers
 
-A puzzle for a browser that has WebGPU. In a thick enough stew, stirring backward undoes stirring forward. Each dish starts as a picture in carrots, peas and rice, crumbles into specks, and is scrambled under a lid by a few turns of overlapping paddles. Wind them back, last turn first, and the specks snap into crisp vegetables.
+This is a puzzle game for a browser that has WebGPU. In a thick enough stew, stirring backward undoes stirring forward. Each dish starts as a picture in carrots, peas and rice, crumbles into specks, and is scrambled under a lid by a few hidden turns of overlapping paddles. You work out those turns and wind them back, last turn first, until the specks snap into crisp vegetables and the dish is served.
 
-Drag around a paddle's hub to wind it, or use the arrow keys. The last turn leaves a whole circle and bends the earlier ones. Streaks shows which way to wind, and Crease where to stop. Undo is free, and a star buys a hint to a hidden turn. Switch Crease off and take no hint, and the dish is served by eye. Twelve dishes hide from one to ten turns, and endless specials follow, with up to fourteen. A served dish can be replayed with the lid off. The browser keeps your stars, your eyes and your half-solved dishes, and a link passes a scramble on to a friend.
+Twelve dishes hide from one to ten turns, and endless specials follow, with up to fourteen. The browser keeps your stars and your half-solved dishes, and a link passes a scramble on to a friend.
 
-    stet run      # serves it at http://127.0.0.1:8080
-    stet prove    # proves the claims
-    stet test     # takes about half an hour, since the page's tests draw in software
+## Serve your first dish
 
-`stet test --scripts` also runs test/sound.mjs, which listens to the page in Chromium.
+Start the game from this folder:
 
-## Finds, moves and hints
+    stet run
+
+1. Open <http://127.0.0.1:8080/?dish=3&seed=0>, which is Sunflower Hotpot.
+2. Press **Stir it up**, and wait for the lid to come off.
+3. Drag the **yellow** knob around its hub, **7 notches counterclockwise**, and let go. A whole circle is 12 notches. The paddle sparkles, and Found reads 1 of 3.
+4. Wind the **blue** paddle **5 notches clockwise**, and then the **pink** one **5 notches clockwise**.
+
+The page says "Served! Every speck is home, after 3 moves.", and **Replay** shows the stirring with the lid off. You can use the keys instead: up and down choose a paddle, right winds it clockwise, and left winds it back.
+
+On other dishes you have to find the turns yourself. The last turn leaves a whole circle, and bends the earlier ones. The Streaks gauge shows which way to wind, and the Crease gauge shows where to stop. Undo is free, and a hint to a hidden turn costs one of the dish's three stars. If you switch Crease off and take no hint, the dish is served by eye.
+
+## What's proved, and what's only tested
+
+Stet's prover checks these things for every dish and every scramble:
+
+- Turning a paddle forward and back by the same amount returns every speck to exactly the same whole-number place.
+- Every scramble is made of turns that the player can make. No stirring can ruin a dish, since the game always knows a way home.
+- A dish is won exactly when every speck is home, whichever turns took it there.
+- A hint costs at most one star, and following it makes the way home one turn shorter.
+- A game that has had Crease on show, or has given a hint, is never served by eye.
+- A game that's resumed from its attempt has the specks and the moves that it was left with.
+
+The proofs are about one game in one open page. What's drawn and heard, the layout, the gauges, the pointer and the keys are only tested. So is all that goes through the browser, such as saving, links and a second tab. There is [more on both](#more-on-the-proofs-and-tests) after the rules.
+
+    stet prove            # proves the claims
+    stet test --scripts   # takes over half an hour, since the page's tests draw in software
+
+## The rules
+
+### Finds, moves and hints
 
 - **Found** counts the hidden turns that are undone now, whenever the paddles have been let go and are still. Each time that it rises, by Undo too, that paddle sparkles and chimes once. Winding through the right notch isn't a find. It falls if you wind the last find's paddle off its notch, but a turn on top of an overlapping move of your own is just another of your own.
 - **A find ends the move,** so any more winding of that paddle is a new one. Other windings in a row of one paddle are one move, and none if they cancel.
@@ -18,15 +45,14 @@ Drag around a paddle's hub to wind it, or use the arrow keys. The last turn leav
 - **A hint back to your own find is free,** for as long as Undo can return to that find.
 - **The first dish's hint is free,** and play begins with its paddle chosen.
 
-## Serving by eye
+### Serving by eye
 
 - **Show Crease** is a switch that starts on, is the same for every dish and tab, and is remembered like Sound. While it's off, Crease has no number or bar, no tip mentions it, and its row just names the chosen paddle. It changes no speck, move, find or hint.
 - **A dish is served by eye** if, since "Stir it up", Crease was never on show and no hint was taken, not even a free one. It earns three stars, with an eye beside them. The first dish is a lesson, and is never served by eye. Nor is a scramble that has cost a star, even if it's stirred up again.
-- **One glance counts,** and Undo, Start over, a reload or another dish doesn't wipe out a glance or a hint. Only the next "Stir it up" does, so a scramble that's stirred up again can earn an eye from memory. Having the switch on does no harm while the dish is plated, under the lid, or in a hidden tab. But an attempt comes back straight into play, so resuming it in a visible tab with the switch on is a glance, even when a reload does it. In a background tab it's a glance only once that tab is shown.
-- **Two tabs on one scramble share their glances and hints,** whichever moved last.
+- **One glance counts,** and Undo, Start over, a reload or another dish doesn't wipe out a glance or a hint. Only the next "Stir it up" does, so a scramble that's stirred up again can earn an eye from memory. Having the switch on does no harm while the dish is plated or under the lid. But an attempt comes back straight into play, so resuming it with the switch on is a glance, even when a reload does it.
 - **The menu keeps a dish's eye for good,** however it's served later. Dishes that were served before there was a switch have none, and attempts from then can't earn one, since Crease was on show.
 
-## Leftovers and links
+### Leftovers and links
 
 - **Each dish keeps one attempt,** from "Stir it up" until it's served. It comes back straight into play, as it was when the paddles were last still. Ordering a dish resumes its attempt, and asks nothing.
 - **The page opens** on the dish last played if that has an attempt, and otherwise on the first unserved one. Stirring, resuming, moving and taking a hint count as playing, but plating doesn't.
@@ -36,87 +62,69 @@ Drag around a paddle's hub to wind it, or use the arrow keys. The last turn leav
 - **Copy link** gives an address such as `?dish=3&seed=0`, for dishes 1 to 9999 and seeds 0 to 999999999, in digits alone. Opening it resumes that scramble, or else plates it in place of the dish's attempt, after asking if that has moves. The link stays in the address bar only while its dish is plated, and other parameters are left alone.
 - **Paid stars belong to the scramble,** and outlast its attempt. A dish that's plated at random avoids the scrambles that have been paid for, unless nearly all have.
 - **Two seeds that hide the very same turns are one scramble.** They share their payments, and a link to either resumes an attempt at the other.
-- **An attempt that's unreadable or impossible is dropped alone.** That includes one with more than 16,777,216 notches, which a crank can't count. If the browser won't save, the page says so, keeps everything until it's closed or left, and tries again at the next save.
-- **Of two tabs on one dish, the one that moved last is kept.** Choosing a paddle or taking a hint isn't a move, and nor is "Stir it up", so those never replace another tab's moves.
+- **An attempt that's unreadable or impossible is dropped alone.** That includes one with more than 16,777,216 notches, which a crank can't count.
+- **Of two tabs on one dish, the one that moved last is kept.** Choosing a paddle or taking a hint isn't a move, and nor is "Stir it up", so those never replace another tab's moves. Tabs on one scramble share their glances and hints, whichever moved last.
 
-## The page
+### The page
 
-- **A dish is played only while its pot can be drawn.** While the page is looking for a GPU, or says that it needs WebGPU, it has no gauges or buttons of play. No key or pointer stirs, winds, undoes or takes a hint, Crease isn't on show, and a question from Start over or Stir afresh is withdrawn. Once the GPU is back, play goes on where it was.
-- **A page that has never been shown, or that says it needs WebGPU, costs no star or eye.**
+- **A dish is played only while its pot can be seen,** which takes a visible tab and a GPU. Without those, no key or pointer stirs, winds, undoes or takes a hint, and the switch does no harm, since Crease isn't on show. So a page that has never been shown, or that says it needs WebGPU, costs no star or eye, and a dish that's resumed there is a glance only once it's seen. While the page is looking for a GPU, or says that it needs one, it also has no gauges or buttons of play, and withdraws a question from Start over or Stir afresh. Once the GPU is back, play goes on where it was.
 - **A held paddle turns only as far as the hand takes it,** even if the page moves under it. In a small window a notice can still shift the pot, but a hint or a tip doesn't.
 - **A sound that the browser won't play at its moment is never played.** So on a touch screen, the first drag of a resumed dish may be silent.
-
-In any window from 320 by 320 up, the pot spans at least 70% of the shorter side, and no words lie on the cloth. No button is covered or out of reach. In a small, squarish one the title comes last, and the page scrolls. Each paddle's rim is an unbroken line in its knob's color, and the chosen one's is bolder.
+- **In any window from 320 by 320 up,** the pot spans at least 70% of the shorter side, no words lie on the cloth, and no button is covered or out of reach. In a small, squarish one the title comes last, and the page scrolls.
+- **Each paddle's rim** is an unbroken line in its knob's color, and the chosen one's is bolder.
 
 ## Known limits
 
-- **A browser that won't save may forget a paid star,** along with all else that it refused, at a reload, Back or Forward.
+- **A browser that won't save may forget a paid star.** The page says that it won't save, keeps everything until it's closed or left, and tries again at the next save. But a reload, Back or Forward forgets whatever is still unsaved.
 - **Hundreds of moves may take seconds to resume,** and a move of hundreds of notches may take seconds to undo.
-- **An old tab can cost a new attempt its eye.** If a tab is left open on an attempt that had a glance or a hint, and that scramble is served and stirred up again in another, just passing the pointer over the old tab's paddles brings that back. This is bug 2 in REVIEWS.md.
-- **In high contrast (forced colors), the menu's current dish can hardly be read.** This is bug 7 there.
+- **An old tab can cost a new attempt its eye.** If a tab is left open on an attempt that had a glance or a hint, and that scramble is served and stirred up again in another, just passing the pointer over the old tab's paddles brings that back.
+- **In high contrast (forced colors), the menu's current dish can hardly be read.**
 
-## The rules
+## More on the proofs and tests
 
-Each speck is at a whole-number point. The points around a hub are sorted into rings, and one notch of a paddle moves each ring along by a whole number of places, so nothing is lost to rounding.
+The whole-number points around a hub are sorted into rings, and one notch moves each ring along by a whole number of places, so nothing is lost to rounding.
 
-**Proved of the paddles,** for every one that fits in the pot, and every speck:
-- Turning a paddle forward and back by the same amount returns the speck to exactly where it was.
-- A turn of 1 to 7 notches, either way, moves every speck inside the paddle's rim, except one that's right on the hub.
-- Two turns in a row of one paddle do the same as one turn of their sum. Paddles that the game counts as not overlapping can be turned in either order.
-- A paddle moves nothing beyond its rim. Every speck of a picture starts in the pot. None is lost or leaves it, and two that start apart never share a place.
+**Also proved of the paddles,** for every one that fits in the pot:
+- A turn of 1 to 7 notches, either way, moves every speck inside the rim, except one that's right on the hub, and none beyond it.
+- Two turns in a row of one paddle do the same as their sum. Paddles that the game counts as not overlapping can be turned in either order.
+- Every speck of a picture starts in the pot. None is lost or leaves it, and two that start apart never share a place. Moving one never crashes.
 
-**Proved of the game,** for every dish and seed:
-- A dish is won exactly when every speck is at its home in the picture, whichever turns took it there. Paddles turn a notch at a time, so no winding can jump over the win.
-- A dish, new or resumed, has the paddles and the number of hidden turns that the menu gives it, and those turns are its seed's. Each is of 3 to 7 notches, on a paddle that the player can wind.
-- The specks are always just where the hidden turns, and then the player's moves, take the picture. There are no moves until the stirring is over.
-- Windings in a row of one paddle are one move, unless a find divides them. Winding on never changes a move that a find has ended.
+**Of the game:**
+- A dish, new or resumed, has the paddles and the number of hidden turns that the menu gives it. Those turns are its seed's, and each is of 3 to 7 notches.
+- The specks are always where the hidden turns, and then the moves, take the picture. There are no moves until the stirring is over. Paddles turn a notch at a time, so none jumps over the win.
+- Windings in a row of one paddle are one move, unless a find divides them, and winding on never changes a move that a find has ended.
 - Once Undo has begun, winding the last move back takes just that move off the list. Winding them all back puts every speck where the hidden turns left it.
-- Found is counted afresh whenever the paddles come to rest, and a find chimes just when it rises, and only once. It's 0 if the stew has just the hidden turns in it, and all of them if it has no turns left. The counts between are only tested, and so is the sparkle.
-- No stirring can ruin a dish. The game always knows a way home, by turns of this pot's paddles.
-- Asking for a hint in play gives one, unless a paddle that was still moving wins the dish. Following it makes the way home one turn shorter, and if it's half followed, it asks for just the notches that are left. A hint to a hidden turn can't be ended by winding another paddle.
-- Taking a hint costs at most one star. It's free on the first dish, or if no hidden turn is left, or if the one that it leads to has been paid for, or if Undo could return to the find of it. Which turn that is, and that nothing else costs a star, are only tested.
+- Found is counted afresh whenever the paddles come to rest, and chimes once just when it rises. It's 0 if the stew has just the hidden turns in it, and all of them if it has no turns left. The counts between are only tested.
+- Asking for a hint in play gives one, unless a paddle that was still moving wins the dish. Half followed, it asks for just the notches that are left. Winding another paddle can't end a hint to a hidden turn.
+- A hint is free on the first dish, or if no hidden turn is left, or if its turn has been paid for, or if Undo could return to the find of it. Which turn that is, and that nothing else costs a star, are only tested.
 - Recording a dish's stars keeps the better of the old and the new, and changes no other dish's.
 
-**Proved of leftovers and links:**
-- A game has an attempt from "Stir it up" until it's served. It's brought up to date whenever the paddles come to rest.
-- A resumed game has the same specks, moves, way home, hint and chosen paddle, and is in play with no lid, sparkle or chime. Its stars, finds and knobs are only tested, and so is that a real attempt is never refused.
-- Start over leaves no moves and no hint that was asked for, with the same scramble and the same stars.
-- When a game is told of earlier payments, it marks just those hidden turns as paid, and gives no star back.
-- When the game chooses which of two tabs' attempts to keep, a move always wins. Choosing a paddle, taking a hint or "Stir it up" never replaces the other tab's moves, and the first two never bring back an attempt that it has ended. Stir afresh and links don't go by this rule, and that they ask first is only tested.
+**Of leftovers and links:**
+- A game has an attempt from "Stir it up" until it's served, which is brought up to date whenever the paddles come to rest.
+- A resumed game also has the same way home, hint and chosen paddle, and is in play with no lid, sparkle or chime. Its stars, finds and knobs are only tested, and so is that a real attempt is never refused.
+- Start over leaves no moves and no hint that was asked for, with the same scramble and stars.
+- A game that's told of earlier payments marks just those hidden turns as paid, and gives no star back.
+- Between two tabs' attempts, a move always wins. Choosing a paddle, taking a hint or "Stir it up" never replaces the other tab's moves, and the first two never bring back an attempt that it has ended. Stir afresh and links don't go by this rule, and that they ask first is only tested.
 - Given which dishes have attempts and stars, the menu lists just the dishes named above.
-- A link that's accepted is for the dish and the seed that it spells out, and they're in range. That every such link is accepted is only tested.
+- A link that's accepted is for the dish and seed that it spells out, and they're in range. That every such link is accepted is only tested.
 
-**Proved of serving by eye:**
-- Flipping the switch changes nothing but whether Crease is on show, and the chance of an eye.
-- Every dish but the first starts with that chance. Crease on show, a hint or a paid star ends it, and nothing in that game brings it back.
-- Winding, Undo and Start over don't end it. But the page also ends it if the browser's storage doesn't say that the scramble is unaided, and when that happens is only tested.
-- A dish is served by eye exactly when every speck is home and it still has the chance. It then has three stars.
-- A resumed game has the chance only if the page says that it had it when it was left.
-- The page takes a hint, or turns Crease on, only after its check that the pot can be seen has passed, and that passes only in a visible tab. That it fails with no GPU, and that the other keys and the pointer go by it, are only tested.
-- The function that gives an eye is only called for a dish that's been served by eye, and the page never asks its store of eyes to remove one.
+**Of serving by eye:**
+- The switch changes nothing but whether Crease is on show, and the chance of an eye.
+- Every dish but the first starts with that chance. Crease on show, a hint or a paid star ends it for that game, and winding, Undo and Start over don't. A resumed game has it only if the page says so. When the browser's storage ends it is only tested.
+- A dish is served by eye exactly when every speck is home and it still has the chance. It then has three stars. The page asks its store to give an eye only then, and never to remove one.
+- The page takes a hint, or turns Crease on, only after its check that the pot can be seen, which passes only in a visible tab. That it fails with no GPU, and that the other keys and the pointer go by it, are only tested.
 
-**What the proofs leave out.** They're about one game in one open page. What the browser saves and gives back, and what's drawn, are only tested, and have the known limits above. Moving one speck is proved never to crash, but that the rest of the game doesn't is only tested.
+**Checked on every call:** a new puzzle isn't already solved, which the rule about winning rests on. `Puzzle.new` panics if its hidden turns leave every speck at home, and `Game.resume` refuses an attempt whose moves do. That no seed sets the first off is only tested.
 
-**Checked on every call:** a new puzzle isn't already solved. `Puzzle.new` panics if its hidden turns leave every speck at home, and `Game.resume` refuses an attempt whose moves do. The rule about winning rests on those checks. That no seed sets the first off is only tested.
-
-**Only tested:**
-- That a turn moves specks the right way and about the right distance, and that paddles which are apart are counted so.
-- That later dishes hide more turns, and that all start out well scrambled. On 100 seeds each, a tenth of a sample of the specks are far from home, in all twelve dishes and in 13 specials that cover every pot and number of turns that specials have.
-- That the lid comes off and play begins, and that the pointer and each key become the right turns.
-- That Undo winds the right crank back, and that a hint's words name its turn.
-- Against slow models, in every pot: which hidden turns count as undone, which move a find ends, that a hint leads through just what's in the way and ends with its hidden turn, and that nobody pays for their own moves.
-- That what the tips say of the hidden turns is true, and that no button or link loses moves unasked.
-- That all play after coming back goes as it would have, against a game that never left, in every pot.
-- All that goes through the browser: what's saved and read back, which dish opens, that payments outlast reloads, links and new starts, that the switch, glances, hints and eyes are remembered, that an eye is shown on the right dish, Back and Forward, two tabs, background tabs, a GPU that's missing or lost, storage that's full or spoiled, the address bar and the clipboard.
-- That the switch reaches the game, that no tip mentions Crease while it's off, and that later play goes the same either way.
-- That the replay shows the hidden turns and ends at the picture. It stirs a stew of its own, through the cranks, and no claim ties that one to the puzzle.
-- Streaks and Crease, that the paddle which sparkles is the one that made the find, that the first dish begins with the hinted paddle chosen, and the other sounds.
-- That no sound is played late, in Chromium alone.
-- That a held paddle stays put as the words change, and as the page scrolls or the window grows.
+**Only tested,** like any rule that isn't named above:
+- That the rest of the game doesn't crash, that a turn moves specks the right way and about the right distance, and that paddles which are apart are counted so.
+- That later dishes hide more turns, and that all start well scrambled. On 100 seeds each of the twelve dishes and 13 specials, a tenth of a sample of the specks are far from home.
+- That play begins, that the replay shows the hidden turns and ends at the picture, that Undo, hints and sparkles name the right paddle, and that the tips are true.
+- Against slow models, in every pot: which hidden turns count as undone, which move a find ends, where a hint leads, and that nobody pays for their own moves. Play after coming back is compared with a game that never left.
 - The layout, in 144 windows from 320 to 1650 pixels a side. In seven small ones, the pixels behind the words are checked for cloth.
-- What's drawn. Tests read the page's words, and look at its pixels for the vegetables, specks, paddles, rims, hints, sparkles, lid, steam and crockery. Between notches, and in the shape of each streak, the picture follows a floating-point copy of the stirring, which never feeds back into the rules.
+- What's drawn, by its pixels. Between notches, and in the shape of each streak, the picture follows a floating-point copy of the stirring, which never feeds back into the rules.
 
-It has only been run on Chromium's software GPU, and nobody has listened to the sounds.
+It has only been run in Chromium, on its software GPU. A script counts the notes that are played, but nobody has listened to them.
 
 ## How far to trust Crease
 
@@ -165,12 +173,27 @@ Nor does a fall in Streaks mean that you have the right paddle. At the start of 
 
 ## The code
 
-It's all in site/src.
+The program is in site/src. Its layouts are in site/style.css, which says how their lengths fit together.
 
 - rules/ has the whole-number rules and their proofs. Start with rings.stet, and then paddles.stet and stew.stet.
 - food/ shapes the ingredients, and lays them out as pictures.
-- play/ has the cranks, the menu, and game.stet, which takes a dish from start to finish. attempt.stet has what's saved of one. Resuming makes each listed move again.
+- play/ has the cranks, the gauges, the menu, and game.stet, which takes a dish from start to finish. aid.stet is the part of it that can cost the eye. attempt.stet has what's saved of a game, and resuming makes each listed move again.
 - scene/ draws a game. There are no images, since shaders cut out every shape.
-- The files beside them are the page, whose state is in kitchen.stet. fridge.stet keeps the attempts, payments and eyes, address.stet has the link, and presence.stet knows whether the player can see the pot.
+- saving/ has all that the browser keeps. Start with saving.stet, which gives the steps of a save. fridge.stet has the keys for attempts, payments and eyes, chance.stet keeps the chance of an eye in step with its stored copy, and stars.stet and settings.stet have the rest.
+
+The files beside those folders are the page.
+
+| File | What it has |
+|-|-|
+| app.stet, panel.stet, dialogs.stet | The views, and the loop that draws each frame |
+| kitchen.stet | The game that's being played, and the one way to change it |
+| orders.stet | Which game a dish opens as |
+| input.stet, keys.stet | What the pointer, the buttons of play and the keys do |
+| questions.stet | Start over, Stir afresh and following a link, which ask before they lose moves |
+| address.stet | The link in the address bar, and the clipboard |
+| presence.stet | Whether the player can see the pot, and Back and Forward |
+| notices.stet, sound.stet | The line of notices, and the sounds |
+
+A file's tests are beside it, under its name. drawing.tests, layout.tests and eye.tests cover the whole page, and helpers.tests has what the page's tests share. test/sound.mjs listens to the built page in Chromium.
 
 The page uses Stet's look, icons, dialog, tooltips and shortcuts. It leaves out extra/undo, which restores a copy of the old value, because here Undo winds the paddle back where you can watch it. It leaves out toasts, since they'd cover the pot, and a line above the advice says all that's needed.
