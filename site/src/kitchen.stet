@@ -32,8 +32,8 @@ fn watch_for_aid(change: fn(edit Game)) {
 fn save() {
   before = replace(edit @kept, @game.attempt)
   stored = orders.attempt_at(@game.number)
-  saving.share_aid(edit @game, stored, before)
-  saving.record(@game, stored, before)
+  saving.save_game(edit @game, stored, before)
+  saving.save_slots()
 
   // A dish that has something to save is no longer plated.
   address.drop_link()

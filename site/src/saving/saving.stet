@@ -14,28 +14,27 @@ import ./stars
 
 pub live has_failed = fridge.has_failed or stars.has_failed or settings.has_failed
 
-// A save has two halves, `share_aid` and then `record`, since aid decides what a dish is served
-// with. In both, the game's attempt has changed from `before`, and `stored` is the one that the
-// browser had as the save began, which may be another tab's.
-
-// The game and the browser each take in the payments, glances and hints that the other knows of.
-pub fn share_aid(edit game: Game, stored: Attempt?, before: Attempt?) {
-  // A payment costs the eye, so it comes first.
+// The first half of a save. The game's attempt has changed from `before`, and `stored` is the one
+// that the browser had as the save began, which may be another tab's.
+pub fn save_game(edit game: Game, stored: Attempt?, before: Attempt?) {
+  // A payment costs the eye, so it comes first. Both decide what a dish is served with, so they
+  // come before the awards.
   share_payments(edit game)
   chance.share(edit game, stored, before)
-}
-
-// Keeps the attempt, or what it was served with.
-pub fn record(game: Game, stored: Attempt?, before: Attempt?) {
   keep_attempt(game, stored, before)
   if game.phase == :served { stars.note(game.number, game.puzzle.stars()) }
   if game.is_served_by_eye() { fridge.give_eye(game) }
+}
 
-  // The slots try their refusals again here, as the fridge has with each write.
+// The second half writes any new stars, and tries the slots' refusals again, as the fridge has its
+// own with each write. It's apart because a slot can't be used while the page's game is being
+// edited, and only reading the game here would have it copied at every save.
+pub fn save_slots() {
   stars.save()
   settings.retry()
 }
 
+// The game and the browser each take in the payments that the other knows of.
 fn share_payments(edit game: Game) {
   game.add_paid(fridge.paid_for(game.number, game.seed))
   for hidden_turn in game.puzzle.bought { fridge.pay(game.number, game.seed, hidden_turn) }
