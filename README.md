@@ -33,7 +33,7 @@ Stet's prover checks these things for every dish and every scramble:
 The proofs are about one game in one open page. What's drawn and heard, the layout, the gauges, the pointer and the keys are only tested. So is all that goes through the browser, such as saving, links and a second tab. There is [more on both](#more-on-the-proofs-and-tests) after the rules.
 
     stet prove            # proves the claims
-    stet test --scripts   # takes over half an hour, since the page's tests draw in software
+    stet test --scripts   # takes about half an hour, since the page's tests draw in software
 
 ## The rules
 
